@@ -1,0 +1,3 @@
+# takeover
+
+Shows when it pays for a fast core to take over a task that a slow one has started.

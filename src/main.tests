@@ -1,0 +1,33 @@
+// These tests run the real main on a simulated machine.
+import server/scenarios { CommandResult, run_command }
+
+const pair = """
+  core big speed=4
+  core little speed=1
+  cost transfer=10
+  task short units=100 checkpoint=10
+  task long units=430 checkpoint=10
+  """
+
+fn with_tool(scene: fn()) {
+  scenarios.run(main, autostart: false, files: [("pair", pair)], scene)
+}
+
+test "check reads a file or standard input" with scenarios {
+  with_tool(() => {
+    expect run_command("check pair") == CommandResult { stdout: "2 cores, 2 tasks\n" }
+    expect run_command("check -", input: "core a speed=1").stdout == "1 core, 0 tasks\n"
+  })
+}
+
+test "each kind of mistake has its message and exit code" with scenarios {
+  with_tool(() => {
+    expect run_command("check -", input: "\ncore a")
+      == CommandResult { exit_code: 1, stderr: "takeover: line 2: speed= is missing\n" }
+    expect run_command("check -")
+      == CommandResult { exit_code: 1, stderr: "takeover: there are no cores\n" }
+    expect run_command("check x")
+      == CommandResult { exit_code: 2, stderr: "takeover: \"x\": no such file or folder\n" }
+    expect run_command("juggle").exit_code == 2
+  })
+}

@@ -1,0 +1,161 @@
+// Reads a workload file. README.md describes the format.
+import ./workload { Chip, Core, Task, TaskId, Workload, max_amount, max_cores, max_speed }
+
+pub data Invalid { line: Int?, message: Text }
+
+// What's wrong with a line. `parse` adds the line's number.
+data Mistake { message: Text }
+
+pub fn parse(text: Str) -> Workload {
+  var draft = Draft {}
+  for index, line in text.lines() {
+    (content, _) = line.cut('#')
+    draft.add_line(index + 1, content.words().list()) catch mistake {
+      fail Invalid { line: index + 1, message: mistake.message }
+    }
+  }
+
+  draft.finish()
+}
+
+// A task may name later ones, so its `after` is kept as text until the whole file has been read.
+data Links { line: Int, after: Text? }
+
+type Draft {
+  cores: List<Core> = [],
+  costs: (Int, Int)? = none,
+  tasks: List<Task> = [],
+  links: List<Links> = [],
+  task_ids: Map<Text, TaskId> = Map(),
+}
+
+fn Draft.add_line(edit self, line: Int, words: [Str]) {
+  match words {
+    [] => {}
+    ["core", name, ..] => @add_cores(checked_name(name), words[2..])
+    ["task", name, ..] => @add_task(line, checked_name(name), words[2..])
+    ["cost", ..] => @set_costs(words[1..])
+    else => fail Mistake { message: "expected `core NAME ...`, `cost ...` or `task NAME ...`" }
+  }
+}
+
+fn Draft.add_cores(edit self, name: Str, fields: [Str]) {
+  check_keys(fields, ["speed", "count"])
+  speed = required_number(fields, "speed", max_speed)
+  count = number(fields, "count", 1, max_cores) else 1
+  if @cores.size + count > max_cores {
+    fail Mistake { message: "a chip can have at most {max_cores} cores" }
+  }
+
+  for index in 0..count {
+    core = Core { name: if count == 1 { "{name}" } else { "{name}{index}" }, speed }
+    if @cores.any(other => other.name == core.name) {
+      fail Mistake { message: "there's already a core named {core.name}" }
+    }
+
+    @cores.push(core)
+  }
+}
+
+fn Draft.set_costs(edit self, fields: [Str]) {
+  if @costs is not none { fail Mistake { message: "the costs were already given" } }
+  check_keys(fields, ["steal", "transfer"])
+  steal = number(fields, "steal", 0, max_amount) else 0
+  transfer = number(fields, "transfer", 0, max_amount) else 0
+  @costs = (steal, transfer)
+}
+
+fn Draft.add_task(edit self, line: Int, name: Str, fields: [Str]) {
+  if @task_ids.has(name) {
+    fail Mistake { message: "there's already a task named {name}" }
+  }
+
+  check_keys(fields, ["units", "checkpoint", "estimate", "state", "after"])
+  units = required_number(fields, "units", max_amount)
+  checkpoint = required_number(fields, "checkpoint", max_amount)
+  estimate = number(fields, "estimate", 1, max_amount) else units
+  state_cost = number(fields, "state", 0, max_amount) else 0
+  @task_ids[name] = @tasks.size
+  @tasks.push(Task { name, units, estimate, checkpoint, state_cost })
+  @links.push(Links { line, after: value(fields, "after") })
+}
+
+fn Draft.finish(take self) -> Workload {
+  if @cores.is_empty() { fail Invalid { line: none, message: "there are no cores" } }
+  var tasks = take @tasks
+  for id, links in @links {
+    names = links.after else continue
+    for name in names.split(',') {
+      earlier = @task_ids.get(name)
+        else fail Invalid { line: links.line, message: "there's no task named `{name}`" }
+      tasks[id].after.push(earlier)
+    }
+  }
+
+  if workload.find_cycle(tasks) is some(id) {
+    fail Invalid {
+      line: @links[id].line,
+      message: "{tasks[id].name} would have to wait for itself",
+    }
+  }
+
+  (steal_cost, transfer_cost) = @costs else (0, 0)
+  chip = Chip { cores: @cores.sorted_by(core => -core.speed), steal_cost, transfer_cost }
+  if not fits_the_clock(chip, tasks) {
+    fail Invalid { line: none, message: "there's too much work for a 64-bit simulated clock" }
+  }
+
+  Workload { chip, tasks: Frozen.of(tasks) }
+}
+
+// At worst the tasks run one at a time, at a unit per tick, and each loses a tick to rounding on
+// every core. A task's transfers cost less than they're expected to save, and so less than its
+// estimate. The spare half of the clock is for times that are only predicted.
+fn fits_the_clock(chip: Chip, tasks: [Task]) -> Bool {
+  var ticks: i128 = 0
+  for task in tasks {
+    ticks += task.units + task.estimate + chip.steal_cost + chip.cores.size
+  }
+
+  ticks <= Int.max_value() / 2
+}
+
+const name_bytes = ascii_set_where(c => c is 'a'..='z' | 'A'..='Z' | '0'..='9' | '_' | '-' | '.')
+
+fn checked_name(name: Str) -> Str {
+  if name.skip(0, name_bytes) < name.size {
+    fail Mistake { message: "expected a name of letters, digits and _-. but found `{name}`" }
+  }
+
+  name
+}
+
+fn check_keys(fields: [Str], keys: [Str]) {
+  for index, field in fields {
+    (key, rest) = field.cut('=')
+    if rest is none or not keys.has(key) {
+      fail Mistake { message: "expected one of {keys.join("=, ")}= but found `{field}`" }
+    }
+
+    if value(fields[..index], key) is not none { fail Mistake { message: "{key} is given twice" } }
+  }
+}
+
+fn value(fields: [Str], wanted: Str) -> Str? {
+  for field in fields {
+    (key, rest) = field.cut('=')
+    if key == wanted { return rest }
+  }
+
+  none
+}
+
+fn number(fields: [Str], key: Str, low: Int, high: Int) -> Int? {
+  digits = try value(fields, key)
+  if digits.to_int() is some(amount) and low <= amount <= high { return amount }
+  fail Mistake { message: "{key} has to be a whole number from {low} to {high.with_commas()}" }
+}
+
+fn required_number(fields: [Str], key: Str, high: Int) -> Int {
+  number(fields, key, 1, high) else fail Mistake { message: "{key}= is missing" }
+}

@@ -1,0 +1,64 @@
+fn complaint(text: Str) -> Text {
+  _ = parse(text) catch e { return "{e.line else 0}: {e.message}" }
+  "accepted"
+}
+
+test "every part of the format is read" {
+  loaded = parse("""
+    # Cores are sorted, and a task may name a later one.
+    core little speed=1 count=2
+    core big speed=4  # the fast one
+
+    cost transfer=50 steal=5
+    task b units=7 checkpoint=2 estimate=9 state=3 after=a
+    task a checkpoint=1 units=5
+    """)
+
+  expect loaded.chip.cores.map(core => "{core.name} {core.speed}")
+    == ["big 4", "little0 1", "little1 1"]
+  expect loaded.chip.steal_cost == 5 and loaded.chip.transfer_cost == 50
+  expect loaded.tasks.size == 2
+  expect loaded.tasks[0]
+    == Task { name: "b", units: 7, estimate: 9, checkpoint: 2, state_cost: 3, after: [1] }
+  expect loaded.tasks[1] == Task { name: "a", units: 5, estimate: 5, checkpoint: 1 }
+}
+
+test complaint {
+  ""                                         => "0: there are no cores"
+  "core a speed=1"                           => "accepted"
+  "\nchip"                                   => "2: expected `core NAME ...`, `cost ...` or `task NAME ...`"
+  "core speed=1"                             => "1: expected a name of letters, digits and _-. but found `speed=1`"
+  "core a"                                   => "1: speed= is missing"
+  "core a speed=0"                           => "1: speed has to be a whole number from 1 to 1,000,000,000"
+  "core a speed=1.5"                         => "1: speed has to be a whole number from 1 to 1,000,000,000"
+  "core a speed=1 speed=2"                   => "1: speed is given twice"
+  "core a speed"                             => "1: expected one of speed=, count= but found `speed`"
+  "core a pace=1"                            => "1: expected one of speed=, count= but found `pace=1`"
+  "core a speed=1 count=2\ncore a1 speed=1"  => "2: there's already a core named a1"
+  "core a speed=1 count=256"                 => "accepted"
+  "core a speed=1 count=256\ncore b speed=1" => "2: a chip can have at most 256 cores"
+  "cost\ncost"                               => "2: the costs were already given"
+  "cost steal=-1"                            => "1: steal has to be a whole number from 0 to 1,000,000,000,000,000"
+  "task a units=1"                           => "1: checkpoint= is missing"
+  "task a units=1 checkpoint=1\ntask a"      => "2: there's already a task named a"
+}
+
+fn graph_complaint(links: [Str]) -> Text {
+  var text = "core c speed=1\n"
+  for id, link in links { text.add("task t{id} units=1 checkpoint=1 {link}\n") }
+  complaint(text)
+}
+
+test graph_complaint {
+  ["after=t1,t1", ""]                  => "accepted"
+  ["after=t1"]                         => "2: there's no task named `t1`"
+  ["", "after=t0,"]                    => "3: there's no task named ``"
+  ["after=t0"]                         => "2: t0 would have to wait for itself"
+  ["after=t1", "after=t2", "after=t1"] => "3: t1 would have to wait for itself"
+}
+
+test "work that would overflow the clock is refused" {
+  var text = "core c speed=1\n"
+  for id in 0..2400 { text.add("task t{id} units={max_amount} checkpoint=1\n") }
+  expect complaint(text) == "0: there's too much work for a 64-bit simulated clock"
+}
