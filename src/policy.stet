@@ -1,0 +1,61 @@
+// When a takeover pays.
+import ./workload { Chip, CoreId, Speed, Task, max_amount }
+
+pub type UnitsLeft = Int where 0 <= it <= max_amount
+pub type TransferCost = Int where 0 <= it <= 2 * max_amount
+
+// The facts that an idle core weighs before it asks for a running task.
+pub data Offer {
+  units_left: UnitsLeft,
+  victim_speed: Speed,
+  thief_speed: Speed,
+  cost: TransferCost,
+}
+
+// Describes moving `task` once it has reached unit `reached`. The thief can't see where the task
+// really ends, so it goes by the next checkpoint and the task's estimate.
+pub fn offer(chip: Chip, thief: CoreId, victim: CoreId, task: Task, reached: Int) -> Offer {
+  require 0 <= reached <= max_amount
+
+  Offer {
+    units_left: max(task.estimate - reached.round_up(task.checkpoint), 0),
+    victim_speed: chip.cores[victim].speed,
+    thief_speed: chip.cores[thief].speed,
+    cost: chip.transfer_cost + task.state_cost,
+  }
+}
+
+// Returns units_left / victim_speed - units_left / thief_speed, in whole ticks.
+pub fn Offer.saving(self) -> Int {
+  gain = i128(@units_left) * (@thief_speed - @victim_speed)
+  Int(gain / (@thief_speed * @victim_speed))
+}
+
+// More work left or a faster thief never turns a yes into a no, which the scheduler relies on.
+pub fn Offer.pays(self) -> Bool {
+  claim result == (@thief_speed > @victim_speed and @saving() > @cost)
+
+  // This runs for every pair of cores, so it avoids a 128-bit division.
+  gain = i128(@units_left) * (@thief_speed - @victim_speed)
+  gain >= i128(@cost + 1) * (@thief_speed * @victim_speed)
+}
+
+// If its estimate is right, a task that's taken over after `done` units never finishes later for
+// it, however the ticks are rounded.
+pub proof fn moving_never_delays_the_task(move: Offer, done: UnitsLeft) {
+  require move.pays()
+
+  claim done.ceil_div(move.victim_speed) + move.cost + move.units_left.ceil_div(move.thief_speed)
+    <= (done + move.units_left).ceil_div(move.victim_speed)
+
+  spec slow = move.victim_speed
+  spec fast = move.thief_speed
+  spec on_thief = move.units_left.ceil_div(fast)
+  prove (on_thief - 1) * fast < move.units_left
+  prove (on_thief - 1) * fast * slow < move.units_left * slow
+  prove move.units_left * (fast - slow) >= (move.cost + 1) * fast * slow
+  prove (on_thief + move.cost) * slow * fast < move.units_left * fast
+  prove (on_thief + move.cost) * slow < move.units_left
+  prove (done.ceil_div(slow) - 1) * slow < done
+  prove (done + move.units_left).ceil_div(slow) * slow >= done + move.units_left
+}
