@@ -1,0 +1,194 @@
+// The takeover handshake, and who has which task. The board knows nothing of time, so its claims
+// hold in whatever order the workers call it.
+//
+//            start             grant
+//     idle --------> holding --------> running
+//     |  ^            ^   ^---------------| stop, at a checkpoint with no request
+//     |  '------------|-------------------' stop, at the end or to hand the task over
+//     | ask           |
+//     '--> asking ----' when the victim hands its task over, or back to idle if that finished
+import ./policy
+import ./workload { CoreId, Task, TaskId, Workload }
+
+pub type Seat = idle | holding(TaskId) | running(TaskId) | asking(victim: CoreId)
+pub type Place = unstarted | on(CoreId) | finished
+
+// The units of a task from `from` up to but not including `to`.
+pub data Slice { task: TaskId, from: Int, to: Int }
+
+// How a slice ended.
+pub type Stop =
+  | carried_on
+  | handed_over(thief: CoreId)
+  | finished(too_late: CoreId?)  // with the core whose request the task outran
+
+pub type Board {
+  pub readonly workload: Workload,
+  pub readonly seats: List<Seat>,      // for each core
+  pub readonly askers: List<CoreId?>,  // for each core, who is waiting for its task
+  pub readonly places: List<Place>,    // for each task
+  pub readonly granted: List<Int>,     // for each task, how many units have been given out
+  slices: ProofOnly<List<Slice>> = proof_only([]),
+}
+  where seats.size == workload.chip.cores.size,
+    askers.size == seats.size,
+    places.size == workload.tasks.size,
+    granted.size == places.size
+  // A task is on one core at a time, and a task that has started can't be lost.
+  claim every core, seat in @seats {
+    if task_of(seat) is some(task) { task < @places.size and @places[task] == :on(core) }
+  }
+  claim every task, place in @places {
+    if place is :on(core) { core < @seats.size and task_of(@seats[core]) == task }
+  }
+  // Each unit below `granted` was in exactly one slice, and the others weren't in any.
+  claim every task, count in @granted {
+    every unit: Int {
+      @slices.count(slice => covers(slice, task, unit)) == if 0 <= unit < count { 1 } else { 0 }
+    }
+  }
+  // A task is finished only once all its units were given out, and none is held with nothing left.
+  claim every task, place in @places {
+    0 <= @granted[task] <= @workload.tasks[task].units
+      and (if place is :finished { @granted[task] == @workload.tasks[task].units })
+      and (if place is :unstarted { @granted[task] == 0 })
+  }
+  claim every seat in @seats {
+    if seat is :holding(task) {
+      task < @granted.size and @granted[task] < @workload.tasks[task].units
+    }
+  }
+  // A core only ever waits for a running core that knows about it, and so will answer.
+  claim every thief, seat in @seats {
+    if seat is :asking(victim) { victim < @seats.size and @askers[victim] == thief }
+  }
+  claim every victim, asker in @askers {
+    if asker is some(thief) {
+      thief < @seats.size and @seats[thief] == :asking(victim) and @seats[victim] is :running(_)
+    }
+  }
+  // Every open request is from a faster core, and is expected to save more than it costs.
+  claim every victim, asker in @askers {
+    if asker is some(thief) and @seats[victim] is :running(task) {
+      thief < @seats.size
+        and task < @granted.size
+        and is_worth_asking(@workload, thief, victim, @workload.tasks[task], @granted[task])
+    }
+  }
+
+spec fn task_of(seat: Seat) -> TaskId? {
+  match seat {
+    :holding(task) | :running(task) => task
+    :idle | :asking(_) => none
+  }
+}
+
+spec fn covers(slice: Slice, task: Int, unit: Int) -> Bool {
+  slice.task == task and slice.from <= unit < slice.to
+}
+
+// The specification's rule, stated without the policy's code.
+spec fn is_worth_asking(load: Workload, thief: Int, victim: Int, task: Task, reached: Int) -> Bool {
+  fast = load.chip.cores[thief].speed
+  slow = load.chip.cores[victim].speed
+  left = task.estimate - reached.round_up(task.checkpoint)
+  fast > slow and left * (fast - slow) > (load.chip.transfer_cost + task.state_cost) * fast * slow
+}
+
+pub fn Board.new(take workload: Workload) -> Board {
+  core_count = workload.chip.cores.size
+  task_count = workload.tasks.size
+  Board {
+    workload,
+    seats: List.filled(core_count, Seat.idle),
+    askers: List<CoreId?>.filled(core_count, none),
+    places: List.filled(task_count, Place.unstarted),
+    granted: List.filled(task_count, 0),
+  }
+}
+
+// Gives an idle core a task that nobody has started.
+pub fn Board.start(edit self, core: CoreId, task: TaskId) {
+  require @seats[core] is :idle, @places[task] is :unstarted
+  require @workload.tasks[task].after.all(earlier => @places[earlier] is :finished)
+
+  @seats[core] = :holding(task)
+  @places[task] = :on(core)
+}
+
+// Lets a core work on its task up to unit `to`, which is a checkpoint or the task's end.
+pub fn Board.grant(edit self, core: CoreId, to: Int) -> Slice {
+  claim @slices == old @slices + [result]
+
+  :holding(task) = @seats[core] else panic("only a core that holds a task can work")
+  slice = Slice { task, from: @granted[task], to }
+  if not is_valid(slice, @workload.tasks[task]) { panic("a slice ends at a later checkpoint") }
+  @seats[core] = :running(task)
+  @granted[task] = to
+  @slices = proof_only(@slices + [slice])
+  slice
+}
+
+fn is_valid(slice: Slice, task: Task) -> Bool {
+  slice.from < slice.to <= task.units
+    and (slice.to == task.units or slice.to % task.checkpoint == 0)
+}
+
+// Describes moving `victim`'s task to `thief` at the end of its slice.
+pub fn Board.offer(self, thief: CoreId, victim: CoreId) -> policy.Offer? {
+  :running(task) = @seats[victim] else return none
+  policy.offer(@workload.chip, thief, victim, @workload.tasks[task], @granted[task])
+}
+
+pub fn Board.may_ask(self, thief: CoreId, victim: CoreId) -> Bool {
+  claim if result {
+    @seats[victim] is :running(task)
+      and is_worth_asking(@workload, thief, victim, @workload.tasks[task], @granted[task])
+  }
+
+  @seats[thief] is :idle
+    and @askers[victim] is none
+    and @offer(thief, victim) is some(offer)
+    and offer.pays()
+}
+
+// Asks `victim` to hand its task over at the end of its slice.
+pub fn Board.ask(edit self, thief: CoreId, victim: CoreId) {
+  proved require @may_ask(thief, victim)
+
+  @seats[thief] = :asking(victim)
+  @askers[victim] = thief
+}
+
+// Records that a core has done its slice, and answers any request in the same step, so that a
+// request can't arrive between the end of a task and its answer.
+pub fn Board.stop(edit self, core: CoreId) -> Stop {
+  // Both sides of a handshake are released, whether or not the task has finished.
+  claim if old @askers[core] is some(thief) {
+    @seats[core] is :idle and match result {
+      :handed_over(to) => to == thief and task_of(@seats[thief]) == task_of(old @seats[core])
+      :finished(too_late) => too_late == thief and @seats[thief] is :idle
+      :carried_on => false
+    }
+  }
+
+  // A task moves only on request.
+  claim if result is :handed_over(thief) { old @askers[core] == thief }
+
+  :running(task) = @seats[core] else panic("only a running core has a slice to end")
+  asker = @askers[core].take()
+  if @granted[task] == @workload.tasks[task].units {
+    @seats[core] = :idle
+    @places[task] = :finished
+    if asker is some(thief) { @seats[thief] = :idle }
+    :finished(asker)
+  } else if asker is some(thief) {
+    @seats[core] = :idle
+    @seats[thief] = :holding(task)
+    @places[task] = :on(thief)
+    :handed_over(thief)
+  } else {
+    @seats[core] = :holding(task)
+    :carried_on
+  }
+}
