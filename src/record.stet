@@ -1,0 +1,29 @@
+// What happened in a run. All times are simulated ticks.
+import ./workload { Chip, CoreId, TaskId }
+
+// A task's stay on one core, which did its units from `from` up to but not including `to`.
+pub data Stint {
+  core: CoreId,
+  task: TaskId,
+  from: Int,
+  to: Int,
+  claimed: Int,  // when the core began to fetch the task
+  began: Int,    // when it began to work on it
+  ended: Int,
+}
+
+pub data Record { stints: List<Stint> = [], steals: Int = 0 }
+
+pub fn Record.finish(self) -> Int { @stints.map(stint => stint.ended).max() else 0 }
+
+// Returns how long slower cores kept working after the fastest had run out of work for good.
+pub fn Record.slow_tail(self, chip: Chip) -> Int {
+  var fast_finish = 0
+  for stint in @stints {
+    if chip.cores[stint.core].speed == chip.cores[0].speed {
+      fast_finish = max(fast_finish, stint.ended)
+    }
+  }
+
+  @finish() - fast_finish
+}
