@@ -12,7 +12,21 @@ pub data Stint {
   ended: Int,
 }
 
-pub data Record { stints: List<Stint> = [], steals: Int = 0 }
+// A handshake, from the request to its answer.
+pub data Request {
+  thief: CoreId,
+  victim: CoreId,
+  task: TaskId,
+  saving: Int,  // as the thief estimated it
+  cost: Int,
+  asked: Int,
+  answered: Int,
+  moved_at: Int?,  // the unit at which the task moved, or none if it finished first
+}
+
+pub data Record { stints: List<Stint> = [], requests: List<Request> = [], steals: Int = 0 }
+
+pub fn Record.takeovers(self) -> Int { @requests.count(request => request.moved_at is not none) }
 
 pub fn Record.finish(self) -> Int { @stints.map(stint => stint.ended).max() else 0 }
 

@@ -1,30 +1,41 @@
 // Decides what each worker does next, and keeps the simulated clock. A worker calls `step`, does
 // the slice that it's given, if any, and calls `step` again when `next_core` names it.
 import ./board { Board, Slice }
+import ./policy { Offer }
 import ./queues { Queues }
-import ./record { Record, Stint }
+import ./record { Record, Request, Stint }
 import ./workload { CoreId, TaskId, Workload }
+
+pub type Strategy = stealing | takeovers  // With `takeovers`, workers still steal first.
+
+// What an idle core can do.
+type Move = take_queued | ask(victim: CoreId)
 
 pub type Scheduler {
   pub readonly board: Board,
   pub readonly record: Record = Record {},
+  strategy: Strategy,
   queues: Queues,
   stints: List<Stint>,  // for each core that has a task, its stint up to the end of its slice
+  asked: List<Int>,     // for each core that's waiting for an answer, when it asked
   now: Int = 0,
 }
 
-pub fn Scheduler.new(load: Workload) -> Scheduler {
+pub fn Scheduler.new(load: Workload, strategy: Strategy) -> Scheduler {
+  core_count = load.chip.cores.size
   unused = Stint { core: 0, task: 0, from: 0, to: 0, claimed: 0, began: 0, ended: 0 }
   Scheduler {
     board: Board.new(load),
-    queues: Queues.new(load.chip.cores.size, load.tasks),
-    stints: List.filled(load.chip.cores.size, unused),
+    strategy,
+    queues: Queues.new(core_count, load.tasks),
+    stints: List.filled(core_count, unused),
+    asked: List.filled(core_count, 0),
   }
 }
 
 // Runs a workload on this thread, keeping the clock but skipping the work itself.
-pub fn predict(load: Workload) -> Record {
-  var scheduler = Scheduler.new(load)
+pub fn predict(load: Workload, strategy: Strategy) -> Record {
+  var scheduler = Scheduler.new(load, strategy)
   while scheduler.next_core() is some(core) { _ = scheduler.step(core) }
   scheduler.record
 }
@@ -32,15 +43,36 @@ pub fn predict(load: Workload) -> Record {
 // Returns the core whose step comes next in simulated time, or none if the run is over. Within a
 // tick, slices end before idle cores look for work, and faster cores go first.
 pub fn Scheduler.next_core(self) -> CoreId? {
+  // The run isn't over while any core has a task or is waiting for an answer, or work is queued.
+  claim if result is none {
+    @queues.size <= 0 and every seat in @board.seats { seat is :idle }
+  }
+
   earliest = @earliest_running()
   if earliest is some(core) and @stints[core].ended <= @now { return core }
-  if @queues.size > 0 and @board.seats.find(:idle) is some(core) { return core }
+  if @board.seats.find_where(seat => seat is :holding(_)) is some(core) { return core }
+
+  // If the fastest idle core has nothing to do, then no slower one has.
+  if @board.seats.find(:idle) is some(core) and @choose_move(core) is not none { return core }
+  prove if earliest is none {
+    every seat in @board.seats { seat is :idle }
+  }
+
+  prove if earliest is none { @board.seats[0] is :idle }
   earliest
 }
 
 fn Scheduler.earliest_running(self) -> CoreId? {
+  claim if result is none {
+    every seat in @board.seats { seat is not :running(_) }
+  }
+
   var earliest: CoreId? = none, soonest = 0
   for core, seat in @board.seats {
+    invariant if earliest is none {
+      every other in 0..core { @board.seats[other] is not :running(_) }
+    }
+
     if seat is :running(_) and (earliest is none or @stints[core].ended < soonest) {
       earliest = core
       soonest = @stints[core].ended
@@ -54,12 +86,12 @@ fn Scheduler.earliest_running(self) -> CoreId? {
 pub fn Scheduler.step(edit self, core: CoreId) -> Slice? {
   match @board.seats[core] {
     :running(task) => @end_slice(core, task)
-    :idle => @start_queued(core)
+    :idle => @look_for_work(core)
     :holding(_) | :asking(_) => {}
   }
 
   :holding(task) = @board.seats[core] else return none
-  to = @board.workload.tasks[task].units
+  to = @slice_end(core, task)
   @stints[core].to = to
   @stints[core].ended = @time_at(core, to)
   @board.grant(core, to)
@@ -67,10 +99,78 @@ pub fn Scheduler.step(edit self, core: CoreId) -> Slice? {
 
 fn Scheduler.end_slice(edit self, core: CoreId, task: TaskId) {
   @now = @stints[core].ended
-  _ = @board.stop(core)
-  @record.stints.push(@stints[core])
-  @queues.release(core, task)
-  if @queues.take_own(core) is some(next) { @start(core, next, 0) }
+  request = @open_request(core)
+  match @board.stop(core) {
+    :carried_on => {}
+    :handed_over(thief) => {
+      accepted = request else panic("a task is only handed over on request")
+      @record.requests.push(Request { ..accepted, moved_at: @stints[core].to })
+      @record.stints.push(@stints[core])
+      @begin_stint(thief, task, accepted.cost)
+    }
+    :finished(_) => {
+      if request is some(too_late) { @record.requests.push(too_late) }
+      @record.stints.push(@stints[core])
+      @queues.release(core, task)
+      if @queues.take_own(core) is some(next) { @start(core, next, 0) }
+    }
+  }
+}
+
+// Describes the request that `victim` is about to answer, if there is one.
+fn Scheduler.open_request(self, victim: CoreId) -> Request? {
+  thief = try @board.askers[victim]
+  offer = @board.offer(thief, victim) else panic("only a running core is asked")
+  Request {
+    thief,
+    victim,
+    task: @stints[victim].task,
+    saving: offer.saving(),
+    cost: offer.cost,
+    asked: @asked[thief],
+    answered: @now,
+    moved_at: none,
+  }
+}
+
+fn Scheduler.look_for_work(edit self, core: CoreId) {
+  // Nobody asks for a takeover while work is queued, or in a run that only steals.
+  claim before Board.ask(_, _, _) {
+    old @strategy is :takeovers and every queue in old @queues.by_core { queue.size == 0 }
+  }
+
+  match @choose_move(core) else return {
+    :take_queued => @start_queued(core)
+    :ask(victim) => {
+      @board.ask(core, victim)
+      @asked[core] = @now
+    }
+  }
+}
+
+fn Scheduler.choose_move(self, core: CoreId) -> Move? {
+  if @queues.size > 0 { return :take_queued }
+  if @strategy is :stealing { return none }
+  :ask(try @choose_victim(core))
+}
+
+// Of the takeovers that pay, picks the task that's expected to finish last, since that's the tail.
+fn Scheduler.choose_victim(self, thief: CoreId) -> CoreId? {
+  claim if result is some(victim) { @board.may_ask(thief, victim) }
+
+  var chosen: CoreId? = none, latest = 0
+  for victim in thief + 1..@board.seats.size {
+    invariant if chosen is some(best) { @board.may_ask(thief, best) }
+
+    if not @board.may_ask(thief, victim) { continue }
+    finish = @time_at(victim, @board.workload.tasks[@stints[victim].task].estimate)
+    if chosen is none or finish > latest {
+      chosen = victim
+      latest = finish
+    }
+  }
+
+  chosen
 }
 
 fn Scheduler.start_queued(edit self, core: CoreId) {
@@ -99,4 +199,38 @@ fn Scheduler.begin_stint(edit self, core: CoreId, task: TaskId, cost: Int) {
 fn Scheduler.time_at(self, core: CoreId, unit: Int) -> Int {
   stint = @stints[core]
   stint.began + (unit - stint.from).ceil_div(@board.workload.chip.cores[core].speed)
+}
+
+// Returns how far a core may work before it has to look for a request. Stopping at every checkpoint
+// would give the same run, but this skips those that come before any request could.
+fn Scheduler.slice_end(self, core: CoreId, id: TaskId) -> Int {
+  task = @board.workload.tasks[id]
+  quiet_until = @earliest_request(core, id) else return task.units
+  if quiet_until >= @time_at(core, task.units) { return task.units }
+
+  stint = @stints[core]
+  speed = @board.workload.chip.cores[core].speed
+  passed = stint.from + max(quiet_until - stint.began, 0) * speed
+  min((max(passed, stint.to) + 1).round_up(task.checkpoint), task.units)
+}
+
+// Returns a time before which nobody can ask for this core's task, or none if nobody ever will.
+fn Scheduler.earliest_request(self, victim: CoreId, task: TaskId) -> Int? {
+  if @strategy is :stealing { return none }
+  load = @board.workload
+  reached = min(@board.granted[task] + 1, load.tasks[task].units)
+  best = policy.offer(load.chip, 0, victim, load.tasks[task], reached)
+  var earliest: Int? = none
+  for thief, core in load.chip.cores {
+    if not (Offer { ..best, thief_speed: core.speed }).pays() { break }
+    free_at = match @board.seats[thief] {
+      :running(_) => @stints[thief].ended
+      :asking(other) => @stints[other].ended
+      :idle | :holding(_) => @now
+    }
+
+    earliest = min(free_at, earliest else free_at)
+  }
+
+  earliest
 }

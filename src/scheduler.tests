@@ -1,9 +1,13 @@
 import ./parse
 
+fn parsed(text: Str) -> Workload {
+  parse.parse(text) catch e { panic("{e.message}") }
+}
+
 // Describes each stint, in the order in which they ended.
 fn history(text: Str) -> List<Text> {
-  load = parse.parse(text) catch e { panic("{e.message}") }
-  predict(load).stints.map(stint => {
+  load = parsed(text)
+  predict(load, :takeovers).stints.map(stint => {
     names = "{load.chip.cores[stint.core].name} {load.tasks[stint.task].name}"
     "{names} {stint.from}..{stint.to} at {stint.began}..{stint.ended}"
   })
@@ -43,3 +47,47 @@ test "a task waits for all that it comes after, and starts where the last one fi
 }
 
 expect history("core only speed=1").is_empty()
+
+// The big core is free at tick 25, when the little one is between its checkpoints at 20 and 30.
+fn pair(long_task: Str, transfer: Int = 10) -> Text {
+  """
+    core big speed=4
+    core little speed=1
+    cost transfer={transfer}
+    task short units=100 checkpoint=10
+    task long checkpoint=10 {long_task}
+    """
+}
+
+test "a task moves at the next checkpoint, if that saves more than it costs" {
+  expect history(pair("units=430"))
+    == ["big short 0..100 at 0..25", "little long 0..30 at 0..30", "big long 30..430 at 40..140"]
+  expect predict(parsed(pair("units=430", 299)), :takeovers).finish() == 429
+  expect predict(parsed(pair("units=430", 300)), :takeovers).requests.is_empty()
+  expect predict(parsed(pair("units=430 state=290")), :takeovers).requests.is_empty()
+  expect predict(parsed(pair("units=430")), :stealing).finish() == 430
+}
+
+test "after a task finishes during the handshake, both cores take on more work" {
+  text = pair("units=28 estimate=430") + """
+
+    task x units=4 checkpoint=10 after=long
+    task y units=4 checkpoint=10 after=long
+    """
+  expect history(text)[2..] == ["big y 0..4 at 28..29", "little x 0..4 at 28..32"]
+  request = predict(parsed(text), :takeovers).requests[0]
+  expect request.asked == 25 and request.answered == 28 and request.moved_at is none
+}
+
+test "a task can move twice" {
+  expect history("""
+    core big speed=4
+    core middle speed=2
+    core little speed=1
+    task a units=200 checkpoint=10
+    task b units=10 checkpoint=10
+    task c units=400 checkpoint=10
+    """)
+      .filter(line => line.contains(" c "))
+    == ["little c 0..10 at 0..10", "middle c 10..100 at 10..55", "big c 100..400 at 55..130"]
+}
