@@ -1,4 +1,6 @@
+import ./model { Step }
 import ./parse
+import ./samples { Sample }
 
 fn parsed(text: Str) -> Workload {
   parse.parse(text) catch e { panic("{e.message}") }
@@ -90,4 +92,39 @@ test "a task can move twice" {
     """)
       .filter(line => line.contains(" c "))
     == ["little c 0..10 at 0..10", "middle c 10..100 at 10..55", "big c 100..400 at 55..130"]
+}
+
+fn expect_same_as_model(load: Workload, strategy: Strategy) {
+  actual = predict(load, strategy)
+  expected = model.run(load, strategy is :takeovers)
+  var steps = List<Step>()
+  for stint in actual.stints {
+    for unit in stint.from..stint.to {
+      tick = stint.began + (unit - stint.from) / load.chip.cores[stint.core].speed + 1
+      steps.push(Step { tick, core: stint.core, task: stint.task, unit })
+    }
+  }
+
+  expect steps.sorted_by(step => (step.tick, step.core, step.unit)) == expected.steps
+  expect actual.finish() == (expected.steps.last()?.tick else 0)
+  requests =
+    actual.requests.map(request => (request.asked, Int(request.thief), Int(request.victim)))
+  expect requests.sorted() == expected.requests
+}
+
+test "each unit is done when and where the model does it" (sample: Sample, strategy: Strategy) {
+  expect_same_as_model(sample.workload(), strategy)
+}
+
+test "busy workloads agree with the model too, and have both ends of a handshake" {
+  var moved = 0, too_late = 0
+  for seed in 0..600 {
+    load = samples.busy(seed)
+    expect_same_as_model(load, :takeovers)
+    outcome = predict(load, :takeovers)
+    moved += outcome.takeovers()
+    too_late += outcome.requests.size - outcome.takeovers()
+  }
+
+  expect moved > 300 and too_late > 20
 }

@@ -1,0 +1,117 @@
+// A plain model of the runtime, which goes a tick and a unit at a time and shares no code with it.
+import ./workload { Workload }
+
+// A core did a unit of a task in the tick that ends at `tick`.
+pub data Step { tick: Int, core: Int, task: Int, unit: Int }
+
+type Worker {
+  task: Int? = none,
+  ready_at: Int = 0,
+  expected_end: Int = 0,
+  waits_for: Int? = none,
+  queue: List<Int> = [],
+}
+
+pub type Model {
+  load: Workload,
+  takes_over: Bool,
+  workers: List<Worker>,
+  done: List<Int>,
+  tick: Int = 0,
+  pub steps: List<Step> = [],
+  pub requests: List<(Int, Int, Int)> = [],  // when, the thief and the victim
+}
+
+pub fn run(load: Workload, takes_over: Bool) -> Model {
+  cores = load.chip.cores.size
+  var model = Model {
+    load,
+    takes_over,
+    workers: List.filled(cores, Worker {}),
+    done: List.filled(load.tasks.size, 0),
+  }
+
+  var dealt = 0
+  for id, task in load.tasks {
+    if task.after.size > 0 { continue }
+    model.workers[dealt % cores].queue.push(id)
+    dealt += 1
+  }
+
+  while model.steps.size < load.tasks.sum(task => task.units) {
+    for core in 0..cores { model.look(core) }
+    model.tick += 1
+    for core in 0..cores { model.work(core) }
+  }
+
+  model
+}
+
+fn Model.speed(self, core: Int) -> Int { @load.chip.cores[core].speed }
+
+fn Model.move_cost(self, id: Int) -> Int { @load.chip.transfer_cost + @load.tasks[id].state_cost }
+
+fn Model.thief_of(self, core: Int) -> Int? { @workers.find_where(other => other.waits_for == core) }
+
+fn Model.begin(edit self, core: Int, id: Int, cost: Int) {
+  expected = (@load.tasks[id].estimate - @done[id]).ceil_div(@speed(core))
+  @workers[core].task = id
+  @workers[core].ready_at = @tick + cost
+  @workers[core].expected_end = @tick + cost + expected
+}
+
+fn Model.work(edit self, core: Int) {
+  id = @workers[core].task else return
+  if @tick <= @workers[core].ready_at { return }
+  for _ in 0..@speed(core) {
+    @steps.push(Step { tick: @tick, core, task: id, unit: @done[id] })
+    @done[id] += 1
+    if @done[id] == @load.tasks[id].units { return @finish(core, id) }
+    if @done[id] % @load.tasks[id].checkpoint == 0 and @thief_of(core) is some(thief) {
+      @workers[core].task = none
+      @workers[thief].waits_for = none
+      return @begin(thief, id, @move_cost(id))
+    }
+  }
+}
+
+fn Model.finish(edit self, core: Int, id: Int) {
+  @workers[core].task = none
+  if @thief_of(core) is some(thief) { @workers[thief].waits_for = none }
+  var released = List<Int>()
+  for later, task in @load.tasks {
+    if task.after.has(id) and task.after.all(other => @done[other] == @load.tasks[other].units) {
+      released.push(later)
+    }
+  }
+
+  @workers[core].queue = released + @workers[core].queue
+  if @workers[core].queue.size > 0 { @begin(core, @workers[core].queue.remove(0), 0) }
+}
+
+fn Model.look(edit self, core: Int) {
+  if @workers[core].task is not none or @workers[core].waits_for is not none { return }
+  if @workers[core].queue.size > 0 { return @begin(core, @workers[core].queue.remove(0), 0) }
+  var longest = 0
+  for other, worker in @workers {
+    if worker.queue.size > @workers[longest].queue.size { longest = other }
+  }
+
+  if @workers[longest].queue.pop() is some(id) { return @begin(core, id, @load.chip.steal_cost) }
+  if not @takes_over { return }
+
+  var victim: Int? = none
+  for other, worker in @workers {
+    id = worker.task else continue
+    if @speed(other) >= @speed(core) or @thief_of(other) is not none { continue }
+    task = @load.tasks[id]
+    left = task.estimate - (@done[id] / task.checkpoint + 1) * task.checkpoint
+    saving = (left * @speed(core) - left * @speed(other)) / (@speed(core) * @speed(other))
+    if saving <= @move_cost(id) { continue }
+    if victim is some(best) and @workers[best].expected_end >= worker.expected_end { continue }
+    victim = other
+  }
+
+  @workers[core].waits_for = victim
+  if victim is some(asked) { @requests.push((@tick, core, asked)) }
+}

@@ -1,0 +1,67 @@
+// Generated workloads for the tests. Their numbers are small, so that ties are common.
+import random
+import ./workload { Chip, Core, Task, TaskId, Workload }
+
+type Small = Int where 1 <= it <= 6
+type Cheap = Int where 0 <= it <= 4
+type Length = Int where 1 <= it <= 60
+
+data SampleTask {
+  units: Length,
+  estimate: Length?,
+  checkpoint: Small,
+  state_cost: Cheap,
+  after: Small?,
+}
+
+pub data Sample {
+  speeds: List<Small>,
+  steal_cost: Cheap,
+  transfer_cost: Cheap,
+  tasks: List<SampleTask>,
+} where 1 <= speeds.size <= 5, tasks.size <= 12
+
+pub fn Sample.workload(self) -> Workload {
+  cores = @speeds.sorted_by(speed => -speed).map(speed => Core { name: "core", speed })
+  var tasks = List<Task>()
+  for id, task in @tasks {
+    var after = List<TaskId>()
+    if task.after is some(back) and back <= id { after.push(id - back) }
+    tasks.push(Task {
+      name: "t{id}",
+      units: task.units,
+      estimate: task.estimate else task.units,
+      checkpoint: task.checkpoint,
+      state_cost: task.state_cost,
+      after,
+    })
+  }
+
+  chip = Chip { cores, steal_cost: @steal_cost, transfer_cost: @transfer_cost }
+  Workload { chip, tasks: Frozen.of(tasks) }
+}
+
+// Returns a workload that's busier than most generated samples, with joins and long queues.
+pub fn busy(seed: Int, max_tasks: Int = 40) -> Workload {
+  var rng = random.new(seed), tasks = List<Task>()
+  speeds = List.filled_by(2 + rng.below(5), _ => 1 + rng.below(6))
+  shortest = 1 + rng.below(40)
+  for id in 0..1 + rng.below(max_tasks) {
+    units = shortest + rng.below(60)
+    tasks.push(Task {
+      name: "t{id}",
+      units,
+      estimate: if rng.below(3) == 0 { 1 + rng.below(200) } else { units },
+      checkpoint: 1 + rng.below(12),
+      state_cost: rng.below(3),
+      after: List<TaskId>.filled_by(
+        if id == 0 { 0 } else { max(rng.below(5) - 2, 0) },
+        _ => rng.below(id),
+      ),
+    })
+  }
+
+  cores = speeds.sorted_by(speed => -speed).map(speed => Core { name: "core", speed })
+  chip = Chip { cores, steal_cost: rng.below(3), transfer_cost: rng.below(8) }
+  Workload { chip, tasks: Frozen.of(tasks) }
+}
