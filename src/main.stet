@@ -3,15 +3,19 @@ import cli
 import io
 import system
 import ./parse
+import ./report
+import ./threads
+import ./work
 import ./workload { Workload }
 
 // Shows when it pays for a fast core to take over a slow core's running task.
 type Command =
-  | check(file: cli.FileOrDash)  // check a workload without running it
+  | compare(file: cli.FileOrDash)  // run a workload on threads, without takeovers and with them
+  | check(file: cli.FileOrDash)    // check a workload without running it
 
 Command is cli.Cli
 
-fn load(file: cli.FileOrDash) -> Workload {
+fn read_workload(file: cli.FileOrDash) -> Workload {
   bytes = io.reader_or_stdin(file.path()).read_all()
   text = bytes.utf8() else fail parse.Invalid { line: none, message: "the workload isn't UTF-8" }
   parse.parse(text)
@@ -19,11 +23,16 @@ fn load(file: cli.FileOrDash) -> Workload {
 
 fn run(command: Command) -> Text {
   match command {
-    :check(file) => {
-      loaded = load(file)
-      "{loaded.chip.cores.size.with_noun("core", "cores")}, {loaded.tasks.size.with_noun("task", "tasks")}\n"
-    }
+    :compare(file) => compare(read_workload(file))
+    :check(file) => report.size_line(read_workload(file))
   }
+}
+
+fn compare(load: Workload) -> Text {
+  expected = work.final_states(load.tasks)
+  stealing = threads.run(load, :stealing, expected)
+  takeovers = threads.run(load, :takeovers, expected)
+  report.comparison(load.chip, stealing, takeovers)
 }
 
 fn report_error(exit_code: u8, message: Str) -> u8 {
@@ -36,6 +45,7 @@ fn main() -> u8 {
     return match e {
       parse.Invalid { line: some(line), message } => report_error(1, "line {line}: {message}")
       parse.Invalid { line: none, message } => report_error(1, message)
+      threads.Interrupted(_) => report_error(4, "the run was interrupted")
       io.Error(reason) => report_error(2, "{reason}")
     }
   }

@@ -31,3 +31,18 @@ test "each kind of mistake has its message and exit code" with scenarios {
     expect run_command("juggle").exit_code == 2
   })
 }
+
+test "compare runs both strategies" with scenarios {
+  with_tool(() => {
+    expect run_command("compare pair") == CommandResult {
+      stdout: """
+                        finish  slow tail  steals  requests  takeovers
+        stealing only      430        405       0         0          0
+        with takeovers     140          0       0         1          1
+
+        With takeovers it finishes 290 ticks sooner (-67.4%).
+
+        """,
+    }
+  })
+}
