@@ -18,11 +18,13 @@ pub type Scheduler {
   queues: Queues,
   stints: List<Stint>,  // for each core that has a task, its stint up to the end of its slice
   asked: List<Int>,     // for each core that's waiting for an answer, when it asked
+  shortest_task: Int,   // the fewest ticks that any task takes on any core
   now: Int = 0,
 }
 
 pub fn Scheduler.new(load: Workload, strategy: Strategy) -> Scheduler {
   core_count = load.chip.cores.size
+  fewest_units = load.tasks.map(task => Int(task.units)).min() else 0
   unused = Stint { core: 0, task: 0, from: 0, to: 0, claimed: 0, began: 0, ended: 0 }
   Scheduler {
     board: Board.new(load),
@@ -30,6 +32,7 @@ pub fn Scheduler.new(load: Workload, strategy: Strategy) -> Scheduler {
     queues: Queues.new(core_count, load.tasks),
     stints: List.filled(core_count, unused),
     asked: List.filled(core_count, 0),
+    shortest_task: fewest_units.ceil_div(load.chip.cores[0].speed),
   }
 }
 
@@ -232,5 +235,12 @@ fn Scheduler.earliest_request(self, victim: CoreId, task: TaskId) -> Int? {
     earliest = min(free_at, earliest else free_at)
   }
 
-  earliest
+  max(try earliest, @queues_last_until())
+}
+
+// Returns a time before which the queues can't run dry, even if every core starts a task now and
+// then another as often as the shortest task allows.
+fn Scheduler.queues_last_until(self) -> Int {
+  rounds = max(@queues.size - 1, 0) / @board.seats.size
+  @now + rounds * @shortest_task
 }

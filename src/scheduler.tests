@@ -128,3 +128,11 @@ test "busy workloads agree with the model too, and have both ends of a handshake
 
   expect moved > 300 and too_late > 20
 }
+
+test "a slow core doesn't stop at checkpoints while plenty of work is queued" {
+  var text = "core big speed=10\ncore little speed=1\n"
+  for id in 0..200 { text.add("task t{id} units=100 checkpoint=1\n") }
+  var scheduler = Scheduler.new(parsed(text), :takeovers)
+  expect scheduler.step(0) == Slice { task: 0, from: 0, to: 100 }
+  expect scheduler.step(1) == Slice { task: 1, from: 0, to: 100 }
+}
