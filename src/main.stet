@@ -10,10 +10,17 @@ import ./workload { Workload }
 
 // Shows when it pays for a fast core to take over a slow core's running task.
 type Command =
-  | compare(file: cli.FileOrDash)  // run a workload on threads, without takeovers and with them
-  | check(file: cli.FileOrDash)    // check a workload without running it
+  // run a workload on threads, without takeovers and with them
+  | compare(file: cli.FileOrDash, Details)
+  | check(file: cli.FileOrDash)  // check a workload without running it
+
+data Details {
+  timeline: Bool,  // draw what each core did
+  log: Bool,       // list each takeover request and its answer
+}
 
 Command is cli.Cli
+Details is cli.Cli
 
 fn read_workload(file: cli.FileOrDash) -> Workload {
   bytes = io.reader_or_stdin(file.path()).read_all()
@@ -23,16 +30,20 @@ fn read_workload(file: cli.FileOrDash) -> Workload {
 
 fn run(command: Command) -> Text {
   match command {
-    :compare(file) => compare(read_workload(file))
+    :compare(file, details) => compare(read_workload(file), details)
     :check(file) => report.size_line(read_workload(file))
   }
 }
 
-fn compare(load: Workload) -> Text {
+fn compare(load: Workload, details: Details) -> Text {
   expected = work.final_states(load.tasks)
   stealing = threads.run(load, :stealing, expected)
   takeovers = threads.run(load, :takeovers, expected)
-  report.comparison(load.chip, stealing, takeovers)
+  var sections = List<Text>()
+  if details.timeline { sections.push(report.timelines(load, stealing, takeovers)) }
+  if details.log { sections.push(report.handshakes(load, takeovers)) }
+  sections.push(report.comparison(load.chip, stealing, takeovers))
+  sections.join("\n")
 }
 
 fn report_error(exit_code: u8, message: Str) -> u8 {

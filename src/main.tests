@@ -46,3 +46,25 @@ test "compare runs both strategies" with scenarios {
     }
   })
 }
+
+const frame: [u8] = embed "../examples/frame.txt"
+
+test "the log lists both ways that a handshake can end" with scenarios {
+  with_tool(() => {
+    scenarios.write_file("frame", frame)
+    lines = run_command("compare frame --log").stdout.lines().map(line => "{line}")
+    expect lines[..3] == [
+      "asked  thief  victim   task   saving  cost  answered  answer",
+      "2,000  big0   little0  audio   7,500   200     2,320  already finished",
+      "2,320  big0   little1  crowd   5,250   200     2,520  moved after 2,000 units",
+    ]
+  })
+}
+
+test "a workload with no tasks has an empty timeline and log" with scenarios {
+  with_tool(() => {
+    output = run_command("compare - --timeline --log", input: "core a speed=1").stdout
+    expect output.starts_with("Stealing only\na\n\nWith takeovers\na\n")
+    expect output.contains("No takeover was requested.")
+  })
+}

@@ -1,11 +1,11 @@
 // Puts the records of runs into words and tables.
 import unicode
 import ./record { Record }
+import ./timeline
 import ./workload { Chip, Workload }
 
 pub fn size_line(load: Workload) -> Text {
-  core_count = load.chip.cores.size.with_noun("core", "cores")
-  "{core_count}, {load.tasks.size.with_noun("task", "tasks")}\n"
+  "{counted(load.chip.cores.size, "core")}, {counted(load.tasks.size, "task")}\n"
 }
 
 pub fn comparison(chip: Chip, stealing: Record, takeovers: Record) -> Text {
@@ -18,6 +18,43 @@ pub fn comparison(chip: Chip, stealing: Record, takeovers: Record) -> Text {
   "{table}\n{verdict(stealing.finish(), takeovers.finish())}\n"
 }
 
+pub fn timelines(load: Workload, stealing: Record, takeovers: Record) -> Text {
+  span = max(stealing.finish(), takeovers.finish())
+  above = timeline.draw(load, stealing, span)
+  below = timeline.draw(load, takeovers, span)
+  "Stealing only\n{above}\nWith takeovers\n{below}\n{timeline.legend}"
+}
+
+// Lists the handshakes in the order in which they were asked for.
+pub fn handshakes(load: Workload, run: Record) -> Text {
+  if run.requests.is_empty() { return "No takeover was requested.\n" }
+  var rows: List<List<Text>> = [
+    ["asked", "thief", "victim", "task", "saving", "cost", "answered", "answer"],
+  ]
+  for request in run.requests.sorted_by(request => (request.asked, request.thief)) {
+    rows.push([
+      request.asked.with_commas(),
+      load.chip.cores[request.thief].name,
+      load.chip.cores[request.victim].name,
+      load.tasks[request.task].name,
+      request.saving.with_commas(),
+      request.cost.with_commas(),
+      request.answered.with_commas(),
+      if request.moved_at is some(unit) {
+        "moved after {counted(unit, "unit")}"
+      } else {
+        "already finished"
+      },
+    ])
+  }
+
+  unicode.format_table(rows, [:right, :left, :left, :left, :right, :right, :right])
+}
+
+fn counted(count: Int, noun: Str) -> Text {
+  "{count.with_commas()} {noun}{if count == 1 { "" } else { "s" }}"
+}
+
 fn summary_row(title: Str, chip: Chip, run: Record) -> List<Text> {
   numbers = [run.finish(), run.slow_tail(chip), run.steals, run.requests.size, run.takeovers()]
   var row: List<Text> = [title]
@@ -27,8 +64,7 @@ fn summary_row(title: Str, chip: Chip, run: Record) -> List<Text> {
 
 fn verdict(before: Int, after: Int) -> Text {
   if after == before { return "Takeovers don't change the finishing time." }
-  gap = (after - before).abs()
-  ticks = if gap == 1 { "1 tick" } else { "{gap.with_commas()} ticks" }
+  ticks = counted((after - before).abs(), "tick")
   direction = if after < before { "sooner" } else { "later" }
   "With takeovers it finishes {ticks} {direction} ({change(before, after)})."
 }
@@ -36,10 +72,12 @@ fn verdict(before: Int, after: Int) -> Text {
 fn change(before: Int, after: Int) -> Text {
   if after == before { return "0%" }
   percent = 100.0 * F64((after - before).abs()) / F64(before)
+  if percent < 0.1 { return "under 0.1%" }
   "{if after < before { "-" } else { "+" }}{percent.to_fixed(1)}%"
 }
 
 test verdict {
+  5000, 4999 => "With takeovers it finishes 1 tick sooner (under 0.1%)."
   0, 0       => "Takeovers don't change the finishing time."
   4000, 1000 => "With takeovers it finishes 3,000 ticks sooner (-75.0%)."
   8, 9       => "With takeovers it finishes 1 tick later (+12.5%)."
