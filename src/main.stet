@@ -4,15 +4,18 @@ import io
 import system
 import ./parse
 import ./report
+import ./scheduler
+import ./sweep
 import ./threads
 import ./work
-import ./workload { Workload }
+import ./workload { Cost, Workload }
 
 // Shows when it pays for a fast core to take over a slow core's running task.
 type Command =
   // run a workload on threads, without takeovers and with them
   | compare(file: cli.FileOrDash, Details)
-  | check(file: cli.FileOrDash)  // check a workload without running it
+  | sweep(file: cli.FileOrDash, costs: List<Cost>)  // tabulate finishing times by transfer cost
+  | check(file: cli.FileOrDash)                     // check a workload without running it
 
 data Details {
   timeline: Bool,  // draw what each core did
@@ -31,6 +34,7 @@ fn read_workload(file: cli.FileOrDash) -> Workload {
 fn run(command: Command) -> Text {
   match command {
     :compare(file, details) => compare(read_workload(file), details)
+    :sweep(file, costs) => sweep_costs(read_workload(file), costs)
     :check(file) => report.size_line(read_workload(file))
   }
 }
@@ -44,6 +48,16 @@ fn compare(load: Workload, details: Details) -> Text {
   if details.log { sections.push(report.handshakes(load, takeovers)) }
   sections.push(report.comparison(load.chip, stealing, takeovers))
   sections.join("\n")
+}
+
+fn sweep_costs(load: Workload, costs: [Cost]) -> Text {
+  points = if costs.is_empty() {
+    sweep.until_nobody_asks(load)
+  } else {
+    sweep.at_costs(load, costs)
+  }
+
+  report.sweep_table(scheduler.predict(load, :stealing).finish(), points)
 }
 
 fn report_error(exit_code: u8, message: Str) -> u8 {

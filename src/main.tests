@@ -68,3 +68,19 @@ test "a workload with no tasks has an empty timeline and log" with scenarios {
     expect output.contains("No takeover was requested.")
   })
 }
+
+test "sweep tries the costs that it's given, or else its own" with scenarios {
+  with_tool(() => {
+    expect run_command("sweep pair 0 299 300").stdout == """
+      transfer cost  finish  change  requests  takeovers
+                  0     130  -69.8%         1          1
+                299     429   -0.2%         1          1
+                300     430      0%         0          0
+
+      Stealing alone takes 430 ticks.
+
+      """
+    expect run_command("sweep pair") == run_command("sweep pair 0 1 2 5 10 20 50 100 200 500")
+    expect run_command("sweep pair -1").exit_code == 2
+  })
+}

@@ -1,6 +1,7 @@
 // Puts the records of runs into words and tables.
 import unicode
 import ./record { Record }
+import ./sweep { Point }
 import ./timeline
 import ./workload { Chip, Workload }
 
@@ -51,6 +52,22 @@ pub fn handshakes(load: Workload, run: Record) -> Text {
   unicode.format_table(rows, [:right, :left, :left, :left, :right, :right, :right])
 }
 
+pub fn sweep_table(stealing_finish: Int, points: [Point]) -> Text {
+  var rows: List<List<Text>> = [["transfer cost", "finish", "change", "requests", "takeovers"]]
+  for point in points {
+    rows.push([
+      point.cost.with_commas(),
+      point.finish.with_commas(),
+      change(stealing_finish, point.finish),
+      point.requests.with_commas(),
+      point.takeovers.with_commas(),
+    ])
+  }
+
+  table = unicode.format_table(rows, [:right, :right, :right, :right, :right])
+  "{table}\nStealing alone takes {counted(stealing_finish, "tick")}.\n"
+}
+
 fn counted(count: Int, noun: Str) -> Text {
   "{count.with_commas()} {noun}{if count == 1 { "" } else { "s" }}"
 }
@@ -72,12 +89,15 @@ fn verdict(before: Int, after: Int) -> Text {
 fn change(before: Int, after: Int) -> Text {
   if after == before { return "0%" }
   percent = 100.0 * F64((after - before).abs()) / F64(before)
-  if percent < 0.1 { return "under 0.1%" }
-  "{if after < before { "-" } else { "+" }}{percent.to_fixed(1)}%"
+
+  // A small change gets enough places that it doesn't read as none.
+  var places = 1
+  while percent * F64(10).powi(places) < 1.0 { places += 1 }
+  "{if after < before { "-" } else { "+" }}{percent.to_fixed(places)}%"
 }
 
 test verdict {
-  5000, 4999 => "With takeovers it finishes 1 tick sooner (under 0.1%)."
+  5000, 4999 => "With takeovers it finishes 1 tick sooner (-0.02%)."
   0, 0       => "Takeovers don't change the finishing time."
   4000, 1000 => "With takeovers it finishes 3,000 ticks sooner (-75.0%)."
   8, 9       => "With takeovers it finishes 1 tick later (+12.5%)."
