@@ -15,15 +15,23 @@ type Command =
   // run a workload on threads, without takeovers and with them
   | compare(file: cli.FileOrDash, Details)
   | sweep(file: cli.FileOrDash, costs: List<Cost>)  // tabulate finishing times by transfer cost
-  | check(file: cli.FileOrDash)                     // check a workload without running it
+  | race(file: cli.FileOrDash, Race)  // let the threads race, to try the handshake in many orders
+  | check(file: cli.FileOrDash)  // check a workload without running it
 
 data Details {
   timeline: Bool,  // draw what each core did
   log: Bool,       // list each takeover request and its answer
 }
 
+data Race {
+  rounds: Rounds = 100,  // how many times to run the workload
+}
+
+type Rounds = Int where it >= 1
+
 Command is cli.Cli
 Details is cli.Cli
+Race is cli.Cli
 
 fn read_workload(file: cli.FileOrDash) -> Workload {
   bytes = io.reader_or_stdin(file.path()).read_all()
@@ -35,14 +43,15 @@ fn run(command: Command) -> Text {
   match command {
     :compare(file, details) => compare(read_workload(file), details)
     :sweep(file, costs) => sweep_costs(read_workload(file), costs)
+    :race(file, options) => race(read_workload(file), options.rounds)
     :check(file) => report.size_line(read_workload(file))
   }
 }
 
 fn compare(load: Workload, details: Details) -> Text {
   expected = work.final_states(load.tasks)
-  stealing = threads.run(load, :stealing, expected)
-  takeovers = threads.run(load, :takeovers, expected)
+  stealing = threads.run(load, :stealing, :in_order, expected)
+  takeovers = threads.run(load, :takeovers, :in_order, expected)
   var sections = List<Text>()
   if details.timeline { sections.push(report.timelines(load, stealing, takeovers)) }
   if details.log { sections.push(report.handshakes(load, takeovers)) }
@@ -58,6 +67,18 @@ fn sweep_costs(load: Workload, costs: [Cost]) -> Text {
   }
 
   report.sweep_table(scheduler.predict(load, :stealing).finish(), points)
+}
+
+fn race(load: Workload, rounds: Rounds) -> Text {
+  expected = work.final_states(load.tasks)
+  var requests = 0, takeovers = 0
+  for _ in 0..rounds {
+    round = threads.run(load, :takeovers, :racing, expected)
+    requests += round.requests.size
+    takeovers += round.takeovers()
+  }
+
+  report.race_totals(rounds, requests, takeovers)
 }
 
 fn report_error(exit_code: u8, message: Str) -> u8 {

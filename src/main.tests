@@ -84,3 +84,11 @@ test "sweep tries the costs that it's given, or else its own" with scenarios {
     expect run_command("sweep pair -1").exit_code == 2
   })
 }
+
+test "race reports its rounds" with scenarios {
+  with_tool(() => {
+    result = run_command("race pair --rounds 3")
+    expect result.exit_code == 0 and result.stdout.contains(" in 3 rounds: ")
+    expect run_command("race pair --rounds 0").exit_code == 2
+  })
+}

@@ -68,6 +68,13 @@ pub fn sweep_table(stealing_finish: Int, points: [Point]) -> Text {
   "{table}\nStealing alone takes {counted(stealing_finish, "tick")}.\n"
 }
 
+pub fn race_totals(rounds: Int, requests: Int, takeovers: Int) -> Text {
+  moved = "{takeovers.with_commas()} moved a task"
+  too_late = "{(requests - takeovers).with_commas()} found it already finished"
+  "{counted(requests, "request")} in {counted(rounds, "round")}: {moved}, and {too_late}.\n"
+    + "Every unit was done exactly once, and no worker got stuck.\n"
+}
+
 fn counted(count: Int, noun: Str) -> Text {
   "{count.with_commas()} {noun}{if count == 1 { "" } else { "s" }}"
 }

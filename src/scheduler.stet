@@ -4,9 +4,13 @@ import ./board { Board, Slice }
 import ./policy { Offer }
 import ./queues { Queues }
 import ./record { Record, Request, Stint }
-import ./workload { CoreId, TaskId, Workload }
+import ./workload { CoreId, Task, TaskId, Workload }
 
 pub type Strategy = stealing | takeovers  // With `takeovers`, workers still steal first.
+
+// Whether workers take their steps in simulated order, or each as soon as it can. A racing run
+// keeps every rule of the handshake, but its times mean nothing.
+pub type Pace = in_order | racing
 
 // What an idle core can do.
 type Move = take_queued | ask(victim: CoreId)
@@ -15,6 +19,7 @@ pub type Scheduler {
   pub readonly board: Board,
   pub readonly record: Record = Record {},
   strategy: Strategy,
+  pace: Pace,
   queues: Queues,
   stints: List<Stint>,  // for each core that has a task, its stint up to the end of its slice
   asked: List<Int>,     // for each core that's waiting for an answer, when it asked
@@ -22,13 +27,14 @@ pub type Scheduler {
   now: Int = 0,
 }
 
-pub fn Scheduler.new(load: Workload, strategy: Strategy) -> Scheduler {
+pub fn Scheduler.new(load: Workload, strategy: Strategy, pace: Pace = :in_order) -> Scheduler {
   core_count = load.chip.cores.size
   fewest_units = load.tasks.map(task => Int(task.units)).min() else 0
   unused = Stint { core: 0, task: 0, from: 0, to: 0, claimed: 0, began: 0, ended: 0 }
   Scheduler {
     board: Board.new(load),
     strategy,
+    pace,
     queues: Queues.new(core_count, load.tasks),
     stints: List.filled(core_count, unused),
     asked: List.filled(core_count, 0),
@@ -43,8 +49,9 @@ pub fn predict(load: Workload, strategy: Strategy) -> Record {
   scheduler.record
 }
 
-// Returns the core whose step comes next in simulated time, or none if the run is over. Within a
-// tick, slices end before idle cores look for work, and faster cores go first.
+// Returns the core whose step comes next, or none if the run is over. Within a tick, slices end
+// before idle cores look for work, and faster cores go first. In a race, running cores don't wait
+// to be named, so the others come first.
 pub fn Scheduler.next_core(self) -> CoreId? {
   // The run isn't over while any core has a task or is waiting for an answer, or work is queued.
   claim if result is none {
@@ -52,7 +59,7 @@ pub fn Scheduler.next_core(self) -> CoreId? {
   }
 
   earliest = @earliest_running()
-  if earliest is some(core) and @stints[core].ended <= @now { return core }
+  if @pace is :in_order and earliest is some(core) and @stints[core].ended <= @now { return core }
   if @board.seats.find_where(seat => seat is :holding(_)) is some(core) { return core }
 
   // If the fastest idle core has nothing to do, then no slower one has.
@@ -63,6 +70,15 @@ pub fn Scheduler.next_core(self) -> CoreId? {
 
   prove if earliest is none { @board.seats[0] is :idle }
   earliest
+}
+
+// Returns whether a core may take a step although `next_core` names another.
+pub fn Scheduler.may_jump_the_line(self, core: CoreId) -> Bool {
+  @pace is :racing and match @board.seats[core] {
+    :running(_) | :holding(_) => true
+    :idle => @choose_move(core) is not none
+    :asking(_) => false
+  }
 }
 
 fn Scheduler.earliest_running(self) -> CoreId? {
@@ -101,7 +117,7 @@ pub fn Scheduler.step(edit self, core: CoreId) -> Slice? {
 }
 
 fn Scheduler.end_slice(edit self, core: CoreId, task: TaskId) {
-  @now = @stints[core].ended
+  @now = max(@now, @stints[core].ended)  // A racing core may report late.
   request = @open_request(core)
   match @board.stop(core) {
     :carried_on => {}
@@ -209,13 +225,17 @@ fn Scheduler.time_at(self, core: CoreId, unit: Int) -> Int {
 fn Scheduler.slice_end(self, core: CoreId, id: TaskId) -> Int {
   task = @board.workload.tasks[id]
   quiet_until = @earliest_request(core, id) else return task.units
+  stint = @stints[core]
+  if @pace is :racing { return next_stop(task, stint.to) }
   if quiet_until >= @time_at(core, task.units) { return task.units }
 
-  stint = @stints[core]
   speed = @board.workload.chip.cores[core].speed
   passed = stint.from + max(quiet_until - stint.began, 0) * speed
-  min((max(passed, stint.to) + 1).round_up(task.checkpoint), task.units)
+  next_stop(task, max(passed, stint.to))
 }
+
+// Returns the first checkpoint after `done` units, or the task's end.
+fn next_stop(task: Task, done: Int) -> Int { min((done + 1).round_up(task.checkpoint), task.units) }
 
 // Returns a time before which nobody can ask for this core's task, or none if nobody ever will.
 fn Scheduler.earliest_request(self, victim: CoreId, task: TaskId) -> Int? {

@@ -1,3 +1,4 @@
+import random
 import ./model { Step }
 import ./parse
 import ./samples { Sample }
@@ -135,4 +136,23 @@ test "a slow core doesn't stop at checkpoints while plenty of work is queued" {
   var scheduler = Scheduler.new(parsed(text), :takeovers)
   expect scheduler.step(0) == Slice { task: 0, from: 0, to: 100 }
   expect scheduler.step(1) == Slice { task: 1, from: 0, to: 100 }
+}
+
+test "a racing run ends, whichever core goes next" {
+  var moved = 0, too_late = 0
+  for seed in 0..600 {
+    load = samples.busy(seed)
+    var scheduler = Scheduler.new(load, :takeovers, :racing), rng = random.new(seed)
+    while scheduler.next_core() is some(named) {
+      expect scheduler.may_jump_the_line(named)
+      core = rng.below(load.chip.cores.size)
+      if scheduler.may_jump_the_line(core) { _ = scheduler.step(core) }
+    }
+
+    expect scheduler.board.places.all(place => place is :finished)
+    moved += scheduler.record.takeovers()
+    too_late += scheduler.record.requests.size - scheduler.record.takeovers()
+  }
+
+  expect moved > 100 and too_late > 10
 }

@@ -4,16 +4,16 @@ import cores
 import tasks { Notify }
 import ./board { Slice }
 import ./record { Record }
-import ./scheduler { Scheduler, Strategy }
+import ./scheduler { Pace, Scheduler, Strategy }
 import ./work { State }
 import ./workload { CoreId, Workload }
 
 pub data Interrupted {}
 
 // Panics unless every task ends with its state in `expected`.
-pub fn run(load: Workload, strategy: Strategy, expected: [State]) -> Record {
+pub fn run(load: Workload, strategy: Strategy, pace: Pace, expected: [State]) -> Record {
   bells = load.chip.cores.map(_ => Notify.new())
-  with Runtime = Shared.new(Scheduler.new(load, strategy), bells) {
+  with Runtime = Shared.new(Scheduler.new(load, strategy, pace), bells) {
     cores.each(bells.size, core => run_worker(core, bells[core]))
     if Runtime.saved_states() != expected { panic("some unit wasn't done exactly once") }
     Runtime.record()
@@ -52,7 +52,7 @@ fn Shared.new(take scheduler: Scheduler, take bells: List<Notify>) -> Shared {
 // Takes the core's steps that are due. `state` is where its last slice left its task. Returns none
 // if the core has to wait for its bell.
 fn Shared.next_order(edit self, core: CoreId, state: State) -> Order? {
-  while @turn == core {
+  while @turn == core or @scheduler.may_jump_the_line(core) {
     if @scheduler.board.seats[core] is :running(task) { @states[task] = state }
     granted = @scheduler.step(core)
     @pass_turn(core)
