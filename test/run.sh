@@ -1,5 +1,54 @@
 #!/bin/sh
-# Tries the built program, $PROGRAM, on small workloads.
+# Tries the built program, $PROGRAM, on real threads.
 set -eu
 
-echo 'core big speed=4 count=2' | "$PROGRAM" check - | grep -qx '2 cores, 0 tasks'
+fail() { echo "$*"; exit 1; }
+
+# Prints a workload of $1 fast cores, $2 slow ones and $3 tasks of about $4 units. Every third task
+# is overestimated, and every fifth comes after an earlier one.
+workload() {
+  awk -v fast="$1" -v slow="$2" -v tasks="$3" -v units="$4" 'BEGIN {
+    print "core big speed=4 count=" fast
+    print "core little speed=1 count=" slow
+    print "cost steal=5 transfer=20"
+    for (i = 1; i <= tasks; i++) {
+      size = units + (i * 7919) % units
+      printf "task t%d units=%d checkpoint=%d", i, size, units / 4
+      if (i % 3 == 0) printf " estimate=%d", size * 4
+      if (i % 5 == 0) printf " after=t%d", i - 4
+      print ""
+    }
+  }'
+}
+
+# The threads have to arrive at the finishing time that sweep predicts without them.
+expect_as_predicted() {
+  "$PROGRAM" compare "$1" > compared
+  "$PROGRAM" sweep "$1" 20 > swept
+  ran=$(awk '/^with takeovers/ { print $3 }' compared)
+  predicted=$(awk '$1 == 20 { print $2 }' swept)
+  [ -n "$ran" ] && [ "$ran" = "$predicted" ] || fail "$1 took $ran ticks, and not $predicted"
+}
+
+workload 2 4 20 4000 > small
+expect_as_predicted small
+"$PROGRAM" compare small --log --timeline > first
+grep -q 'moved after' first || fail "no task moved"
+for _ in 1 2 3 4 5 6 7 8 9 10; do
+  "$PROGRAM" compare small --log --timeline | diff first -
+done
+
+"$PROGRAM" race small --rounds 500 > raced
+grep -q 'exactly once' raced
+
+workload 128 128 2000 1000 > widest
+expect_as_predicted widest
+"$PROGRAM" race widest --rounds 3 > raced
+grep -q 'exactly once' raced
+
+workload 2 2 6 50000000 > long
+expect_as_predicted long
+
+workload 4 4 1000000 1000 > many
+"$PROGRAM" sweep many 20 > swept
+grep -q 'Stealing alone takes' swept
