@@ -1,12 +1,12 @@
 // The takeover handshake, and who has which task. The board knows nothing of time, so its claims
 // hold in whatever order the workers call it.
 //
-//            start             grant
-//     idle --------> holding --------> running
-//     |  ^            ^   ^---------------| stop, at a checkpoint with no request
-//     |  '------------|-------------------' stop, at the end or to hand the task over
-//     | ask           |
-//     '--> asking ----' when the victim hands its task over, or back to idle if that finished
+//     start   idle -> holding
+//     grant   holding -> running
+//     ask     idle -> asking
+//     stop    running -> holding, if there's work left and nobody asked
+//             running -> idle, and the thief asking -> holding, if there's work left
+//             running -> idle, and any thief asking -> idle, if the task has finished
 import ./policy
 import ./workload { CoreId, Task, TaskId, Workload }
 

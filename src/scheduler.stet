@@ -103,6 +103,11 @@ fn Scheduler.earliest_running(self) -> CoreId? {
 
 // Ends the core's slice, or finds it work if it's idle. Returns what it should do now.
 pub fn Scheduler.step(edit self, core: CoreId) -> Slice? {
+  // Nobody asks for a takeover while work is queued, or in a run that only steals.
+  claim before Board.ask(_, _, _) {
+    old @strategy is :takeovers and every queue in old @queues.by_core { queue.size == 0 }
+  }
+
   match @board.seats[core] {
     :running(task) => @end_slice(core, task)
     :idle => @look_for_work(core)
@@ -153,11 +158,6 @@ fn Scheduler.open_request(self, victim: CoreId) -> Request? {
 }
 
 fn Scheduler.look_for_work(edit self, core: CoreId) {
-  // Nobody asks for a takeover while work is queued, or in a run that only steals.
-  claim before Board.ask(_, _, _) {
-    old @strategy is :takeovers and every queue in old @queues.by_core { queue.size == 0 }
-  }
-
   match @choose_move(core) else return {
     :take_queued => @start_queued(core)
     :ask(victim) => {
