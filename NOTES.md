@@ -15,3 +15,19 @@
 4. An idle worker steals queued work before it tries a takeover.
 5. No task starts before the tasks that it comes after have finished.
 6. The same workload always gives the same finishing times.
+
+## Other rules that a user would notice
+- Cores are ranked, and listed, fastest first. Equal ones keep the file's order.
+- Tasks that come after nothing are dealt to the cores in turn, fastest first, in the file's order.
+- A task that becomes ready goes to the front of the queue of the core that finished its last
+  predecessor. That core takes the first task of its own queue at once, even if a faster one is idle.
+- A steal takes the last task of the longest queue. Taking from one's own queue is free.
+- Of the takeovers that pay, a thief asks for the task that's expected to finish last.
+- Ties go to the higher-ranked core. Within a tick, checkpoints and finishes come before idle cores
+  look for work, so a request just misses a checkpoint in its own tick.
+- A victim has one request at a time. A thief waits for its answer, even if work is queued meanwhile.
+- Asking is free. The thief pays the transfer cost, during which the task makes no progress, and
+  the victim is free at once.
+- A task's time on a core is rounded up to a whole tick, once for its whole stay there.
+- A task that has outrun its estimate is never taken over.
+- A workload is refused if it has a cycle, or if at worst it could overflow a 64-bit clock.

@@ -1,3 +1,111 @@
 # takeover
 
-Shows when it pays for a fast core to take over a task that a slow one has started.
+A work-sharing runtime for a simulated chip with fast and slow cores. An idle worker steals queued
+work. If there's none, it asks a slower worker to hand over its running task at the next checkpoint
+("mugging"). Each core is a real thread, and the command shows whether takeovers shorten the run.
+
+## Running it
+
+Build it with `stet build`. FILE may be `-` for standard input.
+
+| Command | What it does |
+|-|-|
+| `compare FILE [--timeline] [--log]` | Runs the workload on threads, without takeovers and with them. The times are the same on every run. |
+| `sweep FILE [COST...]` | Tabulates finishing times by the chip's transfer cost. With no costs, it goes up until nobody asks. It skips the threads and the work, so it suits huge tasks. |
+| `race FILE [--rounds N]` | Lets the threads ignore simulated time, to try the handshake in whatever order they arrive. It reports counts, which vary, and no times. |
+| `check FILE` | Checks a workload without running it. |
+
+    $ tmp/main compare examples/frame.txt --timeline --log
+    Stealing only
+    big0     |=|sky=
+    big1       |water=====
+    little0    |audio=
+    little1    |crowd===========================|blend=========|encode===============
+
+    With takeovers
+    big0     |=|sky=??>|#####|===|=====
+    big1       |water=====
+    little0    |audio=
+    little1    |crowd=
+
+    |name== working   ? waiting for an answer   > fetching a task   ## taken over
+
+    asked  thief  victim   task   saving  cost  answered  answer
+    2,000  big0   little0  audio   7,500   200     2,320  already finished
+    2,320  big0   little1  crowd   5,250   200     2,520  moved after 2,000 units
+
+                    finish  slow tail  steals  requests  takeovers
+    stealing only   19,520     16,000       3         0          0
+    with takeovers   6,970          0       3         2          1
+
+    With takeovers it finishes 12,550 ticks sooner (-64.3%).
+
+The *slow tail* is how long slower cores kept working after the fastest ones had done their last work.
+
+    $ tmp/main sweep examples/frame.txt 0 1000 5000 6000
+    transfer cost  finish  change  requests  takeovers
+                0   6,770  -65.3%         2          1
+            1,000   7,770  -60.2%         2          1
+            5,000  11,770  -39.7%         2          1
+            6,000  19,520      0%         1          0
+
+    Stealing alone takes 19,520 ticks.
+
+It exits with 1 for a mistake in the workload, 2 for a bad argument or a file that can't be read,
+3 if output was lost and 4 if the run was interrupted.
+
+## Workloads
+
+Each line is one of these, and `#` begins a comment. Times are in ticks, and all numbers are whole.
+
+    core NAME speed=N [count=N]
+    cost [steal=N] [transfer=N]
+    task NAME units=N checkpoint=N [estimate=N] [state=N] [after=NAME,NAME]
+
+| Field | Meaning |
+|-|-|
+| `speed` | Units of work per tick, up to 10^9. For a ratio of 2.5, use 5 and 2. |
+| `count` | Makes several cores, named NAME0, NAME1 and so on. A chip has at most 256. |
+| `steal` | Ticks to take a queued task from another core. The default is 0. |
+| `transfer` | Ticks to move a running task. The default is 0. |
+| `units` | The task's work. This and the other amounts go up to 10^15. |
+| `checkpoint` | The task can be handed over after each multiple of this many units. |
+| `estimate` | How many units other workers believe it has. The default is the truth. |
+| `state` | Ticks that moving this task adds to `transfer`. The default is 0. |
+| `after` | The tasks that have to finish first. They may be anywhere in the file. |
+
+If `left` is the task's estimate less the units done by its next checkpoint, a takeover's estimated
+saving is `left / slow speed - left / fast speed`, rounded down. It's requested only if that's more
+than `transfer + state`. A takeover can still lengthen the whole run, as when the fast core is busy
+with it while a longer task becomes ready. [NOTES.md](NOTES.md) has the scheduler's smaller rules.
+
+On threads, a unit takes about a nanosecond of real work, and a task takes some 10 to 40
+microseconds in each run for waking its thread. So on four CPUs, `compare` takes a few seconds for
+100,000 short tasks and about a minute for a million. `sweep` takes 2 seconds for that million.
+
+## What's proved
+
+These hold in whatever order the workers take their steps (src/board.stet, src/scheduler.stet).
+
+- No unit is given out twice, and a task only counts as finished once all its units were given out.
+  A task that has started and not finished is on exactly one core.
+- Every request comes from a faster core, with an estimated saving above the transfer cost, and a
+  task only moves to the core that asked for it.
+- A core only waits for a running core that has its request. When that core stops, the thief gets
+  the task, or if it has finished, both become idle. The scheduler doesn't end a run while a core
+  has a task or is waiting, or while work is queued.
+- Nobody asks for a takeover while work is queued.
+- By the timing formula, a takeover that pays never makes a correctly estimated task finish later
+  than it would have on its slow core (src/policy.stet).
+
+## What's checked at run time or only tested
+
+- Every run on threads checks that each task ends with the checksum of an uninterrupted run, so that
+  the units which were given out were really done, once each and in order.
+- Every start checks that the task's predecessors have finished, and every stop is checked to be at
+  a checkpoint or the task's end.
+- The simulated times, the choice of victim, and that a takeover which pays is in fact requested,
+  are tested against a plain model that goes a unit at a time (src/model.tests).
+- That waiting threads are woken, so that every run ends, is tested in simulated orders and on real
+  threads. So is that `compare` always gives the same times.
+- Reading workloads and printing reports are only tested.
