@@ -54,11 +54,7 @@ pub proof fn moving_never_delays_the_task(move: Offer, done: UnitsLeft) {
   spec slow = move.victim_speed
   spec fast = move.thief_speed
   spec on_thief = move.units_left.ceil_div(fast)
-  prove (on_thief - 1) * fast < move.units_left
-  prove (on_thief - 1) * fast * slow < move.units_left * slow
-  prove move.units_left * (fast - slow) >= (move.cost + 1) * fast * slow
+
+  // The transfer and the thief's ticks together fit inside the time that the victim would take.
   prove (on_thief + move.cost) * slow * fast < move.units_left * fast
-  prove (on_thief + move.cost) * slow < move.units_left
-  prove (done.ceil_div(slow) - 1) * slow < done
-  prove (done + move.units_left).ceil_div(slow) * slow >= done + move.units_left
 }

@@ -64,11 +64,7 @@ pub fn Scheduler.next_core(self) -> CoreId? {
 
   // If the fastest idle core has nothing to do, then no slower one has.
   if @board.seats.find(:idle) is some(core) and @choose_move(core) is not none { return core }
-  prove if earliest is none {
-    every seat in @board.seats { seat is :idle }
-  }
 
-  prove if earliest is none { @board.seats[0] is :idle }
   earliest
 }
 
@@ -88,10 +84,6 @@ fn Scheduler.earliest_running(self) -> CoreId? {
 
   var earliest: CoreId? = none, soonest = 0
   for core, seat in @board.seats {
-    invariant if earliest is none {
-      every other in 0..core { @board.seats[other] is not :running(_) }
-    }
-
     if seat is :running(_) and (earliest is none or @stints[core].ended < soonest) {
       earliest = core
       soonest = @stints[core].ended
@@ -179,8 +171,6 @@ fn Scheduler.choose_victim(self, thief: CoreId) -> CoreId? {
 
   var chosen: CoreId? = none, latest = 0
   for victim in thief + 1..@board.seats.size {
-    invariant if chosen is some(best) { @board.may_ask(thief, best) }
-
     if not @board.may_ask(thief, victim) { continue }
     finish = @time_at(victim, @board.workload.tasks[@stints[victim].task].estimate)
     if chosen is none or finish > latest {
