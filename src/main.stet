@@ -49,6 +49,9 @@ fn run(command: Command) -> Text {
 }
 
 fn compare(load: Workload, details: Details) -> Text {
+  // Times are only reported for runs in simulated order.
+  claim before threads.run(_, _, pace, _) { pace is :in_order }
+
   expected = work.final_states(load.tasks)
   stealing = threads.run(load, :stealing, :in_order, expected)
   takeovers = threads.run(load, :takeovers, :in_order, expected)
@@ -70,6 +73,10 @@ fn sweep_costs(load: Workload, costs: [Cost]) -> Text {
 }
 
 fn race(load: Workload, rounds: Rounds) -> Text {
+  // Every round that's reported was run, and its threads really raced.
+  claim before threads.run(_, strategy, pace, _) { strategy is :takeovers and pace is :racing }
+  claim if succeeds { threads.run.calls.size == rounds }
+
   expected = work.final_states(load.tasks)
   var requests = 0, takeovers = 0
   for _ in 0..rounds {

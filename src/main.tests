@@ -92,3 +92,11 @@ test "race reports its rounds" with scenarios {
     expect run_command("race pair --rounds 0").exit_code == 2
   })
 }
+
+// In simulated order, the big core takes over the long task in every round.
+test "race lets the little core outrun its simulated speed" with scenarios {
+  with_tool(() => {
+    (requests, _) = run_command("race pair --rounds 20").stdout.cut(' ')
+    expect requests.to_int() is some(count) and count < 20
+  })
+}

@@ -1,3 +1,6 @@
+import sim
+import tasks
+import ./parse
 import ./samples { Sample }
 
 fn expect_as_predicted(load: Workload, strategy: Strategy) {
@@ -38,3 +41,43 @@ test "racing threads do each unit once, and all get to the end" (sample: Sample)
 }
 
 test "so they do on busy workloads" { expect_a_sound_race(samples.busy(each(0..12), 10)) }
+
+// Returns whether `run` panics when it's told to expect these final states.
+fn rejects(load: Workload, pace: Pace, expected: [State]) -> Bool {
+  _ = tasks.isolated(() => run(load, :takeovers, pace, expected)) catch tasks.StopReport(_) {
+    return true
+  }
+
+  false
+}
+
+test "a run is rejected if any one task ends with the wrong checksum" {
+  load = parse.parse("""
+    core big speed=4
+    core little speed=1
+    task a units=10 checkpoint=5
+    task b units=90 checkpoint=5
+    task c units=20 checkpoint=5 after=a
+    """)
+  pace = each(Pace.all)
+  var expected = work.final_states(load.tasks)
+  expect not rejects(load, pace, expected)
+
+  sim.allow_panics(1)
+  wrong = each(0..3)
+  expected[wrong] = work.resume(work.first_state, 1, load.tasks[wrong].units)
+  expect rejects(load, pace, expected)
+}
+
+test "a thread may only work out of turn in a race" {
+  load = parse.parse("""
+    core big speed=4
+    core little speed=1
+    task a units=10 checkpoint=5
+    task b units=10 checkpoint=5
+    """)
+  pace = each(Pace.all)
+  var shared = Shared.new(Scheduler.new(load, :takeovers, pace), [Notify.new(), Notify.new()])
+  expect shared.turn == 0
+  expect (shared.next_order(1, work.first_state) is not none) == (pace is :racing)
+}
