@@ -28,6 +28,9 @@ test "each kind of mistake has its message and exit code" with scenarios {
       == CommandResult { exit_code: 1, stderr: "takeover: there are no cores\n" }
     expect run_command("check x")
       == CommandResult { exit_code: 2, stderr: "takeover: \"x\": no such file or folder\n" }
+    scenarios.write_file("binary", [u8(0xff)])
+    expect run_command("check binary")
+      == CommandResult { exit_code: 1, stderr: "takeover: the workload isn't UTF-8\n" }
     expect run_command("juggle").exit_code == 2
   })
 }
@@ -57,6 +60,25 @@ test "the log lists both ways that a handshake can end" with scenarios {
       "asked  thief  victim   task   saving  cost  answered  answer",
       "2,000  big0   little0  audio   7,500   200     2,320  already finished",
       "2,320  big0   little1  crowd   5,250   200     2,520  moved after 2,000 units",
+    ]
+  })
+}
+
+// Here the first request waits for a distant checkpoint, so the second is answered before it.
+test "the log is in the order of the requests" with scenarios {
+  with_tool(() => {
+    output = run_command("compare - --log", input: """
+      core big speed=4 count=2
+      core little speed=1 count=2
+      task a units=20 checkpoint=10
+      task b units=8 checkpoint=10
+      task near units=300 checkpoint=10
+      task far units=900 checkpoint=100
+      """).stdout
+    expect output.lines()[..3] == [
+      "asked  thief  victim   task  saving  cost  answered  answer",
+      "    2  big1   little1  far      600     0       100  moved after 100 units",
+      "    5  big0   little0  near     217     0        10  moved after 10 units",
     ]
   })
 }

@@ -28,7 +28,16 @@ pub data Record { stints: List<Stint> = [], requests: List<Request> = [], steals
 
 pub fn Record.takeovers(self) -> Int { @requests.count(request => request.moved_at is not none) }
 
-pub fn Record.finish(self) -> Int { @stints.map(stint => stint.ended).max() else 0 }
+pub fn Record.finish(self) -> Int {
+  claim every stint in @stints { stint.ended <= result }
+  claim if @stints.is_empty() {
+    result == 0
+  } else {
+    any stint in @stints { stint.ended == result }
+  }
+
+  @stints.map(stint => stint.ended).max() else 0
+}
 
 // Returns how long slower cores kept working after the fastest had run out of work for good.
 pub fn Record.slow_tail(self, chip: Chip) -> Int {
