@@ -19,6 +19,7 @@ pub type Model {
   done: List<Int>,
   tick: Int = 0,
   pub steps: List<Step> = [],
+  pub steals: Int = 0,
   pub requests: List<(Int, Int, Int)> = [],  // when, the thief and the victim
 }
 
@@ -97,7 +98,11 @@ fn Model.look(edit self, core: Int) {
     if worker.queue.size > @workers[longest].queue.size { longest = other }
   }
 
-  if @workers[longest].queue.pop() is some(id) { return @begin(core, id, @load.chip.steal_cost) }
+  if @workers[longest].queue.pop() is some(id) {
+    @steals += 1
+    return @begin(core, id, @load.chip.steal_cost)
+  }
+
   if not @takes_over { return }
 
   var victim: Int? = none

@@ -42,9 +42,9 @@ pub fn Sample.workload(self) -> Workload {
 }
 
 // Returns a workload that's busier than most generated samples, with joins and long queues.
-pub fn busy(seed: Int, max_tasks: Int = 40) -> Workload {
+pub fn busy(seed: Int, max_tasks: Int = 40, max_cores: Int = 6) -> Workload {
   var rng = random.new(seed), tasks = List<Task>()
-  speeds = List.filled_by(2 + rng.below(5), _ => 1 + rng.below(6))
+  speeds = List.filled_by(2 + rng.below(max_cores - 1), _ => 1 + rng.below(6))
   shortest = 1 + rng.below(40)
   for id in 0..1 + rng.below(max_tasks) {
     units = shortest + rng.below(60)
@@ -64,4 +64,16 @@ pub fn busy(seed: Int, max_tasks: Int = 40) -> Workload {
   cores = speeds.sorted_by(speed => -speed).map(speed => Core { name: "core", speed })
   chip = Chip { cores, steal_cost: rng.below(3), transfer_cost: rng.below(8) }
   Workload { chip, tasks: Frozen.of(tasks) }
+}
+
+// Returns the same graph with its tasks in another order, so that some come after later ones.
+pub fn shuffled(load: Workload, seed: Int) -> Workload {
+  var rng = random.new(seed), new_ids = List<TaskId>.filled_by(load.tasks.size, id => id)
+  rng.shuffle(edit new_ids)
+  var tasks = copy load.tasks.value
+  for id, task in load.tasks {
+    tasks[new_ids[id]] = Task { ..task, after: task.after.map(earlier => new_ids[earlier]) }
+  }
+
+  Workload { chip: load.chip, tasks: Frozen.of(tasks) }
 }

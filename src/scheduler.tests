@@ -108,6 +108,10 @@ fn expect_same_as_model(load: Workload, strategy: Strategy) {
 
   expect steps.sorted_by(step => (step.tick, step.core, step.unit)) == expected.steps
   expect actual.finish() == (expected.steps.last()?.tick else 0)
+  on_fastest =
+    expected.steps.last_where(step => load.chip.cores[step.core].speed == load.chip.cores[0].speed)
+  expect actual.slow_tail(load.chip) == actual.finish() - (on_fastest?.tick else 0)
+  expect actual.steals == expected.steals
   requests =
     actual.requests.map(request => (request.asked, Int(request.thief), Int(request.victim)))
   expect requests.sorted() == expected.requests
@@ -128,6 +132,21 @@ test "busy workloads agree with the model too, and have both ends of a handshake
   }
 
   expect moved > 300 and too_late > 20
+}
+
+test "so do graphs whose tasks come after later ones" (seed: Int, strategy: Strategy) {
+  expect_same_as_model(samples.shuffled(samples.busy(seed), seed), strategy)
+}
+
+test "so do chips with dozens of cores" {
+  var moved = 0
+  for seed in 0..20 {
+    load = samples.shuffled(samples.busy(seed, max_tasks: 200, max_cores: 40), seed)
+    expect_same_as_model(load, :takeovers)
+    moved += predict(load, :takeovers).takeovers()
+  }
+
+  expect moved > 100
 }
 
 test "a slow core doesn't stop at checkpoints while plenty of work is queued" {
