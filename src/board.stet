@@ -58,6 +58,12 @@ pub type Board {
       task < @granted.size and @granted[task] < @workload.tasks[task].units
     }
   }
+  // No task starts before the tasks that it comes after have finished.
+  claim every task, place in @places {
+    place is :unstarted or every earlier in @workload.tasks[task].after {
+      earlier < @places.size and @places[earlier] is :finished
+    }
+  }
   // A core only ever waits for a running core that knows about it, and so will answer.
   claim every thief, seat in @seats {
     if seat is :asking(victim) { victim < @seats.size and @askers[victim] == thief }
@@ -87,12 +93,14 @@ spec fn covers(slice: Slice, task: Int, unit: Int) -> Bool {
   slice.task == task and slice.from <= unit < slice.to
 }
 
-// The specification's rule, stated without the policy's code.
+// The specification's rule, stated without the policy's code. The saving is in whole ticks, so it
+// has to be at least a tick more than the cost.
 spec fn is_worth_asking(load: Workload, thief: Int, victim: Int, task: Task, reached: Int) -> Bool {
   fast = load.chip.cores[thief].speed
   slow = load.chip.cores[victim].speed
   left = task.estimate - reached.round_up(task.checkpoint)
-  fast > slow and left * (fast - slow) > (load.chip.transfer_cost + task.state_cost) * fast * slow
+  cost = load.chip.transfer_cost + task.state_cost
+  fast > slow and left * (fast - slow) >= (cost + 1) * fast * slow
 }
 
 pub fn Board.new(take workload: Workload) -> Board {
@@ -141,10 +149,11 @@ pub fn Board.offer(self, thief: CoreId, victim: CoreId) -> policy.Offer? {
 }
 
 pub fn Board.may_ask(self, thief: CoreId, victim: CoreId) -> Bool {
-  claim if result {
-    @seats[victim] is :running(task)
-      and is_worth_asking(@workload, thief, victim, @workload.tasks[task], @granted[task])
-  }
+  claim result
+    == (@seats[thief] is :idle
+      and @askers[victim] is none
+      and @seats[victim] is :running(task)
+      and is_worth_asking(@workload, thief, victim, @workload.tasks[task], @granted[task]))
 
   @seats[thief] is :idle
     and @askers[victim] is none

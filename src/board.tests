@@ -1,3 +1,5 @@
+import sim
+import tasks
 import ./parse
 
 const fastest = 0
@@ -48,4 +50,26 @@ test "a core is asked by one thief at a time, and only if it pays" {
   expect not board.may_ask(slow, slow) and not board.may_ask(fastest, fast)
   board.ask(fast, slow)
   expect not board.may_ask(fastest, slow)
+}
+
+test "a task can't start while one that it comes after is still running" {
+  load = parse.parse("""
+    core c speed=1 count=2
+    task first units=1 checkpoint=1
+    task second units=1 checkpoint=1 after=first
+    """)
+  is_finished = each(true, false)
+  if not is_finished { sim.allow_panics(1) }
+  has_started = tasks.isolated(() => {
+    var board = Board.new(load)
+    board.start(0, 0)
+    _ = board.grant(0, 1)
+    if is_finished { _ = board.stop(0) }
+    board.start(1, 1)
+    true
+  }) catch _ {
+    false
+  }
+
+  expect has_started == is_finished
 }

@@ -34,9 +34,8 @@ pub fn Offer.saving(self) -> Int {
 // More work left or a faster thief never turns a yes into a no, which the scheduler relies on.
 pub fn Offer.pays(self) -> Bool {
   claim result == (@thief_speed > @victim_speed and @saving() > @cost)
-  claim if result {
-    @units_left * (@thief_speed - @victim_speed) > @cost * @thief_speed * @victim_speed
-  }
+  claim result
+    == (@units_left * (@thief_speed - @victim_speed) >= (@cost + 1) * @thief_speed * @victim_speed)
 
   // This runs for every pair of cores, so it avoids a 128-bit division.
   gain = i128(@units_left) * (@thief_speed - @victim_speed)

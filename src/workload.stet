@@ -33,6 +33,9 @@ pub data Task {
 
 // The tasks are shared, since there may be millions, and each run needs them.
 pub data Workload { chip: Chip, tasks: Frozen<List<Task>> }
+  where every task in tasks {
+    every earlier in task.after { earlier < tasks.size }
+  }
 
 // Returns, for each task, the tasks that come directly after it.
 pub fn dependents(tasks: [Task]) -> List<List<TaskId>> {
