@@ -103,6 +103,33 @@ spec fn is_worth_asking(load: Workload, thief: Int, victim: Int, task: Task, rea
   fast > slow and left * (fast - slow) >= (cost + 1) * fast * slow
 }
 
+// Whether an idle `thief` could ask for `victim`'s task now, within the rules.
+pub spec fn Board.is_open_to(self, thief: Int, victim: Int) -> Bool {
+  0 <= thief < @seats.size
+    and 0 <= victim < @seats.size
+    and @seats[thief] is :idle
+    and @askers[victim] is none
+    and @seats[victim] is :running(task)
+    and is_worth_asking(@workload, thief, victim, @workload.tasks[task], @granted[task])
+}
+
+// A limit on how many more moves can be made. Every move lowers it, so no run goes on forever.
+// A grant is the only move that raises a seat's weight, and it gives out at least one unit.
+pub spec fn Board.moves_left(self) -> Int {
+  claim result >= 0
+
+  5 * (@workload.tasks.sum(task => task.units) - @granted.sum()) + @seats.sum(seat => weight(seat))
+}
+
+spec fn weight(seat: Seat) -> Int {
+  match seat {
+    :running(_) => 5
+    :idle => 2
+    :holding(_) => 1
+    :asking(_) => 0
+  }
+}
+
 pub fn Board.new(take workload: Workload) -> Board {
   core_count = workload.chip.cores.size
   task_count = workload.tasks.size
@@ -119,6 +146,7 @@ pub fn Board.new(take workload: Workload) -> Board {
 pub fn Board.start(edit self, core: CoreId, task: TaskId) {
   require @seats[core] is :idle, @places[task] is :unstarted
   require @workload.tasks[task].after.all(earlier => @places[earlier] is :finished)
+  claim @moves_left() < (old self).moves_left()
 
   @seats[core] = :holding(task)
   @places[task] = :on(core)
@@ -127,6 +155,7 @@ pub fn Board.start(edit self, core: CoreId, task: TaskId) {
 // Lets a core work on its task up to unit `to`, which is a checkpoint or the task's end.
 pub fn Board.grant(edit self, core: CoreId, to: Int) -> Slice {
   claim @slices == old @slices + [result]
+  claim @moves_left() < (old self).moves_left()
 
   :holding(task) = @seats[core] else panic("only a core that holds a task can work")
   slice = Slice { task, from: @granted[task], to }
@@ -149,11 +178,7 @@ pub fn Board.offer(self, thief: CoreId, victim: CoreId) -> policy.Offer? {
 }
 
 pub fn Board.may_ask(self, thief: CoreId, victim: CoreId) -> Bool {
-  claim result
-    == (@seats[thief] is :idle
-      and @askers[victim] is none
-      and @seats[victim] is :running(task)
-      and is_worth_asking(@workload, thief, victim, @workload.tasks[task], @granted[task]))
+  claim result == @is_open_to(thief, victim)
 
   @seats[thief] is :idle
     and @askers[victim] is none
@@ -163,7 +188,8 @@ pub fn Board.may_ask(self, thief: CoreId, victim: CoreId) -> Bool {
 
 // Asks `victim` to hand its task over at the end of its slice.
 pub fn Board.ask(edit self, thief: CoreId, victim: CoreId) {
-  proved require @may_ask(thief, victim)
+  proved require @is_open_to(thief, victim)
+  claim @moves_left() < (old self).moves_left()
 
   @seats[thief] = :asking(victim)
   @askers[victim] = thief
@@ -183,6 +209,7 @@ pub fn Board.stop(edit self, core: CoreId) -> Stop {
 
   // A task moves only on request.
   claim if result is :handed_over(thief) { old @askers[core] == thief }
+  claim @moves_left() < (old self).moves_left()
 
   :running(task) = @seats[core] else panic("only a running core has a slice to end")
   asker = @askers[core].take()

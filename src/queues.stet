@@ -50,6 +50,8 @@ pub fn Queues.take_own(edit self, core: CoreId) -> TaskId? {
 
 // Takes the last task of the longest queue.
 pub fn Queues.steal(edit self) -> TaskId? {
+  claim (result is not none) == (old @size > 0)
+
   longest = try @by_core.find_max_by(queue => queue.size)
   task = try @by_core[longest].pop_back()
   @size -= 1

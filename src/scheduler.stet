@@ -44,9 +44,31 @@ pub fn Scheduler.new(load: Workload, strategy: Strategy, pace: Pace = :in_order)
 
 // Runs a workload on this thread, keeping the clock but skipping the work itself.
 pub fn predict(load: Workload, strategy: Strategy) -> Record {
+  claim terminates
+
   var scheduler = Scheduler.new(load, strategy)
-  while scheduler.next_core() is some(core) { _ = scheduler.step(core) }
+  while scheduler.next_core() is some(core) {
+    decreases scheduler.board.moves_left()
+
+    _ = scheduler.step(core)
+  }
+
   scheduler.record
+}
+
+// Whether a step would change anything for this core.
+pub spec fn Scheduler.has_move(self, core: Int) -> Bool {
+  0 <= core < @board.seats.size and match @board.seats[core] {
+    :running(_) | :holding(_) => true
+    :idle => @has_work_for(core)
+    :asking(_) => false
+  }
+}
+
+spec fn Scheduler.has_work_for(self, thief: Int) -> Bool {
+  @queues.size > 0
+    or (@strategy is :takeovers
+      and any victim in 0..@board.seats.size { @board.is_open_to(thief, victim) })
 }
 
 // Returns the core whose step comes next, or none if the run is over. Within a tick, slices end
@@ -57,6 +79,8 @@ pub fn Scheduler.next_core(self) -> CoreId? {
   claim if result is none {
     @queues.size <= 0 and every seat in @board.seats { seat is :idle }
   }
+
+  claim if result is some(core) { @has_move(core) }
 
   earliest = @earliest_running()
   if @pace is :in_order and earliest is some(core) and @stints[core].ended <= @now { return core }
@@ -70,6 +94,8 @@ pub fn Scheduler.next_core(self) -> CoreId? {
 
 // Returns whether a core may take a step although `next_core` names another.
 pub fn Scheduler.may_jump_the_line(self, core: CoreId) -> Bool {
+  claim result == (@pace is :racing and @has_move(core))
+
   @pace is :racing and match @board.seats[core] {
     :running(_) | :holding(_) => true
     :idle => @choose_move(core) is not none
@@ -80,6 +106,10 @@ pub fn Scheduler.may_jump_the_line(self, core: CoreId) -> Bool {
 fn Scheduler.earliest_running(self) -> CoreId? {
   claim if result is none {
     every seat in @board.seats { seat is not :running(_) }
+  }
+
+  claim if result is some(core) {
+    core < @board.seats.size and @board.seats[core] is :running(_)
   }
 
   var earliest: CoreId? = none, soonest = 0
@@ -95,6 +125,12 @@ fn Scheduler.earliest_running(self) -> CoreId? {
 
 // Ends the core's slice, or finds it work if it's idle. Returns what it should do now.
 pub fn Scheduler.step(edit self, core: CoreId) -> Slice? {
+  proved require @has_move(core)
+
+  // Every step brings the end of the run closer.
+  claim terminates
+  claim @board.moves_left() < (old @board).moves_left()
+
   // Nobody asks for a takeover while work is queued, or in a run that only steals.
   claim before Board.ask(_, _, _) {
     old @strategy is :takeovers and every queue in old @queues.by_core { queue.size == 0 }
@@ -160,6 +196,8 @@ fn Scheduler.look_for_work(edit self, core: CoreId) {
 }
 
 fn Scheduler.choose_move(self, core: CoreId) -> Move? {
+  claim (result is not none) == @has_work_for(core)
+
   if @queues.size > 0 { return :take_queued }
   if @strategy is :stealing { return none }
   :ask(try @choose_victim(core))
@@ -167,7 +205,10 @@ fn Scheduler.choose_move(self, core: CoreId) -> Move? {
 
 // Of the takeovers that pay, picks the task that's expected to finish last, since that's the tail.
 fn Scheduler.choose_victim(self, thief: CoreId) -> CoreId? {
-  claim if result is some(victim) { @board.may_ask(thief, victim) }
+  claim match result {
+    some(victim) => @board.is_open_to(thief, victim)
+    none => every victim in 0..@board.seats.size { not @board.is_open_to(thief, victim) }
+  }
 
   var chosen: CoreId? = none, latest = 0
   for victim in thief + 1..@board.seats.size {

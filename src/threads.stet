@@ -42,6 +42,7 @@ type Shared {
   states: List<State>,  // for each task, its state at its last stop
   bells: List<Notify>,  // for each core, what its thread waits on
 }
+  claim if @turn is some(core) { @scheduler.has_move(core) }
 
 fn Shared.new(take scheduler: Scheduler, take bells: List<Notify>) -> Shared {
   turn = scheduler.next_core()
@@ -55,15 +56,16 @@ fn Shared.next_order(edit self, core: CoreId, state: State) -> Order? {
   while @turn == core or @scheduler.may_jump_the_line(core) {
     if @scheduler.board.seats[core] is :running(task) { @states[task] = state }
     granted = @scheduler.step(core)
-    @pass_turn(core)
+    @turn = @scheduler.next_core()
+    @ring_after(core)
     if granted is some(slice) { return :resume(slice, @states[slice.task]) }
   }
 
   if @turn is none { :exit } else { none }
 }
 
-fn Shared.pass_turn(edit self, from: CoreId) {
-  @turn = @scheduler.next_core()
+// Wakes the thread whose turn it is after `from`'s step, or all of them if the run is over.
+fn Shared.ring_after(self, from: CoreId) {
   match @turn {
     some(next) => if next != from { @bells[next].wake_all() }
     none => for bell in @bells { bell.wake_all() }
