@@ -146,6 +146,9 @@ pub fn Board.new(take workload: Workload) -> Board {
 pub fn Board.start(edit self, core: CoreId, task: TaskId) {
   require @seats[core] is :idle, @places[task] is :unstarted
   require @workload.tasks[task].after.all(earlier => @places[earlier] is :finished)
+  proved require task < @places.size
+    and @places[task] is :unstarted
+    and every earlier in @workload.tasks[task].after { @places[earlier] is :finished }
   claim @moves_left() < (old self).moves_left()
 
   @seats[core] = :holding(task)

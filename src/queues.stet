@@ -2,38 +2,150 @@
 // while thieves take from the back.
 import ./workload { CoreId, Task, TaskId }
 
+pub type Stage = unstarted | started | finished
+
 pub type Queues {
   pub readonly by_core: List<Deque<TaskId>>,
   pub readonly size: Int,
-  blockers: List<Int>,  // for each task, how many of those it comes after are unfinished
+  // for each task, how many of those it comes after are unfinished
+  pub readonly blockers: List<Int>,
   dependents: List<List<TaskId>>,
+  pub readonly tasks: ProofOnly<List<Task>>,
+  pub readonly stages: ProofOnly<List<Stage>>,  // for each task
 }
+  claim @by_core.size > 0 and @blockers.size == @tasks.size and @stages.size == @tasks.size
+  claim workload.links_exist(@tasks) and are_dependents(@dependents, @tasks)
   claim @size == @by_core.sum(queue => queue.size)
+  claim every id, task in @tasks { @blockers[id] == unfinished(task.after, @stages) }
+  claim every id, stage in @stages { stage is :unstarted or @blockers[id] == 0 }
+  // A task that's ready is queued exactly once, and nothing else is queued.
+  claim every id: TaskId {
+    times_queued(@by_core, id) == Int(is_ready(id, @stages, @blockers))
+  }
+
+spec fn unfinished(ids: [TaskId], stages: [Stage]) -> Int {
+  ids.count(id => stages.get(id) != some(:finished))
+}
+
+spec fn is_ready(id: Int, stages: [Stage], blockers: [Int]) -> Bool {
+  0 <= id < stages.size and id < blockers.size and stages[id] is :unstarted and blockers[id] == 0
+}
+
+spec fn times_queued(by_core: [Deque<TaskId>], id: TaskId) -> Int {
+  by_core.sum(queue => queue.items().count_of(id))
+}
+
+// A task may name the same one twice, so each link counts.
+spec fn are_dependents(dependents: [List<TaskId>], tasks: [Task]) -> Bool {
+  dependents.size == tasks.size and every earlier, list in dependents {
+    (every later in list { later < tasks.size })
+      and every later, task in tasks { list.count_of(later) == task.after.count_of(earlier) }
+  }
+}
+
+// Returns, for each task, the tasks that come directly after it.
+fn find_dependents(tasks: [Task]) -> List<List<TaskId>> {
+  proved require workload.links_exist(tasks)
+  claim are_dependents(result, tasks)
+
+  var dependents = List.filled(tasks.size, List<TaskId>())
+  for id, task in tasks {
+    invariant dependents.size == tasks.size
+    invariant every list in dependents {
+      every later in list { later < tasks.size }
+    }
+
+    invariant every earlier, list in dependents {
+      every later, other in tasks {
+        list.count_of(later) == if later < id { other.after.count_of(earlier) } else { 0 }
+      }
+    }
+
+    for at, link in task.after {
+      invariant dependents.size == tasks.size
+      invariant every list in dependents {
+        every later in list { later < tasks.size }
+      }
+
+      invariant every earlier, list in dependents {
+        every later, other in tasks {
+          list.count_of(later)
+            == if later < id {
+              other.after.count_of(earlier)
+            } else if later == id {
+              task.after[..at].count_of(earlier)
+            } else {
+              0
+            }
+        }
+      }
+
+      dependents[link].push(id)
+    }
+  }
+
+  dependents
+}
 
 // Deals out the tasks that come after nothing, one to each core in turn.
 pub fn Queues.new(core_count: Size, tasks: [Task]) -> Queues {
   require core_count > 0
+  proved require workload.links_exist(tasks)
+  claim result.by_core.size == core_count and result.tasks == tasks
+  claim every stage in result.stages { stage is :unstarted }
 
-  var queues = Queues {
-    by_core: List.filled(core_count, Deque<TaskId>()),
-    size: 0,
-    blockers: tasks.map(task => task.after.size),
-    dependents: workload.dependents(tasks),
-  }
-
+  var by_core = List.filled(core_count, Deque<TaskId>()), size = 0
   for id, task in tasks {
+    invariant by_core.size == core_count
+      and 0 <= size <= id
+      and size == by_core.sum(queue => queue.size)
+    invariant every other: TaskId {
+      times_queued(by_core, other) == Int(other < id and tasks[other].after.is_empty())
+    }
+
     if task.after.is_empty() {
-      queues.by_core[queues.size % core_count].push_back(id)
-      queues.size += 1
+      by_core[size % core_count].push_back(id)
+      size += 1
     }
   }
 
-  queues
+  Queues {
+    by_core,
+    size,
+    blockers: tasks.map(task => task.after.size),
+    dependents: find_dependents(tasks),
+    tasks: proof_only(tasks),
+    stages: proof_only(tasks.map(_ => Stage.unstarted)),
+  }
 }
 
 // Puts the tasks that were only waiting for `finished` at the front of `core`'s queue.
 pub fn Queues.release(edit self, core: CoreId, finished: TaskId) {
-  for task in reverse @dependents[finished] {
+  proved require core < @by_core.size and finished < @stages.size and @stages[finished] is :started
+  claim @stages == (old @stages).with_item_at(finished, :finished)
+  claim @tasks == old @tasks and @by_core.size == old @by_core.size and @size >= old @size
+
+  @stages = proof_only(@stages.with_item_at(finished, :finished))
+  prove every task in @tasks {
+    unfinished(task.after, old @stages)
+      == unfinished(task.after, @stages) + task.after.count_of(finished)
+  } by {
+    finishing_unblocks(task.after, old @stages, finished)
+  }
+
+  for at, task in reverse @dependents[finished] {
+    invariant @blockers.size == @tasks.size and @by_core.size == old @by_core.size
+    invariant @size == @by_core.sum(queue => queue.size) and @size >= old @size
+    invariant every id, other in @tasks {
+      @blockers[id] == unfinished(other.after, @stages) + @dependents[finished][..at].count_of(id)
+    }
+
+    invariant every id, stage in @stages { stage is :unstarted or @blockers[id] == 0 }
+    invariant every id: TaskId {
+      times_queued(@by_core, id) == Int(is_ready(id, @stages, @blockers))
+    }
+
+    prove @blockers[task] > 0
     @blockers[task] -= 1
     if @blockers[task] == 0 {
       @by_core[core].push_front(task)
@@ -42,18 +154,64 @@ pub fn Queues.release(edit self, core: CoreId, finished: TaskId) {
   }
 }
 
+proof fn finishing_unblocks(ids: [TaskId], stages: [Stage], finished: TaskId) {
+  require finished < stages.size, stages[finished] is not :finished
+  claim unfinished(ids, stages)
+    == unfinished(ids, stages.with_item_at(finished, :finished)) + ids.count_of(finished)
+}
+
+// Whether `after` is `before` with `taken` started, which has to have been ready.
+pub spec fn has_given_out(before: Queues, after: Queues, taken: TaskId?) -> Bool {
+  after.tasks == before.tasks and after.by_core.size == before.by_core.size and match taken {
+    none => after.stages == before.stages and after.size == before.size
+    some(id) => id < before.tasks.size
+      and before.stages[id] is :unstarted
+      and (every earlier in before.tasks[id].after { before.stages[earlier] is :finished })
+      and after.stages == before.stages.with_item_at(id, :started)
+      and after.size == before.size - 1
+  }
+}
+
 pub fn Queues.take_own(edit self, core: CoreId) -> TaskId? {
+  proved require core < @by_core.size
+  claim (result is not none) == (old @by_core[core].size > 0)
+  claim has_given_out(old self, self, result)
+
   task = try @by_core[core].pop_front()
+  prove times_queued(old @by_core, task) == times_queued(@by_core, task) + 1
+  prove is_ready(task, @stages, @blockers)
   @size -= 1
+  @stages = proof_only(@stages.with_item_at(task, :started))
+  prove every other in @tasks {
+    unfinished(other.after, old @stages) == unfinished(other.after, @stages)
+  } by {
+    starting_unblocks_nothing(other.after, old @stages, task)
+  }
+
   task
 }
 
 // Takes the last task of the longest queue.
 pub fn Queues.steal(edit self) -> TaskId? {
   claim (result is not none) == (old @size > 0)
+  claim has_given_out(old self, self, result)
 
   longest = try @by_core.find_max_by(queue => queue.size)
   task = try @by_core[longest].pop_back()
+  prove times_queued(old @by_core, task) == times_queued(@by_core, task) + 1
+  prove is_ready(task, @stages, @blockers)
   @size -= 1
+  @stages = proof_only(@stages.with_item_at(task, :started))
+  prove every other in @tasks {
+    unfinished(other.after, old @stages) == unfinished(other.after, @stages)
+  } by {
+    starting_unblocks_nothing(other.after, old @stages, task)
+  }
+
   task
+}
+
+proof fn starting_unblocks_nothing(ids: [TaskId], stages: [Stage], started: TaskId) {
+  require started < stages.size, stages[started] is not :finished
+  claim unfinished(ids, stages) == unfinished(ids, stages.with_item_at(started, :started))
 }

@@ -12,6 +12,11 @@ pub data Stint {
   ended: Int,
 }
 
+// Returns a stint that has done no work yet, on a core that spends `cost` ticks fetching the task.
+pub fn Stint.new(core: CoreId, task: TaskId, from: Int, claimed: Int, cost: Int) -> Stint {
+  Stint { core, task, from, to: from, claimed, began: claimed + cost, ended: claimed + cost }
+}
+
 // A handshake, from the request to its answer.
 pub data Request {
   thief: CoreId,

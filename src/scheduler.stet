@@ -1,8 +1,8 @@
 // Decides what each worker does next, and keeps the simulated clock. A worker calls `step`, does
 // the slice that it's given, if any, and calls `step` again when `next_core` names it.
-import ./board { Board, Slice }
+import ./board { Board, Place, Slice }
 import ./policy { Offer }
-import ./queues { Queues }
+import ./queues { Queues, Stage }
 import ./record { Record, Request, Stint }
 import ./workload { CoreId, Task, TaskId, Workload }
 
@@ -25,6 +25,19 @@ pub type Scheduler {
   asked: List<Int>,     // for each core that's waiting for an answer, when it asked
   shortest_task: Int,   // the fewest ticks that any task takes on any core
   now: Int = 0,
+}
+  // The queues and the board agree about every task.
+  claim @queues.by_core.size == @board.seats.size and @queues.tasks == @board.workload.tasks.value
+  claim every task, place in @board.places {
+    task < @queues.stages.size and @queues.stages[task] == stage_of(place)
+  }
+
+spec fn stage_of(place: Place) -> Stage {
+  match place {
+    :unstarted => :unstarted
+    :on(_) => :started
+    :finished => :finished
+  }
 }
 
 pub fn Scheduler.new(load: Workload, strategy: Strategy, pace: Pace = :in_order) -> Scheduler {
@@ -150,6 +163,9 @@ pub fn Scheduler.step(edit self, core: CoreId) -> Slice? {
 }
 
 fn Scheduler.end_slice(edit self, core: CoreId, task: TaskId) {
+  proved require core < @board.seats.size and @board.seats[core] == :running(task)
+  claim @board.moves_left() < (old @board).moves_left()
+
   @now = max(@now, @stints[core].ended)  // A racing core may report late.
   request = @open_request(core)
   match @board.stop(core) {
@@ -158,13 +174,18 @@ fn Scheduler.end_slice(edit self, core: CoreId, task: TaskId) {
       accepted = request else panic("a task is only handed over on request")
       @record.requests.push(Request { ..accepted, moved_at: @stints[core].to })
       @record.stints.push(@stints[core])
-      @begin_stint(thief, task, accepted.cost)
+      @stints[thief] = Stint.new(thief, task, @board.granted[task], @now, accepted.cost)
     }
     :finished(_) => {
       if request is some(too_late) { @record.requests.push(too_late) }
       @record.stints.push(@stints[core])
       @queues.release(core, task)
-      if @queues.take_own(core) is some(next) { @start(core, next, 0) }
+      prove @board.places == (old @board.places).with_item_at(task, :finished)
+      prove every id, place in @board.places {
+        id < @queues.stages.size and @queues.stages[id] == stage_of(place)
+      }
+
+      if not @queues.by_core[core].is_empty() { @start_queued(core) }
     }
   }
 }
@@ -186,6 +207,9 @@ fn Scheduler.open_request(self, victim: CoreId) -> Request? {
 }
 
 fn Scheduler.look_for_work(edit self, core: CoreId) {
+  proved require @has_move(core) and @board.seats[core] is :idle
+  claim @board.moves_left() < (old @board).moves_left()
+
   match @choose_move(core) else return {
     :take_queued => @start_queued(core)
     :ask(victim) => {
@@ -223,25 +247,19 @@ fn Scheduler.choose_victim(self, thief: CoreId) -> CoreId? {
   chosen
 }
 
+// Starts the first task of the core's own queue, or else steals one.
 fn Scheduler.start_queued(edit self, core: CoreId) {
-  if @queues.take_own(core) is some(task) {
-    @start(core, task, 0)
-  } else if @queues.steal() is some(task) {
-    @record.steals += 1
-    @start(core, task, @board.workload.chip.steal_cost)
-  }
-}
+  claim @board.moves_left() < (old @board).moves_left()
 
-fn Scheduler.start(edit self, core: CoreId, task: TaskId, cost: Int) {
+  is_steal = @queues.by_core[core].is_empty()
+  taken = if is_steal { @queues.steal() } else { @queues.take_own(core) }
+  task = taken else panic("a core only starts a task when one is queued")
+
   // allow(slow-guard): it looks at each link of the graph once in a run.
   @board.start(core, task)
-  @begin_stint(core, task, cost)
-}
-
-fn Scheduler.begin_stint(edit self, core: CoreId, task: TaskId, cost: Int) {
-  from = @board.granted[task]
-  began = @now + cost
-  @stints[core] = Stint { core, task, from, to: from, claimed: @now, began, ended: began }
+  if is_steal { @record.steals += 1 }
+  cost = if is_steal { @board.workload.chip.steal_cost } else { 0 }
+  @stints[core] = Stint.new(core, task, 0, @now, cost)
 }
 
 // Returns when the core will reach a unit of its task. It counts from the start of the stint, so

@@ -1,4 +1,5 @@
 // What an engineer supplies: a chip, and a graph of resumable tasks.
+import ./queues { Queues }
 
 pub const max_cores = 256  // Each core gets a thread, and a process can start this many.
 pub const max_speed = 1_000_000_000
@@ -37,30 +38,22 @@ pub data Workload { chip: Chip, tasks: Frozen<List<Task>> }
     every earlier in task.after { earlier < tasks.size }
   }
 
-// Returns, for each task, the tasks that come directly after it.
-pub fn dependents(tasks: [Task]) -> List<List<TaskId>> {
-  var dependents = List.filled(tasks.size, List<TaskId>())
-  for id, task in tasks {
-    for earlier in task.after { dependents[earlier].push(id) }
+pub spec fn links_exist(tasks: [Task]) -> Bool {
+  every task in tasks {
+    every earlier in task.after { earlier < tasks.size }
   }
-
-  dependents
 }
 
 // Returns a task that would have to wait for itself, if there is one.
 pub fn find_cycle(tasks: [Task]) -> TaskId? {
-  later = dependents(tasks)
-  var blockers = tasks.map(task => task.after.size), ready = List<TaskId>()
-  for id, count in blockers {
-    if count == 0 { ready.push(id) }
+  require every task in tasks {
+    every earlier in task.after { earlier < tasks.size }
   }
 
-  while ready.pop() is some(id) {
-    for dependent in later[id] {
-      blockers[dependent] -= 1
-      if blockers[dependent] == 0 { ready.push(dependent) }
-    }
-  }
+  // Finish every task that can be, as one core would.
+  var dry_run = Queues.new(1, tasks)
+  while dry_run.take_own(0) is some(id) { dry_run.release(0, id) }
+  blockers = dry_run.blockers
 
   // A blocked task may only be downstream of a cycle, so walk back until a task repeats.
   var id: TaskId = try blockers.find_where(count => count > 0), seen = Set<TaskId>()
