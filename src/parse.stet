@@ -92,32 +92,20 @@ fn Draft.finish(take self) -> Workload {
     }
   }
 
-  if workload.find_cycle(tasks) is some(id) {
-    fail Invalid {
-      line: @links[id].line,
-      message: "{tasks[id].name} would have to wait for itself",
-    }
-  }
-
   (steal_cost, transfer_cost) = @costs else (0, 0)
   chip = Chip { cores: @cores.sorted_by(core => -core.speed), steal_cost, transfer_cost }
-  if not fits_the_clock(chip, tasks) {
-    fail Invalid { line: none, message: "there's too much work for a 64-bit simulated clock" }
+  Workload.new(chip, tasks) catch problem {
+    fail match problem {
+      :waits_for_itself(id) => Invalid {
+        line: @links[id].line,
+        message: "{@task_ids.keys()[id]} would have to wait for itself",
+      }
+      :too_much_work => Invalid {
+        line: none,
+        message: "there's too much work for a 64-bit simulated clock",
+      }
+    }
   }
-
-  Workload { chip, tasks: Frozen.of(tasks) }
-}
-
-// At worst the tasks run one at a time, at a unit per tick, and each loses a tick to rounding on
-// every core. A task's transfers cost less than they're expected to save, and so less than its
-// estimate. The spare half of the clock is for times that are only predicted.
-fn fits_the_clock(chip: Chip, tasks: [Task]) -> Bool {
-  var ticks: i128 = 0
-  for task in tasks {
-    ticks += task.units + task.estimate + chip.steal_cost + chip.cores.size
-  }
-
-  ticks <= Int.max_value() / 2
 }
 
 const name_bytes = ascii_set_where(c => c is 'a'..='z' | 'A'..='Z' | '0'..='9' | '_' | '-' | '.')

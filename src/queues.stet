@@ -1,6 +1,6 @@
 // The tasks that are ready to start. Each core has a queue, which it works through from the front
 // while thieves take from the back.
-import ./workload { CoreId, Task, TaskId }
+import ./workload { CoreId, Ranks, Task, TaskId }
 
 pub type Stage = unstarted | started | finished
 
@@ -214,4 +214,42 @@ pub fn Queues.steal(edit self) -> TaskId? {
 proof fn starting_unblocks_nothing(ids: [TaskId], stages: [Stage], started: TaskId) {
   require started < stages.size, stages[started] is not :finished
   claim unfinished(ids, stages) == unfinished(ids, stages.with_item_at(started, :started))
+}
+
+// Once the queues are empty and nothing is running, only a cycle can keep a task from finishing.
+pub proof fn nothing_is_left_behind(queues: Queues) {
+  require queues.size == 0, every stage in queues.stages { stage is not :started }
+  claim every id, stage in queues.stages { (stage is :finished) == (queues.blockers[id] == 0) }
+  claim if workload.is_acyclic(queues.tasks) {
+    every stage in queues.stages { stage is :finished }
+  }
+
+  prove every queue in queues.by_core { queue.size == 0 }
+  prove every id: TaskId { times_queued(queues.by_core, id) == 0 }
+  prove every id in 0..queues.stages.size {
+    (queues.stages[id] is :finished) == (queues.blockers[id] == 0)
+  } by {
+    prove times_queued(queues.by_core, id) == 0
+  }
+
+  prove every ranks: Ranks {
+    if workload.is_ranked(queues.tasks, ranks) {
+      every id in 0..queues.stages.size { queues.stages[id] is :finished }
+    }
+  } by {
+    prove every id in 0..queues.stages.size { queues.stages[id] is :finished } by {
+      finishes(queues, ranks, id)
+    }
+  }
+}
+
+proof fn finishes(queues: Queues, ranks: Ranks, id: Int) {
+  require workload.is_ranked(queues.tasks, ranks), 0 <= id < queues.tasks.size
+  require every other, stage in queues.stages { stage is :finished or queues.blockers[other] != 0 }
+  claim queues.stages[id] is :finished
+  decreases max(ranks.by_task[id], 0)
+
+  prove every earlier in queues.tasks[id].after { queues.stages[earlier] is :finished } by {
+    finishes(queues, ranks, earlier)
+  }
 }

@@ -21,6 +21,10 @@ pub data Sample {
   tasks: List<SampleTask>,
 } where 1 <= speeds.size <= 5, tasks.size <= 12
 
+fn runnable(take chip: Chip, take tasks: List<Task>) -> Workload {
+  Workload.new(chip, tasks) catch problem { panic("a sample was refused: {problem}") }
+}
+
 pub fn Sample.workload(self) -> Workload {
   cores = @speeds.sorted_by(speed => -speed).map(speed => Core { name: "core", speed })
   var tasks = List<Task>()
@@ -38,7 +42,7 @@ pub fn Sample.workload(self) -> Workload {
   }
 
   chip = Chip { cores, steal_cost: @steal_cost, transfer_cost: @transfer_cost }
-  Workload { chip, tasks: Frozen.of(tasks) }
+  runnable(chip, tasks)
 }
 
 // Returns a workload that's busier than most generated samples, with joins and long queues.
@@ -63,7 +67,7 @@ pub fn busy(seed: Int, max_tasks: Int = 40, max_cores: Int = 6) -> Workload {
 
   cores = speeds.sorted_by(speed => -speed).map(speed => Core { name: "core", speed })
   chip = Chip { cores, steal_cost: rng.below(3), transfer_cost: rng.below(8) }
-  Workload { chip, tasks: Frozen.of(tasks) }
+  runnable(chip, tasks)
 }
 
 // Returns the same graph with its tasks in another order, so that some come after later ones.
@@ -75,5 +79,5 @@ pub fn shuffled(load: Workload, seed: Int) -> Workload {
     tasks[new_ids[id]] = Task { ..task, after: task.after.map(earlier => new_ids[earlier]) }
   }
 
-  Workload { chip: load.chip, tasks: Frozen.of(tasks) }
+  runnable(load.chip, tasks)
 }

@@ -93,6 +93,13 @@ pub fn Scheduler.next_core(self) -> CoreId? {
     @queues.size <= 0 and every seat in @board.seats { seat is :idle }
   }
 
+  // Nor while any task is unfinished, so a core is named for as long as there's anything to do.
+  claim if result is none {
+    every place in @board.places { place is :finished }
+  } by {
+    queues.nothing_is_left_behind(@queues)
+  }
+
   claim if result is some(core) { @has_move(core) }
 
   earliest = @earliest_running()

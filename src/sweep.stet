@@ -2,7 +2,7 @@
 // their times, so it uses the scheduler's predictions and starts no workers.
 import parallel
 import ./scheduler
-import ./workload { Chip, Cost, Workload }
+import ./workload { Cost, Workload }
 
 pub data Point { cost: Cost, finish: Int, requests: Int, takeovers: Int }
 
@@ -23,7 +23,6 @@ pub fn until_nobody_asks(load: Workload) -> List<Point> {
 }
 
 fn measure(load: Workload, cost: Cost) -> Point {
-  chip = Chip { ..load.chip, transfer_cost: cost }
-  run = scheduler.predict(Workload { chip, tasks: load.tasks }, :takeovers)
+  run = scheduler.predict(load.with_transfer_cost(cost), :takeovers)
   Point { cost, finish: run.finish(), requests: run.requests.size, takeovers: run.takeovers() }
 }

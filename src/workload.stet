@@ -32,11 +32,16 @@ pub data Task {
   after: List<TaskId> = [],  // the tasks that have to finish before it starts
 }
 
-// The tasks are shared, since there may be millions, and each run needs them.
-pub data Workload { chip: Chip, tasks: Frozen<List<Task>> }
-  where every task in tasks {
-    every earlier in task.after { earlier < tasks.size }
-  }
+// A chip, and tasks that can all be run on it. The tasks are shared, since there may be millions,
+// and each run needs them.
+pub type Workload { pub readonly chip: Chip, pub readonly tasks: Frozen<List<Task>> }
+  claim links_exist(@tasks.value) and is_acyclic(@tasks.value)
+  claim worst_case_ticks(@chip, @tasks.value) <= max_ticks
+
+pub type Unrunnable = waits_for_itself(task: TaskId) | too_much_work
+
+// The spare half of the clock is for times that are only predicted.
+pub const max_ticks = Int.max_value() / 2
 
 pub spec fn links_exist(tasks: [Task]) -> Bool {
   every task in tasks {
@@ -44,16 +49,87 @@ pub spec fn links_exist(tasks: [Task]) -> Bool {
   }
 }
 
-// Returns a task that would have to wait for itself, if there is one.
-pub fn find_cycle(tasks: [Task]) -> TaskId? {
+// The tasks can be ranked so that each only comes after lower ones.
+pub spec fn is_acyclic(tasks: [Task]) -> Bool {
+  any ranks: Ranks { is_ranked(tasks, ranks) }
+}
+
+pub spec data Ranks { by_task: List<Int> }
+
+pub spec fn is_ranked(tasks: [Task], ranks: Ranks) -> Bool {
+  ranks.by_task.size == tasks.size and every id, task in tasks {
+    every earlier in task.after {
+      earlier < tasks.size and 0 <= ranks.by_task[earlier] < ranks.by_task[id]
+    }
+  }
+}
+
+// At worst the tasks run one at a time, at a unit per tick, and each loses a tick to rounding on
+// every core. A task's transfers cost less than they're expected to save, and so less than its
+// estimate.
+pub spec fn worst_case_ticks(chip: Chip, tasks: [Task]) -> Int {
+  tasks.sum(task => task.units + task.estimate) + tasks.size * (chip.steal_cost + chip.cores.size)
+}
+
+pub fn Workload.new(take chip: Chip, take tasks: List<Task>) -> Workload {
   require every task in tasks {
     every earlier in task.after { earlier < tasks.size }
   }
 
-  // Finish every task that can be, as one core would.
+  claim succeeds == (is_acyclic(old tasks) and worst_case_ticks(old chip, old tasks) <= max_ticks)
+  claim if succeeds { result.chip == old chip and result.tasks.value == old tasks }
+
+  if find_cycle(tasks) is some(id) { fail Unrunnable.waits_for_itself(id) }
+  if not fits_the_clock(chip, tasks) { fail Unrunnable.too_much_work }
+  Workload { chip, tasks: Frozen.of(tasks) }
+}
+
+pub fn Workload.with_transfer_cost(self, cost: Cost) -> Workload {
+  Workload { chip: Chip { ..@chip, transfer_cost: cost }, tasks: @tasks }
+}
+
+fn fits_the_clock(chip: Chip, tasks: [Task]) -> Bool {
+  claim result == (worst_case_ticks(chip, tasks) <= max_ticks)
+
+  var ticks: i128 = 0
+  for at, task in tasks {
+    invariant ticks == worst_case_ticks(chip, tasks[..at])
+
+    ticks += task.units + task.estimate + chip.steal_cost + chip.cores.size
+  }
+
+  ticks <= max_ticks
+}
+
+// Returns a task that would have to wait for itself, if there is one.
+fn find_cycle(tasks: [Task]) -> TaskId? {
+  proved require links_exist(tasks)
+  claim (result is none) == is_acyclic(tasks)
+
+  // Finish every task that can be, as one core would, and rank them in that order.
   var dry_run = Queues.new(1, tasks)
-  while dry_run.take_own(0) is some(id) { dry_run.release(0, id) }
+  spec var ranks = Ranks { by_task: tasks.map(_ => 0) }
+  spec var next_rank = 0
+  while dry_run.take_own(0) is some(id) {
+    invariant dry_run.tasks == tasks and dry_run.by_core.size == 1
+    invariant ranks.by_task.size == tasks.size and next_rank >= 0
+    invariant every stage in dry_run.stages { stage is not :started }
+    invariant every other, task in tasks {
+      if dry_run.stages[other] is :finished {
+        0 <= ranks.by_task[other] < next_rank and every earlier in task.after {
+          dry_run.stages[earlier] is :finished and ranks.by_task[earlier] < ranks.by_task[other]
+        }
+      }
+    }
+
+    dry_run.release(0, id)
+    spec ranks = Ranks { by_task: ranks.by_task.with_item_at(id, next_rank) }
+    spec next_rank += 1
+  }
+
+  proof queues.nothing_is_left_behind(dry_run)
   blockers = dry_run.blockers
+  prove if every count in blockers { count <= 0 } { is_ranked(tasks, ranks) }
 
   // A blocked task may only be downstream of a cycle, so walk back until a task repeats.
   var id: TaskId = try blockers.find_where(count => count > 0), seen = Set<TaskId>()
