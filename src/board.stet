@@ -82,7 +82,7 @@ pub type Board {
     }
   }
 
-spec fn task_of(seat: Seat) -> TaskId? {
+pub spec fn task_of(seat: Seat) -> TaskId? {
   match seat {
     :holding(task) | :running(task) => task
     :idle | :asking(_) => none

@@ -42,18 +42,35 @@ pub fn Offer.pays(self) -> Bool {
   gain >= i128(@cost + 1) * (@thief_speed * @victim_speed)
 }
 
-// If its estimate is right, a task that's taken over after `done` units never finishes later for
-// it, however the ticks are rounded.
-pub proof fn moving_never_delays_the_task(move: Offer, done: UnitsLeft) {
-  require move.pays()
+// How long some units take at a speed, rounded up to a whole tick.
+pub spec fn ticks_for(units: Int, speed: Speed) -> Int {
+  opaque
 
-  claim done.ceil_div(move.victim_speed) + move.cost + move.units_left.ceil_div(move.thief_speed)
-    <= (done + move.units_left).ceil_div(move.victim_speed)
+  claim if units >= 0 { (result - 1) * speed < units <= result * speed }
+  claim 0 <= result <= max(units, 0)
+
+  if units <= 0 { 0 } else { (units + speed - 1) / speed }
+}
+
+// If it has at least as much left as was estimated, a task that's taken over after `done` units
+// never finishes later for it, however the ticks are rounded.
+pub proof fn moving_never_delays_the_task(move: Offer, done: UnitsLeft, left: UnitsLeft) {
+  require move.pays(), left >= move.units_left
+
+  claim ticks_for(done, move.victim_speed) + move.cost + ticks_for(left, move.thief_speed)
+    <= ticks_for(done + left, move.victim_speed)
 
   spec slow = move.victim_speed
   spec fast = move.thief_speed
-  spec on_thief = move.units_left.ceil_div(fast)
+  spec on_thief = ticks_for(left, fast)
 
   // The transfer and the thief's ticks together fit inside the time that the victim would take.
-  prove (on_thief + move.cost) * slow * fast < move.units_left * fast
+  prove left * (fast - slow) >= (move.cost + 1) * fast * slow
+  prove (on_thief + move.cost) * slow * fast < left * fast
+}
+
+pub proof fn more_units_take_longer(fewer: Int, more: Int, speed: Speed) {
+  require fewer <= more
+
+  claim ticks_for(fewer, speed) <= ticks_for(more, speed)
 }

@@ -1,4 +1,5 @@
 // What happened in a run. All times are simulated ticks.
+import ./policy { ticks_for }
 import ./workload { Chip, CoreId, TaskId }
 
 // A task's stay on one core, which did its units from `from` up to but not including `to`.
@@ -15,6 +16,22 @@ pub data Stint {
 // Returns a stint that has done no work yet, on a core that spends `cost` ticks fetching the task.
 pub fn Stint.new(core: CoreId, task: TaskId, from: Int, claimed: Int, cost: Int) -> Stint {
   Stint { core, task, from, to: from, claimed, began: claimed + cost, ended: claimed + cost }
+}
+
+// When the stint reaches a unit of its task, or would if it went on that far.
+pub spec fn Stint.time_of(self, unit: Int, chip: Chip) -> Int {
+  if @core < chip.cores.size {
+    @began + ticks_for(unit - @from, chip.cores[@core].speed)
+  } else {
+    0
+  }
+}
+
+pub spec fn Stint.is_timed_right(self, chip: Chip) -> Bool {
+  @core < chip.cores.size
+    and 0 <= @from <= @to
+    and 0 <= @claimed <= @began
+    and @ended == @time_of(@to, chip)
 }
 
 // A handshake, from the request to its answer.

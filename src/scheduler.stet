@@ -1,6 +1,6 @@
 // Decides what each worker does next, and keeps the simulated clock. A worker calls `step`, does
 // the slice that it's given, if any, and calls `step` again when `next_core` names it.
-import ./board { Board, Place, Slice }
+import ./board { Board, Place, Slice, task_of }
 import ./policy { Offer }
 import ./queues { Queues, Stage }
 import ./record { Record, Request, Stint }
@@ -30,6 +30,26 @@ pub type Scheduler {
   claim @queues.by_core.size == @board.seats.size and @queues.tasks == @board.workload.tasks.value
   claim every task, place in @board.places {
     task < @queues.stages.size and @queues.stages[task] == stage_of(place)
+  }
+  claim @stints.size == @board.seats.size and @asked.size == @board.seats.size and @now >= 0
+  // A core's stint is of its own task, and ends when the timing formula says that its slice will.
+  claim every core, seat in @board.seats {
+    if task_of(seat) is some(task) {
+      stint = @stints[core]
+      stint.core == core
+        and stint.task == task
+        and stint.to == @board.granted[task]
+        and stint.claimed <= @now
+        and stint.is_timed_right(@board.workload.chip)
+    }
+  }
+  // In simulated order, the clock never passes the end of a slice before its core has stopped.
+  claim if @pace is :in_order {
+    every core, seat in @board.seats { task_of(seat) is none or @now <= @stints[core].ended }
+  }
+  // The times that are reported follow the formula too, and lie in the past.
+  claim every stint in @record.stints {
+    stint.is_timed_right(@board.workload.chip) and stint.ended <= @now
   }
 
 spec fn stage_of(place: Place) -> Stage {
@@ -70,12 +90,25 @@ pub fn predict(load: Workload, strategy: Strategy) -> Record {
 }
 
 // Whether a step would change anything for this core.
-pub spec fn Scheduler.has_move(self, core: Int) -> Bool {
+spec fn Scheduler.has_move(self, core: Int) -> Bool {
   0 <= core < @board.seats.size and match @board.seats[core] {
     :running(_) | :holding(_) => true
     :idle => @has_work_for(core)
     :asking(_) => false
   }
+}
+
+// Whether this core may take the next step. In simulated order, slices end in the order of their
+// times, and an idle core waits for those that end in this tick.
+pub spec fn Scheduler.is_due(self, core: Int) -> Bool {
+  @has_move(core)
+    and (@pace is :racing or every other, seat in @board.seats {
+      match @board.seats[core] {
+        :running(_) => task_of(seat) is none or @stints[core].ended <= @stints[other].ended
+        :idle => seat is not :running(_) or @now < @stints[other].ended
+        :holding(_) | :asking(_) => true
+      }
+    })
 }
 
 spec fn Scheduler.has_work_for(self, thief: Int) -> Bool {
@@ -100,7 +133,7 @@ pub fn Scheduler.next_core(self) -> CoreId? {
     queues.nothing_is_left_behind(@queues)
   }
 
-  claim if result is some(core) { @has_move(core) }
+  claim if result is some(core) { @is_due(core) }
 
   earliest = @earliest_running()
   if @pace is :in_order and earliest is some(core) and @stints[core].ended <= @now { return core }
@@ -114,7 +147,7 @@ pub fn Scheduler.next_core(self) -> CoreId? {
 
 // Returns whether a core may take a step although `next_core` names another.
 pub fn Scheduler.may_jump_the_line(self, core: CoreId) -> Bool {
-  claim result == (@pace is :racing and @has_move(core))
+  claim result == (@pace is :racing and @is_due(core))
 
   @pace is :racing and match @board.seats[core] {
     :running(_) | :holding(_) => true
@@ -132,8 +165,23 @@ fn Scheduler.earliest_running(self) -> CoreId? {
     core < @board.seats.size and @board.seats[core] is :running(_)
   }
 
+  claim if result is some(core) {
+    every other, seat in @board.seats {
+      seat is not :running(_) or @stints[core].ended <= @stints[other].ended
+    }
+  }
+
   var earliest: CoreId? = none, soonest = 0
   for core, seat in @board.seats {
+    invariant if earliest is some(first) {
+      first < core and @board.seats[first] is :running(_) and soonest == @stints[first].ended
+    }
+
+    invariant every other in 0..core {
+      @board.seats[other] is not :running(_)
+        or (earliest is not none and soonest <= @stints[other].ended)
+    }
+
     if seat is :running(_) and (earliest is none or @stints[core].ended < soonest) {
       earliest = core
       soonest = @stints[core].ended
@@ -145,7 +193,7 @@ fn Scheduler.earliest_running(self) -> CoreId? {
 
 // Ends the core's slice, or finds it work if it's idle. Returns what it should do now.
 pub fn Scheduler.step(edit self, core: CoreId) -> Slice? {
-  proved require @has_move(core)
+  proved require @is_due(core)
 
   // Every step brings the end of the run closer.
   claim terminates
@@ -163,15 +211,40 @@ pub fn Scheduler.step(edit self, core: CoreId) -> Slice? {
   }
 
   :holding(task) = @board.seats[core] else return none
-  to = @slice_end(core, task)
+  @grant_slice(core, task, @slice_end(core, task))
+}
+
+// Lets a core work on its task up to unit `to`.
+fn Scheduler.grant_slice(edit self, core: CoreId, task: TaskId, to: Int) -> Slice {
+  proved require core < @board.seats.size and @board.seats[core] == :holding(task)
+  proved require @board.granted[task] < to <= @board.workload.tasks[task].units
+  claim @board.moves_left() < (old @board).moves_left()
+
+  ended = @time_at(core, to)
+  proof policy.more_units_take_longer(
+    @stints[core].to - @stints[core].from,
+    to - @stints[core].from,
+    @board.workload.chip.cores[core].speed,
+  )
   @stints[core].to = to
-  @stints[core].ended = @time_at(core, to)
+  @stints[core].ended = ended
   @board.grant(core, to)
 }
 
 fn Scheduler.end_slice(edit self, core: CoreId, task: TaskId) {
-  proved require core < @board.seats.size and @board.seats[core] == :running(task)
+  proved require @is_due(core) and @board.seats[core] == :running(task)
   claim @board.moves_left() < (old @board).moves_left()
+
+  // A takeover never makes a task finish later, unless the task was overestimated.
+  spec moving = (old @board).workload.tasks[task]
+  claim if @pace is :in_order
+      and moving.estimate <= moving.units
+      and old @board.granted[task] < moving.units
+      and old @board.askers[core] is some(thief) {
+    @board.seats[thief] == :holding(task)
+      and @stints[thief].time_of(moving.units, @board.workload.chip)
+        <= (old @stints[core]).time_of(moving.units, @board.workload.chip)
+  }
 
   @now = max(@now, @stints[core].ended)  // A racing core may report late.
   request = @open_request(core)
@@ -179,6 +252,22 @@ fn Scheduler.end_slice(edit self, core: CoreId, task: TaskId) {
     :carried_on => {}
     :handed_over(thief) => {
       accepted = request else panic("a task is only handed over on request")
+      prove if moving.estimate <= moving.units {
+        @stints[core].ended
+            + accepted.cost
+            + policy.ticks_for(
+              moving.units - @stints[core].to,
+              @board.workload.chip.cores[thief].speed,
+            )
+          <= @stints[core].time_of(moving.units, @board.workload.chip)
+      } by {
+        policy.moving_never_delays_the_task(
+          policy.offer(@board.workload.chip, thief, core, moving, @stints[core].to),
+          @stints[core].to - @stints[core].from,
+          moving.units - @stints[core].to,
+        )
+      }
+
       @record.requests.push(Request { ..accepted, moved_at: @stints[core].to })
       @record.stints.push(@stints[core])
       @stints[thief] = Stint.new(thief, task, @board.granted[task], @now, accepted.cost)
@@ -214,7 +303,7 @@ fn Scheduler.open_request(self, victim: CoreId) -> Request? {
 }
 
 fn Scheduler.look_for_work(edit self, core: CoreId) {
-  proved require @has_move(core) and @board.seats[core] is :idle
+  proved require @is_due(core) and @board.seats[core] is :idle
   claim @board.moves_left() < (old @board).moves_left()
 
   match @choose_move(core) else return {
@@ -272,6 +361,10 @@ fn Scheduler.start_queued(edit self, core: CoreId) {
 // Returns when the core will reach a unit of its task. It counts from the start of the stint, so
 // that rounding doesn't add up over checkpoints.
 fn Scheduler.time_at(self, core: CoreId, unit: Int) -> Int {
+  proved require core < @board.seats.size and task_of(@board.seats[core]) is not none
+  proved require @stints[core].from <= unit <= workload.max_amount
+  claim result == @stints[core].time_of(unit, @board.workload.chip)
+
   stint = @stints[core]
   stint.began + (unit - stint.from).ceil_div(@board.workload.chip.cores[core].speed)
 }
@@ -279,6 +372,9 @@ fn Scheduler.time_at(self, core: CoreId, unit: Int) -> Int {
 // Returns how far a core may work before it has to look for a request. Stopping at every checkpoint
 // would give the same run, but this skips those that come before any request could.
 fn Scheduler.slice_end(self, core: CoreId, id: TaskId) -> Int {
+  proved require core < @board.seats.size and @board.seats[core] == :holding(id)
+  claim @board.granted[id] < result <= @board.workload.tasks[id].units
+
   task = @board.workload.tasks[id]
   quiet_until = @earliest_request(core, id) else return task.units
   stint = @stints[core]

@@ -42,7 +42,7 @@ type Shared {
   states: List<State>,  // for each task, its state at its last stop
   bells: List<Notify>,  // for each core, what its thread waits on
 }
-  claim if @turn is some(core) { @scheduler.has_move(core) }
+  claim if @turn is some(core) { @scheduler.is_due(core) }
 
 fn Shared.new(take scheduler: Scheduler, take bells: List<Notify>) -> Shared {
   turn = scheduler.next_core()
