@@ -8,7 +8,7 @@
 //             running -> idle, and the thief asking -> holding, if there's work left
 //             running -> idle, and any thief asking -> idle, if the task has finished
 import ./policy
-import ./workload { CoreId, Task, TaskId, Workload }
+import ./workload { Chip, CoreId, Speed, Task, TaskId, Units, Workload }
 
 pub type Seat = idle | holding(TaskId) | running(TaskId) | asking(victim: CoreId)
 pub type Place = unstarted | on(CoreId) | finished
@@ -29,6 +29,7 @@ pub type Board {
   pub readonly places: List<Place>,    // for each task
   pub readonly granted: List<Int>,     // for each task, how many units have been given out
   slices: ProofOnly<List<Slice>> = proof_only([]),
+  fetching: ProofOnly<List<Int>>,  // for each task, the most that cores have paid to fetch it
 }
   where seats.size == workload.chip.cores.size,
     askers.size == seats.size,
@@ -81,6 +82,63 @@ pub type Board {
         and is_worth_asking(@workload, thief, victim, @workload.tasks[task], @granted[task])
     }
   }
+  // A task is stolen at most once, and its transfers cost less than the time that they save.
+  claim @fetching.size == @places.size and every task, paid in @fetching {
+    0 <= paid <= fetch_limit(@workload.chip, @workload.tasks[task], @places[task])
+  }
+
+// On a faster core, less of a task's estimated time is left for later transfers to save.
+spec fn fetch_limit(chip: Chip, task: Task, place: Place) -> Int {
+  match place {
+    :unstarted => 0
+    :on(core) =>
+      chip.steal_cost + task.estimate - task.estimate / (chip.cores.get(core)?.speed else 1)
+    :finished => chip.steal_cost + task.estimate
+  }
+}
+
+proof fn transfers_fit_the_estimate(
+  estimate: Units,
+  left: Int,
+  cost: Int,
+  slow: Speed,
+  fast: Speed,
+) {
+  require left <= estimate, fast > slow, left * (fast - slow) >= (cost + 1) * fast * slow
+  claim cost + estimate / fast <= estimate / slow
+
+  prove estimate * (fast - slow) >= (cost + 1) * fast * slow
+  prove (cost + estimate / fast) * slow * fast <= estimate * fast
+}
+
+// How long the moves so far would take one after another, at a unit per tick.
+pub spec fn Board.serial_ticks(self) -> Int {
+  claim 0 <= result <= workload.max_ticks
+
+  prove every task, paid in @fetching {
+    0
+      <= @granted[task] + paid
+      <= @workload.tasks[task].units + @workload.tasks[task].estimate + @workload.chip.steal_cost
+  }
+
+  proof within_the_worst_case(@workload.chip, @workload.tasks.value, @granted, @fetching)
+
+  @granted.sum() + @fetching.sum()
+}
+
+proof fn within_the_worst_case(chip: Chip, tasks: [Task], granted: [Int], paid: [Int]) {
+  require granted.size == tasks.size, paid.size == tasks.size
+  require every id, task in tasks {
+    0 <= granted[id] + paid[id] <= task.units + task.estimate + chip.steal_cost
+  }
+
+  claim 0 <= granted.sum() + paid.sum() <= workload.worst_case_ticks(chip, tasks)
+
+  last = tasks.size - 1
+  if last >= 0 {
+    within_the_worst_case(chip, tasks[..last], granted[..last], paid[..last])
+  }
+}
 
 pub spec fn task_of(seat: Seat) -> TaskId? {
   match seat {
@@ -101,6 +159,10 @@ spec fn is_worth_asking(load: Workload, thief: Int, victim: Int, task: Task, rea
   left = task.estimate - reached.round_up(task.checkpoint)
   cost = load.chip.transfer_cost + task.state_cost
   fast > slow and left * (fast - slow) >= (cost + 1) * fast * slow
+}
+
+pub spec fn move_cost(load: Workload, task: Int) -> Int {
+  load.chip.transfer_cost + (load.tasks.get(task)?.state_cost else 0)
 }
 
 // Whether an idle `thief` could ask for `victim`'s task now, within the rules.
@@ -139,6 +201,7 @@ pub fn Board.new(take workload: Workload) -> Board {
     askers: List<CoreId?>.filled(core_count, none),
     places: List.filled(task_count, Place.unstarted),
     granted: List.filled(task_count, 0),
+    fetching: proof_only(List.filled(task_count, 0)),
   }
 }
 
@@ -150,15 +213,18 @@ pub fn Board.start(edit self, core: CoreId, task: TaskId) {
     and @places[task] is :unstarted
     and every earlier in @workload.tasks[task].after { @places[earlier] is :finished }
   claim @moves_left() < (old self).moves_left()
+  claim @serial_ticks() == (old self).serial_ticks() + @workload.chip.steal_cost
 
   @seats[core] = :holding(task)
   @places[task] = :on(core)
+  @fetching = proof_only(@fetching.with_item_at(task, @workload.chip.steal_cost))
 }
 
 // Lets a core work on its task up to unit `to`, which is a checkpoint or the task's end.
 pub fn Board.grant(edit self, core: CoreId, to: Int) -> Slice {
   claim @slices == old @slices + [result]
   claim @moves_left() < (old self).moves_left()
+  claim @serial_ticks() == (old self).serial_ticks() + result.to - result.from
 
   :holding(task) = @seats[core] else panic("only a core that holds a task can work")
   slice = Slice { task, from: @granted[task], to }
@@ -167,6 +233,10 @@ pub fn Board.grant(edit self, core: CoreId, to: Int) -> Slice {
   @granted[task] = to
   @slices = proof_only(@slices + [slice])
   slice
+}
+
+pub spec fn is_valid_end(task: Task, from: Int, to: Int) -> Bool {
+  from < to <= task.units and (to == task.units or to % task.checkpoint == 0)
 }
 
 fn is_valid(slice: Slice, task: Task) -> Bool {
@@ -193,6 +263,7 @@ pub fn Board.may_ask(self, thief: CoreId, victim: CoreId) -> Bool {
 pub fn Board.ask(edit self, thief: CoreId, victim: CoreId) {
   proved require @is_open_to(thief, victim)
   claim @moves_left() < (old self).moves_left()
+  claim @serial_ticks() == (old self).serial_ticks()
 
   @seats[thief] = :asking(victim)
   @askers[victim] = thief
@@ -210,9 +281,31 @@ pub fn Board.stop(edit self, core: CoreId) -> Stop {
     }
   }
 
+  // Nothing else changes.
+  claim old @seats[core] is :running(task) and match result {
+    :carried_on =>
+      @places == old @places and @seats == (old @seats).with_item_at(core, :holding(task))
+    :handed_over(thief) => @granted[task] < @workload.tasks[task].units
+      and @places == (old @places).with_item_at(task, :on(thief))
+      and @seats == (old @seats).with_item_at(core, :idle).with_item_at(thief, :holding(task))
+    :finished(too_late) => @granted[task] == @workload.tasks[task].units
+      and too_late == old @askers[core]
+      and @places == (old @places).with_item_at(task, :finished)
+      and @seats == (old @seats).with_item_at(core, :idle).with_item_at(too_late else core, :idle)
+  }
+
+  claim @askers == (old @askers).with_item_at(core, none)
+
   // A task moves only on request.
   claim if result is :handed_over(thief) { old @askers[core] == thief }
   claim @moves_left() < (old self).moves_left()
+  claim @serial_ticks()
+    == (old self).serial_ticks()
+      + if result is :handed_over(_) and old @seats[core] is :running(task) {
+        move_cost(@workload, task)
+      } else {
+        0
+      }
 
   :running(task) = @seats[core] else panic("only a running core has a slice to end")
   asker = @askers[core].take()
@@ -225,6 +318,16 @@ pub fn Board.stop(edit self, core: CoreId) -> Stop {
     @seats[core] = :idle
     @seats[thief] = :holding(task)
     @places[task] = :on(thief)
+    spec moving = @workload.tasks[task]
+    proof transfers_fit_the_estimate(
+      moving.estimate,
+      moving.estimate - @granted[task].round_up(moving.checkpoint),
+      move_cost(@workload, task),
+      @workload.chip.cores[core].speed,
+      @workload.chip.cores[thief].speed,
+    )
+    @fetching =
+      proof_only(@fetching.with_item_at(task, @fetching[task] + move_cost(@workload, task)))
     :handed_over(thief)
   } else {
     @seats[core] = :holding(task)

@@ -72,5 +72,5 @@ pub proof fn moving_never_delays_the_task(move: Offer, done: UnitsLeft, left: Un
 pub proof fn more_units_take_longer(fewer: Int, more: Int, speed: Speed) {
   require fewer <= more
 
-  claim ticks_for(fewer, speed) <= ticks_for(more, speed)
+  claim ticks_for(fewer, speed) <= ticks_for(more, speed) <= ticks_for(fewer, speed) + more - fewer
 }

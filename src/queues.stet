@@ -16,6 +16,8 @@ pub type Queues {
   claim @by_core.size > 0 and @blockers.size == @tasks.size and @stages.size == @tasks.size
   claim workload.links_exist(@tasks) and are_dependents(@dependents, @tasks)
   claim @size == @by_core.sum(queue => queue.size)
+  claim @size
+    == @blockers.count(count => count == 0) - @stages.count(stage => stage is not :unstarted)
   claim every id, task in @tasks { @blockers[id] == unfinished(task.after, @stages) }
   claim every id, stage in @stages { stage is :unstarted or @blockers[id] == 0 }
   // A task that's ready is queued exactly once, and nothing else is queued.
@@ -99,6 +101,7 @@ pub fn Queues.new(core_count: Size, tasks: [Task]) -> Queues {
     invariant by_core.size == core_count
       and 0 <= size <= id
       and size == by_core.sum(queue => queue.size)
+    invariant size == tasks[..id].count(other => other.after.is_empty())
     invariant every other: TaskId {
       times_queued(by_core, other) == Int(other < id and tasks[other].after.is_empty())
     }
@@ -140,6 +143,8 @@ pub fn Queues.release(edit self, core: CoreId, finished: TaskId) {
       @blockers[id] == unfinished(other.after, @stages) + @dependents[finished][..at].count_of(id)
     }
 
+    invariant @size
+      == @blockers.count(count => count == 0) - @stages.count(stage => stage is not :unstarted)
     invariant every id, stage in @stages { stage is :unstarted or @blockers[id] == 0 }
     invariant every id: TaskId {
       times_queued(@by_core, id) == Int(is_ready(id, @stages, @blockers))

@@ -1,5 +1,7 @@
 // Decides what each worker does next, and keeps the simulated clock. A worker calls `step`, does
 // the slice that it's given, if any, and calls `step` again when `next_core` names it.
+part proofs/scheduler
+
 import ./board { Board, Place, Slice, task_of }
 import ./policy { Offer }
 import ./queues { Queues, Stage }
@@ -51,6 +53,13 @@ pub type Scheduler {
   claim every stint in @record.stints {
     stint.is_timed_right(@board.workload.chip) and stint.ended <= @now
   }
+  // A run never takes longer than if all its moves were made one after another, which is what keeps
+  // the clock from overflowing.
+  claim @now <= @board.serial_ticks() and every core, seat in @board.seats {
+    task_of(seat) is none or @stints[core].ended <= @board.serial_ticks()
+  }
+  claim @shortest_task >= 0 and every task in @board.workload.tasks { @shortest_task <= task.units }
+  claim 0 <= @record.steals <= @board.places.count(place => place is not :unstarted)
 
 spec fn stage_of(place: Place) -> Stage {
   match place {
@@ -78,6 +87,7 @@ pub fn Scheduler.new(load: Workload, strategy: Strategy, pace: Pace = :in_order)
 // Runs a workload on this thread, keeping the clock but skipping the work itself.
 pub fn predict(load: Workload, strategy: Strategy) -> Record {
   claim terminates
+  claim never panics
 
   var scheduler = Scheduler.new(load, strategy)
   while scheduler.next_core() is some(core) {
@@ -197,6 +207,7 @@ pub fn Scheduler.step(edit self, core: CoreId) -> Slice? {
 
   // Every step brings the end of the run closer.
   claim terminates
+  claim never panics
   claim @board.moves_left() < (old @board).moves_left()
 
   // Nobody asks for a takeover while work is queued, or in a run that only steals.
@@ -217,7 +228,7 @@ pub fn Scheduler.step(edit self, core: CoreId) -> Slice? {
 // Lets a core work on its task up to unit `to`.
 fn Scheduler.grant_slice(edit self, core: CoreId, task: TaskId, to: Int) -> Slice {
   proved require core < @board.seats.size and @board.seats[core] == :holding(task)
-  proved require @board.granted[task] < to <= @board.workload.tasks[task].units
+  proved require board.is_valid_end(@board.workload.tasks[task], @board.granted[task], to)
   claim @board.moves_left() < (old @board).moves_left()
 
   ended = @time_at(core, to)
@@ -246,28 +257,13 @@ fn Scheduler.end_slice(edit self, core: CoreId, task: TaskId) {
         <= (old @stints[core]).time_of(moving.units, @board.workload.chip)
   }
 
+  proof @takeover_delays_nothing(core, task)
   @now = max(@now, @stints[core].ended)  // A racing core may report late.
   request = @open_request(core)
   match @board.stop(core) {
     :carried_on => {}
     :handed_over(thief) => {
       accepted = request else panic("a task is only handed over on request")
-      prove if moving.estimate <= moving.units {
-        @stints[core].ended
-            + accepted.cost
-            + policy.ticks_for(
-              moving.units - @stints[core].to,
-              @board.workload.chip.cores[thief].speed,
-            )
-          <= @stints[core].time_of(moving.units, @board.workload.chip)
-      } by {
-        policy.moving_never_delays_the_task(
-          policy.offer(@board.workload.chip, thief, core, moving, @stints[core].to),
-          @stints[core].to - @stints[core].from,
-          moving.units - @stints[core].to,
-        )
-      }
-
       @record.requests.push(Request { ..accepted, moved_at: @stints[core].to })
       @record.stints.push(@stints[core])
       @stints[thief] = Stint.new(thief, task, @board.granted[task], @now, accepted.cost)
@@ -288,6 +284,13 @@ fn Scheduler.end_slice(edit self, core: CoreId, task: TaskId) {
 
 // Describes the request that `victim` is about to answer, if there is one.
 fn Scheduler.open_request(self, victim: CoreId) -> Request? {
+  proved require victim < @board.seats.size and @board.seats[victim] is :running(_)
+  claim never panics
+  claim (result is none) == (@board.askers[victim] is none)
+  claim if result is some(request) {
+    request.cost == board.move_cost(@board.workload, @stints[victim].task)
+  }
+
   thief = try @board.askers[victim]
   offer = @board.offer(thief, victim) else panic("only a running core is asked")
   Request {
@@ -345,6 +348,7 @@ fn Scheduler.choose_victim(self, thief: CoreId) -> CoreId? {
 
 // Starts the first task of the core's own queue, or else steals one.
 fn Scheduler.start_queued(edit self, core: CoreId) {
+  proved require core < @board.seats.size and @board.seats[core] is :idle and @queues.size > 0
   claim @board.moves_left() < (old @board).moves_left()
 
   is_steal = @queues.by_core[core].is_empty()
@@ -373,7 +377,8 @@ fn Scheduler.time_at(self, core: CoreId, unit: Int) -> Int {
 // would give the same run, but this skips those that come before any request could.
 fn Scheduler.slice_end(self, core: CoreId, id: TaskId) -> Int {
   proved require core < @board.seats.size and @board.seats[core] == :holding(id)
-  claim @board.granted[id] < result <= @board.workload.tasks[id].units
+  claim never panics
+  claim board.is_valid_end(@board.workload.tasks[id], @board.granted[id], result)
 
   task = @board.workload.tasks[id]
   quiet_until = @earliest_request(core, id) else return task.units
@@ -383,14 +388,25 @@ fn Scheduler.slice_end(self, core: CoreId, id: TaskId) -> Int {
 
   speed = @board.workload.chip.cores[core].speed
   passed = stint.from + max(quiet_until - stint.began, 0) * speed
+  prove passed < task.units
   next_stop(task, max(passed, stint.to))
 }
 
 // Returns the first checkpoint after `done` units, or the task's end.
-fn next_stop(task: Task, done: Int) -> Int { min((done + 1).round_up(task.checkpoint), task.units) }
+fn next_stop(task: Task, done: Int) -> Int {
+  proved require 0 <= done < task.units
+  claim never panics
+  claim board.is_valid_end(task, done, result)
+
+  min((done + 1).round_up(task.checkpoint), task.units)
+}
 
 // Returns a time before which nobody can ask for this core's task, or none if nobody ever will.
 fn Scheduler.earliest_request(self, victim: CoreId, task: TaskId) -> Int? {
+  proved require victim < @board.seats.size and @board.seats[victim] == :holding(task)
+  claim never panics
+  claim if result is some(time) { time >= @now }
+
   if @strategy is :stealing { return none }
   load = @board.workload
   reached = min(@board.granted[task] + 1, load.tasks[task].units)
@@ -413,6 +429,17 @@ fn Scheduler.earliest_request(self, victim: CoreId, task: TaskId) -> Int? {
 // Returns a time before which the queues can't run dry, even if every core starts a task now and
 // then another as often as the shortest task allows.
 fn Scheduler.queues_last_until(self) -> Int {
+  claim never panics
+  claim result >= @now
+
   rounds = max(@queues.size - 1, 0) / @board.seats.size
+  proof sum_bounds(
+    @board.workload.tasks.value,
+    task => task.units + task.estimate,
+    @shortest_task,
+    2 * workload.max_amount,
+  )
+  prove 0 <= rounds <= @board.workload.tasks.size
+  prove rounds * @shortest_task <= @shortest_task * @board.workload.tasks.size <= workload.max_ticks
   @now + rounds * @shortest_task
 }

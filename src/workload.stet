@@ -66,7 +66,7 @@ pub spec fn is_ranked(tasks: [Task], ranks: Ranks) -> Bool {
 
 // At worst the tasks run one at a time, at a unit per tick, and each loses a tick to rounding on
 // every core. A task's transfers cost less than they're expected to save, and so less than its
-// estimate.
+// estimate. The scheduler is proved to keep its clock below this (`Board.serial_ticks`).
 pub spec fn worst_case_ticks(chip: Chip, tasks: [Task]) -> Int {
   tasks.sum(task => task.units + task.estimate) + tasks.size * (chip.steal_cost + chip.cores.size)
 }
