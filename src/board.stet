@@ -153,12 +153,22 @@ spec fn covers(slice: Slice, task: Int, unit: Int) -> Bool {
 
 // The specification's rule, stated without the policy's code. The saving is in whole ticks, so it
 // has to be at least a tick more than the cost.
-spec fn is_worth_asking(load: Workload, thief: Int, victim: Int, task: Task, reached: Int) -> Bool {
-  fast = load.chip.cores[thief].speed
-  slow = load.chip.cores[victim].speed
-  left = task.estimate - reached.round_up(task.checkpoint)
-  cost = load.chip.transfer_cost + task.state_cost
-  fast > slow and left * (fast - slow) >= (cost + 1) * fast * slow
+pub spec fn is_worth_moving(chip: Chip, thief: Int, victim: Int, task: Task, unit: Int) -> Bool {
+  fast = chip.cores[thief].speed
+  slow = chip.cores[victim].speed
+  cost = chip.transfer_cost + task.state_cost
+  fast > slow and (task.estimate - unit) * (fast - slow) >= (cost + 1) * fast * slow
+}
+
+// A thief goes by the checkpoint that the task is heading for.
+pub spec fn is_worth_asking(
+  load: Workload,
+  thief: Int,
+  victim: Int,
+  task: Task,
+  reached: Int,
+) -> Bool {
+  is_worth_moving(load.chip, thief, victim, task, reached.round_up(task.checkpoint))
 }
 
 pub spec fn move_cost(load: Workload, task: Int) -> Int {

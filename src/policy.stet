@@ -31,7 +31,6 @@ pub fn Offer.saving(self) -> Int {
   Int(gain / (@thief_speed * @victim_speed))
 }
 
-// More work left or a faster thief never turns a yes into a no, which the scheduler relies on.
 pub fn Offer.pays(self) -> Bool {
   claim result == (@thief_speed > @victim_speed and @saving() > @cost)
   claim result

@@ -46,6 +46,13 @@ pub data Request {
   moved_at: Int?,  // the unit at which the task moved, or none if it finished first
 }
 
+pub spec fn Request.was_justified(self, chip: Chip) -> Bool {
+  @thief < chip.cores.size
+    and @victim < chip.cores.size
+    and chip.cores[@thief].speed > chip.cores[@victim].speed
+    and @saving > @cost
+}
+
 pub data Record { stints: List<Stint> = [], requests: List<Request> = [], steals: Int = 0 }
 
 pub fn Record.takeovers(self) -> Int { @requests.count(request => request.moved_at is not none) }

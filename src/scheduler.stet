@@ -6,7 +6,7 @@ import ./board { Board, Place, Slice, task_of }
 import ./policy { Offer }
 import ./queues { Queues, Stage }
 import ./record { Record, Request, Stint }
-import ./workload { CoreId, Task, TaskId, Workload }
+import ./workload { Chip, CoreId, Task, TaskId, Workload }
 
 pub type Strategy = stealing | takeovers  // With `takeovers`, workers still steal first.
 
@@ -53,6 +53,8 @@ pub type Scheduler {
   claim every stint in @record.stints {
     stint.is_timed_right(@board.workload.chip) and stint.ended <= @now
   }
+  // Each request that's reported came from a faster core, and has a saving above its cost.
+  claim every request in @record.requests { request.was_justified(@board.workload.chip) }
   // A run never takes longer than if all its moves were made one after another, which is what keeps
   // the clock from overflowing.
   claim @now <= @board.serial_ticks() and every core, seat in @board.seats {
@@ -144,6 +146,15 @@ pub fn Scheduler.next_core(self) -> CoreId? {
   }
 
   claim if result is some(core) { @is_due(core) }
+
+  // The clock never moves on while an idle core could take queued work or a takeover that pays.
+  claim if result is some(core)
+      and @board.seats[core] is :running(_)
+      and @stints[core].ended > @now {
+    every thief, seat in @board.seats { seat is not :idle or not @has_work_for(thief) }
+  } by {
+    @fastest_idle_core_decides()
+  }
 
   earliest = @earliest_running()
   if @pace is :in_order and earliest is some(core) and @stints[core].ended <= @now { return core }
@@ -288,7 +299,8 @@ fn Scheduler.open_request(self, victim: CoreId) -> Request? {
   claim never panics
   claim (result is none) == (@board.askers[victim] is none)
   claim if result is some(request) {
-    request.cost == board.move_cost(@board.workload, @stints[victim].task)
+    request.was_justified(@board.workload.chip)
+      and request.cost == board.move_cost(@board.workload, @stints[victim].task)
   }
 
   thief = try @board.askers[victim]

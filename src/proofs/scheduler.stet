@@ -23,3 +23,50 @@ proof fn Scheduler.takeover_delays_nothing(self, victim: CoreId, id: TaskId) {
     policy.moving_never_delays_the_task(move, stint.to - stint.from, task.units - stint.to)
   }
 }
+
+// More work left or a faster thief never turns a yes into a no.
+proof fn still_worth_moving(
+  chip: Chip,
+  victim: Int,
+  task: Task,
+  thief: Int,
+  unit: Int,
+  faster: Int,
+  sooner: Int,
+) {
+  require 0 <= victim < chip.cores.size, 0 <= faster <= thief < chip.cores.size, sooner <= unit
+  claim if board.is_worth_moving(chip, thief, victim, task, unit) {
+    board.is_worth_moving(chip, faster, victim, task, sooner)
+  }
+
+  if board.is_worth_moving(chip, thief, victim, task, unit) {
+    slow = chip.cores[victim].speed
+    fast = chip.cores[thief].speed
+    fastest = chip.cores[faster].speed
+    least = chip.transfer_cost + task.state_cost + 1
+    left = task.estimate - sooner
+    prove fastest >= fast
+    prove left * (fast - slow) >= least * fast * slow
+    prove left >= least * slow
+    prove (left - least * slow) * fastest >= (left - least * slow) * fast
+  }
+}
+
+proof fn Scheduler.fastest_idle_core_decides(self) {
+  claim if @board.seats.find(:idle) is some(first) and not @has_work_for(first) {
+    every thief, seat in @board.seats { seat is not :idle or not @has_work_for(thief) }
+  }
+
+  first = @board.seats.find(:idle) else return
+  prove every thief in first..@board.seats.size {
+    every victim in 0..@board.seats.size {
+      if @board.is_open_to(thief, victim) { @board.is_open_to(first, victim) }
+    }
+  } by {
+    if @board.seats[victim] is :running(id) {
+      task = @board.workload.tasks[id]
+      unit = @board.granted[id].round_up(task.checkpoint)
+      still_worth_moving(@board.workload.chip, victim, task, thief, unit, first, unit)
+    }
+  }
+}
