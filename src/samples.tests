@@ -1,6 +1,6 @@
 // Generated workloads for the tests. Their numbers are small, so that ties are common.
 import random
-import ./workload { Chip, Core, Task, TaskId, Workload }
+import ./workload { Chip, Core, Task, TaskId, Workload, max_amount, max_cores, max_speed }
 
 type Small = Int where 1 <= it <= 6
 type Cheap = Int where 0 <= it <= 4
@@ -46,9 +46,9 @@ pub fn Sample.workload(self) -> Workload {
 }
 
 // Returns a workload that's busier than most generated samples, with joins and long queues.
-pub fn busy(seed: Int, max_tasks: Int = 40, max_cores: Int = 6) -> Workload {
+pub fn busy(seed: Int, max_tasks: Int = 40, most_cores: Int = 6) -> Workload {
   var rng = random.new(seed), tasks = List<Task>()
-  speeds = List.filled_by(2 + rng.below(max_cores - 1), _ => 1 + rng.below(6))
+  speeds = List.filled_by(2 + rng.below(most_cores - 1), _ => 1 + rng.below(6))
   shortest = 1 + rng.below(40)
   for id in 0..1 + rng.below(max_tasks) {
     units = shortest + rng.below(60)
@@ -68,6 +68,44 @@ pub fn busy(seed: Int, max_tasks: Int = 40, max_cores: Int = 6) -> Workload {
   cores = speeds.sorted_by(speed => -speed).map(speed => Core { name: "core", speed })
   chip = Chip { cores, steal_cost: rng.below(3), transfer_cost: rng.below(8) }
   runnable(chip, tasks)
+}
+
+// Returns a number from 1 to `limit`, of any number of digits.
+fn up_to(edit rng: random.Rng, limit: Int) -> Int {
+  var ceiling = limit
+  for _ in 0..rng.below(4) { ceiling = 1 + rng.below(ceiling) }
+  max(ceiling >> (rng.below(2) * rng.below(50)), 1)
+}
+
+// Returns a workload with as many cores and as large numbers as are allowed. Each task has at most
+// a few dozen checkpoints, so that a test can stop at all of them.
+pub fn huge(seed: Int) -> Workload {
+  var rng = random.new(seed), tasks = List<Task>()
+  top_speed = up_to(edit rng, max_speed)
+  speeds = List.filled_by(1 + up_to(edit rng, max_cores - 1), _ => 1 + rng.below(top_speed))
+  longest = up_to(edit rng, max_amount)
+  for id in 0..1 + rng.below(4 * speeds.size) {
+    units = longest - rng.below(longest) / (1 + seed % 3)
+    tasks.push(Task {
+      name: "t{id}",
+      units,
+      estimate: if rng.below(3) == 0 { up_to(edit rng, max_amount) } else { units },
+      checkpoint: 1 + units / (1 + rng.below(30)),
+      state_cost: rng.below(1 + longest / top_speed / 4),
+      after: List<TaskId>.filled_by(
+        if id == 0 { 0 } else { max(rng.below(8) - 5, 0) },
+        _ => rng.below(id),
+      ),
+    })
+  }
+
+  chip = Chip {
+    cores: speeds.sorted_by(speed => -speed).map(speed => Core { name: "core", speed }),
+    steal_cost: rng.below(1 + longest / top_speed),
+    transfer_cost: rng.below(1 + longest / top_speed / 4),
+  }
+
+  shuffled(runnable(chip, tasks), seed)
 }
 
 // Returns the same graph with its tasks in another order, so that some come after later ones.

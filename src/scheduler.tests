@@ -141,12 +141,49 @@ test "so do graphs whose tasks come after later ones" (seed: Int, strategy: Stra
 test "so do chips with dozens of cores" {
   var moved = 0
   for seed in 0..20 {
-    load = samples.shuffled(samples.busy(seed, max_tasks: 200, max_cores: 40), seed)
+    load = samples.shuffled(samples.busy(seed, max_tasks: 200, most_cores: 40), seed)
     expect_same_as_model(load, :takeovers)
     moved += predict(load, :takeovers).takeovers()
   }
 
   expect moved > 100
+}
+
+// Runs a workload as `predict` does, except that every core stops at every checkpoint.
+fn without_skipping(load: Workload) -> Record {
+  var scheduler = Scheduler.new(load, :takeovers)
+  while scheduler.next_core() is some(core) {
+    if scheduler.board.seats[core] is :running(id) {
+      scheduler.end_slice(core, id)
+    } else if scheduler.board.seats[core] is :idle {
+      scheduler.look_for_work(core)
+    }
+
+    :holding(id) = scheduler.board.seats[core] else continue
+    task = load.tasks[id]
+    _ = scheduler.grant_slice(
+      core,
+      id,
+      min(scheduler.board.granted[id] + task.checkpoint, task.units),
+    )
+  }
+
+  scheduler.record
+}
+
+test "skipping checkpoints changes nothing, on the widest chips and with the largest numbers" {
+  var moved = 0, too_late = 0, widest = 0, longest = 0
+  for seed in 0..60 {
+    load = samples.huge(seed)
+    outcome = predict(load, :takeovers)
+    expect outcome == without_skipping(load)
+    moved += outcome.takeovers()
+    too_late += outcome.requests.size - outcome.takeovers()
+    widest = max(widest, load.chip.cores.size)
+    longest = max(longest, outcome.finish())
+  }
+
+  expect moved > 300 and too_late > 10 and widest == 256 and longest > 1_000_000_000_000
 }
 
 test "a slow core doesn't stop at checkpoints while plenty of work is queued" {
