@@ -1,12 +1,12 @@
 // Decides what each worker does next, and keeps the simulated clock. A worker calls `step`, does
 // the slice that it's given, if any, and calls `step` again when `next_core` names it.
-part proofs/scheduler
+part proofs/scheduler, proofs/skipping
 
 import ./board { Board, Place, Slice, task_of }
 import ./policy { Offer }
 import ./queues { Queues, Stage }
 import ./record { Record, Request, Stint }
-import ./workload { Chip, CoreId, Task, TaskId, Workload }
+import ./workload { Chip, CoreId, Task, TaskId, Units, Workload }
 
 pub type Strategy = stealing | takeovers  // With `takeovers`, workers still steal first.
 
@@ -60,7 +60,14 @@ pub type Scheduler {
   claim @now <= @board.serial_ticks() and every core, seat in @board.seats {
     task_of(seat) is none or @stints[core].ended <= @board.serial_ticks()
   }
-  claim @shortest_task >= 0 and every task in @board.workload.tasks { @shortest_task <= task.units }
+  claim @shortest_task >= 0 and every task in @board.workload.tasks {
+    1 <= @shortest_task <= policy.ticks_for(task.units, @board.workload.chip.cores[0].speed)
+  }
+  claim every core, seat in @board.seats {
+    if seat is :holding(_) {
+      @stints[core].to == @stints[core].from or @stints[core].ended <= @now
+    }
+  }
   claim 0 <= @record.steals <= @board.places.count(place => place is not :unstarted)
 
 spec fn stage_of(place: Place) -> Stage {
@@ -72,6 +79,8 @@ spec fn stage_of(place: Place) -> Stage {
 }
 
 pub fn Scheduler.new(load: Workload, strategy: Strategy, pace: Pace = :in_order) -> Scheduler {
+  claim result.skips_safely()
+
   core_count = load.chip.cores.size
   fewest_units = load.tasks.map(task => Int(task.units)).min() else 0
   unused = Stint { core: 0, task: 0, from: 0, to: 0, claimed: 0, began: 0, ended: 0 }
@@ -93,6 +102,7 @@ pub fn predict(load: Workload, strategy: Strategy) -> Record {
 
   var scheduler = Scheduler.new(load, strategy)
   while scheduler.next_core() is some(core) {
+    invariant scheduler.skips_safely()
     decreases scheduler.board.moves_left()
 
     _ = scheduler.step(core)
@@ -127,6 +137,23 @@ spec fn Scheduler.has_work_for(self, thief: Int) -> Bool {
   @queues.size > 0
     or (@strategy is :takeovers
       and any victim in 0..@board.seats.size { @board.is_open_to(thief, victim) })
+}
+
+// Whether, if `thief` could ask now, no slice runs past a checkpoint where a move to it would pay.
+spec fn Scheduler.misses_no_checkpoint(self, thief: Int) -> Bool {
+  chip = @board.workload.chip
+  if @pace is :racing or @strategy is :stealing or @queues.size > 0 { return true }
+  every victim, seat in @board.seats {
+    if seat is :running(id) {
+      task = @board.workload.tasks[id]
+      every unit in @stints[victim].from + 1..@stints[victim].to {
+        if unit % task.checkpoint == 0 and @stints[victim].time_of(unit, chip) > @now {
+          not board.is_worth_moving(chip, thief, victim, task, unit)
+            and not @board.is_open_to(thief, victim)
+        }
+      }
+    }
+  }
 }
 
 // Returns the core whose step comes next, or none if the run is over. Within a tick, slices end
@@ -214,7 +241,13 @@ fn Scheduler.earliest_running(self) -> CoreId? {
 
 // Ends the core's slice, or finds it work if it's idle. Returns what it should do now.
 pub fn Scheduler.step(edit self, core: CoreId) -> Slice? {
-  proved require @is_due(core)
+  proved require @is_due(core) and @skips_safely()
+  claim @skips_safely()
+
+  // Skipping checkpoints never hides a takeover from an idle core, or keeps a thief waiting longer.
+  claim every thief, seat in @board.seats { seat is not :idle or @misses_no_checkpoint(thief) } by {
+    @skips_go_unnoticed(thief)
+  }
 
   // Every step brings the end of the run closer.
   claim terminates
@@ -232,6 +265,10 @@ pub fn Scheduler.step(edit self, core: CoreId) -> Slice? {
     :holding(_) | :asking(_) => {}
   }
 
+  proof if old @board.seats[core] is not :holding(_) {
+    a_move_keeps_skips_safe(old self, self, core)
+  }
+
   :holding(task) = @board.seats[core] else return none
   @grant_slice(core, task, @slice_end(core, task))
 }
@@ -240,6 +277,10 @@ pub fn Scheduler.step(edit self, core: CoreId) -> Slice? {
 fn Scheduler.grant_slice(edit self, core: CoreId, task: TaskId, to: Int) -> Slice {
   proved require core < @board.seats.size and @board.seats[core] == :holding(task)
   proved require board.is_valid_end(@board.workload.tasks[task], @board.granted[task], to)
+  proved require @skips_safely()
+    and (not @can_miss_requests()
+      or every unit in @stints[core].to + 1..to { @may_skip(core, unit) })
+  claim @skips_safely()
   claim @board.moves_left() < (old @board).moves_left()
 
   ended = @time_at(core, to)
@@ -250,11 +291,18 @@ fn Scheduler.grant_slice(edit self, core: CoreId, task: TaskId, to: Int) -> Slic
   )
   @stints[core].to = to
   @stints[core].ended = ended
-  @board.grant(core, to)
+  slice = @board.grant(core, to)
+  prove if @can_miss_requests() { hastens_nothing(old self, self, core) }
+  proof a_grant_keeps_skips_safe(old self, self, core)
+  slice
 }
 
 fn Scheduler.end_slice(edit self, core: CoreId, task: TaskId) {
   proved require @is_due(core) and @board.seats[core] == :running(task)
+  claim if @pace is :in_order {
+    hastens_nothing(old self, self, core) and grants_nothing(old self, self)
+  }
+
   claim @board.moves_left() < (old @board).moves_left()
 
   // A takeover never makes a task finish later, unless the task was overestimated.
@@ -269,6 +317,7 @@ fn Scheduler.end_slice(edit self, core: CoreId, task: TaskId) {
   }
 
   proof @takeover_delays_nothing(core, task)
+  proof @no_task_is_shorter(core, task)
   @now = max(@now, @stints[core].ended)  // A racing core may report late.
   request = @open_request(core)
   match @board.stop(core) {
@@ -319,6 +368,10 @@ fn Scheduler.open_request(self, victim: CoreId) -> Request? {
 
 fn Scheduler.look_for_work(edit self, core: CoreId) {
   proved require @is_due(core) and @board.seats[core] is :idle
+  claim if @pace is :in_order {
+    hastens_nothing(old self, self, core) and grants_nothing(old self, self)
+  }
+
   claim @board.moves_left() < (old @board).moves_left()
 
   match @choose_move(core) else return {
@@ -361,6 +414,13 @@ fn Scheduler.choose_victim(self, thief: CoreId) -> CoreId? {
 // Starts the first task of the core's own queue, or else steals one.
 fn Scheduler.start_queued(edit self, core: CoreId) {
   proved require core < @board.seats.size and @board.seats[core] is :idle and @queues.size > 0
+  claim if @pace is :in_order {
+    hastens_nothing(old self, self, core) and grants_nothing(old self, self)
+  }
+
+  claim @now == old @now
+    and @next_start(core) >= @now + @shortest_task
+    and @queues.size == old @queues.size - 1
   claim @board.moves_left() < (old @board).moves_left()
 
   is_steal = @queues.by_core[core].is_empty()
@@ -391,16 +451,41 @@ fn Scheduler.slice_end(self, core: CoreId, id: TaskId) -> Int {
   proved require core < @board.seats.size and @board.seats[core] == :holding(id)
   claim never panics
   claim board.is_valid_end(@board.workload.tasks[id], @board.granted[id], result)
+  claim if @can_miss_requests() {
+    every unit in @stints[core].to + 1..result { @may_skip(core, unit) }
+  }
 
   task = @board.workload.tasks[id]
-  quiet_until = @earliest_request(core, id) else return task.units
   stint = @stints[core]
+  earliest = @earliest_request(core, id)
+  prove every unit in stint.to + 1..task.units {
+    if @strategy is :takeovers
+        and (earliest is none
+          or stint.time_of(unit, @board.workload.chip) <= (earliest else 0)
+          or unit % task.checkpoint != 0) {
+      @may_skip(core, unit)
+    }
+  } by {
+    @may_skip_while_quiet(core, id, earliest, unit)
+  }
+
+  quiet_until = earliest else return task.units
   if @pace is :racing { return next_stop(task, stint.to) }
+  speed = @board.workload.chip.cores[core].speed
+  prove every unit in stint.to + 1..task.units {
+    stint.time_of(unit, @board.workload.chip) <= stint.time_of(task.units, @board.workload.chip)
+  } by {
+    policy.more_units_take_longer(unit - stint.from, task.units - stint.from, speed)
+  }
+
   if quiet_until >= @time_at(core, task.units) { return task.units }
 
-  speed = @board.workload.chip.cores[core].speed
   passed = stint.from + max(quiet_until - stint.began, 0) * speed
   prove passed < task.units
+  prove every unit in stint.to + 1..passed + 1 {
+    stint.time_of(unit, @board.workload.chip) <= quiet_until
+  }
+
   next_stop(task, max(passed, stint.to))
 }
 
@@ -409,6 +494,9 @@ fn next_stop(task: Task, done: Int) -> Int {
   proved require 0 <= done < task.units
   claim never panics
   claim board.is_valid_end(task, done, result)
+  claim every unit in done + 1..result { unit % task.checkpoint != 0 } by {
+    no_checkpoint_between(done + 1, unit, task.checkpoint)
+  }
 
   min((done + 1).round_up(task.checkpoint), task.units)
 }
@@ -418,6 +506,9 @@ fn Scheduler.earliest_request(self, victim: CoreId, task: TaskId) -> Int? {
   proved require victim < @board.seats.size and @board.seats[victim] == :holding(task)
   claim never panics
   claim if result is some(time) { time >= @now }
+  claim if @strategy is :takeovers {
+    @nobody_asks_before(victim, @board.workload.tasks[task], result)
+  }
 
   if @strategy is :stealing { return none }
   load = @board.workload
@@ -425,7 +516,21 @@ fn Scheduler.earliest_request(self, victim: CoreId, task: TaskId) -> Int? {
   best = policy.offer(load.chip, 0, victim, load.tasks[task], reached)
   var earliest: Int? = none
   for thief, core in load.chip.cores {
-    if not (Offer { ..best, thief_speed: core.speed }).pays() { break }
+    invariant every other in 0..thief { earliest is some(time) and time <= @free_at(other) }
+
+    offer = Offer { ..best, thief_speed: core.speed }
+    if not offer.pays() {
+      spec unit = reached.round_up(load.tasks[task].checkpoint)
+      prove not board.is_worth_moving(load.chip, thief, victim, load.tasks[task], unit)
+      prove every slower in thief..load.chip.cores.size {
+        not board.is_worth_moving(load.chip, slower, victim, load.tasks[task], unit)
+      } by {
+        still_worth_moving(load.chip, victim, load.tasks[task], slower, unit, thief, unit)
+      }
+
+      break
+    }
+
     free_at = match @board.seats[thief] {
       :running(_) => @stints[thief].ended
       :asking(other) => @stints[other].ended
@@ -442,7 +547,7 @@ fn Scheduler.earliest_request(self, victim: CoreId, task: TaskId) -> Int? {
 // then another as often as the shortest task allows.
 fn Scheduler.queues_last_until(self) -> Int {
   claim never panics
-  claim result >= @now
+  claim result >= @now and result == @dry_at()
 
   rounds = max(@queues.size - 1, 0) / @board.seats.size
   proof sum_bounds(

@@ -43,8 +43,11 @@ type Shared {
   bells: List<Notify>,  // for each core, what its thread waits on
 }
   claim if @turn is some(core) { @scheduler.is_due(core) }
+  claim @scheduler.skips_safely()
 
 fn Shared.new(take scheduler: Scheduler, take bells: List<Notify>) -> Shared {
+  proved require scheduler.skips_safely()
+
   turn = scheduler.next_core()
   states = List.filled(scheduler.board.places.size, work.first_state)
   Shared { scheduler, turn, states, bells }

@@ -1,0 +1,364 @@
+// Why `slice_end` may skip checkpoints. A thief can't ask while it's busy, or while work is queued.
+// A checkpoint is only skipped if one of those is sure to last until it has been passed, and no
+// later step can make either of them end sooner.
+part of scheduler
+
+// The soonest that a core could look for work.
+spec fn Scheduler.free_at(self, core: Int) -> Int {
+  match @board.seats.get(core) else :idle {
+    :running(_) => @stints[core].ended
+    :asking(victim) => @stints[victim].ended
+    :idle | :holding(_) => @now
+  }
+}
+
+// The soonest that a core could start a queued task, unless there's a new request before then.
+spec fn Scheduler.next_start(self, core: Int) -> Int {
+  if 0 <= core < @board.seats.size
+      and task_of(@board.seats[core]) is not none
+      and @board.askers[core] is none
+      and @stints[core].from == 0 {
+    max(@stints[core].claimed + @shortest_task, @now)
+  } else {
+    @now
+  }
+}
+
+// How many tasks a core can start in `ticks`, if it starts one at once and each takes `each`.
+spec fn starts_within(ticks: Int, each_task: Int) -> Int {
+  opaque
+
+  claim result >= 0 and (ticks > 0 or result == 0)
+  claim if ticks > 0 and each_task > 0 { (result - 1) * each_task < ticks <= result * each_task }
+
+  if ticks <= 0 or each_task <= 0 { 0 } else { (ticks + each_task - 1) / each_task }
+}
+
+// The most tasks that all the cores could start before `time`.
+spec fn Scheduler.starts_before(self, time: Int) -> Int {
+  opaque
+
+  claim result >= 0
+
+  range_list(0, @board.seats.size)
+    .sum(core => starts_within(time - @next_start(core), @shortest_task))
+}
+
+// Whether `thief` is sure not to ask for anything between now and `time`.
+spec fn Scheduler.is_quiet_until(self, thief: Int, time: Int) -> Bool {
+  time <= @now or time <= @free_at(thief) or @starts_before(time) < @queues.size
+}
+
+// Whether no thief could ask in time for a move at `unit`, if that's a checkpoint where it would
+// pay.
+spec fn Scheduler.may_skip(self, victim: Int, unit: Int) -> Bool {
+  opaque
+
+  chip = @board.workload.chip
+  stint = @stints.get(victim) else return true
+  task = @board.workload.tasks.get(stint.task) else return true
+  unit % task.checkpoint != 0 or every thief in 0..@board.seats.size {
+    if board.is_worth_moving(chip, thief, victim, task, unit) {
+      @is_quiet_until(thief, stint.time_of(unit, chip))
+    }
+  }
+}
+
+spec fn Scheduler.can_miss_requests(self) -> Bool { @pace is :in_order and @strategy is :takeovers }
+
+// Whether every checkpoint inside a slice was safe to skip.
+pub spec fn Scheduler.skips_safely(self) -> Bool {
+  opaque
+
+  not @can_miss_requests() or every victim, seat in @board.seats {
+    task_of(seat) is none
+      or every unit in @stints[victim].from + 1..@stints[victim].to { @may_skip(victim, unit) }
+  }
+}
+
+// Whether `after` is a move by `mover` from `before`, which lets no core ask or start sooner. A
+// request does free its victim sooner, but it's only made once the queues are empty.
+spec fn hastens_nothing(before: Scheduler, after: Scheduler, mover: Int) -> Bool {
+  cores = before.board.seats.size
+  after.board.workload == before.board.workload
+    and after.shortest_task == before.shortest_task
+    and after.pace == before.pace
+    and after.strategy == before.strategy
+    and 0 <= mover < cores
+    and before.now <= after.now
+    and (every core in 0..cores { before.free_at(core) <= after.free_at(core) })
+    and (before.queues.size == 0
+      or every core in 0..cores { before.next_start(core) <= after.next_start(core) })
+    and (after.queues.size >= before.queues.size
+      or (after.queues.size == before.queues.size - 1
+        and before.next_start(mover) <= after.now
+        and after.now + after.shortest_task <= after.next_start(mover)))
+}
+
+// Whether no core's slice is new in `after`.
+spec fn grants_nothing(before: Scheduler, after: Scheduler) -> Bool {
+  after.board.seats.size == before.board.seats.size and every core, seat in after.board.seats {
+    task_of(seat) is none
+      or after.stints[core].to == after.stints[core].from
+      or (after.stints[core] == before.stints[core]
+        and task_of(before.board.seats[core]) is not none)
+  }
+}
+
+proof fn fewer_ticks_fit_fewer_starts(more: Int, fewer: Int, each_task: Int) {
+  require each_task > 0, fewer <= more
+  claim starts_within(fewer, each_task) <= starts_within(more, each_task)
+  claim if more > 0 and fewer + each_task <= more {
+    starts_within(fewer, each_task) < starts_within(more, each_task)
+  }
+}
+
+proof fn sum_drops(cores: Int, mover: Int, by: Int, before: fn(Int) -> Int, after: fn(Int) -> Int) {
+  require 0 <= mover < cores,
+    every core in 0..cores { after(core) <= before(core) },
+    after(mover) + by <= before(mover)
+  claim range_list(0, cores).sum(after) + by <= range_list(0, cores).sum(before)
+
+  sum_differs_at(range_list(0, cores), mover, after, core => if core == mover {
+    before(core)
+  } else {
+    after(core)
+  })
+
+  sum_le(
+    range_list(0, cores),
+    core => if core == mover { before(core) } else { after(core) },
+    before,
+  )
+}
+
+proof fn stays_quiet(before: Scheduler, after: Scheduler, mover: Int, thief: Int, time: Int) {
+  require hastens_nothing(before, after, mover), 0 <= thief < before.board.seats.size
+  claim if before.is_quiet_until(thief, time) { after.is_quiet_until(thief, time) }
+
+  if time > after.now and before.starts_before(time) < before.queues.size {
+    shortest = before.shortest_task
+    cores = before.board.seats.size
+    prove shortest > 0
+    prove every core in 0..cores {
+      starts_within(time - after.next_start(core), shortest)
+        <= starts_within(time - before.next_start(core), shortest)
+    } by {
+      fewer_ticks_fit_fewer_starts(
+        time - before.next_start(core),
+        time - after.next_start(core),
+        shortest,
+      )
+    }
+
+    fewer_ticks_fit_fewer_starts(
+      time - before.next_start(mover),
+      time - after.next_start(mover),
+      shortest,
+    )
+    taken = max(before.queues.size - after.queues.size, 0)
+    sum_drops(
+      cores,
+      mover,
+      taken,
+      core => starts_within(time - before.next_start(core), shortest),
+      core => starts_within(time - after.next_start(core), shortest),
+    )
+    prove after.starts_before(time) + taken <= before.starts_before(time)
+  }
+}
+
+proof fn may_still_skip(before: Scheduler, after: Scheduler, mover: Int, victim: Int, unit: Int) {
+  require hastens_nothing(before, after, mover), 0 <= victim < before.board.seats.size
+
+  spec was = before.stints[victim]
+
+  require after.stints[victim]
+    == Stint { ..was, to: after.stints[victim].to, ended: after.stints[victim].ended }
+
+  claim if before.may_skip(victim, unit) { after.may_skip(victim, unit) }
+
+  time = was.time_of(unit, before.board.workload.chip)
+  prove after.stints[victim].time_of(unit, after.board.workload.chip) == time
+  prove every thief in 0..before.board.seats.size {
+    if before.is_quiet_until(thief, time) { after.is_quiet_until(thief, time) }
+  } by {
+    stays_quiet(before, after, mover, thief, time)
+  }
+}
+
+proof fn a_move_keeps_skips_safe(before: Scheduler, after: Scheduler, mover: Int) {
+  require before.skips_safely(), after.pace == before.pace, after.strategy == before.strategy
+  require if before.can_miss_requests() {
+    hastens_nothing(before, after, mover) and grants_nothing(before, after)
+  }
+
+  claim after.skips_safely()
+
+  if not before.can_miss_requests() { return }
+  prove every victim, seat in after.board.seats {
+    if task_of(seat) is not none {
+      every unit in after.stints[victim].from + 1..after.stints[victim].to {
+        after.may_skip(victim, unit)
+      }
+    }
+  } by {
+    prove every unit in after.stints[victim].from + 1..after.stints[victim].to {
+      after.may_skip(victim, unit)
+    } by {
+      prove before.may_skip(victim, unit)
+      may_still_skip(before, after, mover, victim, unit)
+    }
+  }
+}
+
+proof fn a_grant_keeps_skips_safe(before: Scheduler, after: Scheduler, mover: Int) {
+  require before.skips_safely(), after.pace == before.pace, after.strategy == before.strategy
+  require 0 <= mover < before.board.seats.size, before.board.seats[mover] is :holding(_)
+  require after.board.seats.size == before.board.seats.size
+
+  spec was = before.stints[mover]
+  spec stint = after.stints[mover]
+
+  require after.stints
+    == before.stints.with_item_at(mover, Stint { ..was, to: stint.to, ended: stint.ended })
+  require every core, seat in after.board.seats {
+    task_of(seat) == task_of(before.board.seats[core])
+  }
+
+  require if before.can_miss_requests() {
+    hastens_nothing(before, after, mover)
+      and every unit in was.to + 1..stint.to { before.may_skip(mover, unit) }
+  }
+
+  claim after.skips_safely()
+
+  if not before.can_miss_requests() { return }
+  if was.to > was.from {
+    prove was.time_of(was.to, before.board.workload.chip) <= before.now
+    prove before.may_skip(mover, was.to)
+  }
+
+  prove every victim, seat in after.board.seats {
+    if task_of(seat) is not none {
+      every unit in after.stints[victim].from + 1..after.stints[victim].to {
+        after.may_skip(victim, unit)
+      }
+    }
+  } by {
+    prove every unit in after.stints[victim].from + 1..after.stints[victim].to {
+      after.may_skip(victim, unit)
+    } by {
+      prove before.may_skip(victim, unit)
+      may_still_skip(before, after, mover, victim, unit)
+    }
+  }
+}
+
+proof fn Scheduler.no_task_is_shorter(self, core: CoreId, id: TaskId) {
+  require core < @board.seats.size, @board.seats[core] == :running(id)
+
+  spec units = @board.workload.tasks[id].units
+  claim if @board.granted[id] == units { @next_start(core) <= max(@stints[core].ended, @now) }
+
+  speed = @board.workload.chip.cores[core].speed
+  fastest = @board.workload.chip.cores[0].speed
+  prove speed <= fastest
+  prove policy.ticks_for(units, fastest) <= policy.ticks_for(units, speed)
+}
+
+// What `queues_last_until` works out.
+spec fn Scheduler.dry_at(self) -> Int {
+  @now + max(@queues.size - 1, 0) / @board.seats.size * @shortest_task
+}
+
+proof fn Scheduler.queues_last(self, time: Int) {
+  require @now < time <= @dry_at()
+  claim @starts_before(time) < @queues.size
+
+  cores = @board.seats.size
+  rounds = max(@queues.size - 1, 0) / cores
+  prove rounds > 0 and @shortest_task > 0
+  prove every core in 0..cores {
+    starts_within(time - @next_start(core), @shortest_task) <= rounds
+  } by {
+    prove time - @next_start(core) <= rounds * @shortest_task
+  }
+
+  sum_bounds(
+    range_list(0, cores),
+    core => starts_within(time - @next_start(core), @shortest_task),
+    0,
+    rounds,
+  )
+  prove rounds * cores < @queues.size
+}
+
+// Whether `time` is an answer that `earliest_request` may give.
+spec fn Scheduler.nobody_asks_before(self, victim: Int, task: Task, time: Int?) -> Bool {
+  0 <= victim < @board.seats.size
+    and 0 <= @stints[victim].to < task.units
+    and every thief in 0..@board.seats.size {
+      if board.is_worth_asking(@board.workload, thief, victim, task, @stints[victim].to + 1) {
+        time is some(until) and until <= max(@free_at(thief), @dry_at())
+      }
+    }
+}
+
+proof fn Scheduler.may_skip_while_quiet(self, victim: CoreId, id: TaskId, time: Int?, unit: Int) {
+  require victim < @board.seats.size, @board.seats[victim] == :holding(id)
+
+  spec chip = @board.workload.chip
+  spec task = @board.workload.tasks[id]
+  spec stint = @stints[victim]
+
+  require @nobody_asks_before(victim, task, time), stint.to < unit
+  require if time is some(until) and unit % task.checkpoint == 0 {
+    stint.time_of(unit, chip) <= until
+  }
+
+  claim @may_skip(victim, unit)
+
+  if unit % task.checkpoint != 0 { return }
+  passed_at = stint.time_of(unit, chip)
+  next = (stint.to + 1).round_up(task.checkpoint)
+  no_checkpoint_between(stint.to + 1, unit, task.checkpoint)
+  if @now < passed_at <= @dry_at() { @queues_last(passed_at) }
+  prove every thief in 0..@board.seats.size {
+    if board.is_worth_moving(chip, thief, victim, task, unit) { @is_quiet_until(thief, passed_at) }
+  } by {
+    still_worth_moving(chip, victim, task, thief, unit, thief, next)
+  }
+}
+
+proof fn no_checkpoint_between(reached: Int, unit: Int, checkpoint: Units) {
+  require 0 <= reached <= workload.max_amount
+  claim if reached <= unit and unit % checkpoint == 0 { reached.round_up(checkpoint) <= unit }
+}
+
+proof fn Scheduler.skips_go_unnoticed(self, thief: Int) {
+  require @skips_safely(), 0 <= thief < @board.seats.size
+  claim if @board.seats[thief] is :idle { @misses_no_checkpoint(thief) }
+
+  if @board.seats[thief] is not :idle or not @can_miss_requests() or @queues.size > 0 { return }
+  prove every victim in 0..@board.seats.size {
+    every unit in @stints[victim].from + 1..@stints[victim].to {
+      if @board.seats[victim] is :running(id)
+          and unit % @board.workload.tasks[id].checkpoint == 0
+          and @stints[victim].time_of(unit, @board.workload.chip) > @now {
+        not board.is_worth_moving(
+          @board.workload.chip,
+          thief,
+          victim,
+          @board.workload.tasks[id],
+          unit,
+        ) and not @board.is_open_to(thief, victim)
+      }
+    }
+  } by {
+    prove @may_skip(victim, unit)
+    task = @board.workload.tasks[@stints[victim].task]
+    last = @stints[victim].to.round_up(task.checkpoint)
+    still_worth_moving(@board.workload.chip, victim, task, thief, last, thief, unit)
+  }
+}
