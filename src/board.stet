@@ -106,9 +106,6 @@ proof fn transfers_fit_the_estimate(
 ) {
   require left <= estimate, fast > slow, left * (fast - slow) >= (cost + 1) * fast * slow
   claim cost + estimate / fast <= estimate / slow
-
-  prove estimate * (fast - slow) >= (cost + 1) * fast * slow
-  prove (cost + estimate / fast) * slow * fast <= estimate * fast
 }
 
 // How long the moves so far would take one after another, at a unit per tick.

@@ -63,8 +63,10 @@ pub proof fn moving_never_delays_the_task(move: Offer, done: UnitsLeft, left: Un
   spec fast = move.thief_speed
   spec on_thief = ticks_for(left, fast)
 
-  // The transfer and the thief's ticks together fit inside the time that the victim would take.
+  // With at least as much left as was estimated, the move still pays.
   prove left * (fast - slow) >= (move.cost + 1) * fast * slow
+
+  // The transfer and the thief's ticks together fit inside the time that the victim would take.
   prove (on_thief + move.cost) * slow * fast < left * fast
 }
 

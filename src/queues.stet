@@ -52,7 +52,6 @@ fn find_dependents(tasks: [Task]) -> List<List<TaskId>> {
 
   var dependents = List.filled(tasks.size, List<TaskId>())
   for id, task in tasks {
-    invariant dependents.size == tasks.size
     invariant every list in dependents {
       every later in list { later < tasks.size }
     }
@@ -64,11 +63,6 @@ fn find_dependents(tasks: [Task]) -> List<List<TaskId>> {
     }
 
     for at, link in task.after {
-      invariant dependents.size == tasks.size
-      invariant every list in dependents {
-        every later in list { later < tasks.size }
-      }
-
       invariant every earlier, list in dependents {
         every later, other in tasks {
           list.count_of(later)
@@ -138,13 +132,10 @@ pub fn Queues.release(edit self, core: CoreId, finished: TaskId) {
 
   for at, task in reverse @dependents[finished] {
     invariant @blockers.size == @tasks.size and @by_core.size == old @by_core.size
-    invariant @size == @by_core.sum(queue => queue.size) and @size >= old @size
     invariant every id, other in @tasks {
       @blockers[id] == unfinished(other.after, @stages) + @dependents[finished][..at].count_of(id)
     }
 
-    invariant @size
-      == @blockers.count(count => count == 0) - @stages.count(stage => stage is not :unstarted)
     invariant every id, stage in @stages { stage is :unstarted or @blockers[id] == 0 }
     invariant every id: TaskId {
       times_queued(@by_core, id) == Int(is_ready(id, @stages, @blockers))
@@ -227,14 +218,6 @@ pub proof fn nothing_is_left_behind(queues: Queues) {
   claim every id, stage in queues.stages { (stage is :finished) == (queues.blockers[id] == 0) }
   claim if workload.is_acyclic(queues.tasks) {
     every stage in queues.stages { stage is :finished }
-  }
-
-  prove every queue in queues.by_core { queue.size == 0 }
-  prove every id: TaskId { times_queued(queues.by_core, id) == 0 }
-  prove every id in 0..queues.stages.size {
-    (queues.stages[id] is :finished) == (queues.blockers[id] == 0)
-  } by {
-    prove times_queued(queues.by_core, id) == 0
   }
 
   prove every ranks: Ranks {

@@ -102,7 +102,6 @@ pub fn predict(load: Workload, strategy: Strategy) -> Record {
 
   var scheduler = Scheduler.new(load, strategy)
   while scheduler.next_core() is some(core) {
-    invariant scheduler.skips_safely()
     decreases scheduler.board.moves_left()
 
     _ = scheduler.step(core)
@@ -494,9 +493,7 @@ fn next_stop(task: Task, done: Int) -> Int {
   proved require 0 <= done < task.units
   claim never panics
   claim board.is_valid_end(task, done, result)
-  claim every unit in done + 1..result { unit % task.checkpoint != 0 } by {
-    no_checkpoint_between(done + 1, unit, task.checkpoint)
-  }
+  claim every unit in done + 1..result { unit % task.checkpoint != 0 }
 
   min((done + 1).round_up(task.checkpoint), task.units)
 }
@@ -557,6 +554,5 @@ fn Scheduler.queues_last_until(self) -> Int {
     2 * workload.max_amount,
   )
   prove 0 <= rounds <= @board.workload.tasks.size
-  prove rounds * @shortest_task <= @shortest_task * @board.workload.tasks.size <= workload.max_ticks
   @now + rounds * @shortest_task
 }

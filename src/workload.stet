@@ -92,9 +92,7 @@ fn fits_the_clock(chip: Chip, tasks: [Task]) -> Bool {
   claim result == (worst_case_ticks(chip, tasks) <= max_ticks)
 
   var ticks: i128 = 0
-  for at, task in tasks {
-    invariant ticks == worst_case_ticks(chip, tasks[..at])
-
+  for task in tasks {
     ticks += task.units + task.estimate + chip.steal_cost + chip.cores.size
   }
 
@@ -111,7 +109,6 @@ fn find_cycle(tasks: [Task]) -> TaskId? {
   spec var ranks = Ranks { by_task: tasks.map(_ => 0) }
   spec var next_rank = 0
   while dry_run.take_own(0) is some(id) {
-    invariant dry_run.tasks == tasks and dry_run.by_core.size == 1
     invariant ranks.by_task.size == tasks.size and next_rank >= 0
     invariant every stage in dry_run.stages { stage is not :started }
     invariant every other, task in tasks {

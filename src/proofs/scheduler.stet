@@ -40,15 +40,9 @@ proof fn still_worth_moving(
   }
 
   if board.is_worth_moving(chip, thief, victim, task, unit) {
-    slow = chip.cores[victim].speed
     fast = chip.cores[thief].speed
     fastest = chip.cores[faster].speed
-    least = chip.transfer_cost + task.state_cost + 1
-    left = task.estimate - sooner
     prove fastest >= fast
-    prove left * (fast - slow) >= least * fast * slow
-    prove left >= least * slow
-    prove (left - least * slow) * fastest >= (left - least * slow) * fast
   }
 }
 

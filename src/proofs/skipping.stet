@@ -105,14 +105,6 @@ spec fn grants_nothing(before: Scheduler, after: Scheduler) -> Bool {
   }
 }
 
-proof fn fewer_ticks_fit_fewer_starts(more: Int, fewer: Int, each_task: Int) {
-  require each_task > 0, fewer <= more
-  claim starts_within(fewer, each_task) <= starts_within(more, each_task)
-  claim if more > 0 and fewer + each_task <= more {
-    starts_within(fewer, each_task) < starts_within(more, each_task)
-  }
-}
-
 proof fn sum_drops(cores: Int, mover: Int, by: Int, before: fn(Int) -> Int, after: fn(Int) -> Int) {
   require 0 <= mover < cores,
     every core in 0..cores { after(core) <= before(core) },
@@ -124,12 +116,6 @@ proof fn sum_drops(cores: Int, mover: Int, by: Int, before: fn(Int) -> Int, afte
   } else {
     after(core)
   })
-
-  sum_le(
-    range_list(0, cores),
-    core => if core == mover { before(core) } else { after(core) },
-    before,
-  )
 }
 
 proof fn stays_quiet(before: Scheduler, after: Scheduler, mover: Int, thief: Int, time: Int) {
@@ -143,19 +129,8 @@ proof fn stays_quiet(before: Scheduler, after: Scheduler, mover: Int, thief: Int
     prove every core in 0..cores {
       starts_within(time - after.next_start(core), shortest)
         <= starts_within(time - before.next_start(core), shortest)
-    } by {
-      fewer_ticks_fit_fewer_starts(
-        time - before.next_start(core),
-        time - after.next_start(core),
-        shortest,
-      )
     }
 
-    fewer_ticks_fit_fewer_starts(
-      time - before.next_start(mover),
-      time - after.next_start(mover),
-      shortest,
-    )
     taken = max(before.queues.size - after.queues.size, 0)
     sum_drops(
       cores,
@@ -164,7 +139,6 @@ proof fn stays_quiet(before: Scheduler, after: Scheduler, mover: Int, thief: Int
       core => starts_within(time - before.next_start(core), shortest),
       core => starts_within(time - after.next_start(core), shortest),
     )
-    prove after.starts_before(time) + taken <= before.starts_before(time)
   }
 }
 
@@ -179,7 +153,6 @@ proof fn may_still_skip(before: Scheduler, after: Scheduler, mover: Int, victim:
   claim if before.may_skip(victim, unit) { after.may_skip(victim, unit) }
 
   time = was.time_of(unit, before.board.workload.chip)
-  prove after.stints[victim].time_of(unit, after.board.workload.chip) == time
   prove every thief in 0..before.board.seats.size {
     if before.is_quiet_until(thief, time) { after.is_quiet_until(thief, time) }
   } by {
@@ -206,7 +179,6 @@ proof fn a_move_keeps_skips_safe(before: Scheduler, after: Scheduler, mover: Int
     prove every unit in after.stints[victim].from + 1..after.stints[victim].to {
       after.may_skip(victim, unit)
     } by {
-      prove before.may_skip(victim, unit)
       may_still_skip(before, after, mover, victim, unit)
     }
   }
@@ -234,10 +206,6 @@ proof fn a_grant_keeps_skips_safe(before: Scheduler, after: Scheduler, mover: In
   claim after.skips_safely()
 
   if not before.can_miss_requests() { return }
-  if was.to > was.from {
-    prove was.time_of(was.to, before.board.workload.chip) <= before.now
-    prove before.may_skip(mover, was.to)
-  }
 
   prove every victim, seat in after.board.seats {
     if task_of(seat) is not none {
@@ -249,7 +217,6 @@ proof fn a_grant_keeps_skips_safe(before: Scheduler, after: Scheduler, mover: In
     prove every unit in after.stints[victim].from + 1..after.stints[victim].to {
       after.may_skip(victim, unit)
     } by {
-      prove before.may_skip(victim, unit)
       may_still_skip(before, after, mover, victim, unit)
     }
   }
@@ -263,7 +230,6 @@ proof fn Scheduler.no_task_is_shorter(self, core: CoreId, id: TaskId) {
 
   speed = @board.workload.chip.cores[core].speed
   fastest = @board.workload.chip.cores[0].speed
-  prove speed <= fastest
   prove policy.ticks_for(units, fastest) <= policy.ticks_for(units, speed)
 }
 
@@ -278,12 +244,6 @@ proof fn Scheduler.queues_last(self, time: Int) {
 
   cores = @board.seats.size
   rounds = max(@queues.size - 1, 0) / cores
-  prove rounds > 0 and @shortest_task > 0
-  prove every core in 0..cores {
-    starts_within(time - @next_start(core), @shortest_task) <= rounds
-  } by {
-    prove time - @next_start(core) <= rounds * @shortest_task
-  }
 
   sum_bounds(
     range_list(0, cores),
@@ -291,7 +251,6 @@ proof fn Scheduler.queues_last(self, time: Int) {
     0,
     rounds,
   )
-  prove rounds * cores < @queues.size
 }
 
 // Whether `time` is an answer that `earliest_request` may give.
@@ -321,13 +280,10 @@ proof fn Scheduler.may_skip_while_quiet(self, victim: CoreId, id: TaskId, time: 
 
   if unit % task.checkpoint != 0 { return }
   passed_at = stint.time_of(unit, chip)
-  next = (stint.to + 1).round_up(task.checkpoint)
   no_checkpoint_between(stint.to + 1, unit, task.checkpoint)
   if @now < passed_at <= @dry_at() { @queues_last(passed_at) }
   prove every thief in 0..@board.seats.size {
     if board.is_worth_moving(chip, thief, victim, task, unit) { @is_quiet_until(thief, passed_at) }
-  } by {
-    still_worth_moving(chip, victim, task, thief, unit, thief, next)
   }
 }
 
