@@ -7,6 +7,8 @@
 //     stop    running -> holding, if there's work left and nobody asked
 //             running -> idle, and the thief asking -> holding, if there's work left
 //             running -> idle, and any thief asking -> idle, if the task has finished
+part proofs/board
+
 import ./policy
 import ./workload { Chip, CoreId, Speed, Task, TaskId, Units, Workload }
 
@@ -97,17 +99,6 @@ spec fn fetch_limit(chip: Chip, task: Task, place: Place) -> Int {
   }
 }
 
-proof fn transfers_fit_the_estimate(
-  estimate: Units,
-  left: Int,
-  cost: Int,
-  slow: Speed,
-  fast: Speed,
-) {
-  require left <= estimate, fast > slow, left * (fast - slow) >= (cost + 1) * fast * slow
-  claim cost + estimate / fast <= estimate / slow
-}
-
 // How long the moves so far would take one after another, at a unit per tick.
 pub spec fn Board.serial_ticks(self) -> Int {
   claim 0 <= result <= workload.max_ticks
@@ -121,20 +112,6 @@ pub spec fn Board.serial_ticks(self) -> Int {
   proof within_the_worst_case(@workload.chip, @workload.tasks.value, @granted, @fetching)
 
   @granted.sum() + @fetching.sum()
-}
-
-proof fn within_the_worst_case(chip: Chip, tasks: [Task], granted: [Int], paid: [Int]) {
-  require granted.size == tasks.size, paid.size == tasks.size
-  require every id, task in tasks {
-    0 <= granted[id] + paid[id] <= task.units + task.estimate + chip.steal_cost
-  }
-
-  claim 0 <= granted.sum() + paid.sum() <= workload.worst_case_ticks(chip, tasks)
-
-  last = tasks.size - 1
-  if last >= 0 {
-    within_the_worst_case(chip, tasks[..last], granted[..last], paid[..last])
-  }
 }
 
 pub spec fn task_of(seat: Seat) -> TaskId? {

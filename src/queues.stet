@@ -1,5 +1,7 @@
 // The tasks that are ready to start. Each core has a queue, which it works through from the front
 // while thieves take from the back.
+part proofs/queues
+
 import ./workload { CoreId, Ranks, Task, TaskId }
 
 pub type Stage = unstarted | started | finished
@@ -150,12 +152,6 @@ pub fn Queues.release(edit self, core: CoreId, finished: TaskId) {
   }
 }
 
-proof fn finishing_unblocks(ids: [TaskId], stages: [Stage], finished: TaskId) {
-  require finished < stages.size, stages[finished] is not :finished
-  claim unfinished(ids, stages)
-    == unfinished(ids, stages.with_item_at(finished, :finished)) + ids.count_of(finished)
-}
-
 // Whether `after` is `before` with `taken` started, which has to have been ready.
 pub spec fn has_given_out(before: Queues, after: Queues, taken: TaskId?) -> Bool {
   after.tasks == before.tasks and after.by_core.size == before.by_core.size and match taken {
@@ -177,13 +173,8 @@ pub fn Queues.take_own(edit self, core: CoreId) -> TaskId? {
   prove times_queued(old @by_core, task) == times_queued(@by_core, task) + 1
   prove is_ready(task, @stages, @blockers)
   @size -= 1
+  proof starting_unblocks_nothing(@tasks, @stages, task)
   @stages = proof_only(@stages.with_item_at(task, :started))
-  prove every other in @tasks {
-    unfinished(other.after, old @stages) == unfinished(other.after, @stages)
-  } by {
-    starting_unblocks_nothing(other.after, old @stages, task)
-  }
-
   task
 }
 
@@ -197,19 +188,9 @@ pub fn Queues.steal(edit self) -> TaskId? {
   prove times_queued(old @by_core, task) == times_queued(@by_core, task) + 1
   prove is_ready(task, @stages, @blockers)
   @size -= 1
+  proof starting_unblocks_nothing(@tasks, @stages, task)
   @stages = proof_only(@stages.with_item_at(task, :started))
-  prove every other in @tasks {
-    unfinished(other.after, old @stages) == unfinished(other.after, @stages)
-  } by {
-    starting_unblocks_nothing(other.after, old @stages, task)
-  }
-
   task
-}
-
-proof fn starting_unblocks_nothing(ids: [TaskId], stages: [Stage], started: TaskId) {
-  require started < stages.size, stages[started] is not :finished
-  claim unfinished(ids, stages) == unfinished(ids, stages.with_item_at(started, :started))
 }
 
 // Once the queues are empty and nothing is running, only a cycle can keep a task from finishing.
@@ -228,16 +209,5 @@ pub proof fn nothing_is_left_behind(queues: Queues) {
     prove every id in 0..queues.stages.size { queues.stages[id] is :finished } by {
       finishes(queues, ranks, id)
     }
-  }
-}
-
-proof fn finishes(queues: Queues, ranks: Ranks, id: Int) {
-  require workload.is_ranked(queues.tasks, ranks), 0 <= id < queues.tasks.size
-  require every other, stage in queues.stages { stage is :finished or queues.blockers[other] != 0 }
-  claim queues.stages[id] is :finished
-  decreases max(ranks.by_task[id], 0)
-
-  prove every earlier in queues.tasks[id].after { queues.stages[earlier] is :finished } by {
-    finishes(queues, ranks, earlier)
   }
 }

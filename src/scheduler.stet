@@ -60,6 +60,7 @@ pub type Scheduler {
   claim @now <= @board.serial_ticks() and every core, seat in @board.seats {
     task_of(seat) is none or @stints[core].ended <= @board.serial_ticks()
   }
+  // Skipping checkpoints relies on these two.
   claim @shortest_task >= 0 and every task in @board.workload.tasks {
     1 <= @shortest_task <= policy.ticks_for(task.units, @board.workload.chip.cores[0].speed)
   }
@@ -68,6 +69,7 @@ pub type Scheduler {
       @stints[core].to == @stints[core].from or @stints[core].ended <= @now
     }
   }
+  // There are no more steals than tasks, so their count can't overflow.
   claim 0 <= @record.steals <= @board.places.count(place => place is not :unstarted)
 
 spec fn stage_of(place: Place) -> Stage {
@@ -457,34 +459,15 @@ fn Scheduler.slice_end(self, core: CoreId, id: TaskId) -> Int {
   task = @board.workload.tasks[id]
   stint = @stints[core]
   earliest = @earliest_request(core, id)
-  prove every unit in stint.to + 1..task.units {
-    if @strategy is :takeovers
-        and (earliest is none
-          or stint.time_of(unit, @board.workload.chip) <= (earliest else 0)
-          or unit % task.checkpoint != 0) {
-      @may_skip(core, unit)
-    }
-  } by {
-    @may_skip_while_quiet(core, id, earliest, unit)
-  }
-
+  proof @may_skip_until(core, id, earliest)
   quiet_until = earliest else return task.units
   if @pace is :racing { return next_stop(task, stint.to) }
-  speed = @board.workload.chip.cores[core].speed
-  prove every unit in stint.to + 1..task.units {
-    stint.time_of(unit, @board.workload.chip) <= stint.time_of(task.units, @board.workload.chip)
-  } by {
-    policy.more_units_take_longer(unit - stint.from, task.units - stint.from, speed)
-  }
-
   if quiet_until >= @time_at(core, task.units) { return task.units }
 
+  speed = @board.workload.chip.cores[core].speed
   passed = stint.from + max(quiet_until - stint.began, 0) * speed
   prove passed < task.units
-  prove every unit in stint.to + 1..passed + 1 {
-    stint.time_of(unit, @board.workload.chip) <= quiet_until
-  }
-
+  prove passed <= stint.to or stint.time_of(passed, @board.workload.chip) <= quiet_until
   next_stop(task, max(passed, stint.to))
 }
 
@@ -515,16 +498,9 @@ fn Scheduler.earliest_request(self, victim: CoreId, task: TaskId) -> Int? {
   for thief, core in load.chip.cores {
     invariant every other in 0..thief { earliest is some(time) and time <= @free_at(other) }
 
-    offer = Offer { ..best, thief_speed: core.speed }
-    if not offer.pays() {
-      spec unit = reached.round_up(load.tasks[task].checkpoint)
-      prove not board.is_worth_moving(load.chip, thief, victim, load.tasks[task], unit)
-      prove every slower in thief..load.chip.cores.size {
-        not board.is_worth_moving(load.chip, slower, victim, load.tasks[task], unit)
-      } by {
-        still_worth_moving(load.chip, victim, load.tasks[task], slower, unit, thief, unit)
-      }
-
+    if not (Offer { ..best, thief_speed: core.speed }).pays() {
+      prove not board.is_worth_asking(load, thief, victim, load.tasks[task], reached)
+      proof @no_slower_thief_pays(victim, load.tasks[task], thief, reached)
       break
     }
 

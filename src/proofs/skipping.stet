@@ -24,7 +24,7 @@ spec fn Scheduler.next_start(self, core: Int) -> Int {
   }
 }
 
-// How many tasks a core can start in `ticks`, if it starts one at once and each takes `each`.
+// How many tasks a core can start in `ticks`, if it starts one at once and each takes `each_task`.
 spec fn starts_within(ticks: Int, each_task: Int) -> Int {
   opaque
 
@@ -64,6 +64,7 @@ spec fn Scheduler.may_skip(self, victim: Int, unit: Int) -> Bool {
   }
 }
 
+// Only such a run has requests that are due at a particular time.
 spec fn Scheduler.can_miss_requests(self) -> Bool { @pace is :in_order and @strategy is :takeovers }
 
 // Whether every checkpoint inside a slice was safe to skip.
@@ -118,6 +119,7 @@ proof fn sum_drops(cores: Int, mover: Int, by: Int, before: fn(Int) -> Int, afte
   })
 }
 
+// Each task that leaves the queues uses up one of the starts that were allowed for.
 proof fn stays_quiet(before: Scheduler, after: Scheduler, mover: Int, thief: Int, time: Int) {
   require hastens_nothing(before, after, mover), 0 <= thief < before.board.seats.size
   claim if before.is_quiet_until(thief, time) { after.is_quiet_until(thief, time) }
@@ -253,6 +255,26 @@ proof fn Scheduler.queues_last(self, time: Int) {
   )
 }
 
+proof fn Scheduler.no_slower_thief_pays(
+  self,
+  victim: CoreId,
+  task: Task,
+  thief: Int,
+  reached: Units,
+) {
+  require victim < @board.seats.size, 0 <= thief < @board.seats.size
+
+  spec load = @board.workload
+  claim every slower in thief..@board.seats.size {
+    if board.is_worth_asking(load, slower, victim, task, reached) {
+      board.is_worth_asking(load, thief, victim, task, reached)
+    }
+  } by {
+    unit = reached.round_up(task.checkpoint)
+    still_worth_moving(load.chip, victim, task, slower, unit, thief, unit)
+  }
+}
+
 // Whether `time` is an answer that `earliest_request` may give.
 spec fn Scheduler.nobody_asks_before(self, victim: Int, task: Task, time: Int?) -> Bool {
   0 <= victim < @board.seats.size
@@ -284,6 +306,35 @@ proof fn Scheduler.may_skip_while_quiet(self, victim: CoreId, id: TaskId, time: 
   if @now < passed_at <= @dry_at() { @queues_last(passed_at) }
   prove every thief in 0..@board.seats.size {
     if board.is_worth_moving(chip, thief, victim, task, unit) { @is_quiet_until(thief, passed_at) }
+  }
+}
+
+// A core may skip all the checkpoints up to any unit that it reaches by `time`.
+proof fn Scheduler.may_skip_until(self, victim: CoreId, id: TaskId, time: Int?) {
+  require victim < @board.seats.size, @board.seats[victim] == :holding(id)
+
+  spec chip = @board.workload.chip
+  spec task = @board.workload.tasks[id]
+  spec stint = @stints[victim]
+  claim every unit in stint.to + 1..task.units {
+    if @nobody_asks_before(victim, task, time) and (time is none or unit % task.checkpoint != 0) {
+      @may_skip(victim, unit)
+    }
+  } by {
+    @may_skip_while_quiet(victim, id, time, unit)
+  }
+
+  claim every last in stint.to + 1..task.units + 1 {
+    every unit in stint.to + 1..last + 1 {
+      if @nobody_asks_before(victim, task, time)
+          and time is some(until)
+          and stint.time_of(last, chip) <= until {
+        @may_skip(victim, unit)
+      }
+    }
+  } by {
+    policy.more_units_take_longer(unit - stint.from, last - stint.from, chip.cores[victim].speed)
+    @may_skip_while_quiet(victim, id, time, unit)
   }
 }
 

@@ -1,0 +1,33 @@
+// Lemmas for the queues' claims.
+part of queues
+
+proof fn finishing_unblocks(ids: [TaskId], stages: [Stage], finished: TaskId) {
+  require finished < stages.size, stages[finished] is not :finished
+  claim unfinished(ids, stages)
+    == unfinished(ids, stages.with_item_at(finished, :finished)) + ids.count_of(finished)
+}
+
+proof fn starting_unblocks_nothing(tasks: [Task], stages: [Stage], started: TaskId) {
+  require started < stages.size, stages[started] is not :finished
+  claim every task in tasks {
+    unfinished(task.after, stages) == unfinished(task.after, stages.with_item_at(started, :started))
+  } by {
+    count_same(
+      task.after,
+      id => stages.get(id) != some(:finished),
+      id => stages.with_item_at(started, :started).get(id) != some(:finished),
+    )
+  }
+}
+
+// By induction on the rank: all that the task comes after have finished, so it was unblocked.
+proof fn finishes(queues: Queues, ranks: Ranks, id: Int) {
+  require workload.is_ranked(queues.tasks, ranks), 0 <= id < queues.tasks.size
+  require every other, stage in queues.stages { stage is :finished or queues.blockers[other] != 0 }
+  claim queues.stages[id] is :finished
+  decreases max(ranks.by_task[id], 0)
+
+  prove every earlier in queues.tasks[id].after { queues.stages[earlier] is :finished } by {
+    finishes(queues, ranks, earlier)
+  }
+}
