@@ -77,6 +77,14 @@ fn race(load: Workload, rounds: Rounds) -> Text {
   claim before threads.run(_, strategy, pace, _) { strategy is :takeovers and pace is :racing }
   claim if succeeds { threads.run.calls.size == rounds }
 
+  // The totals are those of all the rounds.
+  claim before report.race_totals(_, all_requests, all_takeovers) {
+    all_requests == threads.run.calls.sum(call => call.result?.requests.size else 0)
+      and all_takeovers == threads.run.calls.sum(
+        call => call.result?.requests.count(request => request.moved_at is not none) else 0
+      )
+  }
+
   expected = work.final_states(load.tasks)
   var requests = 0, takeovers = 0
   for _ in 0..rounds {

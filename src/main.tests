@@ -64,6 +64,77 @@ test "the log lists both ways that a handshake can end" with scenarios {
   })
 }
 
+test "the README's example is what it prints" with scenarios {
+  with_tool(() => {
+    scenarios.write_file("frame", frame)
+    expect run_command("compare frame --timeline").stdout == """
+      Stealing only
+      big0     |=|sky=
+      big1       |water=====
+      little0    |audio=
+      little1    |crowd===========================|blend=========|encode===============
+
+      With takeovers
+      big0     |=|sky=??>|#####|===|=====
+      big1       |water=====
+      little0    |audio=
+      little1    |crowd=
+
+      |name== working   ? waiting for an answer   > fetching a task   ## taken over
+
+                      finish  slow tail  steals  requests  takeovers
+      stealing only   19,520     16,000       3         0          0
+      with takeovers   6,970          0       3         2          1
+
+      With takeovers it finishes 12,550 ticks sooner (-64.3%).
+
+      """
+    expect run_command("sweep frame 0 1000 5000 6000").stdout == """
+      transfer cost  finish  change  requests  takeovers
+                  0   6,770  -65.3%         2          1
+              1,000   7,770  -60.2%         2          1
+              5,000  11,770  -39.7%         2          1
+              6,000  19,520      0%         1          0
+
+      Stealing alone takes 19,520 ticks.
+
+      """
+  })
+}
+
+test "a takeover that goes by a wrong estimate can lengthen the run" with scenarios {
+  with_tool(() => {
+    output = run_command("compare - --timeline", input: """
+      core big speed=4
+      core little speed=1
+      cost transfer=60
+      task a units=8 checkpoint=10
+      task b units=18 checkpoint=10 estimate=400
+      """).stdout
+
+    // Both pictures are drawn to the scale of the longer run, here a column for each tick.
+    expect output.contains("\nlittle  |b================\n")
+    expect output.ends_with("With takeovers it finishes 54 ticks later (+300.0%).\n")
+  })
+}
+
+test "requests that were made in the same tick are logged by the thief's rank" with scenarios {
+  with_tool(() => {
+    output = run_command("compare - --log", input: """
+      core big speed=4 count=2
+      core little speed=1 count=2
+      task a units=8 checkpoint=10
+      task b units=8 checkpoint=10
+      task near units=300 checkpoint=10
+      task far units=900 checkpoint=100
+      """).stdout
+    expect output.lines()[1..3] == [
+      "    2  big0   little1  far      600     0       100  moved after 100 units",
+      "    2  big1   little0  near     217     0        10  moved after 10 units",
+    ]
+  })
+}
+
 // Here the first request waits for a distant checkpoint, so the second is answered before it.
 test "the log is in the order of the requests" with scenarios {
   with_tool(() => {

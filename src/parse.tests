@@ -43,6 +43,23 @@ test complaint {
   "task a units=1 checkpoint=1\ntask a"      => "2: there's already a task named a"
 }
 
+test "each number may be at either end of its range, and no further" {
+  (line, key, low, high) = each(
+    ("core c", "speed", 1, 1_000_000_000),
+    ("core c speed=1", "count", 1, 256),
+    ("cost", "steal", 0, 1_000_000_000_000_000),
+    ("cost", "transfer", 0, 1_000_000_000_000_000),
+    ("task t checkpoint=1", "units", 1, 1_000_000_000_000_000),
+    ("task t units=1", "checkpoint", 1, 1_000_000_000_000_000),
+    ("task t units=1 checkpoint=1", "estimate", 1, 1_000_000_000_000_000),
+    ("task t units=1 checkpoint=1", "state", 0, 1_000_000_000_000_000),
+  )
+  rest = if line.starts_with("core") { "" } else { "core c speed=1" }
+  expect complaint("{line} {key}={each(low, high)}\n{rest}") == "accepted"
+  expect complaint("{line} {key}={each(low - 1, high + 1)}\n{rest}")
+    == "1: {key} has to be a whole number from {low} to {high.with_commas()}"
+}
+
 fn graph_complaint(links: [Str]) -> Text {
   var text = "core c speed=1\n"
   for id, link in links { text.add("task t{id} units=1 checkpoint=1 {link}\n") }
@@ -51,6 +68,7 @@ fn graph_complaint(links: [Str]) -> Text {
 
 test graph_complaint {
   ["after=t1,t1", ""]                  => "accepted"
+  ["after=t1,t2,t0", "", ""]           => "2: t0 would have to wait for itself"
   ["after=t1"]                         => "2: there's no task named `t1`"
   ["", "after=t0,"]                    => "3: there's no task named ``"
   ["after=t0"]                         => "2: t0 would have to wait for itself"

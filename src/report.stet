@@ -75,6 +75,9 @@ pub fn race_totals(rounds: Int, requests: Int, takeovers: Int) -> Text {
     + "Every unit was done exactly once, and no worker got stuck.\n"
 }
 
+expect race_totals(2, 5, 1)
+  .starts_with("5 requests in 2 rounds: 1 moved a task, and 4 found it already finished.\n")
+
 fn counted(count: Int, noun: Str) -> Text {
   "{count.with_commas()} {noun}{if count == 1 { "" } else { "s" }}"
 }

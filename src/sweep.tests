@@ -19,3 +19,14 @@ test "the largest task's sweep ends at the largest cost" {
   expect points[points.size - 1]
     == Point { cost: max_amount, finish: max_amount, requests: 0, takeovers: 0 }
 }
+
+test "a sweep goes on past costs at which every request comes too late" {
+  points = until_nobody_asks(parse.parse("""
+    core big speed=4
+    core little speed=1
+    task short units=4 checkpoint=10
+    task long units=8 checkpoint=10 estimate=14
+    """))
+  expect points.map(point => (point.cost, point.requests, point.takeovers))
+    == [(0, 1, 0), (1, 1, 0), (2, 1, 0), (5, 0, 0)]
+}

@@ -81,3 +81,9 @@ test "a thread may only work out of turn in a race" {
   expect shared.turn == 0
   expect (shared.next_order(1, work.first_state) is not none) == (pace is :racing)
 }
+
+test "a canceled run fails, and reports no times" {
+  load = samples.busy(1)
+  expected = work.final_states(load.tasks)
+  expect tasks.within(0s, () => run(load, :takeovers, :in_order, expected)) fails Interrupted {}
+}

@@ -14,6 +14,18 @@ test "the picture shows work, the wait for a checkpoint, the transfer and the ta
     == "big     |a====????>>>|long#####\nlittle  |long=====\n"
 }
 
+test "a stolen task is fetched too, but isn't drawn as taken over" {
+  load = parse.parse("""
+    core c speed=1 count=2
+    cost steal=3
+    task a units=20 checkpoint=10
+    task b units=4 checkpoint=10
+    task d units=6 checkpoint=10
+    """)
+  expect draw(load, scheduler.predict(load, :takeovers), width)
+    == "c0  |a==================\nc1  |b==>>>|d====\n"
+}
+
 test "any run has a line for each core" (sample: Sample) {
   load = sample.workload()
   run = scheduler.predict(load, :takeovers)

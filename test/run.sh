@@ -52,3 +52,18 @@ expect_as_predicted long
 workload 4 4 1000000 1000 > many
 "$PROGRAM" sweep many 20 > swept
 grep -q 'Stealing alone takes' swept
+
+# Tasks that come as near to the limit on the clock as the largest ones can.
+awk 'BEGIN {
+  print "core big speed=1000000000\ncore middle speed=2\ncore little speed=1 count=254"
+  print "cost steal=1000000000000000"
+  for (i = 1; i <= 1537; i++) print "task t" i " units=1000000000000000 checkpoint=1"
+}' > fullest
+"$PROGRAM" sweep fullest > swept
+grep -q 'Stealing alone takes' swept
+
+if [ -w /dev/full ]; then
+  code=0
+  "$PROGRAM" check small > /dev/full 2> complaint || code=$?
+  [ "$code" = 3 ] || fail "lost output gave exit code $code"
+fi
