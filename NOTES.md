@@ -15,6 +15,8 @@
 4. An idle worker steals queued work before it tries a takeover.
 5. No task starts before the tasks that it comes after have finished.
 6. The same workload always gives the same finishing times.
+7. A request is answered at the victim's next checkpoint, or when its task ends if that's sooner.
+8. Every run of an accepted workload ends with all its tasks finished, and its clock never overflows.
 
 ## Other rules that a user would notice
 - Cores are ranked, and listed, fastest first. Equal ones keep the file's order.
@@ -30,4 +32,5 @@
   the victim is free at once.
 - A task's time on a core is rounded up to a whole tick, once for its whole stay there.
 - A task that has outrun its estimate is never taken over.
+- `--log` lists requests by when they were made, and within a tick by the thief's rank.
 - A workload is refused if it has a cycle, or if at worst it could overflow a 64-bit clock.

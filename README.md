@@ -85,27 +85,55 @@ microseconds in each run for waking its thread. So on four CPUs, `compare` takes
 
 ## What's proved
 
-These hold in whatever order the workers take their steps (src/board.stet, src/scheduler.stet).
+These hold for every workload that's accepted, in whatever order the workers take their steps, and
+so for `race` too. They're about the scheduler (src/board.stet, src/queues.stet, src/scheduler.stet).
 
 - No unit is given out twice, and a task only counts as finished once all its units were given out.
-  A task that has started and not finished is on exactly one core.
+  A task that has started and not finished is on exactly one core, and only stops at a checkpoint or
+  its end.
+- No task starts before the tasks that it comes after have finished.
 - Every request comes from a faster core, with an estimated saving above the transfer cost, and a
-  task only moves to the core that asked for it.
+  task only moves to the core that asked for it. Nobody asks while work is queued.
 - A core only waits for a running core that has its request. When that core stops, the thief gets
-  the task, or if it has finished, both become idle. The scheduler doesn't end a run while a core
-  has a task or is waiting, or while work is queued.
-- Nobody asks for a takeover while work is queued.
-- By the timing formula, a takeover that pays never makes a correctly estimated task finish later
-  than it would have on its slow core (src/policy.stet).
+  the task, or if it has finished, both become idle.
+- Until every task has finished, the scheduler names a core that can take a step, and each step
+  brings the end closer. So a run ends with every task finished, provided that each thread takes its
+  step when it's named. That the threads are woken to do so is only tested. `sweep` has no threads,
+  so each of its runs is proved to end.
+- No step panics or overflows the clock.
 
-## What's checked at run time or only tested
+These hold in simulated order, which `compare` and `sweep` use.
+
+- Each stay of a task on a core takes its units divided by the core's speed, rounded up, and the
+  finishing time is the latest end of the stays that were recorded. That each stay is recorded, and
+  begins at the right tick after the right cost, is only tested.
+- A takeover never makes its task finish later than it would have on the core that it left, unless
+  the task was overestimated. This says nothing of the other tasks.
+- The clock never moves on while an idle core could take queued work or ask for a takeover that pays.
+- To save time, a core works through checkpoints at which nobody could be asking. That never hides a
+  takeover that pays, and never makes a thief wait past the next checkpoint.
+
+Once its lines have been read, a workload is refused exactly if it has a cycle, or if its tasks could
+fill more than half of a 64-bit clock, counting for each its units, its estimate, a steal and a tick
+for each core (src/workload.stet). `compare` only makes runs in simulated order. `race` only makes
+racing ones, as many as were asked for, and its totals are the sums over them (src/main.stet).
+
+## What's checked at run time
 
 - Every run on threads checks that each task ends with the checksum of an uninterrupted run, so that
-  the units which were given out were really done, once each and in order.
-- Every start checks that the task's predecessors have finished, and every stop is checked to be at
-  a checkpoint or the task's end.
-- The simulated times, the choice of victim, and that a takeover which pays is in fact requested,
-  are tested against a plain model that goes a unit at a time (src/model.tests).
-- That waiting threads are woken, so that every run ends, is tested in simulated orders and on real
-  threads. So is that `compare` always gives the same times.
-- Reading workloads and printing reports are only tested.
+  the units which were given out were really done, once each and in order. The proofs stop at giving
+  them out. A test shows that one wrong checksum stops the run.
+- The proofs rely on the cores being ranked fastest first, the numbers being in range, and `after`
+  naming tasks that exist. The parser sees to that, and it's checked again as the workload is built.
+
+## What's only tested
+
+- When and where each unit is done, the order of the queues, the choice of victim, the count of
+  steals and the slow tail are tested against a plain model that goes a unit at a time
+  (src/model.tests), on up to 40 cores and with small numbers.
+- That skipping checkpoints gives exactly the run that stopping at each one would is tested on up to
+  256 cores, with numbers near their limits.
+- That waiting threads are woken is tested in simulated orders and on real threads. So is that
+  `compare` always gives the same times, which are those that `sweep` predicts.
+- Reading workloads, which task of a cycle is named, the costs that `sweep` tries and printing reports
+  are only tested. Exit code 4 has no test, though the failure that leads to it has.
