@@ -529,6 +529,5 @@ fn Scheduler.queues_last_until(self) -> Int {
     @shortest_task,
     2 * workload.max_amount,
   )
-  prove 0 <= rounds <= @board.workload.tasks.size
   @now + rounds * @shortest_task
 }

@@ -11,12 +11,6 @@ proof fn starting_unblocks_nothing(tasks: [Task], stages: [Stage], started: Task
   require started < stages.size, stages[started] is not :finished
   claim every task in tasks {
     unfinished(task.after, stages) == unfinished(task.after, stages.with_item_at(started, :started))
-  } by {
-    count_same(
-      task.after,
-      id => stages.get(id) != some(:finished),
-      id => stages.with_item_at(started, :started).get(id) != some(:finished),
-    )
   }
 }
 

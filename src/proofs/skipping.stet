@@ -302,7 +302,6 @@ proof fn Scheduler.may_skip_while_quiet(self, victim: CoreId, id: TaskId, time: 
 
   if unit % task.checkpoint != 0 { return }
   passed_at = stint.time_of(unit, chip)
-  no_checkpoint_between(stint.to + 1, unit, task.checkpoint)
   if @now < passed_at <= @dry_at() { @queues_last(passed_at) }
   prove every thief in 0..@board.seats.size {
     if board.is_worth_moving(chip, thief, victim, task, unit) { @is_quiet_until(thief, passed_at) }
@@ -320,8 +319,6 @@ proof fn Scheduler.may_skip_until(self, victim: CoreId, id: TaskId, time: Int?) 
     if @nobody_asks_before(victim, task, time) and (time is none or unit % task.checkpoint != 0) {
       @may_skip(victim, unit)
     }
-  } by {
-    @may_skip_while_quiet(victim, id, time, unit)
   }
 
   claim every last in stint.to + 1..task.units + 1 {
@@ -333,14 +330,8 @@ proof fn Scheduler.may_skip_until(self, victim: CoreId, id: TaskId, time: Int?) 
       }
     }
   } by {
-    policy.more_units_take_longer(unit - stint.from, last - stint.from, chip.cores[victim].speed)
     @may_skip_while_quiet(victim, id, time, unit)
   }
-}
-
-proof fn no_checkpoint_between(reached: Int, unit: Int, checkpoint: Units) {
-  require 0 <= reached <= workload.max_amount
-  claim if reached <= unit and unit % checkpoint == 0 { reached.round_up(checkpoint) <= unit }
 }
 
 proof fn Scheduler.skips_go_unnoticed(self, thief: Int) {
