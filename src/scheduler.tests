@@ -194,6 +194,23 @@ test "a slow core doesn't stop at checkpoints while plenty of work is queued" {
   expect scheduler.step(1) == Slice { task: 1, from: 0, to: 100 }
 }
 
+// Each core is slower than the one before, and its task has over twice as many checkpoints.
+test "a run of forty huge tasks on forty speeds takes only thousands of steps" {
+  var text = "", checkpoint = 10_000_000_000_000
+  for id in 0..40 {
+    text.add("core c{id} speed={40 - id}\n")
+    text.add("task t{id} units={workload.max_amount} checkpoint={max(checkpoint, 1)}\n")
+    checkpoint = checkpoint * 10 / 21
+  }
+
+  var scheduler = Scheduler.new(parsed(text), :takeovers), steps = 0
+  while scheduler.next_core() is some(core) {
+    _ = scheduler.step(core)
+    steps += 1
+    expect steps < 10_000
+  }
+}
+
 test "a racing run ends, whichever core goes next" {
   var moved = 0, too_late = 0
   for seed in 0..600 {
