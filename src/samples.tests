@@ -108,6 +108,14 @@ pub fn huge(seed: Int) -> Workload {
   shuffled(runnable(chip, tasks), seed)
 }
 
+// Returns a huge workload whose tasks have anything from one checkpoint to one at every unit.
+pub fn uneven(seed: Int) -> Workload {
+  load = huge(seed)
+  var rng = random.new(seed), tasks = copy load.tasks.value
+  for edit task in tasks { task.checkpoint = max(task.units >> rng.below(50), 1) }
+  runnable(load.chip, tasks)
+}
+
 // Returns the same graph with its tasks in another order, so that some come after later ones.
 pub fn shuffled(load: Workload, seed: Int) -> Workload {
   var rng = random.new(seed), new_ids = List<TaskId>.filled_by(load.tasks.size, id => id)

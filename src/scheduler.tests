@@ -194,6 +194,19 @@ test "a slow core doesn't stop at checkpoints while plenty of work is queued" {
   expect scheduler.step(1) == Slice { task: 1, from: 0, to: 100 }
 }
 
+// Whenever a task starts, moves, ends or is asked for, each core may have to look for a request.
+// Nothing else calls for a stop, so a run's length doesn't depend on how many checkpoints it has.
+test "cores only stop for nothing as often as something happens" (seed: Int) {
+  load = samples.uneven(seed)
+  var scheduler = Scheduler.new(load, :takeovers), events = 0, needless_stops = 0
+  while scheduler.next_core() is some(core) {
+    before = scheduler.board.seats[core]
+    _ = scheduler.step(core)
+    if scheduler.board.seats[core] == before { needless_stops += 1 } else { events += 1 }
+    expect needless_stops <= events * load.chip.cores.size
+  }
+}
+
 // Each core is slower than the one before, and its task has over twice as many checkpoints.
 test "a run of forty huge tasks on forty speeds takes only thousands of steps" {
   var text = "", checkpoint = 10_000_000_000_000
