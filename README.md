@@ -132,7 +132,8 @@ racing ones, as many as were asked for, and its totals are the sums over them (s
   steals and the slow tail are tested against a plain model that goes a unit at a time
   (src/model.tests), on up to 40 cores and with small numbers.
 - That skipping checkpoints gives exactly the run that stopping at each one would is tested on up to
-  256 cores, with numbers near their limits.
+  256 cores, with numbers near their limits. So is that enough of them are skipped: a core stops about
+  once for each time that a task starts, moves, ends or is asked for, however many checkpoints it has.
 - That waiting threads are woken is tested in simulated orders and on real threads. So is that
   `compare` always gives the same times, which are those that `sweep` predicts.
 - Reading workloads, which task of a cycle is named, the costs that `sweep` tries and printing reports

@@ -85,7 +85,7 @@ pub fn huge(seed: Int) -> Workload {
   speeds = List.filled_by(1 + up_to(edit rng, max_cores - 1), _ => 1 + rng.below(top_speed))
   longest = up_to(edit rng, max_amount)
   for id in 0..1 + rng.below(4 * speeds.size) {
-    units = longest - rng.below(longest) / (1 + seed % 3)
+    units = longest - rng.below(longest) / (1 + seed.floor_mod(3))
     tasks.push(Task {
       name: "t{id}",
       units,

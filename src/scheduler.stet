@@ -504,10 +504,11 @@ fn Scheduler.earliest_request(self, victim: CoreId, task: TaskId) -> Int? {
       break
     }
 
+    // A thief that loses its own task is free sooner, but only after a faster one was.
     free_at = match @board.seats[thief] {
-      :running(_) => @stints[thief].ended
+      :running(own) | :holding(own) => @time_at(thief, load.tasks[own].units)
       :asking(other) => @stints[other].ended
-      :idle | :holding(_) => @now
+      :idle => @now
     }
 
     earliest = min(free_at, earliest else free_at)

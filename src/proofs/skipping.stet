@@ -1,15 +1,21 @@
-// Why `slice_end` may skip checkpoints. A thief can't ask while it's busy, or while work is queued.
-// A checkpoint is only skipped if one of those is sure to last until it has been passed, and no
-// later step can make either of them end sooner.
+// Why `slice_end` may skip checkpoints. A thief can't ask while it and all faster cores are busy,
+// or while work is queued. A checkpoint is only skipped if one of those is sure to last until it
+// has been passed, and no later step can make either of them end sooner.
 part of scheduler
 
-// The soonest that a core could look for work.
+// The soonest that a core could look for work, unless its task is taken over.
 spec fn Scheduler.free_at(self, core: Int) -> Int {
   match @board.seats.get(core) else :idle {
-    :running(_) => @stints[core].ended
+    :running(id) | :holding(id) =>
+      @stints[core].time_of(@board.workload.tasks[id].units, @board.workload.chip)
     :asking(victim) => @stints[victim].ended
-    :idle | :holding(_) => @now
+    :idle => @now
   }
+}
+
+// Whether `thief` is sure to be busy until `time`. Only a core ranked above it could take its task.
+spec fn Scheduler.is_busy_until(self, thief: Int, time: Int) -> Bool {
+  every core in 0..thief + 1 { time <= @free_at(core) }
 }
 
 // The soonest that a core could start a queued task, unless there's a new request before then.
@@ -46,7 +52,7 @@ spec fn Scheduler.starts_before(self, time: Int) -> Int {
 
 // Whether `thief` is sure not to ask for anything between now and `time`.
 spec fn Scheduler.is_quiet_until(self, thief: Int, time: Int) -> Bool {
-  time <= @now or time <= @free_at(thief) or @starts_before(time) < @queues.size
+  time <= @now or @is_busy_until(thief, time) or @starts_before(time) < @queues.size
 }
 
 // Whether no thief could ask in time for a move at `unit`, if that's a checkpoint where it would
@@ -78,7 +84,8 @@ pub spec fn Scheduler.skips_safely(self) -> Bool {
 }
 
 // Whether `after` is a move by `mover` from `before`, which lets no core ask or start sooner. A
-// request does free its victim sooner, but it's only made once the queues are empty.
+// takeover does free its victim sooner, but its thief could have been free by then, and it's only
+// requested once the queues are empty.
 spec fn hastens_nothing(before: Scheduler, after: Scheduler, mover: Int) -> Bool {
   cores = before.board.seats.size
   after.board.workload == before.board.workload
@@ -87,7 +94,11 @@ spec fn hastens_nothing(before: Scheduler, after: Scheduler, mover: Int) -> Bool
     and after.strategy == before.strategy
     and 0 <= mover < cores
     and before.now <= after.now
-    and (every core in 0..cores { before.free_at(core) <= after.free_at(core) })
+    and (every core in 0..cores { core == mover or before.free_at(core) <= after.free_at(core) })
+    and (before.free_at(mover) <= after.free_at(mover)
+      or (before.board.askers[mover] is some(thief)
+        and thief < mover
+        and before.free_at(thief) <= after.now))
     and (before.queues.size == 0
       or every core in 0..cores { before.next_start(core) <= after.next_start(core) })
     and (after.queues.size >= before.queues.size
@@ -281,7 +292,7 @@ spec fn Scheduler.nobody_asks_before(self, victim: Int, task: Task, time: Int?) 
     and 0 <= @stints[victim].to < task.units
     and every thief in 0..@board.seats.size {
       if board.is_worth_asking(@board.workload, thief, victim, task, @stints[victim].to + 1) {
-        time is some(until) and until <= max(@free_at(thief), @dry_at())
+        time is some(until) and (@is_busy_until(thief, until) or until <= @dry_at())
       }
     }
 }
