@@ -115,8 +115,9 @@ These hold in simulated order, which `compare` and `sweep` use.
 
 Once its lines have been read, a workload is refused exactly if it has a cycle, or if its tasks could
 fill more than half of a 64-bit clock, counting for each its units, its estimate, a steal and a tick
-for each core (src/workload.stet). `compare` only makes runs in simulated order. `race` only makes
-racing ones, as many as were asked for, and its totals are the sums over them (src/main.stet).
+for each core (src/workload.stet). The two runs that `compare` sums up were made by the workers, in
+simulated order, one with each strategy. `race` only makes racing runs, as many as were asked for,
+and its totals are the sums over them (src/main.stet).
 
 ## What's checked at run time
 
@@ -134,6 +135,7 @@ racing ones, as many as were asked for, and its totals are the sums over them (s
 - That skipping checkpoints gives exactly the run that stopping at each one would is tested on up to
   256 cores, with numbers near their limits. So is that enough of them are skipped: a core stops about
   once for each time that a task starts, moves, ends or is asked for, however many checkpoints it has.
+- That each core has a real thread is tested on the built program, on Linux.
 - That waiting threads are woken is tested in simulated orders and on real threads. So is that
   `compare` always gives the same times, which are those that `sweep` predicts.
 - Reading workloads, which task of a cycle is named, the costs that `sweep` tries and printing reports

@@ -52,6 +52,12 @@ fn compare(load: Workload, details: Details) -> Text {
   // Times are only reported for runs in simulated order.
   claim before threads.run(_, _, pace, _) { pace is :in_order }
 
+  // The two runs that are compared were made on threads, and aren't just predictions.
+  claim before report.comparison(_, before, after) {
+    threads.run(load, :stealing, :in_order, _) returned before
+      and threads.run(load, :takeovers, :in_order, _) returned after
+  }
+
   expected = work.final_states(load.tasks)
   stealing = threads.run(load, :stealing, :in_order, expected)
   takeovers = threads.run(load, :takeovers, :in_order, expected)

@@ -46,6 +46,17 @@ expect_as_predicted widest
 "$PROGRAM" race widest --rounds 3 > raced
 grep -q 'exactly once' raced
 
+# Each core has a thread of its own. Only Linux lists them like this.
+if [ -d /proc/self/task ]; then
+  "$PROGRAM" race widest --rounds 1000 > raced &
+  racer=$!
+  until [ "$(ls "/proc/$racer/task" 2> /dev/null | wc -l)" -ge 256 ]; do
+    kill -0 "$racer" 2> /dev/null || fail "256 cores never had 256 threads"
+  done
+  kill "$racer"
+  wait "$racer" 2> /dev/null || true
+fi
+
 workload 2 2 6 50000000 > long
 expect_as_predicted long
 
