@@ -52,7 +52,7 @@ The *slow tail* is how long slower cores kept working after the fastest ones had
     Stealing alone takes 19,520 ticks.
 
 It exits with 1 for a mistake in the workload, 2 for a bad argument or a file that can't be read,
-3 if output was lost and 4 if the run was interrupted.
+and 3 if output couldn't be written. Ctrl-C or a closed pipe ends it by the signal, with no report.
 
 ## Workloads
 
@@ -139,4 +139,4 @@ and its totals are the sums over them (src/main.stet).
 - That waiting threads are woken is tested in simulated orders and on real threads. So is that
   `compare` always gives the same times, which are those that `sweep` predicts.
 - Reading workloads, which task of a cycle is named, the costs that `sweep` tries and printing reports
-  are only tested. Exit code 4 has no test, though the failure that leads to it has.
+  are only tested.

@@ -112,7 +112,7 @@ fn main() -> u8 {
     return match e {
       parse.Invalid { line: some(line), message } => report_error(1, "line {line}: {message}")
       parse.Invalid { line: none, message } => report_error(1, message)
-      threads.Interrupted(_) => report_error(4, "the run was interrupted")
+      threads.Interrupted(_) => panic("nothing cancels main or gives it a deadline")
       io.Error(reason) => report_error(2, "{reason}")
     }
   }

@@ -53,8 +53,12 @@ if [ -d /proc/self/task ]; then
   until [ "$(ls "/proc/$racer/task" 2> /dev/null | wc -l)" -ge 256 ]; do
     kill -0 "$racer" 2> /dev/null || fail "256 cores never had 256 threads"
   done
-  kill "$racer"
-  wait "$racer" 2> /dev/null || true
+
+  # A run that's interrupted ends by the signal, and reports nothing.
+  kill -TERM "$racer"
+  code=0
+  wait "$racer" 2> /dev/null || code=$?
+  [ "$code" = 143 ] && [ ! -s raced ] || fail "an interrupted run gave exit code $code"
 fi
 
 workload 2 2 6 50000000 > long
