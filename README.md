@@ -89,8 +89,8 @@ These hold for every workload that's accepted, in whatever order the workers tak
 so for `race` too. They're about the scheduler (src/board.stet, src/queues.stet, src/scheduler.stet).
 
 - No unit is given out twice, and a task only counts as finished once all its units were given out.
-  A task that has started and not finished is on exactly one core, and only stops at a checkpoint or
-  its end.
+  A step tells its worker to do exactly the units that it gave out. A task that has started and not
+  finished is on exactly one core, and only stops at a checkpoint or its end.
 - No task starts before the tasks that it comes after have finished.
 - Every request comes from a faster core, with an estimated saving above the transfer cost, and a
   task only moves to the core that asked for it. Nobody asks while work is queued.

@@ -245,6 +245,14 @@ pub fn Scheduler.step(edit self, core: CoreId) -> Slice? {
   proved require @is_due(core) and @skips_safely()
   claim @skips_safely()
 
+  // The worker is told to do exactly the units that the board counts as given out.
+  claim match result {
+    some(slice) => @board.seats[core] == :running(slice.task)
+      and slice.from == (old @board.granted)[slice.task]
+      and @board.granted == (old @board.granted).with_item_at(slice.task, slice.to)
+    none => @board.granted == old @board.granted
+  }
+
   // Skipping checkpoints never hides a takeover from an idle core, or keeps a thief waiting longer.
   claim every thief, seat in @board.seats { seat is not :idle or @misses_no_checkpoint(thief) } by {
     @skips_go_unnoticed(thief)
