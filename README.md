@@ -101,6 +101,7 @@ so for `race` too. They're about the scheduler (src/board.stet, src/queues.stet,
   step when it's named. That the threads are woken to do so is only tested. `sweep` has no threads,
   so each of its runs is proved to end.
 - No step panics or overflows the clock.
+- In a race, a task that some core could ask for stops at its next checkpoint to look for a request.
 
 These hold in simulated order, which `compare` and `sweep` use.
 

@@ -157,6 +157,18 @@ spec fn Scheduler.misses_no_checkpoint(self, thief: Int) -> Bool {
   }
 }
 
+// Whether, if any thief could ask for this slice's task, the slice ends at the first checkpoint.
+spec fn answers_promptly(load: Workload, victim: Int, slice: Slice) -> Bool {
+  opaque
+
+  task = load.tasks[slice.task]
+  every thief in 0..load.chip.cores.size {
+    if board.is_worth_asking(load, thief, victim, task, slice.to) {
+      every unit in slice.from + 1..slice.to { unit % task.checkpoint != 0 }
+    }
+  }
+}
+
 // Returns the core whose step comes next, or none if the run is over. Within a tick, slices end
 // before idle cores look for work, and faster cores go first. In a race, running cores don't wait
 // to be named, so the others come first.
@@ -258,6 +270,11 @@ pub fn Scheduler.step(edit self, core: CoreId) -> Slice? {
     @skips_go_unnoticed(thief)
   }
 
+  // In a race, a thief may turn up at any moment, and still only waits for the next checkpoint.
+  claim if @pace is :racing and @strategy is :takeovers and result is some(slice) {
+    answers_promptly(@board.workload, core, slice)
+  }
+
   // Every step brings the end of the run closer.
   claim terminates
   claim never panics
@@ -289,6 +306,7 @@ fn Scheduler.grant_slice(edit self, core: CoreId, task: TaskId, to: Int) -> Slic
   proved require @skips_safely()
     and (not @can_miss_requests()
       or every unit in @stints[core].to + 1..to { @may_skip(core, unit) })
+  claim result == Slice { task, from: old @stints[core].to, to }
   claim @skips_safely()
   claim @board.moves_left() < (old @board).moves_left()
 
@@ -462,6 +480,13 @@ fn Scheduler.slice_end(self, core: CoreId, id: TaskId) -> Int {
   claim board.is_valid_end(@board.workload.tasks[id], @board.granted[id], result)
   claim if @can_miss_requests() {
     every unit in @stints[core].to + 1..result { @may_skip(core, unit) }
+  }
+
+  claim if @pace is :racing and @strategy is :takeovers {
+    answers_promptly(@board.workload, core, Slice { task: id, from: @stints[core].to, to: result })
+  } by {
+    load = @board.workload
+    less_left_pays_less(load, core, load.tasks[id], @stints[core].to + 1, result)
   }
 
   task = @board.workload.tasks[id]

@@ -46,6 +46,32 @@ proof fn still_worth_moving(
   }
 }
 
+proof fn less_left_pays_less(
+  load: Workload,
+  victim: CoreId,
+  task: Task,
+  sooner: Units,
+  later: Units,
+) {
+  require victim < load.chip.cores.size, sooner <= later
+  claim every thief in 0..load.chip.cores.size {
+    if board.is_worth_asking(load, thief, victim, task, later) {
+      board.is_worth_asking(load, thief, victim, task, sooner)
+    }
+  } by {
+    unit = later.round_up(task.checkpoint)
+    still_worth_moving(
+      load.chip,
+      victim,
+      task,
+      thief,
+      unit,
+      thief,
+      sooner.round_up(task.checkpoint),
+    )
+  }
+}
+
 proof fn Scheduler.fastest_idle_core_decides(self) {
   claim if @board.seats.find(:idle) is some(first) and not @has_work_for(first) {
     every thief, seat in @board.seats { seat is not :idle or not @has_work_for(thief) }
