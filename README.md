@@ -106,8 +106,9 @@ so for `race` too. They're about the scheduler (src/board.stet, src/queues.stet,
 These hold in simulated order, which `compare` and `sweep` use.
 
 - Each stay of a task on a core takes its units divided by the core's speed, rounded up, and the
-  finishing time is the latest end of the stays that were recorded. That each stay is recorded, and
-  begins at the right tick after the right cost, is only tested.
+  finishing time is the latest end of the stays that were recorded. Each stay is recorded as it ends,
+  and those behind a time in `sweep` add up to all of each task's units. That a stay begins at the
+  right tick, after the right cost, is only tested.
 - A takeover never makes its task finish later than it would have on the core that it left, unless
   the task was overestimated. This says nothing of the other tasks.
 - The clock never moves on while an idle core could take queued work or ask for a takeover that pays.

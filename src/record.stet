@@ -55,6 +55,11 @@ pub spec fn Request.was_justified(self, chip: Chip) -> Bool {
 
 pub data Record { stints: List<Stint> = [], requests: List<Request> = [], steals: Int = 0 }
 
+// How many of a task's units are in these stints.
+pub spec fn units_in(stints: [Stint], task: Int) -> Int {
+  stints.sum(stint => if stint.task == task { stint.to - stint.from } else { 0 })
+}
+
 pub fn Record.takeovers(self) -> Int { @requests.count(request => request.moved_at is not none) }
 
 pub fn Record.finish(self) -> Int {

@@ -53,6 +53,11 @@ pub type Scheduler {
   claim every stint in @record.stints {
     stint.is_timed_right(@board.workload.chip) and stint.ended <= @now
   }
+  // Every stint that has ended is reported, so the record accounts for all the earlier units.
+  claim every task, place in @board.places {
+    record.units_in(@record.stints, task)
+      == if place is :on(core) { @stints[core].from } else { @board.granted[task] }
+  }
   // Each request that's reported came from a faster core, and has a saving above its cost.
   claim every request in @record.requests { request.was_justified(@board.workload.chip) }
   // A run never takes longer than if all its moves were made one after another, which is what keeps
@@ -102,8 +107,13 @@ pub fn predict(load: Workload, strategy: Strategy) -> Record {
   claim terminates
   claim never panics
 
+  // The record is of the whole run, and of this workload.
+  claim every id, task in load.tasks { record.units_in(result.stints, id) == task.units }
+  claim every stint in result.stints { stint.is_timed_right(load.chip) }
+
   var scheduler = Scheduler.new(load, strategy)
   while scheduler.next_core() is some(core) {
+    invariant scheduler.board.workload == load
     decreases scheduler.board.moves_left()
 
     _ = scheduler.step(core)
