@@ -131,9 +131,9 @@ and its totals are the sums over them (src/main.stet).
 
 ## What's only tested
 
-- When and where each unit is done, the order of the queues, the choice of victim, the count of
-  steals and the slow tail are tested against a plain model that goes a unit at a time
-  (src/model.tests), on up to 40 cores and with small numbers.
+- When and where each unit is done, the order of the queues, the choice of victim, the figures that
+  `--log` gives for a request, the count of steals and the slow tail are tested against a plain model
+  that goes a unit at a time (src/model.tests), on up to 40 cores and with small numbers.
 - That skipping checkpoints gives exactly the run that stopping at each one would is tested on up to
   256 cores, with numbers near their limits. So is that enough of them are skipped: a core stops about
   once for each time that a task starts, moves, ends or is asked for, however many checkpoints it has.

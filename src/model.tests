@@ -4,6 +4,18 @@ import ./workload { Workload }
 // A core did a unit of a task in the tick that ends at `tick`.
 pub data Step { tick: Int, core: Int, task: Int, unit: Int }
 
+// A request for a task. Its answer is filled in when it comes.
+pub data Handshake {
+  asked: Int,
+  thief: Int,
+  victim: Int,
+  task: Int,
+  saving: Int,
+  cost: Int,
+  answered: Int? = none,
+  moved_at: Int? = none,
+}
+
 type Worker {
   task: Int? = none,
   ready_at: Int = 0,
@@ -20,7 +32,7 @@ pub type Model {
   tick: Int = 0,
   pub steps: List<Step> = [],
   pub steals: Int = 0,
-  pub requests: List<(Int, Int, Int)> = [],  // when, the thief and the victim
+  pub requests: List<Handshake> = [],
 }
 
 pub fn run(load: Workload, takes_over: Bool) -> Model {
@@ -70,15 +82,22 @@ fn Model.work(edit self, core: Int) {
     if @done[id] == @load.tasks[id].units { return @finish(core, id) }
     if @done[id] % @load.tasks[id].checkpoint == 0 and @thief_of(core) is some(thief) {
       @workers[core].task = none
-      @workers[thief].waits_for = none
+      @answer(thief, @done[id])
       return @begin(thief, id, @move_cost(id))
     }
   }
 }
 
+fn Model.answer(edit self, thief: Int, moved_at: Int?) {
+  edit request = @requests.last_where(other => other.thief == thief) else panic("it has asked")
+  request.answered = @tick
+  request.moved_at = moved_at
+  @workers[thief].waits_for = none
+}
+
 fn Model.finish(edit self, core: Int, id: Int) {
   @workers[core].task = none
-  if @thief_of(core) is some(thief) { @workers[thief].waits_for = none }
+  if @thief_of(core) is some(thief) { @answer(thief, none) }
   var released = List<Int>()
   for later, task in @load.tasks {
     if task.after.has(id) and task.after.all(other => @done[other] == @load.tasks[other].units) {
@@ -105,7 +124,7 @@ fn Model.look(edit self, core: Int) {
 
   if not @takes_over { return }
 
-  var victim: Int? = none
+  var chosen: Handshake? = none
   for other, worker in @workers {
     id = worker.task else continue
     if @speed(other) >= @speed(core) or @thief_of(other) is not none { continue }
@@ -113,10 +132,21 @@ fn Model.look(edit self, core: Int) {
     left = task.estimate - (@done[id] / task.checkpoint + 1) * task.checkpoint
     saving = (left * @speed(core) - left * @speed(other)) / (@speed(core) * @speed(other))
     if saving <= @move_cost(id) { continue }
-    if victim is some(best) and @workers[best].expected_end >= worker.expected_end { continue }
-    victim = other
+    if chosen is some(best) and @workers[best.victim].expected_end >= worker.expected_end {
+      continue
+    }
+
+    chosen = Handshake {
+      asked: @tick,
+      thief: core,
+      victim: other,
+      task: id,
+      saving,
+      cost: @move_cost(id),
+    }
   }
 
-  @workers[core].waits_for = victim
-  if victim is some(asked) { @requests.push((@tick, core, asked)) }
+  request = chosen else return
+  @workers[core].waits_for = request.victim
+  @requests.push(request)
 }

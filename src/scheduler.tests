@@ -1,5 +1,5 @@
 import random
-import ./model { Step }
+import ./model { Handshake, Step }
 import ./parse
 import ./samples { Sample }
 
@@ -112,9 +112,12 @@ fn expect_same_as_model(load: Workload, strategy: Strategy) {
     expected.steps.last_where(step => load.chip.cores[step.core].speed == load.chip.cores[0].speed)
   expect actual.slow_tail(load.chip) == actual.finish() - (on_fastest?.tick else 0)
   expect actual.steals == expected.steals
-  requests =
-    actual.requests.map(request => (request.asked, Int(request.thief), Int(request.victim)))
-  expect requests.sorted() == expected.requests
+  requests = actual.requests.map(request => {
+    Request { thief, victim, task, saving, cost, asked, answered, moved_at } = request
+    Handshake { asked, thief, victim, task, saving, cost, answered, moved_at }
+  })
+
+  expect requests.sorted_by(request => (request.asked, request.thief)) == expected.requests
 }
 
 test "each unit is done when and where the model does it" (sample: Sample, strategy: Strategy) {
