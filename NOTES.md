@@ -6,7 +6,11 @@
   depend on the machine that measured it.
 - SPEC.md doesn't say what the saving is estimated from. Here it's the work that is expected to be
   left at the victim's next checkpoint. A task may be expected to be longer or shorter than it is,
-  which is how it comes to finish during a handshake.
+  which is how it comes to finish during a handshake. So a task that has outrun its estimate stays
+  on its slow core, even if it's the whole tail. Should it be presumed to have more left?
+- Should a thief be able to withdraw its request when work is queued? Here it waits for the answer,
+  and the wait isn't counted as a cost. So a fast core can wait 100,000 ticks for a checkpoint to
+  save one, while a long task that became ready meanwhile goes to a slow core.
 
 ## Rules that must always hold
 1. Every unit of a task's work is done exactly once, however often the task moves.

@@ -82,6 +82,10 @@ with it while a longer task becomes ready. [NOTES.md](NOTES.md) has the schedule
 On threads, a unit takes about a nanosecond of real work, and a task takes some 10 to 40
 microseconds in each run for waking its thread. So on four CPUs, `compare` takes a few seconds for
 100,000 short tasks and about a minute for a million. `sweep` takes 2 seconds for that million.
+While little work is queued, each task that ends can also wake every slower core that has a task
+worth taking, which on 256 cores costs `compare` a millisecond or more a task. 256 threads also need
+a `ulimit -n` of about 520. With only one CPU, a `race` of short tasks may make no requests, and then
+it hasn't tried the handshake.
 
 ## What's proved
 
@@ -115,11 +119,13 @@ These hold in simulated order, which `compare` and `sweep` use.
 - To save time, a core works through checkpoints at which nobody could be asking. That never hides a
   takeover that pays, and never makes a thief wait past the next checkpoint.
 
-Once its lines have been read, a workload is refused exactly if it has a cycle, or if its tasks could
-fill more than half of a 64-bit clock, counting for each its units, its estimate, a steal and a tick
-for each core (src/workload.stet). The two runs that `compare` sums up were made by the workers, in
-simulated order, one with each strategy. `race` only makes racing runs, as many as were asked for,
-and its totals are the sums over them (src/main.stet).
+Once a workload has been read, and has cores and all the tasks that it names, it's refused exactly if
+it has a cycle, or if its tasks could fill more than half of a 64-bit clock, counting for each its
+units, its estimate, a steal and a tick for each core (src/workload.stet).
+
+The two runs that `compare` sums up were made by the workers, in simulated order, one with each
+strategy. `race` only makes racing runs, as many as were asked for, and its totals are the sums over
+them (src/main.stet).
 
 ## What's checked at run time
 
