@@ -58,17 +58,6 @@ proof fn less_left_pays_less(
     if board.is_worth_asking(load, thief, victim, task, later) {
       board.is_worth_asking(load, thief, victim, task, sooner)
     }
-  } by {
-    unit = later.round_up(task.checkpoint)
-    still_worth_moving(
-      load.chip,
-      victim,
-      task,
-      thief,
-      unit,
-      thief,
-      sooner.round_up(task.checkpoint),
-    )
   }
 }
 
