@@ -105,14 +105,14 @@ so for `race` too. They're about the scheduler (src/board.stet, src/queues.stet,
   step when it's named. That the threads are woken to do so is only tested. `sweep` has no threads,
   so each of its runs is proved to end.
 - No step panics or overflows the clock.
-- In a race, a task that some core could ask for stops at its next checkpoint to look for a request.
+- In a race, a task stops to look for a request at each checkpoint where a takeover would pay.
 
 These hold in simulated order, which `compare` and `sweep` use.
 
 - Each stay of a task on a core takes its units divided by the core's speed, rounded up, and the
   finishing time is the latest end of the stays that were recorded. Each stay is recorded as it ends,
-  and those behind a time in `sweep` add up to all of each task's units. That a stay begins at the
-  right tick, after the right cost, is only tested.
+  and those of a prediction, which is what `sweep` uses, add up to all of each task's units. That a
+  stay begins at the right tick, after the right cost, is only tested.
 - A takeover never makes its task finish later than it would have on the core that it left, unless
   the task was overestimated. This says nothing of the other tasks.
 - The clock never moves on while an idle core could take queued work or ask for a takeover that pays.
@@ -141,8 +141,8 @@ them (src/main.stet).
   `--log` gives for a request, the count of steals and the slow tail are tested against a plain model
   that goes a unit at a time (src/model.tests), on up to 40 cores and with small numbers.
 - That skipping checkpoints gives exactly the run that stopping at each one would is tested on up to
-  256 cores, with numbers near their limits. So is that enough of them are skipped: a core stops about
-  once for each time that a task starts, moves, ends or is asked for, however many checkpoints it has.
+  256 cores, with numbers near their limits. So is that enough of them are skipped: on average, a core
+  stops at most once for each time that a task starts, moves, ends or is asked for.
 - That each core has a real thread is tested on the built program, on Linux.
 - That waiting threads are woken is tested in simulated orders and on real threads. So is that
   `compare` always gives the same times, which are those that `sweep` predicts.

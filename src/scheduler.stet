@@ -167,13 +167,13 @@ spec fn Scheduler.misses_no_checkpoint(self, thief: Int) -> Bool {
   }
 }
 
-// Whether, if any thief could ask for this slice's task, the slice ends at the first checkpoint.
+// Whether a slice ends at its first checkpoint, if a move there would pay for any thief.
 spec fn answers_promptly(load: Workload, victim: Int, slice: Slice) -> Bool {
   opaque
 
   task = load.tasks[slice.task]
   every thief in 0..load.chip.cores.size {
-    if board.is_worth_asking(load, thief, victim, task, slice.to) {
+    if board.is_worth_asking(load, thief, victim, task, slice.from + 1) {
       every unit in slice.from + 1..slice.to { unit % task.checkpoint != 0 }
     }
   }
@@ -494,9 +494,6 @@ fn Scheduler.slice_end(self, core: CoreId, id: TaskId) -> Int {
 
   claim if @pace is :racing and @strategy is :takeovers {
     answers_promptly(@board.workload, core, Slice { task: id, from: @stints[core].to, to: result })
-  } by {
-    load = @board.workload
-    less_left_pays_less(load, core, load.tasks[id], @stints[core].to + 1, result)
   }
 
   task = @board.workload.tasks[id]

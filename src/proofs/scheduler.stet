@@ -46,21 +46,6 @@ proof fn still_worth_moving(
   }
 }
 
-proof fn less_left_pays_less(
-  load: Workload,
-  victim: CoreId,
-  task: Task,
-  sooner: Units,
-  later: Units,
-) {
-  require victim < load.chip.cores.size, sooner <= later
-  claim every thief in 0..load.chip.cores.size {
-    if board.is_worth_asking(load, thief, victim, task, later) {
-      board.is_worth_asking(load, thief, victim, task, sooner)
-    }
-  }
-}
-
 proof fn Scheduler.fastest_idle_core_decides(self) {
   claim if @board.seats.find(:idle) is some(first) and not @has_work_for(first) {
     every thief, seat in @board.seats { seat is not :idle or not @has_work_for(thief) }
