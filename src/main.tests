@@ -50,6 +50,26 @@ test "compare runs both strategies" with scenarios {
   })
 }
 
+test "a lone carriage return ends a comment, and counts as a line" with scenarios {
+  with_tool(() => {
+    two_tasks = "task s units=5 checkpoint=1 # first\rtask t units=500 checkpoint=1\n"
+    expect run_command("compare -", input: "core only speed=2\n{two_tasks}") == CommandResult {
+      stdout: """
+                        finish  slow tail  steals  requests  takeovers
+        stealing only      253          0       0         0          0
+        with takeovers     253          0       0         0          0
+
+        Takeovers don't change the finishing time.
+
+        """,
+    }
+
+    mixed = "# chip\rcore big speed=2\r\n\rtask s units=5 checkpoint=1\ntask t units=5\r"
+    expect run_command("check -", input: mixed)
+      == CommandResult { exit_code: 1, stderr: "takeover: line 5: checkpoint= is missing\n" }
+  })
+}
+
 const frame: [u8] = embed "../examples/frame.txt"
 
 test "the log lists both ways that a handshake can end" with scenarios {
