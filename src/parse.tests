@@ -60,6 +60,37 @@ test "each number may be at either end of its range, and no further" {
     == "1: {key} has to be a whole number from {low} to {high.with_commas()}"
 }
 
+table Ending | characters: Str {
+  lf         | "\n"
+  cr         | "\r"
+  cr_lf      | "\r\n"
+}
+
+type Line = empty | comment | task | task_and_comment
+
+test "no line is lost or miscounted, however each one ends" (
+  lines: List<(Line, Ending)>,
+  has_byte_order_mark: Bool,
+) {
+  var text = if has_byte_order_mark { "\u{feff}" } else { "" }
+  text.add("core c speed=1\n")
+  var line_count = 1, names = List<Text>()
+  for id, (line, ending) in lines {
+    // An LF straight after a CR completes that ending, and isn't a line of its own.
+    if not (text.ends_with("\r") and line is :empty and ending is :lf) { line_count += 1 }
+    if line is :task | :task_and_comment {
+      names.push("t{id}")
+      text.add("task t{id} units=1 checkpoint=1")
+    }
+
+    if line is :comment | :task_and_comment { text.add("# a comment") }
+    text.add(ending.characters)
+  }
+
+  expect parse(text).tasks.map(task => task.name) == names
+  expect complaint("{text}core late") == "{line_count + 1}: speed= is missing"
+}
+
 fn graph_complaint(links: [Str]) -> Text {
   var text = "core c speed=1\n"
   for id, link in links { text.add("task t{id} units=1 checkpoint=1 {link}\n") }
