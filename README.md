@@ -56,7 +56,8 @@ and 3 if output couldn't be written. Ctrl-C or a closed pipe ends it by the sign
 
 ## Workloads
 
-Each line is one of these, and `#` begins a comment. Times are in ticks, and all numbers are whole.
+Each line is one of these, and `#` begins a comment. Lines may end with LF, CR LF or CR, in any
+mixture. Times are in ticks, and all numbers are whole.
 
     core NAME speed=N [count=N]
     cost [steal=N] [transfer=N]

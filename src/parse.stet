@@ -8,7 +8,7 @@ data Mistake { message: Text }
 
 pub fn parse(text: Str) -> Workload {
   var draft = Draft {}
-  for index, line in text.lines() {
+  for index, line in split_lines(text) {
     (content, _) = line.cut('#')
     draft.add_line(index + 1, content.words().list()) catch mistake {
       fail Invalid { line: index + 1, message: mistake.message }
@@ -16,6 +16,16 @@ pub fn parse(text: Str) -> Workload {
   }
 
   draft.finish()
+}
+
+// A line ends with LF, CR LF or a lone CR, of which `lines` only knows the first two.
+fn split_lines(text: Str) -> List<Str> {
+  var lines = List<Str>()
+  for part in text.lines() {
+    for line in part.split('\r') { lines.push(line) }
+  }
+
+  lines
 }
 
 // A task may name later ones, so its `after` is kept as text until the whole file has been read.
