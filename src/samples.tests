@@ -116,6 +116,14 @@ pub fn uneven(seed: Int) -> Workload {
   runnable(load.chip, tasks)
 }
 
+// Returns the same workload, with each estimate that was too low raised to the truth.
+pub fn never_late(load: Workload) -> Workload {
+  runnable(load.chip, load.tasks.map(task => Task {
+    ..task,
+    estimate: max(task.estimate, task.units),
+  }))
+}
+
 // Returns the same graph with its tasks in another order, so that some come after later ones.
 pub fn shuffled(load: Workload, seed: Int) -> Workload {
   var rng = random.new(seed), new_ids = List<TaskId>.filled_by(load.tasks.size, id => id)

@@ -152,6 +152,21 @@ test "so do chips with dozens of cores" {
   expect moved > 100
 }
 
+// The checksum was taken from the scheduler as it was before it had a rule for late tasks.
+test "where no estimate is too low, the rule for late tasks changes no time" {
+  var checksum: u64 = 0
+  for seed in 0..60 {
+    for load in [samples.busy(seed), samples.uneven(seed)] {
+      outcome = predict(samples.never_late(load), :takeovers)
+      times = outcome.stints.flat_map(stint => [stint.claimed, stint.began, stint.ended])
+        + outcome.requests.flat_map(request => [request.asked, request.answered])
+      for time in times { checksum = checksum *% 31 +% u64(time) }
+    }
+  }
+
+  expect checksum == 15_712_191_315_027_491_984
+}
+
 // Runs a workload as `predict` does, except that every core stops at every checkpoint.
 fn without_skipping(load: Workload) -> Record {
   var scheduler = Scheduler.new(load, :takeovers)
