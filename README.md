@@ -122,7 +122,7 @@ These hold in simulated order, which `compare` and `sweep` use.
 
 Once a workload has been read, and has cores and all the tasks that it names, it's refused exactly if
 it has a cycle, or if its tasks could fill more than half of a 64-bit clock, counting for each its
-units, its estimate, a steal and a tick for each core (src/workload.stet).
+units, the larger of its units and its estimate, a steal and a tick for each core (src/workload.stet).
 
 The two runs that `compare` sums up were made by the workers, in simulated order, one with each
 strategy. `race` only makes racing runs, as many as were asked for, and its totals are the sums over

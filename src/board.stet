@@ -93,9 +93,10 @@ pub type Board {
 spec fn fetch_limit(chip: Chip, task: Task, place: Place) -> Int {
   match place {
     :unstarted => 0
-    :on(core) =>
-      chip.steal_cost + task.estimate - task.estimate / (chip.cores.get(core)?.speed else 1)
-    :finished => chip.steal_cost + task.estimate
+    :on(core) => chip.steal_cost
+      + task.most_presumed()
+      - task.most_presumed() / (chip.cores.get(core)?.speed else 1)
+    :finished => chip.steal_cost + task.most_presumed()
   }
 }
 
@@ -106,7 +107,9 @@ pub spec fn Board.serial_ticks(self) -> Int {
   prove every task, paid in @fetching {
     0
       <= @granted[task] + paid
-      <= @workload.tasks[task].units + @workload.tasks[task].estimate + @workload.chip.steal_cost
+      <= @workload.tasks[task].units
+        + @workload.tasks[task].most_presumed()
+        + @workload.chip.steal_cost
   }
 
   proof within_the_worst_case(@workload.chip, @workload.tasks.value, @granted, @fetching)
@@ -303,8 +306,8 @@ pub fn Board.stop(edit self, core: CoreId) -> Stop {
     @seats[thief] = :holding(task)
     @places[task] = :on(thief)
     spec moving = @workload.tasks[task]
-    proof transfers_fit_the_estimate(
-      moving.estimate,
+    proof transfer_fits_the_limit(
+      moving.most_presumed(),
       moving.estimate - @granted[task].round_up(moving.checkpoint),
       move_cost(@workload, task),
       @workload.chip.cores[core].speed,

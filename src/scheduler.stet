@@ -566,7 +566,7 @@ fn Scheduler.queues_last_until(self) -> Int {
   rounds = max(@queues.size - 1, 0) / @board.seats.size
   proof sum_bounds(
     @board.workload.tasks.value,
-    task => task.units + task.estimate,
+    task => task.units + task.most_presumed(),
     @shortest_task,
     2 * workload.max_amount,
   )

@@ -64,11 +64,15 @@ pub spec fn is_ranked(tasks: [Task], ranks: Ranks) -> Bool {
   }
 }
 
+// A thief never presumes that a task has more units left than this.
+pub spec fn Task.most_presumed(self) -> Int { max(@units, @estimate) }
+
 // At worst the tasks run one at a time, at a unit per tick, and each loses a tick to rounding on
-// every core. A task's transfers cost less than they're expected to save, and so less than its
-// estimate. The scheduler is proved to keep its clock below this (`Board.serial_ticks`).
+// every core. A task's transfers cost less than they're expected to save, and so less than
+// `most_presumed`. The scheduler is proved to keep its clock below this (`Board.serial_ticks`).
 pub spec fn worst_case_ticks(chip: Chip, tasks: [Task]) -> Int {
-  tasks.sum(task => task.units + task.estimate) + tasks.size * (chip.steal_cost + chip.cores.size)
+  tasks.sum(task => task.units + task.most_presumed())
+    + tasks.size * (chip.steal_cost + chip.cores.size)
 }
 
 pub fn Workload.new(take chip: Chip, take tasks: List<Task>) -> Workload {
@@ -93,7 +97,7 @@ fn fits_the_clock(chip: Chip, tasks: [Task]) -> Bool {
 
   var ticks: i128 = 0
   for task in tasks {
-    ticks += task.units + task.estimate + chip.steal_cost + chip.cores.size
+    ticks += task.units + max(task.units, task.estimate) + chip.steal_cost + chip.cores.size
   }
 
   ticks <= max_ticks

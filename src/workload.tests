@@ -7,16 +7,21 @@ test "a workload may fill half of the clock, and not a tick more" {
   chip = chip_of(100, 500_000_000_000_000)
   task = Task {
     name: "t",
-    units: 300_000_000_000_000,
-    estimate: 199_999_999_999_900,
+    units: 199_999_999_999_900,
+    estimate: 300_000_000_000_000,
     checkpoint: 1,
   }
 
   // 2^62 - 1 is 4,611,686,018,427,387,903.
   full = List.filled(4611, task)
-  last = Task { ..task, units: 186_018_427_387_802, estimate: 1 }
+  last = Task { ..task, units: 1, estimate: 186_018_427_387_802 }
   expect Workload.new(chip, full + [last]) succeeds
-  expect Workload.new(chip, full + [Task { ..last, estimate: 2 }]) fails :too_much_work
+  expect Workload.new(chip, full + [Task { ..last, units: 2 }]) fails :too_much_work
+
+  // A task that's underestimated counts its units twice.
+  late = Task { ..task, units: 93_009_213_693_901, estimate: 1 }
+  expect Workload.new(chip, full + [late]) succeeds
+  expect Workload.new(chip, full + [Task { ..late, units: late.units + 1 }]) fails :too_much_work
 }
 
 test "a graph is refused exactly when it has a cycle, and a task on the cycle is named" {
