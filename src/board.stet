@@ -128,13 +128,19 @@ spec fn covers(slice: Slice, task: Int, unit: Int) -> Bool {
   slice.task == task and slice.from <= unit < slice.to
 }
 
+// What a task is presumed to have left at the checkpoint `unit`, stated without the policy's code.
+pub spec fn left_at(task: Task, unit: Int) -> Int {
+  last = unit - task.checkpoint
+  if last > task.estimate { last - task.estimate } else { task.estimate - unit }
+}
+
 // The specification's rule, stated without the policy's code. The saving is in whole ticks, so it
 // has to be at least a tick more than the cost.
 pub spec fn is_worth_moving(chip: Chip, thief: Int, victim: Int, task: Task, unit: Int) -> Bool {
   fast = chip.cores[thief].speed
   slow = chip.cores[victim].speed
   cost = chip.transfer_cost + task.state_cost
-  fast > slow and (task.estimate - unit) * (fast - slow) >= (cost + 1) * fast * slow
+  fast > slow and left_at(task, unit) * (fast - slow) >= (cost + 1) * fast * slow
 }
 
 // A thief goes by the checkpoint that the task is heading for.
@@ -308,7 +314,7 @@ pub fn Board.stop(edit self, core: CoreId) -> Stop {
     spec moving = @workload.tasks[task]
     proof transfer_fits_the_limit(
       moving.most_presumed(),
-      moving.estimate - @granted[task].round_up(moving.checkpoint),
+      left_at(moving, @granted[task].round_up(moving.checkpoint)),
       move_cost(@workload, task),
       @workload.chip.cores[core].speed,
       @workload.chip.cores[thief].speed,

@@ -19,7 +19,7 @@ pub data Handshake {
 type Worker {
   task: Int? = none,
   ready_at: Int = 0,
-  expected_end: Int = 0,
+  done_before: Int = 0,  // how many of its task's units were done when it took the task
   waits_for: Int? = none,
   queue: List<Int> = [],
 }
@@ -67,10 +67,9 @@ fn Model.move_cost(self, id: Int) -> Int { @load.chip.transfer_cost + @load.task
 fn Model.thief_of(self, core: Int) -> Int? { @workers.find_where(other => other.waits_for == core) }
 
 fn Model.begin(edit self, core: Int, id: Int, cost: Int) {
-  expected = (@load.tasks[id].estimate - @done[id]).ceil_div(@speed(core))
   @workers[core].task = id
   @workers[core].ready_at = @tick + cost
-  @workers[core].expected_end = @tick + cost + expected
+  @workers[core].done_before = @done[id]
 }
 
 fn Model.work(edit self, core: Int) {
@@ -124,18 +123,22 @@ fn Model.look(edit self, core: Int) {
 
   if not @takes_over { return }
 
-  var chosen: Handshake? = none
+  var chosen: Handshake? = none, latest_end = 0
   for other, worker in @workers {
     id = worker.task else continue
     if @speed(other) >= @speed(core) or @thief_of(other) is not none { continue }
     task = @load.tasks[id]
-    left = task.estimate - (@done[id] / task.checkpoint + 1) * task.checkpoint
+    last = @done[id] / task.checkpoint * task.checkpoint
+    next = last + task.checkpoint
+    is_late = last > task.estimate
+    left = if is_late { last - task.estimate } else { task.estimate - next }
     saving = (left * @speed(core) - left * @speed(other)) / (@speed(core) * @speed(other))
     if saving <= @move_cost(id) { continue }
-    if chosen is some(best) and @workers[best.victim].expected_end >= worker.expected_end {
-      continue
-    }
+    expected_units = if is_late { next + left } else { task.estimate }
+    expected_end = worker.ready_at + (expected_units - worker.done_before).ceil_div(@speed(other))
+    if chosen is not none and latest_end >= expected_end { continue }
 
+    latest_end = expected_end
     chosen = Handshake {
       asked: @tick,
       thief: core,

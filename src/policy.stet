@@ -12,13 +12,24 @@ pub data Offer {
   cost: TransferCost,
 }
 
+// Returns how many units a task is presumed to have left at the checkpoint that it's heading for,
+// which is the first one from unit `reached` on. A task is late if the checkpoint before that lies
+// beyond its estimate, and is then presumed to overrun by as much again.
+pub fn presumed_left(task: Task, reached: Int) -> UnitsLeft {
+  require 0 <= reached <= max_amount
+
+  next = reached.round_up(task.checkpoint)
+  overrun = next - task.checkpoint - task.estimate
+  if overrun > 0 { overrun } else { max(task.estimate - next, 0) }
+}
+
 // Describes moving `task` once it has reached unit `reached`. The thief can't see where the task
-// really ends, so it goes by the next checkpoint and the task's estimate.
+// really ends, so it goes by the checkpoints and the task's estimate.
 pub fn offer(chip: Chip, thief: CoreId, victim: CoreId, task: Task, reached: Int) -> Offer {
   require 0 <= reached <= max_amount
 
   Offer {
-    units_left: max(task.estimate - reached.round_up(task.checkpoint), 0),
+    units_left: presumed_left(task, reached),
     victim_speed: chip.cores[victim].speed,
     thief_speed: chip.cores[thief].speed,
     cost: chip.transfer_cost + task.state_cost,
@@ -39,6 +50,20 @@ pub fn Offer.pays(self) -> Bool {
   // This runs for every pair of cores, so it avoids a 128-bit division.
   gain = i128(@units_left) * (@thief_speed - @victim_speed)
   gain >= i128(@cost + 1) * (@thief_speed * @victim_speed)
+}
+
+// Returns the fewest units left with which this move would still pay.
+pub fn Offer.fewest_units_that_pay(self) -> Int {
+  proved require @pays()
+  claim never panics
+  claim 1 <= result <= @units_left
+  claim every left: Int {
+    (left >= result)
+      == (left * (@thief_speed - @victim_speed) >= (@cost + 1) * @thief_speed * @victim_speed)
+  }
+
+  needed = i128(@cost + 1) * (@thief_speed * @victim_speed)
+  Int((needed - 1) / (@thief_speed - @victim_speed) + 1)
 }
 
 // How long some units take at a speed, rounded up to a whole tick.

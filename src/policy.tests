@@ -1,4 +1,4 @@
-import ./workload { Core }
+import ./workload { Core, Units }
 
 fn pays(
   units_left: UnitsLeft,
@@ -28,4 +28,20 @@ test "an offer goes by the next checkpoint, the estimate and both costs" {
   expect move == Offer { units_left: 70, victim_speed: 1, thief_speed: 4, cost: 7 }
   expect move.saving() == 52
   expect offer(chip, 0, 1, Task { ..task, estimate: 15 }, 20).units_left == 0
+}
+
+// The task has a checkpoint every 10 units.
+fn left_with(estimate: Units, reached: Int) -> Int {
+  presumed_left(Task { name: "t", units: 1000, estimate, checkpoint: 10 }, reached)
+}
+
+test left_with {
+  25, 20 => 5
+  25, 30 => 0  // It has passed its estimate, but hasn't reached a checkpoint beyond it.
+  25, 31 => 5
+  25, 40 => 5
+  25, 41 => 15
+  30, 40 => 0  // A checkpoint that's exactly at the estimate isn't beyond it.
+  30, 50 => 10
+  1, 10  => 0
 }

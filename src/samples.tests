@@ -116,6 +116,16 @@ pub fn uneven(seed: Int) -> Workload {
   runnable(load.chip, tasks)
 }
 
+// Returns the same workload, with about half of its tasks underestimated.
+pub fn underestimated(load: Workload, seed: Int) -> Workload {
+  var rng = random.new(seed), tasks = copy load.tasks.value
+  for edit task in tasks {
+    if rng.below(2) == 0 { task.estimate = up_to(edit rng, task.units) }
+  }
+
+  runnable(load.chip, tasks)
+}
+
 // Returns the same workload, with each estimate that was too low raised to the truth.
 pub fn never_late(load: Workload) -> Workload {
   runnable(load.chip, load.tasks.map(task => Task {

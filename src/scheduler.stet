@@ -167,14 +167,18 @@ spec fn Scheduler.misses_no_checkpoint(self, thief: Int) -> Bool {
   }
 }
 
-// Whether a slice ends at its first checkpoint, if a move there would pay for any thief.
+// Whether a slice only passes checkpoints at which no move would pay, and only passes any if no
+// thief could ask during it.
 spec fn answers_promptly(load: Workload, victim: Int, slice: Slice) -> Bool {
   opaque
 
   task = load.tasks[slice.task]
   every thief in 0..load.chip.cores.size {
-    if board.is_worth_asking(load, thief, victim, task, slice.from + 1) {
-      every unit in slice.from + 1..slice.to { unit % task.checkpoint != 0 }
+    every unit in slice.from + 1..slice.to {
+      if unit % task.checkpoint == 0 {
+        not board.is_worth_moving(load.chip, thief, victim, task, unit)
+          and not board.is_worth_asking(load, thief, victim, task, slice.to)
+      }
     }
   }
 }
@@ -342,11 +346,12 @@ fn Scheduler.end_slice(edit self, core: CoreId, task: TaskId) {
 
   claim @board.moves_left() < (old @board).moves_left()
 
-  // A takeover never makes a task finish later, unless the task was overestimated.
+  // A takeover never makes a task finish later, unless it has fewer units left than was presumed.
   spec moving = (old @board).workload.tasks[task]
+  spec done = old @board.granted[task]
   claim if @pace is :in_order
-      and moving.estimate <= moving.units
-      and old @board.granted[task] < moving.units
+      and done < moving.units
+      and board.left_at(moving, done) <= moving.units - done
       and old @board.askers[core] is some(thief) {
     @board.seats[thief] == :holding(task)
       and @stints[thief].time_of(moving.units, @board.workload.chip)
@@ -438,7 +443,10 @@ fn Scheduler.choose_victim(self, thief: CoreId) -> CoreId? {
   var chosen: CoreId? = none, latest = 0
   for victim in thief + 1..@board.seats.size {
     if not @board.may_ask(thief, victim) { continue }
-    finish = @time_at(victim, @board.workload.tasks[@stints[victim].task].estimate)
+    task = @board.workload.tasks[@stints[victim].task]
+    reached = @stints[victim].to
+    finish =
+      @time_at(victim, reached.round_up(task.checkpoint) + policy.presumed_left(task, reached))
     if chosen is none or finish > latest {
       chosen = victim
       latest = finish
@@ -475,7 +483,7 @@ fn Scheduler.start_queued(edit self, core: CoreId) {
 // that rounding doesn't add up over checkpoints.
 fn Scheduler.time_at(self, core: CoreId, unit: Int) -> Int {
   proved require core < @board.seats.size and task_of(@board.seats[core]) is not none
-  proved require @stints[core].from <= unit <= workload.max_amount
+  proved require @stints[core].from <= unit <= 3 * workload.max_amount
   claim result == @stints[core].time_of(unit, @board.workload.chip)
 
   stint = @stints[core]
@@ -496,18 +504,59 @@ fn Scheduler.slice_end(self, core: CoreId, id: TaskId) -> Int {
     answers_promptly(@board.workload, core, Slice { task: id, from: @stints[core].to, to: result })
   }
 
+  chip = @board.workload.chip
+  task = @board.workload.tasks[id]
+  done = @stints[core].to
+  if @strategy is :stealing { return task.units }
+  if @pace is :racing { return first_stop_for(chip, 0, core, task, done) }
+
+  // A thief only calls for a stop once it could be free, and a move to it could pay.
+  queues_last = @queues_last_until()
+  var end: Int = task.units, soonest: Int? = none
+  for thief in 0..core {
+    free_at = max(@busy_until(thief), queues_last)
+
+    // Whatever would pay for this thief would pay for a faster one that's free as soon.
+    if soonest is some(time) and time <= free_at { continue }
+    soonest = free_at
+    first = first_stop_for(chip, thief, core, task, done)
+    if first >= end { break }
+    end = min(end, max(first, @first_stop_after(core, id, free_at)))
+  }
+
+  end
+}
+
+// Returns the first checkpoint after `done` units at which `victim` would have to stop for an idle
+// `thief`, or the task's end. That's one where a move would pay, or one whose overrun makes a move
+// pay at the next, since the thief can ask as soon as it's reached.
+fn first_stop_for(chip: Chip, thief: CoreId, victim: CoreId, task: Task, done: Int) -> Int {
+  proved require thief < chip.cores.size and victim < chip.cores.size and 0 <= done < task.units
+  claim never panics
+  claim board.is_valid_end(task, done, result)
+  claim every unit in done + 1..result { not calls_for_a_stop(chip, thief, victim, task, unit) }
+
+  move = policy.offer(chip, thief, victim, task, done + 1)
+  if move.pays() { return next_stop(task, done) }
+
+  // Until the task is late, less and less is presumed to be left. After that, more and more is.
+  at_best = Offer { ..move, units_left: max(task.units - task.estimate, 0) }
+  if not at_best.pays() { return task.units }
+  next_stop(task, max(done, task.estimate + at_best.fewest_units_that_pay() - 1))
+}
+
+// Returns the first checkpoint that a core has yet to reach at `time`, or its task's end.
+fn Scheduler.first_stop_after(self, core: CoreId, id: TaskId, time: Int) -> Int {
+  proved require core < @board.seats.size and @board.seats[core] == :holding(id) and time >= 0
+
   task = @board.workload.tasks[id]
   stint = @stints[core]
-  earliest = @earliest_request(core, id)
-  proof @may_skip_until(core, id, earliest)
-  quiet_until = earliest else return task.units
-  if @pace is :racing { return next_stop(task, stint.to) }
-  if quiet_until >= @time_at(core, task.units) { return task.units }
+  if time >= @time_at(core, task.units) { return task.units }
 
   speed = @board.workload.chip.cores[core].speed
-  passed = stint.from + max(quiet_until - stint.began, 0) * speed
+  passed = stint.from + max(time - stint.began, 0) * speed
   prove passed < task.units
-  prove passed <= stint.to or stint.time_of(passed, @board.workload.chip) <= quiet_until
+  prove passed <= stint.to or stint.time_of(passed, @board.workload.chip) <= time
   next_stop(task, max(passed, stint.to))
 }
 
@@ -521,40 +570,18 @@ fn next_stop(task: Task, done: Int) -> Int {
   min((done + 1).round_up(task.checkpoint), task.units)
 }
 
-// Returns a time before which nobody can ask for this core's task, or none if nobody ever will.
-fn Scheduler.earliest_request(self, victim: CoreId, task: TaskId) -> Int? {
-  proved require victim < @board.seats.size and @board.seats[victim] == :holding(task)
+// Returns a time before which a core can't look for work. One that loses its own task is free
+// sooner, but only after a faster one was.
+fn Scheduler.busy_until(self, core: CoreId) -> Int {
+  proved require core < @board.seats.size
   claim never panics
-  claim if result is some(time) { time >= @now }
-  claim if @strategy is :takeovers {
-    @nobody_asks_before(victim, @board.workload.tasks[task], result)
+  claim result == @free_at(core)
+
+  match @board.seats[core] {
+    :running(own) | :holding(own) => @time_at(core, @board.workload.tasks[own].units)
+    :asking(victim) => @stints[victim].ended
+    :idle => @now
   }
-
-  if @strategy is :stealing { return none }
-  load = @board.workload
-  reached = min(@board.granted[task] + 1, load.tasks[task].units)
-  best = policy.offer(load.chip, 0, victim, load.tasks[task], reached)
-  var earliest: Int? = none
-  for thief, core in load.chip.cores {
-    invariant every other in 0..thief { earliest is some(time) and time <= @free_at(other) }
-
-    if not (Offer { ..best, thief_speed: core.speed }).pays() {
-      prove not board.is_worth_asking(load, thief, victim, load.tasks[task], reached)
-      proof @no_slower_thief_pays(victim, load.tasks[task], thief, reached)
-      break
-    }
-
-    // A thief that loses its own task is free sooner, but only after a faster one was.
-    free_at = match @board.seats[thief] {
-      :running(own) | :holding(own) => @time_at(thief, load.tasks[own].units)
-      :asking(other) => @stints[other].ended
-      :idle => @now
-    }
-
-    earliest = min(free_at, earliest else free_at)
-  }
-
-  max(try earliest, @queues_last_until())
 }
 
 // Returns a time before which the queues can't run dry, even if every core starts a task now and

@@ -95,6 +95,27 @@ test "a task can move twice" {
     == ["little c 0..10 at 0..10", "middle c 10..100 at 10..55", "big c 100..400 at 55..130"]
 }
 
+test "a late task is asked for at the first checkpoint whose overrun pays, and moves at the next" {
+  // At unit 40 the overrun of 14 would save 10 ticks, which only breaks even.
+  request = predict(parsed(pair("units=430 estimate=26")), :takeovers).requests[0]
+  expect (request.asked, request.saving, request.answered, request.moved_at) == (50, 18, 60, 60)
+  expect predict(parsed(pair("units=430 estimate=25")), :takeovers).requests[0].asked == 40
+}
+
+test "moving a late task only makes it finish later if it has less left than its overrun" {
+  // It's asked for at unit 400 with an overrun of 399, and moves at 410.
+  expect predict(parsed(pair("units=809 estimate=1", 298)), :takeovers).finish() == 808
+  expect predict(parsed(pair("units=411 estimate=1", 298)), :takeovers).finish() == 709
+}
+
+// How many of a run's requests were for a late task.
+fn late_requests(load: Workload, outcome: Record) -> Int {
+  outcome.requests.count(request => {
+    task = load.tasks[request.task]
+    (request.moved_at else task.units) > task.estimate + task.checkpoint
+  })
+}
+
 fn expect_same_as_model(load: Workload, strategy: Strategy) {
   actual = predict(load, strategy)
   expected = model.run(load, strategy is :takeovers)
@@ -135,6 +156,18 @@ test "busy workloads agree with the model too, and have both ends of a handshake
   }
 
   expect moved > 300 and too_late > 20
+}
+
+test "so do workloads with many late tasks" {
+  most_cores = each(4, 12)
+  var late = 0
+  for seed in 0..600 {
+    load = samples.underestimated(samples.busy(seed, most_cores: most_cores), seed)
+    expect_same_as_model(load, :takeovers)
+    late += late_requests(load, predict(load, :takeovers))
+  }
+
+  expect late > 200
 }
 
 test "so do graphs whose tasks come after later ones" (seed: Int, strategy: Strategy) {
@@ -204,6 +237,18 @@ test "skipping checkpoints changes nothing, on the widest chips and with the lar
   expect moved > 300 and too_late > 10 and widest == 256 and longest > 1_000_000_000_000
 }
 
+test "nor does skipping those of late tasks" {
+  var late = 0
+  for seed in 0..60 {
+    load = samples.underestimated(samples.huge(seed), seed)
+    outcome = predict(load, :takeovers)
+    expect outcome == without_skipping(load)
+    late += late_requests(load, outcome)
+  }
+
+  expect late > 200
+}
+
 test "a slow core doesn't stop at checkpoints while plenty of work is queued" {
   var text = "core big speed=10\ncore little speed=1\n"
   for id in 0..200 { text.add("task t{id} units=100 checkpoint=1\n") }
@@ -215,7 +260,7 @@ test "a slow core doesn't stop at checkpoints while plenty of work is queued" {
 // Whenever a task starts, moves, ends or is asked for, each core may have to look for a request.
 // Nothing else calls for a stop, so a run's length doesn't depend on how many checkpoints it has.
 test "cores only stop for nothing as often as something happens" (seed: Int) {
-  load = samples.uneven(seed)
+  load = each(samples.uneven(seed), samples.underestimated(samples.uneven(seed), seed))
   var scheduler = Scheduler.new(load, :takeovers), events = 0, needless_stops = 0
   while scheduler.next_core() is some(core) {
     before = scheduler.board.seats[core]

@@ -55,16 +55,23 @@ spec fn Scheduler.is_quiet_until(self, thief: Int, time: Int) -> Bool {
   time <= @now or @is_busy_until(thief, time) or @starts_before(time) < @queues.size
 }
 
-// Whether no thief could ask in time for a move at `unit`, if that's a checkpoint where it would
-// pay.
+// Whether `unit` is a checkpoint that an idle `thief` mustn't miss, because a move would pay there,
+// or because from there on it could ask for a move at the next one.
+spec fn calls_for_a_stop(chip: Chip, thief: Int, victim: Int, task: Task, unit: Int) -> Bool {
+  unit % task.checkpoint == 0
+    and (board.is_worth_moving(chip, thief, victim, task, unit)
+      or board.is_worth_moving(chip, thief, victim, task, unit + task.checkpoint))
+}
+
+// Whether each thief for which `unit` calls for a stop is sure not to ask until it has been passed.
 spec fn Scheduler.may_skip(self, victim: Int, unit: Int) -> Bool {
   opaque
 
   chip = @board.workload.chip
   stint = @stints.get(victim) else return true
   task = @board.workload.tasks.get(stint.task) else return true
-  unit % task.checkpoint != 0 or every thief in 0..@board.seats.size {
-    if board.is_worth_moving(chip, thief, victim, task, unit) {
+  every thief in 0..@board.seats.size {
+    if calls_for_a_stop(chip, thief, victim, task, unit) {
       @is_quiet_until(thief, stint.time_of(unit, chip))
     }
   }
@@ -264,85 +271,6 @@ proof fn Scheduler.queues_last(self, time: Int) {
     0,
     rounds,
   )
-}
-
-proof fn Scheduler.no_slower_thief_pays(
-  self,
-  victim: CoreId,
-  task: Task,
-  thief: Int,
-  reached: Units,
-) {
-  require victim < @board.seats.size, 0 <= thief < @board.seats.size
-
-  spec load = @board.workload
-  claim every slower in thief..@board.seats.size {
-    if board.is_worth_asking(load, slower, victim, task, reached) {
-      board.is_worth_asking(load, thief, victim, task, reached)
-    }
-  } by {
-    unit = reached.round_up(task.checkpoint)
-    still_worth_moving(load.chip, victim, task, slower, unit, thief, unit)
-  }
-}
-
-// Whether `time` is an answer that `earliest_request` may give.
-spec fn Scheduler.nobody_asks_before(self, victim: Int, task: Task, time: Int?) -> Bool {
-  0 <= victim < @board.seats.size
-    and 0 <= @stints[victim].to < task.units
-    and every thief in 0..@board.seats.size {
-      if board.is_worth_asking(@board.workload, thief, victim, task, @stints[victim].to + 1) {
-        time is some(until) and (@is_busy_until(thief, until) or until <= @dry_at())
-      }
-    }
-}
-
-proof fn Scheduler.may_skip_while_quiet(self, victim: CoreId, id: TaskId, time: Int?, unit: Int) {
-  require victim < @board.seats.size, @board.seats[victim] == :holding(id)
-
-  spec chip = @board.workload.chip
-  spec task = @board.workload.tasks[id]
-  spec stint = @stints[victim]
-
-  require @nobody_asks_before(victim, task, time), stint.to < unit
-  require if time is some(until) and unit % task.checkpoint == 0 {
-    stint.time_of(unit, chip) <= until
-  }
-
-  claim @may_skip(victim, unit)
-
-  if unit % task.checkpoint != 0 { return }
-  passed_at = stint.time_of(unit, chip)
-  if @now < passed_at <= @dry_at() { @queues_last(passed_at) }
-  prove every thief in 0..@board.seats.size {
-    if board.is_worth_moving(chip, thief, victim, task, unit) { @is_quiet_until(thief, passed_at) }
-  }
-}
-
-// A core may skip all the checkpoints up to any unit that it reaches by `time`.
-proof fn Scheduler.may_skip_until(self, victim: CoreId, id: TaskId, time: Int?) {
-  require victim < @board.seats.size, @board.seats[victim] == :holding(id)
-
-  spec chip = @board.workload.chip
-  spec task = @board.workload.tasks[id]
-  spec stint = @stints[victim]
-  claim every unit in stint.to + 1..task.units {
-    if @nobody_asks_before(victim, task, time) and (time is none or unit % task.checkpoint != 0) {
-      @may_skip(victim, unit)
-    }
-  }
-
-  claim every last in stint.to + 1..task.units + 1 {
-    every unit in stint.to + 1..last + 1 {
-      if @nobody_asks_before(victim, task, time)
-          and time is some(until)
-          and stint.time_of(last, chip) <= until {
-        @may_skip(victim, unit)
-      }
-    }
-  } by {
-    @may_skip_while_quiet(victim, id, time, unit)
-  }
 }
 
 proof fn Scheduler.skips_go_unnoticed(self, thief: Int) {
