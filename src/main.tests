@@ -198,6 +198,154 @@ test "sweep tries the costs that it's given, or else its own" with scenarios {
   })
 }
 
+const straggler = """
+  core big speed=4
+  core little speed=1
+  cost transfer=200
+  task a units=4000 checkpoint=500
+  task b units=100000 checkpoint=500 estimate=1000
+  """
+
+test "a task that outruns its estimate is taken over" with scenarios {
+  with_tool(() => {
+    expect run_command("compare - --log", input: straggler) == CommandResult {
+      stdout: """
+        asked  thief  victim  task  saving  cost  answered  answer
+        1,500  big    little  b        375   200     2,000  moved after 2,000 units
+
+                         finish  slow tail  steals  requests  takeovers
+        stealing only   100,000     99,000       0         0          0
+        with takeovers   26,700          0       0         1          1
+
+        With takeovers it finishes 73,300 ticks sooner (-73.3%).
+
+        """,
+    }
+  })
+}
+
+test "a higher cost puts off a late task's move, which can then lengthen the run" with scenarios {
+  with_tool(() => {
+    expect run_command("sweep - 374 375 73000 73874 73875", input: straggler) == CommandResult {
+      stdout: """
+        transfer cost   finish  change  requests  takeovers
+                  374   26,874  -73.1%         1          1
+                  375   27,250  -72.8%         1          1
+               73,000  172,250  +72.3%         1          1
+               73,874  100,000      0%         1          0
+               73,875  100,000      0%         0          0
+
+        Stealing alone takes 100,000 ticks.
+
+        """,
+    }
+  })
+}
+
+test "a late task may finish during the handshake" with scenarios {
+  with_tool(() => {
+    workload = """
+      core big speed=4
+      core little speed=1
+      cost transfer=200
+      task a units=4000 checkpoint=500
+      task b units=1800 checkpoint=500 estimate=1000
+      task c units=8000 checkpoint=500 after=b
+      """
+    expect run_command("compare - --log", input: workload) == CommandResult {
+      stdout: """
+        asked  thief  victim  task  saving  cost  answered  answer
+        1,500  big    little  b        375   200     1,800  already finished
+        1,800  big    little  c      5,625   200     2,300  moved after 500 units
+
+                        finish  slow tail  steals  requests  takeovers
+        stealing only    9,800      8,800       0         0          0
+        with takeovers   4,375          0       0         2          1
+
+        With takeovers it finishes 5,425 ticks sooner (-55.4%).
+
+        """,
+    }
+  })
+}
+
+test "a late task competes with other victims by when it's expected to finish" with scenarios {
+  with_tool(() => {
+    workload = """
+      core big speed=4
+      core little speed=1 count=2
+      cost transfer=100
+      task a units=20400 checkpoint=500
+      task steady units=9000 checkpoint=500
+      task late units=30000 checkpoint=500 estimate=1200
+      """
+    expect run_command("compare - --log", input: workload) == CommandResult {
+      stdout: """
+        asked  thief  victim   task  saving  cost  answered  answer
+        5,100  big    little1  late   2,850   100     5,500  moved after 5,500 units
+
+                        finish  slow tail  steals  requests  takeovers
+        stealing only   30,000     24,900       0         0          0
+        with takeovers  11,725          0       0         1          1
+
+        With takeovers it finishes 18,275 ticks sooner (-60.9%).
+
+        """,
+    }
+  })
+}
+
+test "a late task can move again, to a still faster core" with scenarios {
+  with_tool(() => {
+    workload = """
+      core big speed=8
+      core mid speed=2
+      core little speed=1
+      cost steal=10 transfer=100
+      task a units=32000 checkpoint=1000
+      task b units=200 checkpoint=100
+      task c units=40000 checkpoint=400 estimate=300 state=150
+      """
+    expect run_command("compare - --log", input: workload) == CommandResult {
+      stdout: """
+        asked  thief  victim  task  saving  cost  answered  answer
+        1,200  mid    little  c        450   250     1,600  moved after 1,600 units
+        4,000  big    mid     c      1,987   250     4,050  moved after 6,000 units
+
+                        finish  slow tail  steals  requests  takeovers
+        stealing only   40,000     36,000       0         0          0
+        with takeovers   8,550          0       0         2          2
+
+        With takeovers it finishes 31,450 ticks sooner (-78.6%).
+
+        """,
+    }
+  })
+}
+
+test "sweep skips the checkpoints that a huge late task passes before a move pays" with scenarios {
+  with_tool(() => {
+    workload = """
+      core big speed=2
+      core little speed=1
+      task a units=2 checkpoint=1
+      task b units=1000000000000000 checkpoint=1 estimate=1
+      """
+    expect run_command("sweep - 0 100000000000000 500000000000000", input: workload)
+      == CommandResult {
+        stdout: """
+                transfer cost                 finish  change  requests  takeovers
+                            0    500,000,000,000,002  -50.0%         1          1
+          100,000,000,000,000    700,000,000,000,002  -30.0%         1          1
+          500,000,000,000,000  1,000,000,000,000,000      0%         0          0
+
+          Stealing alone takes 1,000,000,000,000,000 ticks.
+
+          """,
+      }
+  })
+}
+
 test "race reports its rounds" with scenarios {
   with_tool(() => {
     result = run_command("race pair --rounds 3")

@@ -287,6 +287,17 @@ test "a run of forty huge tasks on forty speeds takes only thousands of steps" {
   }
 }
 
+test "in a race, a late task first stops where its overrun begins to pay, and then moves" {
+  var scheduler = Scheduler.new(parsed(pair("units=430 estimate=16")), :takeovers, :racing)
+  expect scheduler.step(0) == Slice { task: 0, from: 0, to: 100 }
+  expect scheduler.step(1) == Slice { task: 1, from: 0, to: 40 }
+  expect scheduler.step(0) is none and not scheduler.may_jump_the_line(0)
+  expect scheduler.step(1) == Slice { task: 1, from: 40, to: 50 }
+  expect scheduler.step(0) is none and scheduler.board.seats[0] == :asking(1)
+  expect scheduler.step(1) is none
+  expect scheduler.step(0) == Slice { task: 1, from: 50, to: 430 }
+}
+
 test "a racing run ends, whichever core goes next" {
   var moved = 0, too_late = 0
   for seed in 0..600 {

@@ -18,6 +18,11 @@ test "the order in which threads run doesn't change the result" (
 
 test "nor does it on busy workloads" { expect_as_predicted(samples.busy(each(0..12)), :takeovers) }
 
+test "nor when tasks are late" {
+  seed = each(0..12)
+  expect_as_predicted(samples.underestimated(samples.busy(seed), seed), :takeovers)
+}
+
 // A stuck worker would show as a deadlock, and a lost or repeated unit as a panic in `run`.
 fn expect_a_sound_race(load: Workload) {
   expected = work.final_states(load.tasks)
@@ -41,6 +46,11 @@ test "racing threads do each unit once, and all get to the end" (sample: Sample)
 }
 
 test "so they do on busy workloads" { expect_a_sound_race(samples.busy(each(0..12), 10)) }
+
+test "so they do when tasks are late" {
+  seed = each(0..12)
+  expect_a_sound_race(samples.underestimated(samples.busy(seed, 10), seed))
+}
 
 // Returns whether `run` panics when it's told to expect these final states.
 fn rejects(load: Workload, pace: Pace, expected: [State]) -> Bool {

@@ -41,6 +41,19 @@ done
 "$PROGRAM" race small --rounds 500 > raced
 grep -q 'exactly once' raced
 
+# Only the late task can move here. The tasks are long enough for the slow core to start it before
+# it's stolen, and for a racing thief to arrive before it ends.
+cat > straggler <<END
+core big speed=4
+core little speed=1
+cost transfer=20
+task a units=10000000 checkpoint=500
+task b units=50000000 checkpoint=5000 estimate=1000
+END
+expect_as_predicted straggler
+"$PROGRAM" race straggler --rounds 20 > raced
+grep -q 'rounds: [1-9][0-9]* moved a task' raced || fail "no late task moved in a race"
+
 workload 128 128 2000 1000 > widest
 expect_as_predicted widest
 "$PROGRAM" race widest --rounds 3 > raced
@@ -76,6 +89,15 @@ awk 'BEGIN {
 }' > fullest
 "$PROGRAM" sweep fullest > swept
 grep -q 'Stealing alone takes' swept
+
+# As many late ones, on as many speeds as there can be. Each has a checkpoint at every unit.
+awk 'BEGIN {
+  for (i = 1; i <= 256; i++) print "core c" i " speed=" i
+  print "cost steal=1000000000000000"
+  for (i = 1; i <= 1537; i++) print "task t" i " units=1000000000000000 checkpoint=1 estimate=1"
+}' > latest
+"$PROGRAM" sweep latest > swept
+awk '$1 == 0 && $5 != 0 { moved = 1 } END { exit !moved }' swept || fail "no huge late task moved"
 
 if [ -w /dev/full ]; then
   code=0
