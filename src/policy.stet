@@ -18,6 +18,11 @@ pub data Offer {
 pub fn presumed_left(task: Task, reached: Int) -> UnitsLeft {
   require 0 <= reached <= max_amount
 
+  // A task that isn't underestimated is never late, so it's judged by its estimate alone.
+  claim if reached <= task.units <= task.estimate {
+    result == max(task.estimate - reached.round_up(task.checkpoint), 0)
+  }
+
   next = reached.round_up(task.checkpoint)
   overrun = next - task.checkpoint - task.estimate
   if overrun > 0 { overrun } else { max(task.estimate - next, 0) }

@@ -351,7 +351,7 @@ fn Scheduler.end_slice(edit self, core: CoreId, task: TaskId) {
   spec done = old @board.granted[task]
   claim if @pace is :in_order
       and done < moving.units
-      and board.left_at(moving, done) <= moving.units - done
+      and board.left_at(moving, done.round_up(moving.checkpoint)) <= moving.units - done
       and old @board.askers[core] is some(thief) {
     @board.seats[thief] == :holding(task)
       and @stints[thief].time_of(moving.units, @board.workload.chip)
@@ -508,22 +508,44 @@ fn Scheduler.slice_end(self, core: CoreId, id: TaskId) -> Int {
   task = @board.workload.tasks[id]
   done = @stints[core].to
   if @strategy is :stealing { return task.units }
-  if @pace is :racing { return first_stop_for(chip, 0, core, task, done) }
+  if @pace is :racing {
+    first = first_stop_for(chip, 0, core, task, done)
+    proof fastest_thief_decides(@board.workload, core, Slice { task: id, from: done, to: first })
+    return first
+  }
 
   // A thief only calls for a stop once it could be free, and a move to it could pay.
   queues_last = @queues_last_until()
   var end: Int = task.units, soonest: Int? = none
   for thief in 0..core {
+    invariant board.is_valid_end(task, done, end)
+    invariant @stops_in_time_for_all(core, thief, end)
+    invariant if soonest is some(time) { @stops_in_time(core, thief, end, time) }
+
     free_at = max(@busy_until(thief), queues_last)
+    proof @still_stops_in_time(core, thief, end, soonest else free_at)
 
     // Whatever would pay for this thief would pay for a faster one that's free as soon.
     if soonest is some(time) and time <= free_at { continue }
     soonest = free_at
     first = first_stop_for(chip, thief, core, task, done)
-    if first >= end { break }
+    if first >= end {
+      prove @stops_in_time(core, thief, end, 0)
+      proof @still_stops_in_time(core, thief, end, 0)
+      prove @stops_in_time_for_all(core, core, end)
+      break
+    }
+
+    spec longer = end
     end = min(end, max(first, @first_stop_after(core, id, free_at)))
+    prove @stops_in_time(core, thief, end, free_at)
+    proof @still_stops_in_time(core, thief, end, free_at)
+    prove @stops_in_time_for_all(core, thief, end) by {
+      @shorter_stops_in_time(core, thief, longer, end)
+    }
   }
 
+  proof @may_skip_until(core, id, end)
   end
 }
 
@@ -541,13 +563,28 @@ fn first_stop_for(chip: Chip, thief: CoreId, victim: CoreId, task: Task, done: I
 
   // Until the task is late, less and less is presumed to be left. After that, more and more is.
   at_best = Offer { ..move, units_left: max(task.units - task.estimate, 0) }
+  proof if not at_best.pays() { no_stop_until(chip, thief, victim, task, done, task.units) }
   if not at_best.pays() { return task.units }
+  proof no_stop_until(
+    chip,
+    thief,
+    victim,
+    task,
+    done,
+    task.estimate + at_best.fewest_units_that_pay(),
+  )
   next_stop(task, max(done, task.estimate + at_best.fewest_units_that_pay() - 1))
 }
 
 // Returns the first checkpoint that a core has yet to reach at `time`, or its task's end.
 fn Scheduler.first_stop_after(self, core: CoreId, id: TaskId, time: Int) -> Int {
   proved require core < @board.seats.size and @board.seats[core] == :holding(id) and time >= 0
+  claim never panics
+  claim board.is_valid_end(@board.workload.tasks[id], @stints[core].to, result)
+  claim every unit in @stints[core].to + 1..result {
+    unit % @board.workload.tasks[id].checkpoint != 0
+      or @stints[core].time_of(unit, @board.workload.chip) <= time
+  }
 
   task = @board.workload.tasks[id]
   stint = @stints[core]

@@ -7,14 +7,15 @@ proof fn Scheduler.takeover_delays_nothing(self, victim: CoreId, id: TaskId) {
   spec chip = @board.workload.chip
   spec task = @board.workload.tasks[id]
   spec stint = @stints[victim]
-  claim if @board.askers[victim] is some(thief) and task.estimate <= task.units {
+  spec left = board.left_at(task, stint.to.round_up(task.checkpoint))
+  spec has_enough_left = left <= task.units - stint.to
+  claim if @board.askers[victim] is some(thief) and has_enough_left {
     on_thief = policy.ticks_for(task.units - stint.to, chip.cores[thief].speed)
     stint.ended + board.move_cost(@board.workload, id) + on_thief <= stint.time_of(task.units, chip)
   }
 
-  if @board.askers[victim] is some(thief) and task.estimate <= task.units {
+  if @board.askers[victim] is some(thief) and has_enough_left {
     move = policy.offer(chip, thief, victim, task, stint.to)
-    left = task.estimate - stint.to.round_up(task.checkpoint)
     fast = chip.cores[thief].speed
     slow = chip.cores[victim].speed
     prove fast > slow and left * (fast - slow) >= (move.cost + 1) * fast * slow
@@ -24,7 +25,7 @@ proof fn Scheduler.takeover_delays_nothing(self, victim: CoreId, id: TaskId) {
   }
 }
 
-// More work left or a faster thief never turns a yes into a no.
+// A faster thief never turns a yes into a no.
 proof fn still_worth_moving(
   chip: Chip,
   victim: Int,
@@ -32,11 +33,10 @@ proof fn still_worth_moving(
   thief: Int,
   unit: Int,
   faster: Int,
-  sooner: Int,
 ) {
-  require 0 <= victim < chip.cores.size, 0 <= faster <= thief < chip.cores.size, sooner <= unit
+  require 0 <= victim < chip.cores.size, 0 <= faster <= thief < chip.cores.size
   claim if board.is_worth_moving(chip, thief, victim, task, unit) {
-    board.is_worth_moving(chip, faster, victim, task, sooner)
+    board.is_worth_moving(chip, faster, victim, task, unit)
   }
 
   if board.is_worth_moving(chip, thief, victim, task, unit) {
@@ -60,7 +60,7 @@ proof fn Scheduler.fastest_idle_core_decides(self) {
     if @board.seats[victim] is :running(id) {
       task = @board.workload.tasks[id]
       unit = @board.granted[id].round_up(task.checkpoint)
-      still_worth_moving(@board.workload.chip, victim, task, thief, unit, first, unit)
+      still_worth_moving(@board.workload.chip, victim, task, thief, unit, first)
     }
   }
 }
