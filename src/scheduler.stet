@@ -518,7 +518,6 @@ fn Scheduler.slice_end(self, core: CoreId, id: TaskId) -> Int {
   queues_last = @queues_last_until()
   var end: Int = task.units, soonest: Int? = none
   for thief in 0..core {
-    invariant board.is_valid_end(task, done, end)
     invariant @stops_in_time_for_all(core, thief, end)
     invariant if soonest is some(time) { @stops_in_time(core, thief, end, time) }
 
@@ -592,7 +591,6 @@ fn Scheduler.first_stop_after(self, core: CoreId, id: TaskId, time: Int) -> Int 
 
   speed = @board.workload.chip.cores[core].speed
   passed = stint.from + max(time - stint.began, 0) * speed
-  prove passed < task.units
   prove passed <= stint.to or stint.time_of(passed, @board.workload.chip) <= time
   next_stop(task, max(passed, stint.to))
 }

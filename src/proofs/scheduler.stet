@@ -38,12 +38,6 @@ proof fn still_worth_moving(
   claim if board.is_worth_moving(chip, thief, victim, task, unit) {
     board.is_worth_moving(chip, faster, victim, task, unit)
   }
-
-  if board.is_worth_moving(chip, thief, victim, task, unit) {
-    fast = chip.cores[thief].speed
-    fastest = chip.cores[faster].speed
-    prove fastest >= fast
-  }
 }
 
 proof fn Scheduler.fastest_idle_core_decides(self) {

@@ -391,13 +391,7 @@ proof fn no_stop_until(chip: Chip, thief: CoreId, victim: CoreId, task: Task, do
   require fast <= slow or (end - 1 - task.estimate) * (fast - slow) < needed
 
   claim every unit in done + 1..end { not calls_for_a_stop(chip, thief, victim, task, unit) } by {
-    if unit % task.checkpoint == 0 and fast > slow {
-      prove next <= unit
-      most = max(board.left_at(task, next), end - 1 - task.estimate)
-      prove most * (fast - slow) < needed
-      prove board.left_at(task, unit) <= most
-        and board.left_at(task, unit + task.checkpoint) <= most
-    }
+    if unit % task.checkpoint == 0 and fast > slow { prove next <= unit }
   }
 }
 
@@ -433,9 +427,6 @@ proof fn fastest_thief_decides(load: Workload, victim: CoreId, slice: Slice) {
     if unit % task.checkpoint == 0 {
       faster_thieves_call_for_more_stops(load.chip, victim, task, thief, 0)
       last_checkpoint_before(task, unit, slice.to)
-      last = slice.to.round_up(task.checkpoint) - task.checkpoint
-      prove not calls_for_a_stop(load.chip, thief, victim, task, unit)
-      prove not calls_for_a_stop(load.chip, thief, victim, task, last)
     }
   }
 }
