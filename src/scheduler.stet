@@ -480,7 +480,8 @@ fn Scheduler.start_queued(edit self, core: CoreId) {
 }
 
 // Returns when the core will reach a unit of its task. It counts from the start of the stint, so
-// that rounding doesn't add up over checkpoints.
+// that rounding doesn't add up over checkpoints. The unit may be as far off as a thief could
+// presume the task's end to be, which is a checkpoint's length and an overrun past its real end.
 fn Scheduler.time_at(self, core: CoreId, unit: Int) -> Int {
   proved require core < @board.seats.size and task_of(@board.seats[core]) is not none
   proved require @stints[core].from <= unit <= 3 * workload.max_amount
@@ -528,19 +529,14 @@ fn Scheduler.slice_end(self, core: CoreId, id: TaskId) -> Int {
     if soonest is some(time) and time <= free_at { continue }
     soonest = free_at
     first = first_stop_for(chip, thief, core, task, done)
-    if first >= end {
-      prove @stops_in_time(core, thief, end, 0)
-      proof @still_stops_in_time(core, thief, end, 0)
-      prove @stops_in_time_for_all(core, core, end)
-      break
-    }
-
     spec longer = end
     end = min(end, max(first, @first_stop_after(core, id, free_at)))
-    prove @stops_in_time(core, thief, end, free_at)
-    proof @still_stops_in_time(core, thief, end, free_at)
-    prove @stops_in_time_for_all(core, thief, end) by {
-      @shorter_stops_in_time(core, thief, longer, end)
+    proof @stops_for_one_more(core, thief, longer, end)
+
+    // No move pays for a slower thief sooner.
+    if first >= end {
+      proof @stops_for_the_rest(core, thief, end)
+      break
     }
   }
 
@@ -562,17 +558,14 @@ fn first_stop_for(chip: Chip, thief: CoreId, victim: CoreId, task: Task, done: I
 
   // Until the task is late, less and less is presumed to be left. After that, more and more is.
   at_best = Offer { ..move, units_left: max(task.units - task.estimate, 0) }
-  proof if not at_best.pays() { no_stop_until(chip, thief, victim, task, done, task.units) }
-  if not at_best.pays() { return task.units }
-  proof no_stop_until(
-    chip,
-    thief,
-    victim,
-    task,
-    done,
-    task.estimate + at_best.fewest_units_that_pay(),
-  )
-  next_stop(task, max(done, task.estimate + at_best.fewest_units_that_pay() - 1))
+  paying_from = if at_best.pays() {
+    task.estimate + at_best.fewest_units_that_pay()
+  } else {
+    task.units
+  }
+
+  proof no_stop_until(chip, thief, victim, task, done, paying_from)
+  next_stop(task, max(done, paying_from - 1))
 }
 
 // Returns the first checkpoint that a core has yet to reach at `time`, or its task's end.

@@ -1,6 +1,6 @@
 // Why `slice_end` may skip checkpoints. A thief can't ask while it and all faster cores are busy,
-// or while work is queued. A checkpoint is only skipped if one of those is sure to last until it
-// has been passed, and no later step can make either of them end sooner.
+// or while work is queued. A checkpoint that matters to a thief is only skipped if one of those is
+// sure to last until it has been passed, and no later step can make either of them end sooner.
 part of scheduler
 
 // The soonest that a core could look for work, unless its task is taken over.
@@ -315,16 +315,28 @@ proof fn Scheduler.still_stops_in_time(self, victim: CoreId, thief: Int, end: In
   }
 }
 
-proof fn Scheduler.shorter_stops_in_time(
-  self,
-  victim: CoreId,
-  thieves: Int,
-  longer: Int,
-  end: Int,
-) {
-  require victim < @board.seats.size, 0 <= thieves <= @board.seats.size, end <= longer
-  require @stops_in_time_for_all(victim, thieves, longer)
-  claim @stops_in_time_for_all(victim, thieves, end)
+// Cutting a slice short for the next thief keeps it short enough for the faster ones.
+proof fn Scheduler.stops_for_one_more(self, victim: CoreId, thief: Int, longer: Int, end: Int) {
+  require 0 <= thief < victim < @board.seats.size, task_of(@board.seats[victim]) is not none
+
+  spec time = max(@free_at(thief), @dry_at())
+
+  require end <= longer, @stops_in_time_for_all(victim, thief, longer)
+  require 0 <= time <= Int.max_value(), @stops_in_time(victim, thief, end, time)
+
+  claim @stops_in_time_for_all(victim, thief + 1, end)
+    and @stops_in_time(victim, thief + 1, end, time)
+
+  @still_stops_in_time(victim, thief, end, time)
+}
+
+// If nothing in a slice calls for a stop for one thief, then nothing does for the slower ones.
+proof fn Scheduler.stops_for_the_rest(self, victim: CoreId, thief: Int, end: Int) {
+  require 0 <= thief < victim < @board.seats.size, task_of(@board.seats[victim]) is not none
+  require @stops_in_time_for_all(victim, thief, end), @stops_in_time(victim, thief, end, 0)
+  claim @stops_in_time_for_all(victim, victim, end)
+
+  @still_stops_in_time(victim, thief, end, 0)
 }
 
 // A core may skip every checkpoint before `end`, if it stops in time for all the faster cores.
