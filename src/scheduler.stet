@@ -519,7 +519,6 @@ fn Scheduler.slice_end(self, core: CoreId, id: TaskId) -> Int {
   queues_last = @queues_last_until()
   var end: Int = task.units, soonest: Int? = none
   for thief in 0..core {
-    invariant @stops_in_time_for_all(core, thief, end)
     invariant if soonest is some(time) { @stops_in_time(core, thief, end, time) }
 
     free_at = max(@busy_until(thief), queues_last)

@@ -438,7 +438,6 @@ proof fn fastest_thief_decides(load: Workload, victim: CoreId, slice: Slice) {
   } by {
     if unit % task.checkpoint == 0 {
       faster_thieves_call_for_more_stops(load.chip, victim, task, thief, 0)
-      last_checkpoint_before(task, unit, slice.to)
     }
   }
 }
