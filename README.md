@@ -41,6 +41,9 @@ Build it with `stet build`. FILE may be `-` for standard input.
     With takeovers it finishes 12,550 ticks sooner (-64.3%).
 
 The *slow tail* is how long slower cores kept working after the fastest ones had done their last work.
+Part of the gain from takeovers comes from where tasks start: one that becomes ready starts on the
+core that finished its last predecessor, even if that's slow and a fast one is idle. Above, that's
+why stealing alone runs `blend` and `encode` on little1.
 
     $ tmp/main sweep examples/frame.txt 0 1000 5000 6000
     transfer cost  finish  change  requests  takeovers
@@ -78,7 +81,21 @@ mixture. Times are in ticks, and all numbers are whole.
 If `left` is the task's estimate less the units done by its next checkpoint, a takeover's estimated
 saving is `left / slow speed - left / fast speed`, rounded down. It's requested only if that's more
 than `transfer + state`. A takeover can still lengthen the whole run, as when the fast core is busy
-with it while a longer task becomes ready. [NOTES.md](NOTES.md) has the scheduler's smaller rules.
+with it while a longer task becomes ready. And a thief never withdraws a request, even if work is
+queued meanwhile, so with far-apart checkpoints its wait can lengthen a run too.
+
+A task is *late* once the last checkpoint that it has reached lies beyond its estimate. Its
+*overrun* is the units done at that checkpoint, on all cores together, less its estimate. For a late
+task, `left` is its overrun, and the saving follows as above. So a task that was estimated at 1,000
+units and has reached a checkpoint at 1,500 is presumed to have 500 left at its next one. The
+overrun grows at each checkpoint, so a move can begin to pay later on, and the task may move again
+to a still faster core.
+
+That's only a guess, since a thief can't see where a task really ends. Moving a late task that's
+nearly done may make it finish later. It never does if the task really has at least `left` units
+left.
+
+[NOTES.md](NOTES.md) has the scheduler's smaller rules.
 
 On threads, a unit takes about a nanosecond of real work, and a task takes some 10 to 40
 microseconds in each run for waking its thread. So on four CPUs, `compare` takes a few seconds for
@@ -97,8 +114,10 @@ so for `race` too. They're about the scheduler (src/board.stet, src/queues.stet,
   A step tells its worker to do exactly the units that it gave out. A task that has started and not
   finished is on exactly one core, and only stops at a checkpoint or its end.
 - No task starts before the tasks that it comes after have finished.
-- Every request comes from a faster core, with an estimated saving above the transfer cost, and a
-  task only moves to the core that asked for it. Nobody asks while work is queued.
+- Every request, for a late task too, comes from a faster core, with an estimated saving above the
+  transfer cost, and a task only moves to the core that asked for it. Nobody asks while work is
+  queued.
+- A task whose estimate isn't below its units is never judged to be late (src/policy.stet).
 - A core only waits for a running core that has its request. When that core stops, the thief gets
   the task, or if it has finished, both become idle.
 - Until every task has finished, the scheduler names a core that can take a step, and each step
@@ -106,7 +125,8 @@ so for `race` too. They're about the scheduler (src/board.stet, src/queues.stet,
   step when it's named. That the threads are woken to do so is only tested. `sweep` has no threads,
   so each of its runs is proved to end.
 - No step panics or overflows the clock.
-- In a race, a task stops to look for a request at each checkpoint where a takeover would pay.
+- In a race, a task stops to look for a request at each checkpoint where a takeover would pay, and a
+  thief waits no longer than the next checkpoint.
 
 These hold in simulated order, which `compare` and `sweep` use.
 
@@ -115,14 +135,16 @@ These hold in simulated order, which `compare` and `sweep` use.
   and those of a prediction, which is what `sweep` uses, add up to all of each task's units. That a
   stay begins at the right tick, after the right cost, is only tested.
 - A takeover never makes its task finish later than it would have on the core that it left, unless
-  the task was overestimated. This says nothing of the other tasks.
-- The clock never moves on while an idle core could take queued work or ask for a takeover that pays.
+  it had fewer than `left` units left. This says nothing of the other tasks.
+- The clock never moves on while an idle core could take queued work or ask for a takeover that pays,
+  even one that has only just begun to pay because a late task's overrun grew.
 - To save time, a core works through checkpoints at which nobody could be asking. That never hides a
   takeover that pays, and never makes a thief wait past the next checkpoint.
 
 Once a workload has been read, and has cores and all the tasks that it names, it's refused exactly if
 it has a cycle, or if its tasks could fill more than half of a 64-bit clock, counting for each its
-units, the larger of its units and its estimate, a steal and a tick for each core (src/workload.stet).
+units, the larger of its units and its estimate, a steal and a tick for each core
+(src/workload.stet).
 
 The two runs that `compare` sums up were made by the workers, in simulated order, one with each
 strategy. `race` only makes racing runs, as many as were asked for, and its totals are the sums over
@@ -144,6 +166,8 @@ them (src/main.stet).
 - That skipping checkpoints gives exactly the run that stopping at each one would is tested on up to
   256 cores, with numbers near their limits. So is that enough of them are skipped: on average, a core
   stops at most once for each time that a task starts, moves, ends or is asked for.
+- That the rule for late tasks changes no time where no estimate is too low is tested against times
+  that were recorded without the rule. That `race` moves late tasks is tested on real threads.
 - That each core has a real thread is tested on the built program, on Linux.
 - That waiting threads are woken is tested in simulated orders and on real threads. So is that
   `compare` always gives the same times, which are those that `sweep` predicts.
