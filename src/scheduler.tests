@@ -200,6 +200,26 @@ test "where no estimate is too low, the rule for late tasks changes no time" {
   expect checksum == 15_712_191_315_027_491_984
 }
 
+// The checksum was taken from the scheduler as it was before tasks had `on` and `speeds`.
+test "where every task suits every core, the rules for those that don't change nothing" {
+  var checksum: u64 = 0
+  for seed in 0..40 {
+    for load in [samples.busy(seed), samples.uneven(seed)] {
+      for strategy in Strategy.all {
+        outcome = predict(samples.underestimated(load, seed), strategy)
+        figures = outcome.stints.flat_map(stint => {
+          [stint.core, stint.task, stint.to, stint.claimed, stint.began, stint.ended]
+        })
+          + outcome.requests.flat_map(request => [request.asked, request.answered, request.saving])
+          + [outcome.steals]
+        for figure in figures { checksum = checksum *% 31 +% u64(figure) }
+      }
+    }
+  }
+
+  expect checksum == 11_643_052_209_981_778_820
+}
+
 // Runs a workload as `predict` does, except that every core stops at every checkpoint.
 fn without_skipping(load: Workload) -> Record {
   var scheduler = Scheduler.new(load, :takeovers)
