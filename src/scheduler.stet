@@ -4,7 +4,8 @@ part proofs/scheduler, proofs/skipping
 
 import ./board { Board, Place, Slice, task_of }
 import ./policy { Offer }
-import ./queues { Queues, Stage }
+import ./progress { Stage }
+import ./queues { Queues }
 import ./record { Record, Request, Stint }
 import ./workload { Chip, CoreId, Task, TaskId, Units, Workload }
 
@@ -29,9 +30,10 @@ pub type Scheduler {
   now: Int = 0,
 }
   // The queues and the board agree about every task.
-  claim @queues.by_core.size == @board.seats.size and @queues.tasks == @board.workload.tasks.value
+  claim @queues.by_core.size == @board.seats.size
+    and @queues.progress.tasks == @board.workload.tasks.value
   claim every task, place in @board.places {
-    task < @queues.stages.size and @queues.stages[task] == stage_of(place)
+    task < @queues.progress.stages.size and @queues.progress.stages[task] == stage_of(place)
   }
   claim @stints.size == @board.seats.size and @asked.size == @board.seats.size and @now >= 0
   // A core's stint is of its own task, and ends when the timing formula says that its slice will.
@@ -196,7 +198,7 @@ pub fn Scheduler.next_core(self) -> CoreId? {
   claim if result is none {
     every place in @board.places { place is :finished }
   } by {
-    queues.nothing_is_left_behind(@queues)
+    progress.nothing_is_left_behind(@queues.progress)
   }
 
   claim if result is some(core) { @is_due(core) }
@@ -376,7 +378,7 @@ fn Scheduler.end_slice(edit self, core: CoreId, task: TaskId) {
       @queues.release(core, task)
       prove @board.places == (old @board.places).with_item_at(task, :finished)
       prove every id, place in @board.places {
-        id < @queues.stages.size and @queues.stages[id] == stage_of(place)
+        id < @queues.progress.stages.size and @queues.progress.stages[id] == stage_of(place)
       }
 
       if not @queues.by_core[core].is_empty() { @start_queued(core) }

@@ -1,5 +1,5 @@
 // What an engineer supplies: a chip, and a graph of resumable tasks.
-import ./queues { Queues }
+import ./progress { Progress }
 
 pub const max_cores = 256  // Each core gets a thread, and a process can start this many.
 pub const max_speed = 1_000_000_000
@@ -109,10 +109,12 @@ fn find_cycle(tasks: [Task]) -> TaskId? {
   claim (result is none) == is_acyclic(tasks)
 
   // Finish every task that can be, as one core would, and rank them in that order.
-  var dry_run = Queues.new(1, tasks)
+  var dry_run = Progress.new(tasks), ready = dry_run.ready_tasks()
   spec var ranks = Ranks { by_task: tasks.map(_ => 0) }
   spec var next_rank = 0
-  while dry_run.take_own(0) is some(id) {
+  while ready.pop() is some(id) {
+    invariant dry_run.tasks == tasks
+    invariant every other: TaskId { ready.count_of(other) == Int(dry_run.is_ready(other)) }
     invariant ranks.by_task.size == tasks.size and next_rank >= 0
     invariant every stage in dry_run.stages { stage is not :started }
     invariant every other, task in tasks {
@@ -123,12 +125,13 @@ fn find_cycle(tasks: [Task]) -> TaskId? {
       }
     }
 
-    dry_run.release(0, id)
+    dry_run.start(id)
+    ready.append(dry_run.finish(id))
     spec ranks = Ranks { by_task: ranks.by_task.with_item_at(id, next_rank) }
     spec next_rank += 1
   }
 
-  proof queues.nothing_is_left_behind(dry_run)
+  proof progress.nothing_is_left_behind(dry_run)
   blockers = dry_run.blockers
   prove if every count in blockers { count <= 0 } { is_ranked(tasks, ranks) }
 

@@ -1,5 +1,5 @@
-// Lemmas for the queues' claims.
-part of queues
+// Lemmas for the claims about progress.
+part of progress
 
 proof fn finishing_unblocks(ids: [TaskId], stages: [Stage], finished: TaskId) {
   require finished < stages.size, stages[finished] is not :finished
@@ -15,13 +15,16 @@ proof fn starting_unblocks_nothing(tasks: [Task], stages: [Stage], started: Task
 }
 
 // By induction on the rank: all that the task comes after have finished, so it was unblocked.
-proof fn finishes(queues: Queues, ranks: Ranks, id: Int) {
-  require workload.is_ranked(queues.tasks, ranks), 0 <= id < queues.tasks.size
-  require every other, stage in queues.stages { stage is :finished or queues.blockers[other] != 0 }
-  claim queues.stages[id] is :finished
+proof fn finishes(progress: Progress, ranks: Ranks, id: Int) {
+  require workload.is_ranked(progress.tasks, ranks), 0 <= id < progress.tasks.size
+  require every other, stage in progress.stages {
+    stage is :finished or progress.blockers[other] != 0
+  }
+
+  claim progress.stages[id] is :finished
   decreases max(ranks.by_task[id], 0)
 
-  prove every earlier in queues.tasks[id].after { queues.stages[earlier] is :finished } by {
-    finishes(queues, ranks, earlier)
+  prove every earlier in progress.tasks[id].after { progress.stages[earlier] is :finished } by {
+    finishes(progress, ranks, earlier)
   }
 }
