@@ -10,7 +10,7 @@
 part proofs/board
 
 import ./policy
-import ./workload { Chip, CoreId, Speed, Task, TaskId, Units, Workload }
+import ./workload { Chip, CoreId, Speed, Task, TaskId, Units, Workload, speed_of }
 
 pub type Seat = idle | holding(TaskId) | running(TaskId) | asking(victim: CoreId)
 pub type Place = unstarted | on(CoreId) | finished
@@ -89,13 +89,14 @@ pub type Board {
     0 <= paid <= fetch_limit(@workload.chip, @workload.tasks[task], @places[task])
   }
 
-// On a faster core, less of a task's estimated time is left for later transfers to save.
+// Where it runs faster, less of a task's estimated time is left for later transfers to save.
 spec fn fetch_limit(chip: Chip, task: Task, place: Place) -> Int {
   match place {
     :unstarted => 0
     :on(core) => chip.steal_cost
       + task.most_presumed()
-      - task.most_presumed() / (chip.cores.get(core)?.speed else 1)
+      - task.most_presumed()
+        / (if core < chip.cores.size { speed_of(task, chip.cores[core]) } else { 1 })
     :finished => chip.steal_cost + task.most_presumed()
   }
 }
@@ -137,10 +138,12 @@ pub spec fn left_at(task: Task, unit: Int) -> Int {
 // The specification's rule, stated without the policy's code. The saving is in whole ticks, so it
 // has to be at least a tick more than the cost.
 pub spec fn is_worth_moving(chip: Chip, thief: Int, victim: Int, task: Task, unit: Int) -> Bool {
-  fast = chip.cores[thief].speed
-  slow = chip.cores[victim].speed
+  fast = speed_of(task, chip.cores[thief])
+  slow = speed_of(task, chip.cores[victim])
   cost = chip.transfer_cost + task.state_cost
-  fast > slow and left_at(task, unit) * (fast - slow) >= (cost + 1) * fast * slow
+  chip.cores[thief].speed > chip.cores[victim].speed
+    and fast > slow
+    and left_at(task, unit) * (fast - slow) >= (cost + 1) * fast * slow
 }
 
 // A thief goes by the checkpoint that the task is heading for.
@@ -248,6 +251,7 @@ pub fn Board.may_ask(self, thief: CoreId, victim: CoreId) -> Bool {
 
   @seats[thief] is :idle
     and @askers[victim] is none
+    and policy.may_take(@workload.chip, thief, victim)
     and @offer(thief, victim) is some(offer)
     and offer.pays()
 }
@@ -316,8 +320,8 @@ pub fn Board.stop(edit self, core: CoreId) -> Stop {
       moving.most_presumed(),
       left_at(moving, @granted[task].round_up(moving.checkpoint)),
       move_cost(@workload, task),
-      @workload.chip.cores[core].speed,
-      @workload.chip.cores[thief].speed,
+      speed_of(moving, @workload.chip.cores[core]),
+      speed_of(moving, @workload.chip.cores[thief]),
     )
     @fetching =
       proof_only(@fetching.with_item_at(task, @fetching[task] + move_cost(@workload, task)))

@@ -62,6 +62,11 @@ pub fn run(load: Workload, takes_over: Bool) -> Model {
 
 fn Model.speed(self, core: Int) -> Int { @load.chip.cores[core].speed }
 
+fn Model.task_speed(self, id: Int, core: Int) -> Int {
+  kind = @load.chip.cores[core].kind
+  @load.tasks[id].speeds.first_where(own => own.kind == kind)?.speed else @speed(core)
+}
+
 fn Model.move_cost(self, id: Int) -> Int { @load.chip.transfer_cost + @load.tasks[id].state_cost }
 
 fn Model.thief_of(self, core: Int) -> Int? { @workers.find_where(other => other.waits_for == core) }
@@ -75,7 +80,7 @@ fn Model.begin(edit self, core: Int, id: Int, cost: Int) {
 fn Model.work(edit self, core: Int) {
   id = @workers[core].task else return
   if @tick <= @workers[core].ready_at { return }
-  for _ in 0..@speed(core) {
+  for _ in 0..@task_speed(id, core) {
     @steps.push(Step { tick: @tick, core, task: id, unit: @done[id] })
     @done[id] += 1
     if @done[id] == @load.tasks[id].units { return @finish(core, id) }
@@ -132,10 +137,12 @@ fn Model.look(edit self, core: Int) {
     next = last + task.checkpoint
     is_late = last > task.estimate
     left = if is_late { last - task.estimate } else { task.estimate - next }
-    saving = (left * @speed(core) - left * @speed(other)) / (@speed(core) * @speed(other))
+    (here, there) = (@task_speed(id, core), @task_speed(id, other))
+    if left <= 0 { continue }
+    saving = (left * here - left * there) / (here * there)
     if saving <= @move_cost(id) { continue }
     expected_units = if is_late { next + left } else { task.estimate }
-    expected_end = worker.ready_at + (expected_units - worker.done_before).ceil_div(@speed(other))
+    expected_end = worker.ready_at + (expected_units - worker.done_before).ceil_div(there)
     if chosen is not none and latest_end >= expected_end { continue }
 
     latest_end = expected_end

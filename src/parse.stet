@@ -1,5 +1,6 @@
 // Reads a workload file. README.md describes the format.
-import ./workload { Chip, Core, Task, TaskId, Workload, max_amount, max_cores, max_speed }
+import ./workload { Chip, Core, Kind, OwnSpeed, Speed, Task, TaskId, Workload }
+import ./workload { max_amount, max_cores, max_speed }
 
 pub data Invalid { line: Int?, message: Text }
 
@@ -31,11 +32,16 @@ fn split_lines(text: Str) -> List<Str> {
 // A task may name later ones, so its `after` is kept as text until the whole file has been read.
 data Links { line: Int, after: Text? }
 
+// So may it name the cores of later lines. Only a task that names any has one of these.
+data Fit { task: TaskId, speeds: Text? }
+
 type Draft {
   cores: List<Core> = [],
+  kinds: Kinds = Kinds {},
   costs: (Int, Int)? = none,
   tasks: List<Task> = [],
   links: List<Links> = [],
+  fits: List<Fit> = [],
   task_ids: Map<Text, TaskId> = Map(),
 }
 
@@ -64,6 +70,7 @@ fn Draft.add_cores(edit self, name: Str, fields: [Str]) {
     }
 
     @cores.push(core)
+    @kinds.by_core.push(name)
   }
 }
 
@@ -80,11 +87,13 @@ fn Draft.add_task(edit self, line: Int, name: Str, fields: [Str]) {
     fail Mistake { message: "there's already a task named {name}" }
   }
 
-  check_keys(fields, ["units", "checkpoint", "estimate", "state", "after"])
+  check_keys(fields, ["units", "checkpoint", "estimate", "state", "after", "speeds"])
   units = required_number(fields, "units", max_amount)
   checkpoint = required_number(fields, "checkpoint", max_amount)
   estimate = number(fields, "estimate", 1, max_amount) else units
   state_cost = number(fields, "state", 0, max_amount) else 0
+  fit = Fit { task: @tasks.size, speeds: value(fields, "speeds") }
+  if fit.speeds is not none { @fits.push(fit) }
   @task_ids[name] = @tasks.size
   @tasks.push(Task { name, units, estimate, checkpoint, state_cost })
   @links.push(Links { line, after: value(fields, "after") })
@@ -102,6 +111,13 @@ fn Draft.finish(take self) -> Workload {
     }
   }
 
+  for fit in @fits {
+    @kinds.apply(fit, edit tasks[fit.task]) catch mistake {
+      fail Invalid { line: @links[fit.task].line, message: mistake.message }
+    }
+  }
+
+  for id, name in @kinds.by_core { @cores[id].kind = @kinds.numbers.get(name) else 0 }
   (steal_cost, transfer_cost) = @costs else (0, 0)
   chip = Chip { cores: @cores.sorted_by(core => -core.speed), steal_cost, transfer_cost }
   Workload.new(chip, tasks) catch problem {
@@ -116,6 +132,42 @@ fn Draft.finish(take self) -> Workload {
       }
     }
   }
+}
+
+type Kinds {
+  by_core: List<Text> = [],          // the NAME on each core's line
+  numbers: Map<Text, Kind> = Map(),  // for those that tasks have named so far
+}
+
+fn Kinds.apply(edit self, fit: Fit, edit task: Task) {
+  if fit.speeds is some(list) { task.speeds = @read_speeds(list) }
+}
+
+fn Kinds.read_speeds(edit self, list: Str) -> List<OwnSpeed> {
+  var speeds = List<OwnSpeed>()
+  for item in list.split(',') {
+    (name, some(digits)) = item.cut(':')
+      else fail Mistake { message: "expected KIND:N in speeds but found `{item}`" }
+    kind = @number_of(name)
+    if speeds.any(own => own.kind == kind) {
+      fail Mistake { message: "{name} is named twice in speeds" }
+    }
+
+    speeds.push(OwnSpeed { kind, speed: in_range("the speed on {name}", digits, 1, max_speed) })
+  }
+
+  speeds
+}
+
+fn Kinds.number_of(edit self, name: Str) -> Kind {
+  if @numbers.get(name) is some(kind) { return kind }
+  if not @by_core.has(name) {
+    fail Mistake { message: "there's no kind of core named `{name}`" }
+  }
+
+  kind = @numbers.size + 1
+  @numbers[name] = kind
+  kind
 }
 
 const name_bytes = ascii_set_where(c => c is 'a'..='z' | 'A'..='Z' | '0'..='9' | '_' | '-' | '.')
@@ -149,9 +201,12 @@ fn value(fields: [Str], wanted: Str) -> Str? {
 }
 
 fn number(fields: [Str], key: Str, low: Int, high: Int) -> Int? {
-  digits = try value(fields, key)
+  in_range(key, try value(fields, key), low, high)
+}
+
+fn in_range(what: Str, digits: Str, low: Int, high: Int) -> Int {
   if digits.to_int() is some(amount) and low <= amount <= high { return amount }
-  fail Mistake { message: "{key} has to be a whole number from {low} to {high.with_commas()}" }
+  fail Mistake { message: "{what} has to be a whole number from {low} to {high.with_commas()}" }
 }
 
 fn required_number(fields: [Str], key: Str, high: Int) -> Int {

@@ -106,6 +106,44 @@ test graph_complaint {
   ["after=t1", "after=t2", "after=t1"] => "3: t1 would have to wait for itself"
 }
 
+test "a kind is the name on a core's line, and may have several lines anywhere in the file" {
+  loaded = parse("""
+    core big speed=4 count=2
+    task t units=1 checkpoint=1 speeds=little:9,big:1
+    core spare speed=3
+    core little speed=1
+    core big speed=2
+    """)
+  expect loaded.chip.cores.map(core => "{core.name} {loaded.tasks[0].speed_on(core)}")
+    == ["big0 1", "big1 1", "spare 3", "big 1", "little 9"]
+}
+
+fn fit_complaint(fields: Str) -> Text {
+  complaint("core big speed=2 count=2\ntask t units=1 checkpoint=1 {fields}\ncore little speed=1")
+}
+
+test fit_complaint {
+  "speeds=big:1,little:1000000000" => "accepted"
+  "speeds=big0:1"                  => "2: there's no kind of core named `big0`"
+  "speeds=:1"                      => "2: there's no kind of core named ``"
+  "speeds=big:1,little:1,big:1"    => "2: big is named twice in speeds"
+  "speeds=big:1 speeds=little:1"   => "2: speeds is given twice"
+  "speeds="                        => "2: expected KIND:N in speeds but found ``"
+  "speeds=big"                     => "2: expected KIND:N in speeds but found `big`"
+  "speeds=big:1,"                  => "2: expected KIND:N in speeds but found ``"
+  "speeds=big:"                    => "2: the speed on big has to be a whole number from 1 to 1,000,000,000"
+  "speeds=big:1:2"                 => "2: the speed on big has to be a whole number from 1 to 1,000,000,000"
+  "speeds=big:0"                   => "2: the speed on big has to be a whole number from 1 to 1,000,000,000"
+  "speeds=big:1000000001"          => "2: the speed on big has to be a whole number from 1 to 1,000,000,000"
+}
+
+test "a task may name as many kinds as a chip can have" {
+  names = List.filled_by(max_cores, id => "c{id}")
+  cores = names.map(name => "core {name} speed=1\n").join("")
+  speeds = names.map(name => "{name}:2").join(",")
+  expect complaint("{cores}task t units=1 checkpoint=1 speeds={speeds}") == "accepted"
+}
+
 test "work that would overflow the clock is refused" {
   var text = "core c speed=1\n"
   for id in 0..2400 { text.add("task t{id} units={max_amount} checkpoint=1\n") }

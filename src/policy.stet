@@ -4,7 +4,7 @@ import ./workload { Chip, CoreId, Speed, Task, max_amount }
 pub type UnitsLeft = Int where 0 <= it <= max_amount
 pub type TransferCost = Int where 0 <= it <= 2 * max_amount
 
-// The facts that an idle core weighs before it asks for a running task.
+// The facts that an idle core weighs before it asks for a running task. The speeds are the task's.
 pub data Offer {
   units_left: UnitsLeft,
   victim_speed: Speed,
@@ -28,6 +28,11 @@ pub fn presumed_left(task: Task, reached: Int) -> UnitsLeft {
   if overrun > 0 { overrun } else { max(task.estimate - next, 0) }
 }
 
+// Whether `thief` may ask for the task at all. That goes by the cores' speeds, and not the task's.
+pub fn may_take(chip: Chip, thief: CoreId, victim: CoreId) -> Bool {
+  chip.cores[thief].speed > chip.cores[victim].speed
+}
+
 // Describes moving `task` once it has reached unit `reached`. The thief can't see where the task
 // really ends, so it goes by the checkpoints and the task's estimate.
 pub fn offer(chip: Chip, thief: CoreId, victim: CoreId, task: Task, reached: Int) -> Offer {
@@ -35,8 +40,8 @@ pub fn offer(chip: Chip, thief: CoreId, victim: CoreId, task: Task, reached: Int
 
   Offer {
     units_left: presumed_left(task, reached),
-    victim_speed: chip.cores[victim].speed,
-    thief_speed: chip.cores[thief].speed,
+    victim_speed: task.speed_on(chip.cores[victim]),
+    thief_speed: task.speed_on(chip.cores[thief]),
     cost: chip.transfer_cost + task.state_cost,
   }
 }

@@ -1,11 +1,12 @@
 // What happened in a run. All times are simulated ticks.
 import ./policy { ticks_for }
-import ./workload { Chip, CoreId, TaskId }
+import ./workload { Chip, CoreId, Speed, TaskId, Workload, speed_of }
 
 // A task's stay on one core, which did its units from `from` up to but not including `to`.
 pub data Stint {
   core: CoreId,
   task: TaskId,
+  speed: Speed,  // the task's own, on this core
   from: Int,
   to: Int,
   claimed: Int,  // when the core began to fetch the task
@@ -14,24 +15,28 @@ pub data Stint {
 }
 
 // Returns a stint that has done no work yet, on a core that spends `cost` ticks fetching the task.
-pub fn Stint.new(core: CoreId, task: TaskId, from: Int, claimed: Int, cost: Int) -> Stint {
-  Stint { core, task, from, to: from, claimed, began: claimed + cost, ended: claimed + cost }
+pub fn Stint.new(
+  load: Workload,
+  core: CoreId,
+  task: TaskId,
+  from: Int,
+  claimed: Int,
+  cost: Int,
+) -> Stint {
+  speed = load.tasks[task].speed_on(load.chip.cores[core])
+  Stint { core, task, speed, from, to: from, claimed, began: claimed + cost, ended: claimed + cost }
 }
 
 // When the stint reaches a unit of its task, or would if it went on that far.
-pub spec fn Stint.time_of(self, unit: Int, chip: Chip) -> Int {
-  if @core < chip.cores.size {
-    @began + ticks_for(unit - @from, chip.cores[@core].speed)
-  } else {
-    0
-  }
-}
+pub spec fn Stint.time_of(self, unit: Int) -> Int { @began + ticks_for(unit - @from, @speed) }
 
-pub spec fn Stint.is_timed_right(self, chip: Chip) -> Bool {
-  @core < chip.cores.size
+pub spec fn Stint.is_timed_right(self, load: Workload) -> Bool {
+  @core < load.chip.cores.size
+    and @task < load.tasks.size
+    and @speed == speed_of(load.tasks[@task], load.chip.cores[@core])
     and 0 <= @from <= @to
     and 0 <= @claimed <= @began
-    and @ended == @time_of(@to, chip)
+    and @ended == @time_of(@to)
 }
 
 // A handshake, from the request to its answer.

@@ -6,7 +6,7 @@ fn tail_of(ends: [(CoreId, Int)]) -> Int {
   speeds: List<Int> = [4, 4, 2, 1]
   chip = Chip { cores: speeds.map(speed => Core { name: "core", speed }) }
   stints = ends.map(((core, ended)) => {
-    Stint { core, task: 0, from: 0, to: 1, claimed: 0, began: 0, ended }
+    Stint { core, task: 0, speed: 1, from: 0, to: 1, claimed: 0, began: 0, ended }
   })
 
   Record { stints }.slow_tail(chip)

@@ -1,6 +1,8 @@
 // Generated workloads for the tests. Their numbers are small, so that ties are common.
 import random
-import ./workload { Chip, Core, Task, TaskId, Workload, max_amount, max_cores, max_speed }
+import ./workload {
+  Chip, Core, Kind, OwnSpeed, Task, TaskId, Workload, max_amount, max_cores, max_speed,
+}
 
 type Small = Int where 1 <= it <= 6
 type Cheap = Int where 0 <= it <= 4
@@ -124,6 +126,28 @@ pub fn underestimated(load: Workload, seed: Int) -> Workload {
   }
 
   runnable(load.chip, tasks)
+}
+
+// Returns the same workload on a few kinds of core, with tasks that don't suit them all. A kind's
+// cores may differ in speed, and needn't be next to each other.
+pub fn choosy(load: Workload, seed: Int) -> Workload {
+  var rng = random.new(seed), cores = copy load.chip.cores, tasks = copy load.tasks.value
+  kinds = List<Kind>.filled_by(2 + rng.below(4), kind => kind)
+  run_length = 1 + rng.below(1 + cores.size / 3)
+  for id in 0..cores.size {
+    cores[id].kind = if id % run_length == 0 { rng.below(kinds.size) } else { cores[id - 1].kind }
+  }
+
+  top_speed = min(2 * cores[0].speed, max_speed)
+  for edit task in tasks {
+    for kind in kinds {
+      if rng.below(4) == 0 {
+        task.speeds.push(OwnSpeed { kind, speed: 1 + rng.below(top_speed) })
+      }
+    }
+  }
+
+  runnable(Chip { ..load.chip, cores }, tasks)
 }
 
 // Returns the same workload, with each estimate that was too low raised to the truth.

@@ -7,7 +7,7 @@ import ./policy { Offer }
 import ./progress { Stage }
 import ./queues { Queues }
 import ./record { Record, Request, Stint }
-import ./workload { Chip, CoreId, Task, TaskId, Units, Workload }
+import ./workload { Chip, CoreId, Kind, Task, TaskId, Units, Workload, speed_of }
 
 pub type Strategy = stealing | takeovers  // With `takeovers`, workers still steal first.
 
@@ -17,6 +17,9 @@ pub type Pace = in_order | racing
 
 // What an idle core can do.
 type Move = take_queued | ask(victim: CoreId)
+
+// A core that could look for a task to take over, though not before `free_at`.
+data Thief { core: CoreId, free_at: Int }
 
 pub type Scheduler {
   pub readonly board: Board,
@@ -44,7 +47,7 @@ pub type Scheduler {
         and stint.task == task
         and stint.to == @board.granted[task]
         and stint.claimed <= @now
-        and stint.is_timed_right(@board.workload.chip)
+        and stint.is_timed_right(@board.workload)
     }
   }
   // In simulated order, the clock never passes the end of a slice before its core has stopped.
@@ -53,7 +56,7 @@ pub type Scheduler {
   }
   // The times that are reported follow the formula too, and lie in the past.
   claim every stint in @record.stints {
-    stint.is_timed_right(@board.workload.chip) and stint.ended <= @now
+    stint.is_timed_right(@board.workload) and stint.ended <= @now
   }
   // Every stint that has ended is reported, so the record accounts for all the earlier units.
   claim every task, place in @board.places {
@@ -69,7 +72,7 @@ pub type Scheduler {
   }
   // Skipping checkpoints relies on these two.
   claim @shortest_task >= 0 and every task in @board.workload.tasks {
-    1 <= @shortest_task <= policy.ticks_for(task.units, @board.workload.chip.cores[0].speed)
+    1 <= @shortest_task <= policy.ticks_for(task.units, task.top_speed(@board.workload.chip))
   }
   claim every core, seat in @board.seats {
     if seat is :holding(_) {
@@ -91,8 +94,8 @@ pub fn Scheduler.new(load: Workload, strategy: Strategy, pace: Pace = :in_order)
   claim result.skips_safely()
 
   core_count = load.chip.cores.size
-  fewest_units = load.tasks.map(task => Int(task.units)).min() else 0
-  unused = Stint { core: 0, task: 0, from: 0, to: 0, claimed: 0, began: 0, ended: 0 }
+  fewest_ticks = load.tasks.map(task => Int(task.units).ceil_div(task.top_speed(load.chip)))
+  unused = Stint { core: 0, task: 0, speed: 1, from: 0, to: 0, claimed: 0, began: 0, ended: 0 }
   Scheduler {
     board: Board.new(load),
     strategy,
@@ -100,7 +103,7 @@ pub fn Scheduler.new(load: Workload, strategy: Strategy, pace: Pace = :in_order)
     queues: Queues.new(core_count, load.tasks),
     stints: List.filled(core_count, unused),
     asked: List.filled(core_count, 0),
-    shortest_task: fewest_units.ceil_div(load.chip.cores[0].speed),
+    shortest_task: fewest_ticks.min() else 0,
   }
 }
 
@@ -111,7 +114,7 @@ pub fn predict(load: Workload, strategy: Strategy) -> Record {
 
   // The record is of the whole run, and of this workload.
   claim every id, task in load.tasks { record.units_in(result.stints, id) == task.units }
-  claim every stint in result.stints { stint.is_timed_right(load.chip) }
+  claim every stint in result.stints { stint.is_timed_right(load) }
 
   var scheduler = Scheduler.new(load, strategy)
   while scheduler.next_core() is some(core) {
@@ -160,7 +163,7 @@ spec fn Scheduler.misses_no_checkpoint(self, thief: Int) -> Bool {
     if seat is :running(id) {
       task = @board.workload.tasks[id]
       every unit in @stints[victim].from + 1..@stints[victim].to {
-        if unit % task.checkpoint == 0 and @stints[victim].time_of(unit, chip) > @now {
+        if unit % task.checkpoint == 0 and @stints[victim].time_of(unit) > @now {
           not board.is_worth_moving(chip, thief, victim, task, unit)
             and not @board.is_open_to(thief, victim)
         }
@@ -208,18 +211,32 @@ pub fn Scheduler.next_core(self) -> CoreId? {
       and @board.seats[core] is :running(_)
       and @stints[core].ended > @now {
     every thief, seat in @board.seats { seat is not :idle or not @has_work_for(thief) }
-  } by {
-    @fastest_idle_core_decides()
   }
 
   earliest = @earliest_running()
   if @pace is :in_order and earliest is some(core) and @stints[core].ended <= @now { return core }
   if @board.seats.find_where(seat => seat is :holding(_)) is some(core) { return core }
+  @first_idle_with_work() else earliest
+}
 
-  // If the fastest idle core has nothing to do, then no slower one has.
-  if @board.seats.find(:idle) is some(core) and @choose_move(core) is not none { return core }
+fn Scheduler.first_idle_with_work(self) -> CoreId? {
+  claim match result {
+    some(core) => core < @board.seats.size and @board.seats[core] is :idle and @has_work_for(core)
+    none => every core, seat in @board.seats { seat is not :idle or not @has_work_for(core) }
+  }
 
-  earliest
+  cores = @board.workload.chip.cores
+  var tried: CoreId? = none
+  for core, seat in @board.seats {
+    if seat is not :idle { continue }
+
+    // If an idle core has nothing to do, then no slower one of its kind has.
+    if tried is some(faster) and cores[faster].kind == cores[core].kind { continue }
+    if @choose_move(core) is not none { return core }
+    tried = core
+  }
+
+  none
 }
 
 // Returns whether a core may take a step although `next_core` names another.
@@ -330,7 +347,7 @@ fn Scheduler.grant_slice(edit self, core: CoreId, task: TaskId, to: Int) -> Slic
   proof policy.more_units_take_longer(
     @stints[core].to - @stints[core].from,
     to - @stints[core].from,
-    @board.workload.chip.cores[core].speed,
+    @stints[core].speed,
   )
   @stints[core].to = to
   @stints[core].ended = ended
@@ -356,8 +373,7 @@ fn Scheduler.end_slice(edit self, core: CoreId, task: TaskId) {
       and board.left_at(moving, done.round_up(moving.checkpoint)) <= moving.units - done
       and old @board.askers[core] is some(thief) {
     @board.seats[thief] == :holding(task)
-      and @stints[thief].time_of(moving.units, @board.workload.chip)
-        <= (old @stints[core]).time_of(moving.units, @board.workload.chip)
+      and @stints[thief].time_of(moving.units) <= (old @stints[core]).time_of(moving.units)
   }
 
   proof @takeover_delays_nothing(core, task)
@@ -370,7 +386,8 @@ fn Scheduler.end_slice(edit self, core: CoreId, task: TaskId) {
       accepted = request else panic("a task is only handed over on request")
       @record.requests.push(Request { ..accepted, moved_at: @stints[core].to })
       @record.stints.push(@stints[core])
-      @stints[thief] = Stint.new(thief, task, @board.granted[task], @now, accepted.cost)
+      @stints[thief] =
+        Stint.new(@board.workload, thief, task, @board.granted[task], @now, accepted.cost)
     }
     :finished(_) => {
       if request is some(too_late) { @record.requests.push(too_late) }
@@ -478,7 +495,7 @@ fn Scheduler.start_queued(edit self, core: CoreId) {
   @board.start(core, task)
   if is_steal { @record.steals += 1 }
   cost = if is_steal { @board.workload.chip.steal_cost } else { 0 }
-  @stints[core] = Stint.new(core, task, 0, @now, cost)
+  @stints[core] = Stint.new(@board.workload, core, task, 0, @now, cost)
 }
 
 // Returns when the core will reach a unit of its task. It counts from the start of the stint, so
@@ -487,10 +504,10 @@ fn Scheduler.start_queued(edit self, core: CoreId) {
 fn Scheduler.time_at(self, core: CoreId, unit: Int) -> Int {
   proved require core < @board.seats.size and task_of(@board.seats[core]) is not none
   proved require @stints[core].from <= unit <= 3 * workload.max_amount
-  claim result == @stints[core].time_of(unit, @board.workload.chip)
+  claim result == @stints[core].time_of(unit)
 
   stint = @stints[core]
-  stint.began + (unit - stint.from).ceil_div(@board.workload.chip.cores[core].speed)
+  stint.began + (unit - stint.from).ceil_div(stint.speed)
 }
 
 // Returns how far a core may work before it has to look for a request. Stopping at every checkpoint
@@ -511,38 +528,65 @@ fn Scheduler.slice_end(self, core: CoreId, id: TaskId) -> Int {
   task = @board.workload.tasks[id]
   done = @stints[core].to
   if @strategy is :stealing { return task.units }
-  if @pace is :racing {
-    first = first_stop_for(chip, 0, core, task, done)
-    proof fastest_thief_decides(@board.workload, core, Slice { task: id, from: done, to: first })
-    return first
-  }
+  first = first_stop_for_anyone(chip, core, task, done)
+  if @pace is :racing or first == task.units { return first }
 
   // A thief only calls for a stop once it could be free, and a move to it could pay.
-  queues_last = @queues_last_until()
-  var end: Int = task.units, soonest: Int? = none
-  for thief in 0..core {
-    invariant if soonest is some(time) { @stops_in_time(core, thief, end, time) }
+  var end: Int = task.units
+  for thief in @possible_thieves(core) {
+    paying = first_stop_for(chip, thief.core, core, task, done)
+    end = min(end, max(paying, @first_stop_after(core, id, thief.free_at)))
+  }
 
-    free_at = max(@busy_until(thief), queues_last)
-    proof @still_stops_in_time(core, thief, end, soonest else free_at)
+  end
+}
 
-    // Whatever would pay for this thief would pay for a faster one that's free as soon.
-    if soonest is some(time) and time <= free_at { continue }
-    soonest = free_at
-    first = first_stop_for(chip, thief, core, task, done)
-    spec longer = end
-    end = min(end, max(first, @first_stop_after(core, id, free_at)))
-    proof @stops_for_one_more(core, thief, longer, end)
+// Returns the cores that are faster than `victim`, each with a time before which it can't ask for
+// anything. It leaves out those that come after one of their kind that could be free as soon, since
+// whatever would pay for them would pay for that one.
+fn Scheduler.possible_thieves(self, victim: CoreId) -> List<Thief> {
+  proved require victim < @board.seats.size
+  claim never panics
 
-    // No move pays for a slower thief sooner.
-    if first >= end {
-      proof @stops_for_the_rest(core, thief, end)
-      break
+  cores = @board.workload.chip.cores
+  var thieves = List<Thief>(), queues_last = 0, soonest = Int.max_value()
+  for core in 0..victim {
+    if cores[core].speed <= cores[victim].speed { break }
+    is_new_kind = core == 0 or cores[core].kind != cores[core - 1].kind
+    if is_new_kind {
+      queues_last = @queues_last_until()
+    } else if soonest <= max(queues_last, @next_step_at(core)) {
+      continue
+    }
+
+    free_at = max(queues_last, @busy_until(core, thieves))
+    if is_new_kind or free_at < soonest {
+      thieves.push(Thief { core, free_at })
+      soonest = free_at
     }
   }
 
-  proof @may_skip_until(core, id, end)
-  end
+  thieves
+}
+
+// Returns the first checkpoint after `done` units at which `victim` would have to stop if all the
+// faster cores were idle, or the task's end.
+fn first_stop_for_anyone(chip: Chip, victim: CoreId, task: Task, done: Int) -> Int {
+  proved require victim < chip.cores.size and 0 <= done < task.units
+  claim never panics
+  claim board.is_valid_end(task, done, result)
+  claim every thief in 0..chip.cores.size {
+    every unit in done + 1..result { not calls_for_a_stop(chip, thief, victim, task, unit) }
+  }
+
+  var first: Int = task.units
+  for thief in 0..victim {
+    // No move pays sooner than one to the fastest core of its kind.
+    if thief > 0 and chip.cores[thief].kind == chip.cores[thief - 1].kind { continue }
+    first = min(first, first_stop_for(chip, thief, victim, task, done))
+  }
+
+  first
 }
 
 // Returns the first checkpoint after `done` units at which `victim` would have to stop for an idle
@@ -554,6 +598,7 @@ fn first_stop_for(chip: Chip, thief: CoreId, victim: CoreId, task: Task, done: I
   claim board.is_valid_end(task, done, result)
   claim every unit in done + 1..result { not calls_for_a_stop(chip, thief, victim, task, unit) }
 
+  if not policy.may_take(chip, thief, victim) { return task.units }
   move = policy.offer(chip, thief, victim, task, done + 1)
   if move.pays() { return next_stop(task, done) }
 
@@ -575,17 +620,15 @@ fn Scheduler.first_stop_after(self, core: CoreId, id: TaskId, time: Int) -> Int 
   claim never panics
   claim board.is_valid_end(@board.workload.tasks[id], @stints[core].to, result)
   claim every unit in @stints[core].to + 1..result {
-    unit % @board.workload.tasks[id].checkpoint != 0
-      or @stints[core].time_of(unit, @board.workload.chip) <= time
+    unit % @board.workload.tasks[id].checkpoint != 0 or @stints[core].time_of(unit) <= time
   }
 
   task = @board.workload.tasks[id]
   stint = @stints[core]
   if time >= @time_at(core, task.units) { return task.units }
 
-  speed = @board.workload.chip.cores[core].speed
-  passed = stint.from + max(time - stint.began, 0) * speed
-  prove passed <= stint.to or stint.time_of(passed, @board.workload.chip) <= time
+  passed = stint.from + max(time - stint.began, 0) * stint.speed
+  prove passed <= stint.to or stint.time_of(passed) <= time
   next_stop(task, max(passed, stint.to))
 }
 
@@ -599,15 +642,34 @@ fn next_stop(task: Task, done: Int) -> Int {
   min((done + 1).round_up(task.checkpoint), task.units)
 }
 
-// Returns a time before which a core can't look for work. One that loses its own task is free
-// sooner, but only after a faster one was.
-fn Scheduler.busy_until(self, core: CoreId) -> Int {
-  proved require core < @board.seats.size
+// Returns a time before which a core can't look for work. It may lose its task before the end, but
+// only to one of the `faster` thieves, once that one is free and the move pays.
+fn Scheduler.busy_until(self, core: CoreId, faster: [Thief]) -> Int {
+  proved require core < @board.seats.size and every thief in faster { thief.core < core }
   claim never panics
-  claim result == @free_at(core)
+
+  (:running(id) | :holding(id)) = @board.seats[core] else return @next_step_at(core)
+  task = @board.workload.tasks[id]
+  stint = @stints[core]
+  if stint.to == task.units or @board.askers[core] is not none { return stint.ended }
+
+  var until = @time_at(core, task.units)
+  for thief in faster {
+    if thief.free_at >= until { continue }
+    lost_at =
+      first_stop_for(@board.workload.chip, thief.core, core, task, max(stint.to - 1, stint.from))
+    until = min(until, max(thief.free_at, @time_at(core, lost_at)))
+  }
+
+  until
+}
+
+// Returns when a core's slice will end, or when it will have its answer.
+fn Scheduler.next_step_at(self, core: CoreId) -> Int {
+  proved require core < @board.seats.size
 
   match @board.seats[core] {
-    :running(own) | :holding(own) => @time_at(core, @board.workload.tasks[own].units)
+    :running(_) | :holding(_) => @stints[core].ended
     :asking(victim) => @stints[victim].ended
     :idle => @now
   }

@@ -122,7 +122,7 @@ fn expect_same_as_model(load: Workload, strategy: Strategy) {
   var steps = List<Step>()
   for stint in actual.stints {
     for unit in stint.from..stint.to {
-      tick = stint.began + (unit - stint.from) / load.chip.cores[stint.core].speed + 1
+      tick = stint.began + (unit - stint.from) / stint.speed + 1
       steps.push(Step { tick, core: stint.core, task: stint.task, unit })
     }
   }
@@ -168,6 +168,22 @@ test "so do workloads with many late tasks" {
   }
 
   expect late > 200
+}
+
+test "so do workloads whose tasks don't suit every core" {
+  (seeds, max_tasks, most_cores) = each((600, 40, 4), (400, 40, 12), (20, 200, 40))
+  var moved = 0, late = 0
+  for seed in 0..seeds {
+    plain = samples.shuffled(samples.busy(seed, max_tasks, most_cores), seed)
+    load = samples.choosy(samples.underestimated(plain, seed), seed)
+    expect_same_as_model(load, :stealing)
+    expect_same_as_model(load, :takeovers)
+    outcome = predict(load, :takeovers)
+    moved += outcome.takeovers()
+    late += late_requests(load, outcome)
+  }
+
+  expect moved > 100 and late > 50
 }
 
 test "so do graphs whose tasks come after later ones" (seed: Int, strategy: Strategy) {
@@ -269,6 +285,18 @@ test "nor does skipping those of late tasks" {
   expect late > 200
 }
 
+test "nor does skipping those of tasks that don't suit every core" {
+  var moved = 0
+  for seed in 0..60 {
+    load = samples.choosy(samples.underestimated(samples.huge(seed), seed), seed)
+    outcome = predict(load, :takeovers)
+    expect outcome == without_skipping(load)
+    moved += outcome.takeovers()
+  }
+
+  expect moved > 300
+}
+
 test "a slow core doesn't stop at checkpoints while plenty of work is queued" {
   var text = "core big speed=10\ncore little speed=1\n"
   for id in 0..200 { text.add("task t{id} units=100 checkpoint=1\n") }
@@ -280,7 +308,8 @@ test "a slow core doesn't stop at checkpoints while plenty of work is queued" {
 // Whenever a task starts, moves, ends or is asked for, each core may have to look for a request.
 // Nothing else calls for a stop, so a run's length doesn't depend on how many checkpoints it has.
 test "cores only stop for nothing as often as something happens" (seed: Int) {
-  load = each(samples.uneven(seed), samples.underestimated(samples.uneven(seed), seed))
+  plain = each(samples.uneven(seed), samples.underestimated(samples.uneven(seed), seed))
+  load = each(plain, samples.choosy(plain, seed))
   var scheduler = Scheduler.new(load, :takeovers), events = 0, needless_stops = 0
   while scheduler.next_core() is some(core) {
     before = scheduler.board.seats[core]
@@ -292,10 +321,13 @@ test "cores only stop for nothing as often as something happens" (seed: Int) {
 
 // Each core is slower than the one before, and its task has over twice as many checkpoints.
 test "a run of forty huge tasks on forty speeds takes only thousands of steps" {
-  var text = "", checkpoint = 10_000_000_000_000
+  // A still faster core may sit idle throughout, having no use for any of them.
+  (idler, fit) =
+    each(("", ""), ("core idler speed=99\ntask tiny units=1 checkpoint=1\n", "speeds=idler:1"))
+  var text = "{idler}", checkpoint = 10_000_000_000_000
   for id in 0..40 {
     text.add("core c{id} speed={40 - id}\n")
-    text.add("task t{id} units={workload.max_amount} checkpoint={max(checkpoint, 1)}\n")
+    text.add("task t{id} units={workload.max_amount} checkpoint={max(checkpoint, 1)} {fit}\n")
     checkpoint = checkpoint * 10 / 21
   }
 

@@ -13,7 +13,11 @@ pub type Cost = Int where 0 <= it <= max_amount  // ticks
 pub type CoreId = Size
 pub type TaskId = Size
 
-pub data Core { name: Text, speed: Speed }
+// Each kind of core that some task names has a number from 1 up. No task can tell the other kinds
+// apart, so they all share 0, and cost the scheduler no more than one kind would.
+pub type Kind = Int where 0 <= it <= max_cores
+
+pub data Core { name: Text, speed: Speed, kind: Kind = 0 }
 
 pub data Chip {
   cores: List<Core>,        // fastest first
@@ -26,10 +30,41 @@ pub data Chip {
 pub data Task {
   name: Text,
   units: Units,
-  estimate: Units,           // how many units the other workers believe that it has
-  checkpoint: Units,         // It can be handed over after each multiple of this many units.
-  state_cost: Cost = 0,      // what moving this task adds to the chip's transfer cost
-  after: List<TaskId> = [],  // the tasks that have to finish before it starts
+  estimate: Units,              // how many units the other workers believe that it has
+  checkpoint: Units,            // It can be handed over after each multiple of this many units.
+  state_cost: Cost = 0,         // what moving this task adds to the chip's transfer cost
+  after: List<TaskId> = [],     // the tasks that have to finish before it starts
+  speeds: List<OwnSpeed> = [],  // On other kinds of core, it has the core's speed.
+}
+
+pub data OwnSpeed { kind: Kind, speed: Speed }
+
+pub fn Task.speed_on(self, core: Core) -> Speed {
+  claim result == speed_of(self, core)
+
+  for own in @speeds {
+    if own.kind == core.kind { return own.speed }
+  }
+
+  core.speed
+}
+
+// A task's units per tick on a core, stated without the code.
+pub spec fn speed_of(task: Task, core: Core) -> Speed { own_speed(task, core.kind) else core.speed }
+
+pub spec fn own_speed(task: Task, kind: Kind) -> Speed? {
+  opaque
+
+  task.speeds.first_where(own => own.kind == kind)?.speed
+}
+
+// Returns a speed that the task doesn't exceed on any of the chip's cores.
+pub fn Task.top_speed(self, chip: Chip) -> Speed {
+  claim every core in chip.cores { speed_of(self, core) <= result }
+
+  var top = chip.cores[0].speed
+  for own in @speeds { top = max(top, own.speed) }
+  top
 }
 
 // A chip, and tasks that can all be run on it. The tasks are shared, since there may be millions,

@@ -6,8 +6,7 @@ part of scheduler
 // The soonest that a core could look for work, unless its task is taken over.
 spec fn Scheduler.free_at(self, core: Int) -> Int {
   match @board.seats.get(core) else :idle {
-    :running(id) | :holding(id) =>
-      @stints[core].time_of(@board.workload.tasks[id].units, @board.workload.chip)
+    :running(id) | :holding(id) => @stints[core].time_of(@board.workload.tasks[id].units)
     :asking(victim) => @stints[victim].ended
     :idle => @now
   }
@@ -72,7 +71,7 @@ spec fn Scheduler.may_skip(self, victim: Int, unit: Int) -> Bool {
   task = @board.workload.tasks.get(stint.task) else return true
   every thief in 0..@board.seats.size {
     if calls_for_a_stop(chip, thief, victim, task, unit) {
-      @is_quiet_until(thief, stint.time_of(unit, chip))
+      @is_quiet_until(thief, stint.time_of(unit))
     }
   }
 }
@@ -172,7 +171,7 @@ proof fn may_still_skip(before: Scheduler, after: Scheduler, mover: Int, victim:
 
   claim if before.may_skip(victim, unit) { after.may_skip(victim, unit) }
 
-  time = was.time_of(unit, before.board.workload.chip)
+  time = was.time_of(unit)
   prove every thief in 0..before.board.seats.size {
     if before.is_quiet_until(thief, time) { after.is_quiet_until(thief, time) }
   } by {
@@ -273,123 +272,6 @@ proof fn Scheduler.queues_last(self, time: Int) {
   )
 }
 
-// Whether a slice that ends at `end` has passed, by `time`, each checkpoint inside it that calls
-// for a stop for `thief`.
-spec fn Scheduler.stops_in_time(self, victim: Int, thief: Int, end: Int, time: Int) -> Bool {
-  opaque
-
-  chip = @board.workload.chip
-  stint = @stints.get(victim) else return true
-  task = @board.workload.tasks.get(stint.task) else return true
-  0 <= thief < chip.cores.size and every unit in stint.to + 1..end {
-    if calls_for_a_stop(chip, thief, victim, task, unit) { stint.time_of(unit, chip) <= time }
-  }
-}
-
-// Whether that's so for each of the fastest `thieves` cores, by the time that it could ask.
-spec fn Scheduler.stops_in_time_for_all(self, victim: Int, thieves: Int, end: Int) -> Bool {
-  every thief in 0..thieves {
-    @stops_in_time(victim, thief, end, max(@free_at(thief), @dry_at()))
-  }
-}
-
-// A slower thief or more time never turns a yes into a no.
-proof fn Scheduler.still_stops_in_time(self, victim: CoreId, thief: Int, end: Int, time: Int) {
-  require victim < @board.seats.size, 0 <= thief < @board.seats.size
-  require task_of(@board.seats[victim]) is not none
-
-  claim every slower in thief..@board.seats.size {
-    every later: Int {
-      if later >= time and @stops_in_time(victim, thief, end, time) {
-        @stops_in_time(victim, slower, end, later)
-      }
-    }
-  } by {
-    faster_thieves_call_for_more_stops(
-      @board.workload.chip,
-      victim,
-      @board.workload.tasks[@stints[victim].task],
-      slower,
-      thief,
-    )
-  }
-}
-
-// Cutting a slice short for the next thief keeps it short enough for the faster ones.
-proof fn Scheduler.stops_for_one_more(self, victim: CoreId, thief: Int, longer: Int, end: Int) {
-  require 0 <= thief < victim < @board.seats.size, task_of(@board.seats[victim]) is not none
-
-  spec time = max(@free_at(thief), @dry_at())
-
-  require end <= longer, @stops_in_time_for_all(victim, thief, longer)
-  require 0 <= time <= Int.max_value(), @stops_in_time(victim, thief, end, time)
-
-  claim @stops_in_time_for_all(victim, thief + 1, end)
-    and @stops_in_time(victim, thief + 1, end, time)
-
-  @still_stops_in_time(victim, thief, end, time)
-}
-
-// If nothing in a slice calls for a stop for one thief, then nothing does for the slower ones.
-proof fn Scheduler.stops_for_the_rest(self, victim: CoreId, thief: Int, end: Int) {
-  require 0 <= thief < victim < @board.seats.size, task_of(@board.seats[victim]) is not none
-  require @stops_in_time_for_all(victim, thief, end), @stops_in_time(victim, thief, end, 0)
-  claim @stops_in_time_for_all(victim, victim, end)
-
-  @still_stops_in_time(victim, thief, end, 0)
-}
-
-// A core may skip every checkpoint before `end`, if it stops in time for all the faster cores.
-proof fn Scheduler.may_skip_until(self, victim: CoreId, id: TaskId, end: Int) {
-  require victim < @board.seats.size, @board.seats[victim] == :holding(id)
-  require @stops_in_time_for_all(victim, victim, end)
-
-  claim every unit in @stints[victim].to + 1..end { @may_skip(victim, unit) } by {
-    @may_skip_while_quiet(victim, id, end, unit)
-  }
-}
-
-proof fn Scheduler.may_skip_while_quiet(self, victim: CoreId, id: TaskId, end: Int, unit: Int) {
-  require victim < @board.seats.size, @board.seats[victim] == :holding(id)
-  require @stops_in_time_for_all(victim, victim, end), @stints[victim].to < unit < end
-  claim @may_skip(victim, unit)
-
-  chip = @board.workload.chip
-  task = @board.workload.tasks[id]
-  passed_at = @stints[victim].time_of(unit, chip)
-  if @now < passed_at <= @dry_at() { @queues_last(passed_at) }
-  prove every thief in 0..@board.seats.size {
-    if calls_for_a_stop(chip, thief, victim, task, unit) { @is_quiet_until(thief, passed_at) }
-  } by {
-    if calls_for_a_stop(chip, thief, victim, task, unit) {
-      prove thief < victim
-      prove every faster in 0..thief + 1 { passed_at <= max(@free_at(faster), @dry_at()) } by {
-        faster_thieves_call_for_more_stops(chip, victim, task, thief, faster)
-        prove calls_for_a_stop(chip, faster, victim, task, unit)
-        prove @stops_in_time(victim, faster, end, max(@free_at(faster), @dry_at()))
-      }
-    }
-  }
-}
-
-proof fn faster_thieves_call_for_more_stops(
-  chip: Chip,
-  victim: Int,
-  task: Task,
-  thief: Int,
-  faster: Int,
-) {
-  require 0 <= victim < chip.cores.size, 0 <= faster <= thief < chip.cores.size
-  claim every unit: Int {
-    if calls_for_a_stop(chip, thief, victim, task, unit) {
-      calls_for_a_stop(chip, faster, victim, task, unit)
-    }
-  } by {
-    still_worth_moving(chip, victim, task, thief, unit, faster)
-    still_worth_moving(chip, victim, task, thief, unit + task.checkpoint, faster)
-  }
-}
-
 // If a move doesn't pay at the next checkpoint, none does until the overrun is large enough.
 proof fn no_stop_until(chip: Chip, thief: CoreId, victim: CoreId, task: Task, done: Int, end: Int) {
   require thief < chip.cores.size, victim < chip.cores.size, 0 <= done
@@ -415,33 +297,6 @@ proof fn last_checkpoint_before(task: Task, unit: Int, end: Int) {
   claim unit <= last < end and last % task.checkpoint == 0
 }
 
-// In a race, a slice that stops for the fastest core stops for any other.
-proof fn fastest_thief_decides(load: Workload, victim: CoreId, slice: Slice) {
-  require victim < load.chip.cores.size, slice.task < load.tasks.size
-  require 0 <= slice.from, slice.to <= load.tasks[slice.task].units
-
-  spec task = load.tasks[slice.task]
-
-  require every unit in slice.from + 1..slice.to {
-    not calls_for_a_stop(load.chip, 0, victim, task, unit)
-  }
-
-  claim answers_promptly(load, victim, slice)
-
-  prove every thief in 0..load.chip.cores.size {
-    every unit in slice.from + 1..slice.to {
-      if unit % task.checkpoint == 0 {
-        not board.is_worth_moving(load.chip, thief, victim, task, unit)
-          and not board.is_worth_asking(load, thief, victim, task, slice.to)
-      }
-    }
-  } by {
-    if unit % task.checkpoint == 0 {
-      faster_thieves_call_for_more_stops(load.chip, victim, task, thief, 0)
-    }
-  }
-}
-
 proof fn Scheduler.skips_go_unnoticed(self, thief: Int) {
   require @skips_safely(), 0 <= thief < @board.seats.size
   claim if @board.seats[thief] is :idle { @misses_no_checkpoint(thief) }
@@ -451,7 +306,7 @@ proof fn Scheduler.skips_go_unnoticed(self, thief: Int) {
     every unit in @stints[victim].from + 1..@stints[victim].to {
       if @board.seats[victim] is :running(id)
           and unit % @board.workload.tasks[id].checkpoint == 0
-          and @stints[victim].time_of(unit, @board.workload.chip) > @now {
+          and @stints[victim].time_of(unit) > @now {
         not board.is_worth_moving(
           @board.workload.chip,
           thief,
