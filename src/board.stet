@@ -10,7 +10,7 @@
 part proofs/board
 
 import ./policy
-import ./workload { Chip, CoreId, Speed, Task, TaskId, Units, Workload, speed_of }
+import ./workload { Chip, CoreId, Speed, Task, TaskId, Units, Workload, is_allowed, speed_of }
 
 pub type Seat = idle | holding(TaskId) | running(TaskId) | asking(victim: CoreId)
 pub type Place = unstarted | on(CoreId) | finished
@@ -43,6 +43,12 @@ pub type Board {
   }
   claim every task, place in @places {
     if place is :on(core) { core < @seats.size and task_of(@seats[core]) == task }
+  }
+  // A core only ever has a task that it may run.
+  claim every core, seat in @seats {
+    if task_of(seat) is some(task) {
+      task < @places.size and is_allowed(@workload.tasks[task], @workload.chip.cores[core])
+    }
   }
   // Each unit below `granted` was in exactly one slice, and the others weren't in any.
   claim every task, count in @granted {
@@ -141,7 +147,8 @@ pub spec fn is_worth_moving(chip: Chip, thief: Int, victim: Int, task: Task, uni
   fast = speed_of(task, chip.cores[thief])
   slow = speed_of(task, chip.cores[victim])
   cost = chip.transfer_cost + task.state_cost
-  chip.cores[thief].speed > chip.cores[victim].speed
+  is_allowed(task, chip.cores[thief])
+    and chip.cores[thief].speed > chip.cores[victim].speed
     and fast > slow
     and left_at(task, unit) * (fast - slow) >= (cost + 1) * fast * slow
 }
@@ -208,6 +215,8 @@ pub fn Board.start(edit self, core: CoreId, task: TaskId) {
   proved require task < @places.size
     and @places[task] is :unstarted
     and every earlier in @workload.tasks[task].after { @places[earlier] is :finished }
+  proved require core < @seats.size
+    and is_allowed(@workload.tasks[task], @workload.chip.cores[core])
   claim @moves_left() < (old self).moves_left()
   claim @serial_ticks() == (old self).serial_ticks() + @workload.chip.steal_cost
 
@@ -251,7 +260,8 @@ pub fn Board.may_ask(self, thief: CoreId, victim: CoreId) -> Bool {
 
   @seats[thief] is :idle
     and @askers[victim] is none
-    and policy.may_take(@workload.chip, thief, victim)
+    and @seats[victim] is :running(task)
+    and policy.may_take(@workload.chip, thief, victim, @workload.tasks[task])
     and @offer(thief, victim) is some(offer)
     and offer.pays()
 }

@@ -44,11 +44,8 @@ pub fn run(load: Workload, takes_over: Bool) -> Model {
     done: List.filled(load.tasks.size, 0),
   }
 
-  var dealt = 0
   for id, task in load.tasks {
-    if task.after.size > 0 { continue }
-    model.workers[dealt % cores].queue.push(id)
-    dealt += 1
+    if task.after.is_empty() { model.deal(id) }
   }
 
   while model.steps.size < load.tasks.sum(task => task.units) {
@@ -65,6 +62,16 @@ fn Model.speed(self, core: Int) -> Int { @load.chip.cores[core].speed }
 fn Model.task_speed(self, id: Int, core: Int) -> Int {
   kind = @load.chip.cores[core].kind
   @load.tasks[id].speeds.first_where(own => own.kind == kind)?.speed else @speed(core)
+}
+
+fn Model.may_run(self, id: Int, core: Int) -> Bool {
+  @load.tasks[id].on.is_empty() or @load.tasks[id].on.has(@load.chip.cores[core].kind)
+}
+
+fn Model.deal(edit self, id: Int) {
+  cores = List.filled_by(@workers.size, core => core).filter(core => @may_run(id, core))
+  shortest = cores.sorted_by(core => (@workers[core].queue.size, core))[0]
+  @workers[shortest].queue.push(id)
 }
 
 fn Model.move_cost(self, id: Int) -> Int { @load.chip.transfer_cost + @load.tasks[id].state_cost }
@@ -103,9 +110,9 @@ fn Model.finish(edit self, core: Int, id: Int) {
   @workers[core].task = none
   if @thief_of(core) is some(thief) { @answer(thief, none) }
   var released = List<Int>()
-  for later, task in @load.tasks {
+  for later, task in copy @load.tasks.value {
     if task.after.has(id) and task.after.all(other => @done[other] == @load.tasks[other].units) {
-      released.push(later)
+      if @may_run(later, core) { released.push(later) } else { @deal(later) }
     }
   }
 
@@ -116,12 +123,10 @@ fn Model.finish(edit self, core: Int, id: Int) {
 fn Model.look(edit self, core: Int) {
   if @workers[core].task is not none or @workers[core].waits_for is not none { return }
   if @workers[core].queue.size > 0 { return @begin(core, @workers[core].queue.remove(0), 0) }
-  var longest = 0
-  for other, worker in @workers {
-    if worker.queue.size > @workers[longest].queue.size { longest = other }
-  }
-
-  if @workers[longest].queue.pop() is some(id) {
+  owners = List.filled_by(@workers.size, other => other)
+  for owner in owners.sorted_by(other => (-@workers[other].queue.size, other)) {
+    at = @workers[owner].queue.find_last_where(id => @may_run(id, core)) else continue
+    id = @workers[owner].queue.remove(at)
     @steals += 1
     return @begin(core, id, @load.chip.steal_cost)
   }
@@ -132,6 +137,7 @@ fn Model.look(edit self, core: Int) {
   for other, worker in @workers {
     id = worker.task else continue
     if @speed(other) >= @speed(core) or @thief_of(other) is not none { continue }
+    if not @may_run(id, core) { continue }
     task = @load.tasks[id]
     last = @done[id] / task.checkpoint * task.checkpoint
     next = last + task.checkpoint

@@ -33,7 +33,7 @@ fn split_lines(text: Str) -> List<Str> {
 data Links { line: Int, after: Text? }
 
 // So may it name the cores of later lines. Only a task that names any has one of these.
-data Fit { task: TaskId, speeds: Text? }
+data Fit { task: TaskId, on: Text?, speeds: Text? }
 
 type Draft {
   cores: List<Core> = [],
@@ -87,13 +87,13 @@ fn Draft.add_task(edit self, line: Int, name: Str, fields: [Str]) {
     fail Mistake { message: "there's already a task named {name}" }
   }
 
-  check_keys(fields, ["units", "checkpoint", "estimate", "state", "after", "speeds"])
+  check_keys(fields, ["units", "checkpoint", "estimate", "state", "after", "on", "speeds"])
   units = required_number(fields, "units", max_amount)
   checkpoint = required_number(fields, "checkpoint", max_amount)
   estimate = number(fields, "estimate", 1, max_amount) else units
   state_cost = number(fields, "state", 0, max_amount) else 0
-  fit = Fit { task: @tasks.size, speeds: value(fields, "speeds") }
-  if fit.speeds is not none { @fits.push(fit) }
+  fit = Fit { task: @tasks.size, on: value(fields, "on"), speeds: value(fields, "speeds") }
+  if fit.on is not none or fit.speeds is not none { @fits.push(fit) }
   @task_ids[name] = @tasks.size
   @tasks.push(Task { name, units, estimate, checkpoint, state_cost })
   @links.push(Links { line, after: value(fields, "after") })
@@ -140,7 +140,19 @@ type Kinds {
 }
 
 fn Kinds.apply(edit self, fit: Fit, edit task: Task) {
+  if fit.on is some(list) { task.on = @read_on(list) }
   if fit.speeds is some(list) { task.speeds = @read_speeds(list) }
+}
+
+fn Kinds.read_on(edit self, list: Str) -> List<Kind> {
+  var kinds = List<Kind>()
+  for name in list.split(',') {
+    kind = @number_of(name)
+    if kinds.has(kind) { fail Mistake { message: "on= names {name} twice" } }
+    kinds.push(kind)
+  }
+
+  kinds
 }
 
 fn Kinds.read_speeds(edit self, list: Str) -> List<OwnSpeed> {
@@ -150,7 +162,7 @@ fn Kinds.read_speeds(edit self, list: Str) -> List<OwnSpeed> {
       else fail Mistake { message: "expected KIND:N in speeds but found `{item}`" }
     kind = @number_of(name)
     if speeds.any(own => own.kind == kind) {
-      fail Mistake { message: "{name} is named twice in speeds" }
+      fail Mistake { message: "speeds= names {name} twice" }
     }
 
     speeds.push(OwnSpeed { kind, speed: in_range("the speed on {name}", digits, 1, max_speed) })

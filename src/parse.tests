@@ -109,13 +109,15 @@ test graph_complaint {
 test "a kind is the name on a core's line, and may have several lines anywhere in the file" {
   loaded = parse("""
     core big speed=4 count=2
-    task t units=1 checkpoint=1 speeds=little:9,big:1
+    task t units=1 checkpoint=1 speeds=little:9,big:1 on=big
     core spare speed=3
     core little speed=1
     core big speed=2
     """)
   expect loaded.chip.cores.map(core => "{core.name} {loaded.tasks[0].speed_on(core)}")
     == ["big0 1", "big1 1", "spare 3", "big 1", "little 9"]
+  expect loaded.chip.cores.filter(core => loaded.tasks[0].may_run_on(core)).map(core => core.name)
+    == ["big0", "big1", "big"]
 }
 
 fn fit_complaint(fields: Str) -> Text {
@@ -123,10 +125,18 @@ fn fit_complaint(fields: Str) -> Text {
 }
 
 test fit_complaint {
+  "on=little,big"                  => "accepted"
+  "on=little speeds=big:3"         => "accepted"
+  "on=big0"                        => "2: there's no kind of core named `big0`"
+  "on=big:1"                       => "2: there's no kind of core named `big:1`"
+  "on="                            => "2: there's no kind of core named ``"
+  "on=big,,little"                 => "2: there's no kind of core named ``"
+  "on=big,little,big"              => "2: on= names big twice"
+  "on=big on=little"               => "2: on is given twice"
   "speeds=big:1,little:1000000000" => "accepted"
   "speeds=big0:1"                  => "2: there's no kind of core named `big0`"
   "speeds=:1"                      => "2: there's no kind of core named ``"
-  "speeds=big:1,little:1,big:1"    => "2: big is named twice in speeds"
+  "speeds=big:1,little:1,big:1"    => "2: speeds= names big twice"
   "speeds=big:1 speeds=little:1"   => "2: speeds is given twice"
   "speeds="                        => "2: expected KIND:N in speeds but found ``"
   "speeds=big"                     => "2: expected KIND:N in speeds but found `big`"
@@ -141,7 +151,8 @@ test "a task may name as many kinds as a chip can have" {
   names = List.filled_by(max_cores, id => "c{id}")
   cores = names.map(name => "core {name} speed=1\n").join("")
   speeds = names.map(name => "{name}:2").join(",")
-  expect complaint("{cores}task t units=1 checkpoint=1 speeds={speeds}") == "accepted"
+  expect complaint("{cores}task t units=1 checkpoint=1 speeds={speeds} on={names.join(",")}")
+    == "accepted"
 }
 
 test "work that would overflow the clock is refused" {

@@ -28,9 +28,9 @@ pub fn presumed_left(task: Task, reached: Int) -> UnitsLeft {
   if overrun > 0 { overrun } else { max(task.estimate - next, 0) }
 }
 
-// Whether `thief` may ask for the task at all. That goes by the cores' speeds, and not the task's.
-pub fn may_take(chip: Chip, thief: CoreId, victim: CoreId) -> Bool {
-  chip.cores[thief].speed > chip.cores[victim].speed
+// Whether `thief` may ask for the task at all. Here it's the cores' speeds that count.
+pub fn may_take(chip: Chip, thief: CoreId, victim: CoreId, task: Task) -> Bool {
+  chip.cores[thief].speed > chip.cores[victim].speed and task.may_run_on(chip.cores[thief])
 }
 
 // Describes moving `task` once it has reached unit `reached`. The thief can't see where the task

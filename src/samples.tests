@@ -140,6 +140,13 @@ pub fn choosy(load: Workload, seed: Int) -> Workload {
 
   top_speed = min(2 * cores[0].speed, max_speed)
   for edit task in tasks {
+    if rng.below(2) == 0 {
+      task.on = [cores[rng.below(cores.size)].kind]
+      for kind in kinds {
+        if rng.below(2) == 0 { task.on.push_unique(kind) }
+      }
+    }
+
     for kind in kinds {
       if rng.below(4) == 0 {
         task.speeds.push(OwnSpeed { kind, speed: 1 + rng.below(top_speed) })

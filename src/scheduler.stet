@@ -7,7 +7,7 @@ import ./policy { Offer }
 import ./progress { Stage }
 import ./queues { Queues }
 import ./record { Record, Request, Stint }
-import ./workload { Chip, CoreId, Kind, Task, TaskId, Units, Workload, speed_of }
+import ./workload { Chip, CoreId, Kind, Task, TaskId, Units, Workload, is_allowed, speed_of }
 
 pub type Strategy = stealing | takeovers  // With `takeovers`, workers still steal first.
 
@@ -33,8 +33,7 @@ pub type Scheduler {
   now: Int = 0,
 }
   // The queues and the board agree about every task.
-  claim @queues.by_core.size == @board.seats.size
-    and @queues.progress.tasks == @board.workload.tasks.value
+  claim @queues.lanes.workload == @board.workload
   claim every task, place in @board.places {
     task < @queues.progress.stages.size and @queues.progress.stages[task] == stage_of(place)
   }
@@ -100,7 +99,7 @@ pub fn Scheduler.new(load: Workload, strategy: Strategy, pace: Pace = :in_order)
     board: Board.new(load),
     strategy,
     pace,
-    queues: Queues.new(core_count, load.tasks),
+    queues: Queues.new(load),
     stints: List.filled(core_count, unused),
     asked: List.filled(core_count, 0),
     shortest_task: fewest_ticks.min() else 0,
@@ -150,7 +149,7 @@ pub spec fn Scheduler.is_due(self, core: Int) -> Bool {
 }
 
 spec fn Scheduler.has_work_for(self, thief: Int) -> Bool {
-  @queues.size > 0
+  @queues.has_task_for(thief)
     or (@strategy is :takeovers
       and any victim in 0..@board.seats.size { @board.is_open_to(thief, victim) })
 }
@@ -158,7 +157,7 @@ spec fn Scheduler.has_work_for(self, thief: Int) -> Bool {
 // Whether, if `thief` could ask now, no slice runs past a checkpoint where a move to it would pay.
 spec fn Scheduler.misses_no_checkpoint(self, thief: Int) -> Bool {
   chip = @board.workload.chip
-  if @pace is :racing or @strategy is :stealing or @queues.size > 0 { return true }
+  if @pace is :racing or @strategy is :stealing or @queues.has_task_for(thief) { return true }
   every victim, seat in @board.seats {
     if seat is :running(id) {
       task = @board.workload.tasks[id]
@@ -194,7 +193,7 @@ spec fn answers_promptly(load: Workload, victim: Int, slice: Slice) -> Bool {
 pub fn Scheduler.next_core(self) -> CoreId? {
   // The run isn't over while any core has a task or is waiting for an answer, or work is queued.
   claim if result is none {
-    @queues.size <= 0 and every seat in @board.seats { seat is :idle }
+    every core, seat in @board.seats { seat is :idle and not @queues.has_task_for(core) }
   }
 
   // Nor while any task is unfinished, so a core is named for as long as there's anything to do.
@@ -298,6 +297,11 @@ pub fn Scheduler.step(edit self, core: CoreId) -> Slice? {
     none => @board.granted == old @board.granted
   }
 
+  // They're of a task that this core may run.
+  claim if result is some(slice) {
+    is_allowed(@board.workload.tasks[slice.task], @board.workload.chip.cores[core])
+  }
+
   // Skipping checkpoints never hides a takeover from an idle core, or keeps a thief waiting longer.
   claim every thief, seat in @board.seats { seat is not :idle or @misses_no_checkpoint(thief) } by {
     @skips_go_unnoticed(thief)
@@ -313,9 +317,9 @@ pub fn Scheduler.step(edit self, core: CoreId) -> Slice? {
   claim never panics
   claim @board.moves_left() < (old @board).moves_left()
 
-  // Nobody asks for a takeover while work is queued, or in a run that only steals.
-  claim before Board.ask(_, _, _) {
-    old @strategy is :takeovers and every queue in old @queues.by_core { queue.size == 0 }
+  // No core asks while a task that it may run is queued, or in a run that only steals.
+  claim before Board.ask(_, thief, _) {
+    old @strategy is :takeovers and not (old @queues).has_task_for(thief)
   }
 
   match @board.seats[core] {
@@ -398,7 +402,7 @@ fn Scheduler.end_slice(edit self, core: CoreId, task: TaskId) {
         id < @queues.progress.stages.size and @queues.progress.stages[id] == stage_of(place)
       }
 
-      if not @queues.by_core[core].is_empty() { @start_queued(core) }
+      if @queues.lanes.lengths[core] > 0 { @start_queued(core) }
     }
   }
 }
@@ -447,7 +451,7 @@ fn Scheduler.look_for_work(edit self, core: CoreId) {
 fn Scheduler.choose_move(self, core: CoreId) -> Move? {
   claim (result is not none) == @has_work_for(core)
 
-  if @queues.size > 0 { return :take_queued }
+  if @queues.lanes.count_for(core) > 0 { return :take_queued }
   if @strategy is :stealing { return none }
   :ask(try @choose_victim(core))
 }
@@ -477,19 +481,18 @@ fn Scheduler.choose_victim(self, thief: CoreId) -> CoreId? {
 
 // Starts the first task of the core's own queue, or else steals one.
 fn Scheduler.start_queued(edit self, core: CoreId) {
-  proved require core < @board.seats.size and @board.seats[core] is :idle and @queues.size > 0
+  proved require core < @board.seats.size
+    and @board.seats[core] is :idle
+    and @queues.has_task_for(core)
   claim if @pace is :in_order {
     hastens_nothing(old self, self, core) and grants_nothing(old self, self)
   }
 
-  claim @now == old @now
-    and @next_start(core) >= @now + @shortest_task
-    and @queues.size == old @queues.size - 1
+  claim @now == old @now and @next_start(core) >= @now + @shortest_task
   claim @board.moves_left() < (old @board).moves_left()
 
-  is_steal = @queues.by_core[core].is_empty()
-  taken = if is_steal { @queues.steal() } else { @queues.take_own(core) }
-  task = taken else panic("a core only starts a task when one is queued")
+  is_steal = @queues.lanes.lengths[core] == 0
+  task = @queues.take_for(core)
 
   // allow(slow-guard): it looks at each link of the graph once in a run.
   @board.start(core, task)
@@ -554,7 +557,7 @@ fn Scheduler.possible_thieves(self, victim: CoreId) -> List<Thief> {
     if cores[core].speed <= cores[victim].speed { break }
     is_new_kind = core == 0 or cores[core].kind != cores[core - 1].kind
     if is_new_kind {
-      queues_last = @queues_last_until()
+      queues_last = @queues_last_until(core)
     } else if soonest <= max(queues_last, @next_step_at(core)) {
       continue
     }
@@ -598,7 +601,7 @@ fn first_stop_for(chip: Chip, thief: CoreId, victim: CoreId, task: Task, done: I
   claim board.is_valid_end(task, done, result)
   claim every unit in done + 1..result { not calls_for_a_stop(chip, thief, victim, task, unit) }
 
-  if not policy.may_take(chip, thief, victim) { return task.units }
+  if not policy.may_take(chip, thief, victim, task) { return task.units }
   move = policy.offer(chip, thief, victim, task, done + 1)
   if move.pays() { return next_stop(task, done) }
 
@@ -675,13 +678,14 @@ fn Scheduler.next_step_at(self, core: CoreId) -> Int {
   }
 }
 
-// Returns a time before which the queues can't run dry, even if every core starts a task now and
-// then another as often as the shortest task allows.
-fn Scheduler.queues_last_until(self) -> Int {
+// Returns a time before which the queues can't run out of tasks that `core` may run, even if every
+// core starts one now and then another as often as the shortest task allows.
+fn Scheduler.queues_last_until(self, core: CoreId) -> Int {
+  proved require core < @board.seats.size
   claim never panics
-  claim result >= @now and result == @dry_at()
+  claim result >= @now and result == @dry_at(core)
 
-  rounds = max(@queues.size - 1, 0) / @board.seats.size
+  rounds = max(@queues.lanes.count_for(core) - 1, 0) / @board.seats.size
   proof sum_bounds(
     @board.workload.tasks.value,
     task => task.units + task.most_presumed(),

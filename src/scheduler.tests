@@ -298,8 +298,9 @@ test "nor does skipping those of tasks that don't suit every core" {
 }
 
 test "a slow core doesn't stop at checkpoints while plenty of work is queued" {
+  fit = each("", "on=big,little")
   var text = "core big speed=10\ncore little speed=1\n"
-  for id in 0..200 { text.add("task t{id} units=100 checkpoint=1\n") }
+  for id in 0..200 { text.add("task t{id} units=100 checkpoint=1 {fit}\n") }
   var scheduler = Scheduler.new(parsed(text), :takeovers)
   expect scheduler.step(0) == Slice { task: 0, from: 0, to: 100 }
   expect scheduler.step(1) == Slice { task: 1, from: 0, to: 100 }
@@ -352,8 +353,9 @@ test "in a race, a late task first stops where its overrun begins to pay, and th
 
 test "a racing run ends, whichever core goes next" {
   var moved = 0, too_late = 0
+  is_choosy = each(false, true)
   for seed in 0..600 {
-    load = samples.busy(seed)
+    load = if is_choosy { samples.choosy(samples.busy(seed), seed) } else { samples.busy(seed) }
     var scheduler = Scheduler.new(load, :takeovers, :racing), rng = random.new(seed)
     while scheduler.next_core() is some(named) {
       expect scheduler.may_jump_the_line(named)

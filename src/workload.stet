@@ -34,10 +34,26 @@ pub data Task {
   checkpoint: Units,            // It can be handed over after each multiple of this many units.
   state_cost: Cost = 0,         // what moving this task adds to the chip's transfer cost
   after: List<TaskId> = [],     // the tasks that have to finish before it starts
+  on: List<Kind> = [],          // the kinds of core that may run it, or none if all may
   speeds: List<OwnSpeed> = [],  // On other kinds of core, it has the core's speed.
 }
 
 pub data OwnSpeed { kind: Kind, speed: Speed }
+
+pub fn Task.may_run_on(self, core: Core) -> Bool {
+  claim result == is_allowed(self, core)
+
+  @on.is_empty() or @on.has(core.kind)
+}
+
+// Whether a core may run a task, stated without the code.
+pub spec fn is_allowed(task: Task, core: Core) -> Bool { allows_kind(task, core.kind) }
+
+pub spec fn allows_kind(task: Task, kind: Kind) -> Bool {
+  opaque
+
+  task.on.size == 0 or any named in task.on { named == kind }
+}
 
 pub fn Task.speed_on(self, core: Core) -> Speed {
   claim result == speed_of(self, core)
@@ -72,6 +88,9 @@ pub fn Task.top_speed(self, chip: Chip) -> Speed {
 pub type Workload { pub readonly chip: Chip, pub readonly tasks: Frozen<List<Task>> }
   claim links_exist(@tasks.value) and is_acyclic(@tasks.value)
   claim worst_case_ticks(@chip, @tasks.value) <= max_ticks
+  claim every task in @tasks.value {
+    any core in @chip.cores { is_allowed(task, core) }
+  }
 
 pub type Unrunnable = waits_for_itself(task: TaskId) | too_much_work
 
@@ -115,6 +134,8 @@ pub fn Workload.new(take chip: Chip, take tasks: List<Task>) -> Workload {
     every earlier in task.after { earlier < tasks.size }
   }
 
+  require tasks.all(task => chip.cores.any(core => task.may_run_on(core)))
+
   claim succeeds == (is_acyclic(old tasks) and worst_case_ticks(old chip, old tasks) <= max_ticks)
   claim if succeeds { result.chip == old chip and result.tasks.value == old tasks }
 
@@ -125,6 +146,10 @@ pub fn Workload.new(take chip: Chip, take tasks: List<Task>) -> Workload {
 
 pub fn Workload.with_transfer_cost(self, cost: Cost) -> Workload {
   Workload { chip: Chip { ..@chip, transfer_cost: cost }, tasks: @tasks }
+}
+
+pub fn Workload.may_run(self, task: TaskId, core: CoreId) -> Bool {
+  @tasks[task].may_run_on(@chip.cores[core])
 }
 
 fn fits_the_clock(chip: Chip, tasks: [Task]) -> Bool {

@@ -51,7 +51,9 @@ spec fn Scheduler.starts_before(self, time: Int) -> Int {
 
 // Whether `thief` is sure not to ask for anything between now and `time`.
 spec fn Scheduler.is_quiet_until(self, thief: Int, time: Int) -> Bool {
-  time <= @now or @is_busy_until(thief, time) or @starts_before(time) < @queues.size
+  time <= @now
+    or @is_busy_until(thief, time)
+    or @starts_before(time) < @queues.lanes.count_for(thief)
 }
 
 // Whether `unit` is a checkpoint that an idle `thief` mustn't miss, because a move would pay there,
@@ -105,12 +107,7 @@ spec fn hastens_nothing(before: Scheduler, after: Scheduler, mover: Int) -> Bool
       or (before.board.askers[mover] is some(thief)
         and thief < mover
         and before.free_at(thief) <= after.now))
-    and (before.queues.size == 0
-      or every core in 0..cores { before.next_start(core) <= after.next_start(core) })
-    and (after.queues.size >= before.queues.size
-      or (after.queues.size == before.queues.size - 1
-        and before.next_start(mover) <= after.now
-        and after.now + after.shortest_task <= after.next_start(mover)))
+    and (every core in 0..cores { before.next_start(core) <= after.next_start(core) })
 }
 
 // Whether no core's slice is new in `after`.
@@ -141,7 +138,7 @@ proof fn stays_quiet(before: Scheduler, after: Scheduler, mover: Int, thief: Int
   require hastens_nothing(before, after, mover), 0 <= thief < before.board.seats.size
   claim if before.is_quiet_until(thief, time) { after.is_quiet_until(thief, time) }
 
-  if time > after.now and before.starts_before(time) < before.queues.size {
+  if time > after.now and before.starts_before(time) < before.queues.lanes.count_for(thief) {
     shortest = before.shortest_task
     cores = before.board.seats.size
     prove shortest > 0
@@ -150,7 +147,7 @@ proof fn stays_quiet(before: Scheduler, after: Scheduler, mover: Int, thief: Int
         <= starts_within(time - before.next_start(core), shortest)
     }
 
-    taken = max(before.queues.size - after.queues.size, 0)
+    taken = max(before.queues.lanes.count_for(thief) - after.queues.lanes.count_for(thief), 0)
     sum_drops(
       cores,
       mover,
@@ -253,16 +250,16 @@ proof fn Scheduler.no_task_is_shorter(self, core: CoreId, id: TaskId) {
 }
 
 // What `queues_last_until` works out.
-spec fn Scheduler.dry_at(self) -> Int {
-  @now + max(@queues.size - 1, 0) / @board.seats.size * @shortest_task
+spec fn Scheduler.dry_at(self, thief: Int) -> Int {
+  @now + max(@queues.lanes.count_for(thief) - 1, 0) / @board.seats.size * @shortest_task
 }
 
-proof fn Scheduler.queues_last(self, time: Int) {
-  require @now < time <= @dry_at()
-  claim @starts_before(time) < @queues.size
+proof fn Scheduler.queues_last(self, thief: Int, time: Int) {
+  require @now < time <= @dry_at(thief)
+  claim @starts_before(time) < @queues.lanes.count_for(thief)
 
   cores = @board.seats.size
-  rounds = max(@queues.size - 1, 0) / cores
+  rounds = max(@queues.lanes.count_for(thief) - 1, 0) / cores
 
   sum_bounds(
     range_list(0, cores),
@@ -301,7 +298,10 @@ proof fn Scheduler.skips_go_unnoticed(self, thief: Int) {
   require @skips_safely(), 0 <= thief < @board.seats.size
   claim if @board.seats[thief] is :idle { @misses_no_checkpoint(thief) }
 
-  if @board.seats[thief] is not :idle or not @can_miss_requests() or @queues.size > 0 { return }
+  if @board.seats[thief] is not :idle or not @can_miss_requests() or @queues.has_task_for(thief) {
+    return
+  }
+
   prove every victim in 0..@board.seats.size {
     every unit in @stints[victim].from + 1..@stints[victim].to {
       if @board.seats[victim] is :running(id)
