@@ -346,6 +346,226 @@ test "sweep skips the checkpoints that a huge late task passes before a move pay
   })
 }
 
+test "a thief judges each task by that task's own speeds" with scenarios {
+  with_tool(() => {
+    workload = """
+      core big speed=4
+      core little speed=1 count=2
+      cost transfer=200
+      task a units=4000 checkpoint=500
+      task copy units=9000 checkpoint=500 speeds=big:1
+      task blur units=12000 checkpoint=500 speeds=big:2
+      """
+    expect run_command("compare - --log", input: workload) == CommandResult {
+      stdout: """
+        asked  thief  victim   task  saving  cost  answered  answer
+        1,000  big    little1  blur   5,250   200     1,500  moved after 1,500 units
+
+                        finish  slow tail  steals  requests  takeovers
+        stealing only   12,000     11,000       0         0          0
+        with takeovers   9,000      2,050       0         1          1
+
+        With takeovers it finishes 3,000 ticks sooner (-25.0%).
+
+        """,
+    }
+  })
+}
+
+test "queued work that a core may not run doesn't keep it from asking" with scenarios {
+  with_tool(() => {
+    workload = """
+      core big speed=4
+      core little speed=1
+      cost steal=10 transfer=100
+      task a units=2000 checkpoint=500
+      task b units=8000 checkpoint=500
+      task driver units=3000 checkpoint=500 on=little speeds=big:9
+      """
+    expect run_command("compare - --log", input: workload) == CommandResult {
+      stdout: """
+        asked  thief  victim  task  saving  cost  answered  answer
+          500  big    little  b      5,250   100     1,000  moved after 1,000 units
+
+                        finish  slow tail  steals  requests  takeovers
+        stealing only   11,000     10,500       0         0          0
+        with takeovers   4,000      1,150       0         1          1
+
+        With takeovers it finishes 7,000 ticks sooner (-63.6%).
+
+        """,
+    }
+  })
+}
+
+test "tasks are dealt to the shortest queue that suits them, and a steal passes over others"
+    with scenarios {
+  with_tool(() => {
+    workload = """
+      core big speed=2 count=2
+      core little speed=1
+      cost steal=10 transfer=50
+      task v1 units=2000 checkpoint=100 on=big
+      task v2 units=2000 checkpoint=100 on=big
+      task p units=100 checkpoint=100
+      task q units=300 checkpoint=100
+      task r units=6000 checkpoint=100
+      task v3 units=1200 checkpoint=100 on=big
+      task v4 units=1600 checkpoint=100 on=big
+      task v5 units=1000 checkpoint=100 on=big
+      """
+    expect run_command("compare - --log", input: workload) == CommandResult {
+      stdout: """
+        asked  thief  victim  task  saving  cost  answered  answer
+        1,800  big1   little  r      2,300    50     1,820  moved after 1,400 units
+
+                        finish  slow tail  steals  requests  takeovers
+        stealing only    6,420      4,320       2         0          0
+        with takeovers   4,170          0       2         1          1
+
+        With takeovers it finishes 2,250 ticks sooner (-35.0%).
+
+        """,
+    }
+  })
+}
+
+test "a ready task that its predecessor's core may not run is dealt" with scenarios {
+  with_tool(() => {
+    workload = """
+      core big speed=4 count=2
+      core little speed=1
+      cost steal=20 transfer=100
+      task long units=8000 checkpoint=500
+      task short units=400 checkpoint=500
+      task read units=1000 checkpoint=500 on=little
+      task x units=12000 checkpoint=500 after=read on=big
+      task y units=2000 checkpoint=500 after=read on=big
+      task z units=6000 checkpoint=500 after=read
+      """
+    expect run_command("compare - --log", input: workload) == CommandResult {
+      stdout: """
+        asked  thief  victim  task  saving  cost  answered  answer
+        2,000  big0   little  z      3,375   100     2,500  moved after 1,500 units
+
+                        finish  slow tail  steals  requests  takeovers
+        stealing only    7,000      2,480       1         0          0
+        with takeovers   4,520          0       1         1          1
+
+        With takeovers it finishes 2,480 ticks sooner (-35.4%).
+
+        """,
+    }
+  })
+}
+
+test "a slower or equal core never asks, though the task would run faster on it" with scenarios {
+  with_tool(() => {
+    workload = """
+      task fft units=8000 checkpoint=500 speeds=dsp:16,vector:8
+      task a units=400 checkpoint=100
+      task fir units=40000 checkpoint=500 speeds=dsp:16
+      core big speed=4
+      core vector speed=4
+      core dsp speed=1
+      """
+    expect run_command("compare - --log", input: workload) == CommandResult {
+      stdout: """
+        No takeover was requested.
+
+                        finish  slow tail  steals  requests  takeovers
+        stealing only    2,500        500       0         0          0
+        with takeovers   2,500        500       0         0          0
+
+        Takeovers don't change the finishing time.
+
+        """,
+    }
+  })
+}
+
+test "sweep skips a huge late task's checkpoints while a core that may not run it is idle"
+    with scenarios {
+  with_tool(() => {
+    workload = """
+      core big speed=8
+      core mid speed=4
+      core little speed=1
+      task a units=8 checkpoint=1
+      task b units=4 checkpoint=1
+      task c units=1000000000000000 checkpoint=1 estimate=1 on=mid,little speeds=mid:3,little:2
+      """
+    expect run_command("sweep - 0 10000000000000 200000000000000", input: workload)
+      == CommandResult {
+        stdout: """
+                transfer cost               finish  change  requests  takeovers
+                            0  333,333,333,333,336  -33.3%         1          1
+           10,000,000,000,000  353,333,333,333,336  -29.3%         1          1
+          200,000,000,000,000  500,000,000,000,000      0%         0          0
+
+          Stealing alone takes 500,000,000,000,000 ticks.
+
+          """,
+      }
+  })
+}
+
+test "nobody in a race asks for a task that it may not run" with scenarios {
+  with_tool(() => {
+    workload = """
+      core big speed=4 count=2
+      core little speed=1 count=2
+      task a units=100 checkpoint=10 on=big
+      task b units=2000000 checkpoint=1000 on=little
+      task c units=2000000 checkpoint=1000 after=a on=little
+      task d units=2000000 checkpoint=1000 after=b,c on=big
+      """
+    expect run_command("race - --rounds 20", input: workload) == CommandResult {
+      stdout: """
+        0 requests in 20 rounds: 0 moved a task, and 0 found it already finished.
+        Every unit was done exactly once, and no worker got stuck.
+
+        """,
+    }
+  })
+}
+
+test "a kind that doesn't exist is reported with the task's line" with scenarios {
+  with_tool(() => {
+    workload = """
+      core big speed=4 count=2
+      task a units=5 checkpoint=1 on=little speeds=big:3
+      task b units=5 checkpoint=1 on=big0
+      core little speed=1
+      """
+    expect run_command("check -", input: workload) == CommandResult {
+      exit_code: 1,
+      stderr: "takeover: line 3: there's no kind of core named `big0`\n",
+    }
+  })
+}
+
+const camera: [u8] = embed "../examples/camera.txt"
+
+test "in the camera example, the copy stays where it is and another task moves" with scenarios {
+  with_tool(() => {
+    scenarios.write_file("camera", camera)
+    expect run_command("compare camera --log") == CommandResult {
+      stdout: """
+        asked  thief  victim   task   saving  cost  answered  answer
+        2,000  big0   little1  faces   5,333   200     2,020  moved after 1,000 units
+
+                        finish  slow tail  steals  requests  takeovers
+        stealing only   10,520      7,500       2         0          0
+        with takeovers   5,500        613       2         1          1
+
+        With takeovers it finishes 5,020 ticks sooner (-47.7%).
+
+        """,
+    }
+  })
+}
+
 test "race reports its rounds" with scenarios {
   with_tool(() => {
     result = run_command("race pair --rounds 3")

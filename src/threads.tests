@@ -23,6 +23,11 @@ test "nor when tasks are late" {
   expect_as_predicted(samples.underestimated(samples.busy(seed), seed), :takeovers)
 }
 
+test "nor when they don't suit every core" {
+  seed = each(0..12)
+  expect_as_predicted(samples.choosy(samples.busy(seed), seed), :takeovers)
+}
+
 // A stuck worker would show as a deadlock, and a lost or repeated unit as a panic in `run`.
 fn expect_a_sound_race(load: Workload) {
   expected = work.final_states(load.tasks)
@@ -31,6 +36,8 @@ fn expect_a_sound_race(load: Workload) {
   for stint in outcome.stints {
     expect stint.from == done[stint.task]
     expect load.tasks[stint.task].after.all(other => done[other] == load.tasks[other].units)
+    on = load.tasks[stint.task].on
+    expect on.is_empty() or on.has(load.chip.cores[stint.core].kind)
     done[stint.task] = stint.to
   }
 
@@ -50,6 +57,11 @@ test "so they do on busy workloads" { expect_a_sound_race(samples.busy(each(0..1
 test "so they do when tasks are late" {
   seed = each(0..12)
   expect_a_sound_race(samples.underestimated(samples.busy(seed, 10), seed))
+}
+
+test "so they do when tasks don't suit every core, and each keeps to the cores that it names" {
+  seed = each(0..12)
+  expect_a_sound_race(samples.choosy(samples.busy(seed, 10), seed))
 }
 
 // Returns whether `run` panics when it's told to expect these final states.
