@@ -27,11 +27,13 @@ pub type Scheduler {
   strategy: Strategy,
   pace: Pace,
   queues: Queues,
-  stints: List<Stint>,  // for each core that has a task, its stint up to the end of its slice
-  asked: List<Int>,     // for each core that's waiting for an answer, when it asked
-  shortest_task: Int,   // the fewest ticks that any task takes on any core
+  stints: List<Stint>,      // for each core that has a task, its stint up to the end of its slice
+  asked: List<Int>,         // for each core that's waiting for an answer, when it asked
+  shortest_task: Int,       // the fewest ticks that any task takes on any core
+  kind_ends: List<CoreId>,  // for each core, the next one of another kind
   now: Int = 0,
 }
+  claim workload.are_kind_ends(@kind_ends, @board.workload.chip)
   // The queues and the board agree about every task.
   claim @queues.lanes.workload == @board.workload
   claim every task, place in @board.places {
@@ -103,6 +105,7 @@ pub fn Scheduler.new(load: Workload, strategy: Strategy, pace: Pace = :in_order)
     stints: List.filled(core_count, unused),
     asked: List.filled(core_count, 0),
     shortest_task: fewest_ticks.min() else 0,
+    kind_ends: load.chip.kind_ends(),
   }
 }
 
@@ -224,15 +227,13 @@ fn Scheduler.first_idle_with_work(self) -> CoreId? {
     none => every core, seat in @board.seats { seat is not :idle or not @has_work_for(core) }
   }
 
-  cores = @board.workload.chip.cores
-  var tried: CoreId? = none
-  for core, seat in @board.seats {
-    if seat is not :idle { continue }
+  var from = 0
+  while @board.seats[from..].find(:idle) is some(offset) {
+    core = from + offset
+    if @choose_move(core) is not none { return core }
 
     // If an idle core has nothing to do, then no slower one of its kind has.
-    if tried is some(faster) and cores[faster].kind == cores[core].kind { continue }
-    if @choose_move(core) is not none { return core }
-    tried = core
+    from = @kind_ends[core]
   }
 
   none
@@ -531,62 +532,59 @@ fn Scheduler.slice_end(self, core: CoreId, id: TaskId) -> Int {
   task = @board.workload.tasks[id]
   done = @stints[core].to
   if @strategy is :stealing { return task.units }
-  first = first_stop_for_anyone(chip, core, task, done)
-  if @pace is :racing or first == task.units { return first }
+  earliest = @first_stop_for_anyone(core, task, done)
+  if @pace is :racing { return earliest }
 
   // A thief only calls for a stop once it could be free, and a move to it could pay.
-  var end: Int = task.units
-  for thief in @possible_thieves(core) {
-    paying = first_stop_for(chip, thief.core, core, task, done)
-    end = min(end, max(paying, @first_stop_after(core, id, thief.free_at)))
+  var end: Int = task.units, thieves = List<Thief>()
+  for thief in 0..core {
+    if end <= earliest or chip.cores[thief].speed <= chip.cores[core].speed { break }
+    free_at = @first_of_its_kind_at(thief, thieves) else continue
+    thieves.push(Thief { core: thief, free_at })
+    first = first_stop_for(chip, thief, core, task, done)
+    end = min(end, max(first, @first_stop_after(core, id, free_at)))
   }
 
   end
 }
 
-// Returns the cores that are faster than `victim`, each with a time before which it can't ask for
-// anything. It leaves out those that come after one of their kind that could be free as soon, since
-// whatever would pay for them would pay for that one.
-fn Scheduler.possible_thieves(self, victim: CoreId) -> List<Thief> {
-  proved require victim < @board.seats.size
+// Returns a time before which a core can't ask for anything. Returns none if the last of the
+// `faster` thieves is of its kind and could be free as soon, since whatever would pay for this core
+// would pay for that one.
+fn Scheduler.first_of_its_kind_at(self, core: CoreId, faster: [Thief]) -> Int? {
+  proved require core < @board.seats.size and every thief in faster { thief.core < core }
   claim never panics
 
-  cores = @board.workload.chip.cores
-  var thieves = List<Thief>(), queues_last = 0, soonest = Int.max_value()
-  for core in 0..victim {
-    if cores[core].speed <= cores[victim].speed { break }
-    is_new_kind = core == 0 or cores[core].kind != cores[core - 1].kind
-    if is_new_kind {
-      queues_last = @queues_last_until(core)
-    } else if soonest <= max(queues_last, @next_step_at(core)) {
-      continue
+  if faster.last() is some(rival) and core < @kind_ends[rival.core] {
+    if rival.free_at <= @next_step_at(core) or rival.free_at <= @queues_last_until(core) {
+      return none
     }
 
-    free_at = max(queues_last, @busy_until(core, thieves))
-    if is_new_kind or free_at < soonest {
-      thieves.push(Thief { core, free_at })
-      soonest = free_at
-    }
+    free_at = @busy_until(core, faster, rival.free_at)
+    if rival.free_at <= free_at { return none }
+    return max(free_at, @queues_last_until(core))
   }
 
-  thieves
+  max(@busy_until(core, faster, Int.max_value()), @queues_last_until(core))
 }
 
 // Returns the first checkpoint after `done` units at which `victim` would have to stop if all the
 // faster cores were idle, or the task's end.
-fn first_stop_for_anyone(chip: Chip, victim: CoreId, task: Task, done: Int) -> Int {
-  proved require victim < chip.cores.size and 0 <= done < task.units
+fn Scheduler.first_stop_for_anyone(self, victim: CoreId, task: Task, done: Int) -> Int {
+  proved require victim < @board.seats.size and 0 <= done < task.units
   claim never panics
   claim board.is_valid_end(task, done, result)
-  claim every thief in 0..chip.cores.size {
-    every unit in done + 1..result { not calls_for_a_stop(chip, thief, victim, task, unit) }
+  claim every thief in 0..@board.seats.size {
+    every unit in done + 1..result {
+      not calls_for_a_stop(@board.workload.chip, thief, victim, task, unit)
+    }
   }
 
-  var first: Int = task.units
-  for thief in 0..victim {
-    // No move pays sooner than one to the fastest core of its kind.
-    if thief > 0 and chip.cores[thief].kind == chip.cores[thief - 1].kind { continue }
-    first = min(first, first_stop_for(chip, thief, victim, task, done))
+  // No move pays sooner than one to the fastest core of its kind.
+  var first: Int = task.units, thief = 0
+  while thief < victim {
+    first = min(first, first_stop_for(@board.workload.chip, thief, victim, task, done))
+    thief = @kind_ends[thief]
   }
 
   first
@@ -646,8 +644,9 @@ fn next_stop(task: Task, done: Int) -> Int {
 }
 
 // Returns a time before which a core can't look for work. It may lose its task before the end, but
-// only to one of the `faster` thieves, once that one is free and the move pays.
-fn Scheduler.busy_until(self, core: CoreId, faster: [Thief]) -> Int {
+// only to one of the `faster` thieves, once that one is free and the move pays. It needn't look
+// beyond `limit`.
+fn Scheduler.busy_until(self, core: CoreId, faster: [Thief], limit: Int) -> Int {
   proved require core < @board.seats.size and every thief in faster { thief.core < core }
   claim never panics
 
@@ -656,7 +655,7 @@ fn Scheduler.busy_until(self, core: CoreId, faster: [Thief]) -> Int {
   stint = @stints[core]
   if stint.to == task.units or @board.askers[core] is not none { return stint.ended }
 
-  var until = @time_at(core, task.units)
+  var until = min(@time_at(core, task.units), limit)
   for thief in faster {
     if thief.free_at >= until { continue }
     lost_at =

@@ -27,6 +27,27 @@ pub data Chip {
   where 1 <= cores.size <= max_cores,
     every core in 1..cores.size { cores[core - 1].speed >= cores[core].speed }
 
+// Returns, for each core, the next one that's of another kind, or else the number of cores.
+pub fn Chip.kind_ends(self) -> List<CoreId> {
+  claim are_kind_ends(result, self)
+
+  var ends = List<CoreId>.filled(@cores.size, @cores.size)
+  for core in reverse 1..@cores.size {
+    ends[core - 1] = if @cores[core - 1].kind == @cores[core].kind { ends[core] } else { core }
+  }
+
+  ends
+}
+
+pub spec fn are_kind_ends(ends: [CoreId], chip: Chip) -> Bool {
+  opaque
+
+  ends.size == chip.cores.size and every core, end in ends {
+    core < end <= ends.size
+      and every other in core..end { chip.cores[other].kind == chip.cores[core].kind }
+  }
+}
+
 pub data Task {
   name: Text,
   units: Units,
