@@ -5,7 +5,7 @@
 import ./workload { CoreId, Kind, Task, TaskId, Workload }
 
 pub type End = front | back
-pub type Spot = not_yet | queued(CoreId) | taken
+pub type Spot = not_yet | queued(core: u8) | taken
 
 pub type Lanes {
   pub readonly workload: Workload,
@@ -22,7 +22,11 @@ const anywhere = 0
 fn lane_for(kind: Kind) -> Size { kind + 1 }
 
 fn belongs_in(task: Task, lane: Int) -> Bool {
-  if lane == anywhere { task.on.is_empty() } else { task.on.any(kind => lane_for(kind) == lane) }
+  if lane == anywhere {
+    task.on().is_empty()
+  } else {
+    task.on().any(kind => lane_for(kind) == lane)
+  }
 }
 
 pub fn Lanes.new(load: Workload) -> Lanes {
@@ -55,7 +59,7 @@ pub fn Lanes.push(edit self, core: CoreId, end: End, id: TaskId) {
 
   @pushes += 1
   @positions[id] = if end is :front { -@pushes } else { @pushes }
-  @spots[id] = :queued(core)
+  @spots[id] = :queued(u8(core))
   @lengths[core] += 1
 }
 

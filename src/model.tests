@@ -61,11 +61,11 @@ fn Model.speed(self, core: Int) -> Int { @load.chip.cores[core].speed }
 
 fn Model.task_speed(self, id: Int, core: Int) -> Int {
   kind = @load.chip.cores[core].kind
-  @load.tasks[id].speeds.first_where(own => own.kind == kind)?.speed else @speed(core)
+  @load.tasks[id].speeds().first_where(own => own.kind == kind)?.speed else @speed(core)
 }
 
 fn Model.may_run(self, id: Int, core: Int) -> Bool {
-  @load.tasks[id].on.is_empty() or @load.tasks[id].on.has(@load.chip.cores[core].kind)
+  @load.tasks[id].on().is_empty() or @load.tasks[id].on().has(@load.chip.cores[core].kind)
 }
 
 fn Model.deal(edit self, id: Int) {

@@ -1,5 +1,5 @@
 // Reads a workload file. README.md describes the format.
-import ./workload { Chip, Core, Kind, OwnSpeed, Speed, Task, TaskId, Workload }
+import ./workload { Chip, Core, Fit, Kind, OwnSpeed, Speed, Task, TaskId, Workload }
 import ./workload { max_amount, max_cores, max_speed }
 
 pub data Invalid { line: Int?, message: Text }
@@ -33,7 +33,7 @@ fn split_lines(text: Str) -> List<Str> {
 data Links { line: Int, after: Text? }
 
 // So may it name the cores of later lines. Only a task that names any has one of these.
-data Fit { task: TaskId, on: Text?, speeds: Text? }
+data FitText { task: TaskId, on: Text?, speeds: Text? }
 
 type Draft {
   cores: List<Core> = [],
@@ -41,7 +41,7 @@ type Draft {
   costs: (Int, Int)? = none,
   tasks: List<Task> = [],
   links: List<Links> = [],
-  fits: List<Fit> = [],
+  fits: List<FitText> = [],
   task_ids: Map<Text, TaskId> = Map(),
 }
 
@@ -92,7 +92,7 @@ fn Draft.add_task(edit self, line: Int, name: Str, fields: [Str]) {
   checkpoint = required_number(fields, "checkpoint", max_amount)
   estimate = number(fields, "estimate", 1, max_amount) else units
   state_cost = number(fields, "state", 0, max_amount) else 0
-  fit = Fit { task: @tasks.size, on: value(fields, "on"), speeds: value(fields, "speeds") }
+  fit = FitText { task: @tasks.size, on: value(fields, "on"), speeds: value(fields, "speeds") }
   if fit.on is not none or fit.speeds is not none { @fits.push(fit) }
   @task_ids[name] = @tasks.size
   @tasks.push(Task { name, units, estimate, checkpoint, state_cost })
@@ -112,7 +112,7 @@ fn Draft.finish(take self) -> Workload {
   }
 
   for fit in @fits {
-    @kinds.apply(fit, edit tasks[fit.task]) catch mistake {
+    tasks[fit.task].fit = Box.of(@kinds.read_fit(fit)) catch mistake {
       fail Invalid { line: @links[fit.task].line, message: mistake.message }
     }
   }
@@ -139,9 +139,11 @@ type Kinds {
   numbers: Map<Text, Kind> = Map(),  // for those that tasks have named so far
 }
 
-fn Kinds.apply(edit self, fit: Fit, edit task: Task) {
-  if fit.on is some(list) { task.on = @read_on(list) }
-  if fit.speeds is some(list) { task.speeds = @read_speeds(list) }
+fn Kinds.read_fit(edit self, text: FitText) -> Fit {
+  var fit = Fit {}
+  if text.on is some(list) { fit.on = @read_on(list) }
+  if text.speeds is some(list) { fit.speeds = @read_speeds(list) }
+  fit
 }
 
 fn Kinds.read_on(edit self, list: Str) -> List<Kind> {
@@ -205,8 +207,9 @@ fn check_keys(fields: [Str], keys: [Str]) {
 
 fn value(fields: [Str], wanted: Str) -> Str? {
   for field in fields {
-    (key, rest) = field.cut('=')
-    if key == wanted { return rest }
+    if field.get(wanted.size) == '=' and field.starts_with(wanted) {
+      return field[wanted.size + 1..]
+    }
   }
 
   none

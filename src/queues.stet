@@ -29,7 +29,7 @@ pub fn Queues.new(load: Workload) -> Queues {
   var lanes = Lanes.new(load), is_in_turn = true
   for at, id in progress.ready_tasks() {
     // Until a task can't run just anywhere, the shortest queue is each core's in turn.
-    is_in_turn = is_in_turn and load.tasks[id].on.is_empty()
+    is_in_turn = is_in_turn and load.tasks[id].on().is_empty()
     core = if is_in_turn { at % load.chip.cores.size } else { shortest_for(lanes, id) }
     lanes.push(core, :back, id)
   }

@@ -1,7 +1,7 @@
 // Generated workloads for the tests. Their numbers are small, so that ties are common.
 import random
 import ./workload {
-  Chip, Core, Kind, OwnSpeed, Task, TaskId, Workload, max_amount, max_cores, max_speed,
+  Chip, Core, Fit, Kind, OwnSpeed, Task, TaskId, Workload, max_amount, max_cores, max_speed,
 }
 
 type Small = Int where 1 <= it <= 6
@@ -140,18 +140,21 @@ pub fn choosy(load: Workload, seed: Int) -> Workload {
 
   top_speed = min(2 * cores[0].speed, max_speed)
   for edit task in tasks {
+    var fit = Fit {}
     if rng.below(2) == 0 {
-      task.on = [cores[rng.below(cores.size)].kind]
+      fit.on = [cores[rng.below(cores.size)].kind]
       for kind in kinds {
-        if rng.below(2) == 0 { task.on.push_unique(kind) }
+        if rng.below(2) == 0 { fit.on.push_unique(kind) }
       }
     }
 
     for kind in kinds {
       if rng.below(4) == 0 {
-        task.speeds.push(OwnSpeed { kind, speed: 1 + rng.below(top_speed) })
+        fit.speeds.push(OwnSpeed { kind, speed: 1 + rng.below(top_speed) })
       }
     }
+
+    if fit != Fit {} { task.fit = Box.of(fit) }
   }
 
   runnable(Chip { ..load.chip, cores }, tasks)

@@ -95,7 +95,6 @@ pub fn Scheduler.new(load: Workload, strategy: Strategy, pace: Pace = :in_order)
   claim result.skips_safely()
 
   core_count = load.chip.cores.size
-  fewest_ticks = load.tasks.map(task => Int(task.units).ceil_div(task.top_speed(load.chip)))
   unused = Stint { core: 0, task: 0, speed: 1, from: 0, to: 0, claimed: 0, began: 0, ended: 0 }
   Scheduler {
     board: Board.new(load),
@@ -104,9 +103,22 @@ pub fn Scheduler.new(load: Workload, strategy: Strategy, pace: Pace = :in_order)
     queues: Queues.new(load),
     stints: List.filled(core_count, unused),
     asked: List.filled(core_count, 0),
-    shortest_task: fewest_ticks.min() else 0,
+    shortest_task: fewest_ticks(load),
     kind_ends: load.chip.kind_ends(),
   }
+}
+
+fn fewest_ticks(load: Workload) -> Int {
+  claim result >= 1 and every task in load.tasks {
+    result <= policy.ticks_for(task.units, task.top_speed(load.chip))
+  }
+
+  var fewest: Int = workload.max_amount
+  for task in load.tasks {
+    fewest = min(fewest, Int(task.units).ceil_div(task.top_speed(load.chip)))
+  }
+
+  fewest
 }
 
 // Runs a workload on this thread, keeping the clock but skipping the work itself.

@@ -36,7 +36,7 @@ fn expect_a_sound_race(load: Workload) {
   for stint in outcome.stints {
     expect stint.from == done[stint.task]
     expect load.tasks[stint.task].after.all(other => done[other] == load.tasks[other].units)
-    on = load.tasks[stint.task].on
+    on = load.tasks[stint.task].on()
     expect on.is_empty() or on.has(load.chip.cores[stint.core].kind)
     done[stint.task] = stint.to
   }

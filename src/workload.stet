@@ -51,20 +51,33 @@ pub spec fn are_kind_ends(ends: [CoreId], chip: Chip) -> Bool {
 pub data Task {
   name: Text,
   units: Units,
-  estimate: Units,              // how many units the other workers believe that it has
-  checkpoint: Units,            // It can be handed over after each multiple of this many units.
-  state_cost: Cost = 0,         // what moving this task adds to the chip's transfer cost
-  after: List<TaskId> = [],     // the tasks that have to finish before it starts
-  on: List<Kind> = [],          // the kinds of core that may run it, or none if all may
-  speeds: List<OwnSpeed> = [],  // On other kinds of core, it has the core's speed.
+  estimate: Units,           // how many units the other workers believe that it has
+  checkpoint: Units,         // It can be handed over after each multiple of this many units.
+  state_cost: Cost = 0,      // what moving this task adds to the chip's transfer cost
+  after: List<TaskId> = [],  // the tasks that have to finish before it starts
+  fit: Box<Fit>? = none,     // Most tasks have none, and there may be millions of them.
+}
+
+// How a task suits each kind of core.
+pub data Fit {
+  on: List<Kind> = [],          // the kinds that may run it, or none if all may
+  speeds: List<OwnSpeed> = [],  // On other kinds, it has the core's speed.
 }
 
 pub data OwnSpeed { kind: Kind, speed: Speed }
 
+pub fn Task.on(self) -> [Kind] {
+  if @fit is some(fit) { fit.on } else { [] }
+}
+
+pub fn Task.speeds(self) -> [OwnSpeed] {
+  if @fit is some(fit) { fit.speeds } else { [] }
+}
+
 pub fn Task.may_run_on(self, core: Core) -> Bool {
   claim result == is_allowed(self, core)
 
-  @on.is_empty() or @on.has(core.kind)
+  @on().is_empty() or @on().has(core.kind)
 }
 
 // Whether a core may run a task, stated without the code.
@@ -73,13 +86,13 @@ pub spec fn is_allowed(task: Task, core: Core) -> Bool { allows_kind(task, core.
 pub spec fn allows_kind(task: Task, kind: Kind) -> Bool {
   opaque
 
-  task.on.size == 0 or any named in task.on { named == kind }
+  task.on().size == 0 or any named in task.on() { named == kind }
 }
 
 pub fn Task.speed_on(self, core: Core) -> Speed {
   claim result == speed_of(self, core)
 
-  for own in @speeds {
+  for own in @speeds() {
     if own.kind == core.kind { return own.speed }
   }
 
@@ -92,7 +105,7 @@ pub spec fn speed_of(task: Task, core: Core) -> Speed { own_speed(task, core.kin
 pub spec fn own_speed(task: Task, kind: Kind) -> Speed? {
   opaque
 
-  task.speeds.first_where(own => own.kind == kind)?.speed
+  task.speeds().first_where(own => own.kind == kind)?.speed
 }
 
 // Returns a speed that the task doesn't exceed on any of the chip's cores.
@@ -100,7 +113,7 @@ pub fn Task.top_speed(self, chip: Chip) -> Speed {
   claim every core in chip.cores { speed_of(self, core) <= result }
 
   var top = chip.cores[0].speed
-  for own in @speeds { top = max(top, own.speed) }
+  for own in @speeds() { top = max(top, own.speed) }
   top
 }
 
