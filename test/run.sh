@@ -99,6 +99,42 @@ awk 'BEGIN {
 "$PROGRAM" sweep latest > swept
 awk '$1 == 0 && $5 != 0 { moved = 1 } END { exit !moved }' swept || fail "no huge late task moved"
 
+# The big cores steal from the front of the little ones' queues, past many tasks that they may not
+# run. The middle cores may run none, and are idle throughout.
+awk 'BEGIN {
+  print "core big speed=8 count=4\ncore middle speed=4 count=4\ncore little speed=1 count=4"
+  print "cost steal=5 transfer=20"
+  for (i = 1; i <= 200000; i++) {
+    print "task t" i " units=" 1000 + i * 7919 % 1000 " checkpoint=1 on=little" (i > 80000 ? "" : ",big")
+  }
+}' > buried
+"$PROGRAM" sweep buried 0 20 > swept
+grep -q 'Stealing alone takes' swept
+
+# Huge late tasks on many speeds, which the fastest core may never run.
+awk 'BEGIN {
+  print "core idler speed=1000"
+  for (i = 1; i <= 40; i++) {
+    print "core c" i " speed=" i
+    kinds = kinds (i > 1 ? "," : "") "c" i
+  }
+  for (i = 1; i <= 200; i++) {
+    print "task t" i " units=1000000000000000 checkpoint=1 estimate=1 on=" kinds " speeds=c" i % 40 + 1 ":20"
+  }
+}' > choosy
+"$PROGRAM" sweep choosy > swept
+awk '$1 == 0 && $5 != 0 { moved = 1 } END { exit !moved }' swept || fail "no huge choosy task moved"
+
+# On real threads, with tasks that keep to one kind of core or have their own speeds.
+workload 2 4 60 40000 | awk '
+  /^task/ && NR % 4 == 0 { $0 = $0 " on=little" }
+  /^task/ && NR % 4 == 1 { $0 = $0 " on=big speeds=big:9" }
+  /^task/ && NR % 4 == 2 { $0 = $0 " speeds=big:2" }
+  { print }' > mixed
+expect_as_predicted mixed
+"$PROGRAM" race mixed --rounds 200 > raced
+grep -q 'exactly once' raced
+
 if [ -w /dev/full ]; then
   code=0
   "$PROGRAM" check small > /dev/full 2> complaint || code=$?
