@@ -110,3 +110,13 @@ pub proof fn more_units_take_longer(fewer: Int, more: Int, speed: Speed) {
 
   claim ticks_for(fewer, speed) <= ticks_for(more, speed) <= ticks_for(fewer, speed) + more - fewer
 }
+
+// Doing some units at a speed and the rest at a higher one is no quicker than doing all at that
+// one.
+pub proof fn no_split_is_quicker(done: Int, left: Int, speed: Speed, top: Speed) {
+  require done >= 0, left >= 0, speed <= top
+
+  claim ticks_for(done + left, top) <= ticks_for(done, speed) + ticks_for(left, top)
+
+  prove done <= ticks_for(done, speed) * top
+}

@@ -51,6 +51,11 @@ pub type Scheduler {
         and stint.is_timed_right(@board.workload)
     }
   }
+  claim every core, seat in @board.seats {
+    if seat is :running(task) {
+      board.is_valid_end(@board.workload.tasks[task], @stints[core].from, @stints[core].to)
+    }
+  }
   // In simulated order, the clock never passes the end of a slice before its core has stopped.
   claim if @pace is :in_order {
     every core, seat in @board.seats { task_of(seat) is none or @now <= @stints[core].ended }
@@ -215,6 +220,7 @@ pub fn Scheduler.next_core(self) -> CoreId? {
   claim if result is none {
     every place in @board.places { place is :finished }
   } by {
+    @queues.nothing_is_stranded()
     progress.nothing_is_left_behind(@queues.progress)
   }
 
@@ -241,10 +247,18 @@ fn Scheduler.first_idle_with_work(self) -> CoreId? {
 
   var from = 0
   while @board.seats[from..].find(:idle) is some(offset) {
+    invariant 0 <= from <= @board.seats.size
+    invariant every other in 0..from {
+      @board.seats[other] is not :idle or not @has_work_for(other)
+    }
+
+    decreases @board.seats.size - from
+
     core = from + offset
     if @choose_move(core) is not none { return core }
 
     // If an idle core has nothing to do, then no slower one of its kind has.
+    proof @fastest_of_its_kind_decides(core)
     from = @kind_ends[core]
   }
 
@@ -253,6 +267,7 @@ fn Scheduler.first_idle_with_work(self) -> CoreId? {
 
 // Returns whether a core may take a step although `next_core` names another.
 pub fn Scheduler.may_jump_the_line(self, core: CoreId) -> Bool {
+  require core < @board.seats.size
   claim result == (@pace is :racing and @is_due(core))
 
   @pace is :racing and match @board.seats[core] {
@@ -394,7 +409,7 @@ fn Scheduler.end_slice(edit self, core: CoreId, task: TaskId) {
   }
 
   proof @takeover_delays_nothing(core, task)
-  proof @no_task_is_shorter(core, task)
+  proof @ends_no_sooner(core, task)
   @now = max(@now, @stints[core].ended)  // A racing core may report late.
   request = @open_request(core)
   match @board.stop(core) {
@@ -415,6 +430,7 @@ fn Scheduler.end_slice(edit self, core: CoreId, task: TaskId) {
         id < @queues.progress.stages.size and @queues.progress.stages[id] == stage_of(place)
       }
 
+      proof @queues.may_run_its_own(core)
       if @queues.lanes.lengths[core] > 0 { @start_queued(core) }
     }
   }
@@ -462,6 +478,7 @@ fn Scheduler.look_for_work(edit self, core: CoreId) {
 }
 
 fn Scheduler.choose_move(self, core: CoreId) -> Move? {
+  proved require core < @board.seats.size
   claim (result is not none) == @has_work_for(core)
 
   if @queues.lanes.count_for(core) > 0 { return :take_queued }
@@ -502,6 +519,10 @@ fn Scheduler.start_queued(edit self, core: CoreId) {
   }
 
   claim @now == old @now and @next_start(core) >= @now + @shortest_task
+  claim every other in 0..@board.seats.size {
+    @queues.count_for(other) >= (old @queues).count_for(other) - 1
+  }
+
   claim @board.moves_left() < (old @board).moves_left()
 
   is_steal = @queues.lanes.lengths[core] == 0
@@ -545,18 +566,33 @@ fn Scheduler.slice_end(self, core: CoreId, id: TaskId) -> Int {
   done = @stints[core].to
   if @strategy is :stealing { return task.units }
   earliest = @first_stop_for_anyone(core, task, done)
-  if @pace is :racing { return earliest }
+  if @pace is :racing {
+    proof nobody_waits(@board.workload, core, Slice { task: id, from: done, to: earliest })
+    return earliest
+  }
 
   // A thief only calls for a stop once it could be free, and a move to it could pay.
   var end: Int = task.units, thieves = List<Thief>()
   for thief in 0..core {
-    if end <= earliest or chip.cores[thief].speed <= chip.cores[core].speed { break }
-    free_at = @first_of_its_kind_at(thief, thieves) else continue
-    thieves.push(Thief { core: thief, free_at })
+    invariant board.is_valid_end(task, done, end)
+    invariant @speak_for(thieves, thief) and @stops_in_time_for(core, thieves, end)
+
+    if end <= earliest or chip.cores[thief].speed <= chip.cores[core].speed {
+      proof @may_skip_until(core, thieves, thief, end)
+      return end
+    }
+
+    found = @first_of_its_kind_at(thief, thieves)
+    proof @speak_for_one_more(thieves, thief, found)
+    free_at = found else continue
     first = first_stop_for(chip, thief, core, task, done)
-    end = min(end, max(first, @first_stop_after(core, id, free_at)))
+    stop = max(first, @first_stop_after(core, id, free_at))
+    proof @stops_for_one_more(core, thieves, end, Thief { core: thief, free_at }, stop)
+    thieves.push(Thief { core: thief, free_at })
+    end = min(end, stop)
   }
 
+  proof @may_skip_until(core, thieves, core, end)
   end
 }
 
@@ -564,9 +600,13 @@ fn Scheduler.slice_end(self, core: CoreId, id: TaskId) -> Int {
 // `faster` thieves is of its kind and could be free as soon, since whatever would pay for this core
 // would pay for that one.
 fn Scheduler.first_of_its_kind_at(self, core: CoreId, faster: [Thief]) -> Int? {
-  proved require core < @board.seats.size and every thief in faster { thief.core < core }
+  proved require core < @board.seats.size and @speak_for(faster, core)
   claim never panics
+  claim @is_heard(core, faster, result)
 
+  proof @quiet_until_its_step(core)
+  proof @queues_last(core)
+  proof if faster.last() is some(rival) { @quiet_until_then(core, rival.free_at) }
   if faster.last() is some(rival) and core < @kind_ends[rival.core] {
     if rival.free_at <= @next_step_at(core) or rival.free_at <= @queues_last_until(core) {
       return none
@@ -595,10 +635,21 @@ fn Scheduler.first_stop_for_anyone(self, victim: CoreId, task: Task, done: Int) 
   // No move pays sooner than one to the fastest core of its kind.
   var first: Int = task.units, thief = 0
   while thief < victim {
+    invariant 0 <= thief <= @board.seats.size and board.is_valid_end(task, done, first)
+    invariant every other in 0..thief {
+      every unit in done + 1..first {
+        not calls_for_a_stop(@board.workload.chip, other, victim, task, unit)
+      }
+    }
+
+    decreases @board.seats.size - thief
+
+    proof @its_kind_calls_for_no_more(thief, victim, task)
     first = min(first, first_stop_for(@board.workload.chip, thief, victim, task, done))
     thief = @kind_ends[thief]
   }
 
+  proof ranked_by_speed(@board.workload.chip)
   first
 }
 
@@ -659,22 +710,32 @@ fn next_stop(task: Task, done: Int) -> Int {
 // only to one of the `faster` thieves, once that one is free and the move pays. It needn't look
 // beyond `limit`.
 fn Scheduler.busy_until(self, core: CoreId, faster: [Thief], limit: Int) -> Int {
-  proved require core < @board.seats.size and every thief in faster { thief.core < core }
+  proved require core < @board.seats.size and @speak_for(faster, core) and limit >= 0
   claim never panics
+  claim @is_quiet_until(core, result)
 
+  proof @quiet_until_its_step(core)
   (:running(id) | :holding(id)) = @board.seats[core] else return @next_step_at(core)
   task = @board.workload.tasks[id]
   stint = @stints[core]
   if stint.to == task.units or @board.askers[core] is not none { return stint.ended }
 
   var until = min(@time_at(core, task.units), limit)
-  for thief in faster {
+  for at, thief in faster {
+    invariant until <= stint.time_of(task.units)
+    invariant every other in faster[..at] {
+      until <= other.free_at or leaves_alone(@board.workload, other.core, stint, until)
+    }
+
     if thief.free_at >= until { continue }
     lost_at =
       first_stop_for(@board.workload.chip, thief.core, core, task, max(stint.to - 1, stint.from))
+    proof leaves_alone_until(@board.workload, thief.core, stint, lost_at)
+    proof sooner_is_safer(@board.workload, stint)
     until = min(until, max(thief.free_at, @time_at(core, lost_at)))
   }
 
+  proof @kept_until(core, faster, until)
   until
 }
 

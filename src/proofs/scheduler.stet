@@ -10,17 +10,95 @@ proof fn Scheduler.takeover_delays_nothing(self, victim: CoreId, id: TaskId) {
   spec left = board.left_at(task, stint.to.round_up(task.checkpoint))
   spec has_enough_left = left <= task.units - stint.to
   claim if @board.askers[victim] is some(thief) and has_enough_left {
-    on_thief = policy.ticks_for(task.units - stint.to, chip.cores[thief].speed)
+    on_thief = policy.ticks_for(task.units - stint.to, speed_of(task, chip.cores[thief]))
     stint.ended + board.move_cost(@board.workload, id) + on_thief <= stint.time_of(task.units)
   }
 
   if @board.askers[victim] is some(thief) and has_enough_left {
     move = policy.offer(chip, thief, victim, task, stint.to)
-    fast = chip.cores[thief].speed
-    slow = chip.cores[victim].speed
+    fast = speed_of(task, chip.cores[thief])
+    slow = speed_of(task, chip.cores[victim])
+    prove board.is_worth_asking(@board.workload, thief, victim, task, stint.to)
     prove fast > slow and left * (fast - slow) >= (move.cost + 1) * fast * slow
     prove left > 0
     prove move.units_left == left and move.thief_speed == fast and move.victim_speed == slow
     policy.moving_never_delays_the_task(move, stint.to - stint.from, task.units - stint.to)
+  }
+}
+
+proof fn ranked_by_speed(chip: Chip) {
+  claim every faster in 0..chip.cores.size {
+    every slower in faster..chip.cores.size { chip.cores[faster].speed >= chip.cores[slower].speed }
+  }
+}
+
+spec fn outranks_in_kind(chip: Chip, faster: Int, thief: Int) -> Bool {
+  0 <= faster <= thief < chip.cores.size and chip.cores[faster].kind == chip.cores[thief].kind
+}
+
+// A faster thief of the same kind never turns a yes into a no.
+proof fn still_worth_moving(
+  chip: Chip,
+  victim: Int,
+  task: Task,
+  thief: Int,
+  unit: Int,
+  faster: Int,
+) {
+  require 0 <= victim < chip.cores.size, outranks_in_kind(chip, faster, thief)
+  claim if board.is_worth_moving(chip, thief, victim, task, unit) {
+    board.is_worth_moving(chip, faster, victim, task, unit)
+  }
+
+  ranked_by_speed(chip)
+  prove chip.cores[faster].speed >= chip.cores[thief].speed
+  prove speed_of(task, chip.cores[faster]) >= speed_of(task, chip.cores[thief])
+  pays_at_more_speed(
+    board.left_at(task, unit),
+    chip.transfer_cost + task.state_cost,
+    speed_of(task, chip.cores[victim]),
+    speed_of(task, chip.cores[thief]),
+    speed_of(task, chip.cores[faster]),
+  )
+}
+
+proof fn pays_at_more_speed(left: Int, cost: Int, slow: Int, fast: Int, faster: Int) {
+  require cost >= 0, slow >= 1, fast <= faster
+  claim if fast > slow and left * (fast - slow) >= (cost + 1) * fast * slow {
+    left * (faster - slow) >= (cost + 1) * faster * slow
+  }
+}
+
+proof fn Scheduler.is_one_kind(self, first: CoreId) {
+  require first < @board.seats.size
+  claim @kind_ends.size == @board.seats.size and first < @kind_ends[first] <= @board.seats.size
+  claim every core in first..@kind_ends[first] {
+    outranks_in_kind(@board.workload.chip, first, core)
+  }
+}
+
+proof fn Scheduler.fastest_of_its_kind_decides(self, first: CoreId) {
+  require first < @board.seats.size, @board.seats[first] is :idle, not @has_work_for(first)
+  claim @kind_ends.size == @board.seats.size and first < @kind_ends[first] <= @board.seats.size
+  claim every thief in first..@kind_ends[first] { not @has_work_for(thief) } by {
+    @has_no_more_work(first, thief)
+  }
+
+  @is_one_kind(first)
+}
+
+proof fn Scheduler.has_no_more_work(self, first: CoreId, thief: Int) {
+  require outranks_in_kind(@board.workload.chip, first, thief), @board.seats[first] is :idle
+  claim if @has_work_for(thief) { @has_work_for(first) }
+
+  prove if @queues.has_task_for(thief) { @queues.has_task_for(first) }
+  prove every victim in 0..@board.seats.size {
+    if @board.is_open_to(thief, victim) { @board.is_open_to(first, victim) }
+  } by {
+    if @board.seats[victim] is :running(id) {
+      task = @board.workload.tasks[id]
+      unit = @board.granted[id].round_up(task.checkpoint)
+      still_worth_moving(@board.workload.chip, victim, task, thief, unit, first)
+    }
   }
 }
