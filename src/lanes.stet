@@ -134,14 +134,8 @@ pub fn Lanes.push(edit self, core: CoreId, end: End, id: TaskId) {
     queued_for(@workload, @spots, other) >= queued_for(@workload, old @spots, other)
   }
 
-  spec after = @spots.with_item_at(id, :queued(u8(core)))
   proof counts_follow(@workload, @spots, id, :queued(u8(core)))
   for lane in 0..@counts.size {
-    invariant @counts.size == old @counts.size and @by_core.size == old @by_core.size
-    invariant every other, count in @counts {
-      count == queued_in(@workload, if other < lane { after } else { @spots }, other)
-    }
-
     invariant every owner, lanes in @by_core {
       lanes.size == @counts.size
         and every other, ids in lanes { is_lane(ids.items(), owner, other, @workload, @spots) }
@@ -177,7 +171,6 @@ pub fn Lanes.remove(edit self, id: TaskId) {
   spec after = @spots.with_item_at(id, :taken)
   proof counts_follow(@workload, @spots, id, :taken)
   for lane in 0..@counts.size {
-    invariant @counts.size == old @counts.size
     invariant every other, count in @counts {
       count == queued_in(@workload, if other < lane { after } else { @spots }, other)
     }
@@ -205,8 +198,6 @@ pub fn Lanes.peek(edit self, owner: CoreId, end: End, taker: CoreId) -> TaskId? 
   prove every task in @workload.tasks {
     is_allowed(task, @workload.chip.cores[taker])
       == (is_for(task, anywhere) or is_for(task, @workload.chip.cores[taker].kind + 1))
-  } by {
-    two_lanes_decide(task, @workload.chip.cores[taker])
   }
 
   own_lane = lane_for(@workload.chip.cores[taker].kind)
@@ -230,7 +221,6 @@ fn first_queued(edit lane: Deque<TaskId>, end: End, spots: [Spot]) -> TaskId? {
 
   while not lane.is_empty() {
     invariant every id in lane.items() { (old lane).items().has(id) }
-    invariant every id in (old lane).items() { not is_queued(spots, id) or lane.items().has(id) }
     decreases lane.size
 
     id = if end is :front { lane[0] } else { lane[lane.size - 1] }

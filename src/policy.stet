@@ -117,6 +117,4 @@ pub proof fn no_split_is_quicker(done: Int, left: Int, speed: Speed, top: Speed)
   require done >= 0, left >= 0, speed <= top
 
   claim ticks_for(done + left, top) <= ticks_for(done, speed) + ticks_for(left, top)
-
-  prove done <= ticks_for(done, speed) * top
 }

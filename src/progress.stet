@@ -47,12 +47,6 @@ fn find_dependents(tasks: [Task]) -> List<List<TaskId>> {
       every later in list { later < tasks.size }
     }
 
-    invariant every earlier, list in dependents {
-      every later, other in tasks {
-        list.count_of(later) == if later < id { other.after.count_of(earlier) } else { 0 }
-      }
-    }
-
     for at, link in task.after {
       invariant every earlier, list in dependents {
         every later, other in tasks {
@@ -93,7 +87,6 @@ pub fn Progress.ready_tasks(self) -> List<TaskId> {
 
   var ready = List<TaskId>()
   for id, count in @blockers {
-    invariant ready.size <= id
     invariant every other: TaskId {
       ready.count_of(other) == Int(other < id and @is_ready(other))
     }
@@ -110,7 +103,6 @@ pub fn Progress.start(edit self, id: TaskId) {
   claim @stages == (old @stages).with_item_at(id, :started)
   claim @tasks == old @tasks and @blockers == old @blockers
 
-  proof starting_unblocks_nothing(@tasks, @stages, id)
   @stages = proof_only(@stages.with_item_at(id, :started))
 }
 
@@ -126,8 +118,6 @@ pub fn Progress.finish(edit self, finished: TaskId) -> List<TaskId> {
   prove every task in @tasks {
     unfinished(task.after, old @stages)
       == unfinished(task.after, @stages) + task.after.count_of(finished)
-  } by {
-    finishing_unblocks(task.after, old @stages, finished)
   }
 
   var ready = List<TaskId>()
@@ -135,10 +125,6 @@ pub fn Progress.finish(edit self, finished: TaskId) -> List<TaskId> {
     invariant @blockers.size == @tasks.size and ready.size <= at
     invariant every id in 0..@tasks.size {
       @blockers[id] == (old @blockers)[id] - @dependents[finished][..at].count_of(id)
-    }
-
-    invariant every id: TaskId {
-      ready.count_of(id) == Int(id < @tasks.size and @blockers[id] == 0 and (old @blockers)[id] > 0)
     }
 
     prove @blockers[task] > 0

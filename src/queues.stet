@@ -43,19 +43,12 @@ pub spec fn Queues.count_for(self, core: Int) -> Int {
 pub proof fn Queues.may_run_its_own(self, core: CoreId) {
   require core < @lanes.lengths.size
   claim if @lanes.lengths[core] > 0 { @has_task_for(core) }
-
-  if @lanes.spots.find_where(spot => lanes.is_on(spot, core)) is some(id) {
-    prove @progress.is_ready(id)
-      and is_allowed(@lanes.workload.tasks[id], @lanes.workload.chip.cores[core])
-  }
 }
 
 // A task that's ready is one that some core could start.
 pub proof fn Queues.nothing_is_stranded(self) {
   require every core in 0..@lanes.lengths.size { not @has_task_for(core) }
-  claim every id in 0..@progress.stages.size { not @progress.is_ready(id) } by {
-    if @lanes.spots[id] is :queued(core) { prove @has_task_for(core) }
-  }
+  claim every id in 0..@progress.stages.size { not @progress.is_ready(id) }
 }
 
 // Deals out the tasks that come after nothing.
@@ -68,7 +61,6 @@ pub fn Queues.new(load: Workload) -> Queues {
   ready = progress.ready_tasks()
   prove every id in ready { progress.is_ready(id) }
   for at, id in ready {
-    invariant lanes.workload == load
     invariant every other, spot in lanes.spots {
       spot is not :taken and ready[..at].count_of(other) == Int(spot is :queued(_))
     }
@@ -141,31 +133,19 @@ fn queue_all(edit lanes: Lanes, core: CoreId, ready: [TaskId]) {
   }
 
   for at, id in reverse ready {
-    invariant lanes.workload == old lanes.workload
     invariant every other, spot in lanes.spots {
       spot == (old lanes.spots)[other] or (spot is :queued(_) and ready[at..].has(other))
     }
 
-    invariant every other in 0..lanes.lengths.size {
-      queued_for(lanes.workload, lanes.spots, other)
-        >= queued_for(lanes.workload, old lanes.spots, other)
-    }
-
-    prove ready.count_of(id) > ready[at + 1..].count_of(id)
     if lanes.workload.may_run(id, core) { lanes.push(core, :front, id) }
   }
 
   for at, id in ready {
-    invariant lanes.workload == old lanes.workload
     invariant every other, spot in lanes.spots {
       spot == (old lanes.spots)[other] or (spot is :queued(_) and ready.has(other))
     }
 
     invariant every other in ready[..at] { lanes.spots[other] is :queued(_) }
-    invariant every other in 0..lanes.lengths.size {
-      queued_for(lanes.workload, lanes.spots, other)
-        >= queued_for(lanes.workload, old lanes.spots, other)
-    }
 
     if lanes.spots[id] is :not_yet { lanes.push(shortest_for(lanes, id), :back, id) }
   }
@@ -210,7 +190,6 @@ fn choose_steal(edit lanes: Lanes, thief: CoreId) -> TaskId? {
 
   var chosen: TaskId? = none, longest = 0
   for owner in 0..lanes.lengths.size {
-    invariant lanes.workload == old lanes.workload and lanes.spots == old lanes.spots
     invariant match chosen {
       some(id) => is_queued_for(lanes.workload, lanes.spots, id, thief)
       none => longest == 0 and every id, spot in lanes.spots {

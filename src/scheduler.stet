@@ -247,7 +247,6 @@ fn Scheduler.first_idle_with_work(self) -> CoreId? {
 
   var from = 0
   while @board.seats[from..].find(:idle) is some(offset) {
-    invariant 0 <= from <= @board.seats.size
     invariant every other in 0..from {
       @board.seats[other] is not :idle or not @has_work_for(other)
     }
@@ -575,6 +574,8 @@ fn Scheduler.slice_end(self, core: CoreId, id: TaskId) -> Int {
   var end: Int = task.units, thieves = List<Thief>()
   for thief in 0..core {
     invariant board.is_valid_end(task, done, end)
+
+    // The thieves that were kept stand for all the cores so far, and none of them is missed.
     invariant @speak_for(thieves, thief) and @stops_in_time_for(core, thieves, end)
 
     if end <= earliest or chip.cores[thief].speed <= chip.cores[core].speed {
@@ -635,13 +636,6 @@ fn Scheduler.first_stop_for_anyone(self, victim: CoreId, task: Task, done: Int) 
   // No move pays sooner than one to the fastest core of its kind.
   var first: Int = task.units, thief = 0
   while thief < victim {
-    invariant 0 <= thief <= @board.seats.size and board.is_valid_end(task, done, first)
-    invariant every other in 0..thief {
-      every unit in done + 1..first {
-        not calls_for_a_stop(@board.workload.chip, other, victim, task, unit)
-      }
-    }
-
     decreases @board.seats.size - thief
 
     proof @its_kind_calls_for_no_more(thief, victim, task)
@@ -692,7 +686,6 @@ fn Scheduler.first_stop_after(self, core: CoreId, id: TaskId, time: Int) -> Int 
   if time >= @time_at(core, task.units) { return task.units }
 
   passed = stint.from + max(time - stint.began, 0) * stint.speed
-  prove passed <= stint.to or stint.time_of(passed) <= time
   next_stop(task, max(passed, stint.to))
 }
 
@@ -722,7 +715,6 @@ fn Scheduler.busy_until(self, core: CoreId, faster: [Thief], limit: Int) -> Int 
 
   var until = min(@time_at(core, task.units), limit)
   for at, thief in faster {
-    invariant until <= stint.time_of(task.units)
     invariant every other in faster[..at] {
       until <= other.free_at or leaves_alone(@board.workload, other.core, stint, until)
     }

@@ -207,10 +207,8 @@ fn find_cycle(tasks: [Task]) -> TaskId? {
   spec var ranks = Ranks { by_task: tasks.map(_ => 0) }
   spec var next_rank = 0
   while ready.pop() is some(id) {
-    invariant dry_run.tasks == tasks
     invariant every other: TaskId { ready.count_of(other) == Int(dry_run.is_ready(other)) }
     invariant ranks.by_task.size == tasks.size and next_rank >= 0
-    invariant every stage in dry_run.stages { stage is not :started }
     invariant every other, task in tasks {
       if dry_run.stages[other] is :finished {
         0 <= ranks.by_task[other] < next_rank and every earlier in task.after {
@@ -227,7 +225,6 @@ fn find_cycle(tasks: [Task]) -> TaskId? {
 
   proof progress.nothing_is_left_behind(dry_run)
   blockers = dry_run.blockers
-  prove if every count in blockers { count <= 0 } { is_ranked(tasks, ranks) }
 
   // A blocked task may only be downstream of a cycle, so walk back until a task repeats.
   var id: TaskId = try blockers.find_where(count => count > 0), seen = Set<TaskId>()

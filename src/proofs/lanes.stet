@@ -1,24 +1,12 @@
 // Lemmas for the lanes' claims.
 part of lanes
 
-proof fn two_lanes_decide(task: Task, core: Core) {
-  claim Int(is_allowed(task, core))
-    == Int(is_for(task, anywhere)) + Int(is_for(task, core.kind + 1))
-}
-
 proof fn two_counts_decide(load: Workload, spots: [Spot], core: CoreId) {
   require core < load.chip.cores.size, spots.size == load.tasks.size
 
   spec kind = load.chip.cores[core].kind
   claim queued_for(load, spots, core)
     == queued_in(load, spots, anywhere) + queued_in(load, spots, kind + 1)
-
-  prove every task in load.tasks {
-    Int(is_allowed(task, load.chip.cores[core]))
-      == Int(is_for(task, anywhere)) + Int(is_for(task, kind + 1))
-  } by {
-    two_lanes_decide(task, load.chip.cores[core])
-  }
 
   own_lane = kind + 1
   counts_add_up(

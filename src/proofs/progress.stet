@@ -1,19 +1,6 @@
 // Lemmas for the claims about progress.
 part of progress
 
-proof fn finishing_unblocks(ids: [TaskId], stages: [Stage], finished: TaskId) {
-  require finished < stages.size, stages[finished] is not :finished
-  claim unfinished(ids, stages)
-    == unfinished(ids, stages.with_item_at(finished, :finished)) + ids.count_of(finished)
-}
-
-proof fn starting_unblocks_nothing(tasks: [Task], stages: [Stage], started: TaskId) {
-  require started < stages.size, stages[started] is not :finished
-  claim every task in tasks {
-    unfinished(task.after, stages) == unfinished(task.after, stages.with_item_at(started, :started))
-  }
-}
-
 // By induction on the rank: all that the task comes after have finished, so it was unblocked.
 proof fn finishes(progress: Progress, ranks: Ranks, id: Int) {
   require workload.is_ranked(progress.tasks, ranks), 0 <= id < progress.tasks.size

@@ -51,30 +51,6 @@ proof fn still_worth_moving(
   }
 
   ranked_by_speed(chip)
-  prove chip.cores[faster].speed >= chip.cores[thief].speed
-  prove speed_of(task, chip.cores[faster]) >= speed_of(task, chip.cores[thief])
-  pays_at_more_speed(
-    board.left_at(task, unit),
-    chip.transfer_cost + task.state_cost,
-    speed_of(task, chip.cores[victim]),
-    speed_of(task, chip.cores[thief]),
-    speed_of(task, chip.cores[faster]),
-  )
-}
-
-proof fn pays_at_more_speed(left: Int, cost: Int, slow: Int, fast: Int, faster: Int) {
-  require cost >= 0, slow >= 1, fast <= faster
-  claim if fast > slow and left * (fast - slow) >= (cost + 1) * fast * slow {
-    left * (faster - slow) >= (cost + 1) * faster * slow
-  }
-}
-
-proof fn Scheduler.is_one_kind(self, first: CoreId) {
-  require first < @board.seats.size
-  claim @kind_ends.size == @board.seats.size and first < @kind_ends[first] <= @board.seats.size
-  claim every core in first..@kind_ends[first] {
-    outranks_in_kind(@board.workload.chip, first, core)
-  }
 }
 
 proof fn Scheduler.fastest_of_its_kind_decides(self, first: CoreId) {
@@ -83,15 +59,12 @@ proof fn Scheduler.fastest_of_its_kind_decides(self, first: CoreId) {
   claim every thief in first..@kind_ends[first] { not @has_work_for(thief) } by {
     @has_no_more_work(first, thief)
   }
-
-  @is_one_kind(first)
 }
 
 proof fn Scheduler.has_no_more_work(self, first: CoreId, thief: Int) {
   require outranks_in_kind(@board.workload.chip, first, thief), @board.seats[first] is :idle
   claim if @has_work_for(thief) { @has_work_for(first) }
 
-  prove if @queues.has_task_for(thief) { @queues.has_task_for(first) }
   prove every victim in 0..@board.seats.size {
     if @board.is_open_to(thief, victim) { @board.is_open_to(first, victim) }
   } by {

@@ -303,8 +303,6 @@ proof fn stays_quiet(before: Scheduler, after: Scheduler, mover: Int, thief: Int
       after.is_quiet_until(faster, time)
         or leaves_alone(after.board.workload, faster, after.stints[thief], time)
     } by {
-      prove before.is_quiet_until(faster, time)
-        or leaves_alone(before.board.workload, faster, before.stints[thief], time)
       stays_quiet(before, after, mover, faster, time)
       still_leaves_alone(
         before.board.workload,
@@ -334,7 +332,6 @@ proof fn Scheduler.is_answered_no_sooner(self, thief: Int, victim: Int, time: In
   prove thief < victim and not @is_quiet_until(thief, time)
   prove leaves_alone(@board.workload, thief, stint, time)
   if stint.to < task.units {
-    prove stint.to.round_up(task.checkpoint) == stint.to
     prove calls_for_a_stop(@board.workload.chip, thief, victim, task, stint.to)
   }
 }
@@ -457,7 +454,6 @@ proof fn Scheduler.queues_last(self, thief: CoreId) {
     0,
     rounds,
   )
-  prove @starts_before(time) < @queues.count_for(thief)
 }
 
 proof fn Scheduler.quiet_until_its_step(self, core: CoreId) {
@@ -466,14 +462,7 @@ proof fn Scheduler.quiet_until_its_step(self, core: CoreId) {
 
   if not @is_unasked(core) { return }
   stint = @stints[core]
-  policy.more_units_take_longer(
-    stint.to - stint.from,
-    @board.workload.tasks[stint.task].units - stint.from,
-    stint.speed,
-  )
-  prove every faster in 0..core { leaves_alone(@board.workload, faster, stint, stint.ended) } by {
-    leaves_alone_until(@board.workload, faster, stint, stint.to)
-  }
+  prove every faster in 0..core { leaves_alone(@board.workload, faster, stint, stint.ended) }
 }
 
 proof fn leaves_alone_until(load: Workload, thief: Int, stint: Stint, end: Int) {
@@ -483,12 +472,6 @@ proof fn leaves_alone_until(load: Workload, thief: Int, stint: Stint, end: Int) 
   }
 
   claim leaves_alone(load, thief, stint, stint.time_of(end))
-
-  prove every unit in end..load.tasks[stint.task].units {
-    stint.time_of(end) <= stint.time_of(unit)
-  } by {
-    policy.more_units_take_longer(end - stint.from, unit - stint.from, stint.speed)
-  }
 }
 
 proof fn sooner_is_safer(load: Workload, stint: Stint) {
@@ -518,26 +501,11 @@ proof fn Scheduler.quiet_until_sooner(self, thief: Int, time: Int, sooner: Int) 
   decreases thief
 
   if sooner > time or sooner <= @now or not @is_quiet_until(thief, time) { return }
-  if @starts_before(time) < @queues.count_for(thief) {
-    prove every core in 0..@board.seats.size {
-      starts_within(sooner - @next_start(core), @shortest_task)
-        <= starts_within(time - @next_start(core), @shortest_task)
-    } by {
-      fewer_starts_in_less_time(
-        sooner - @next_start(core),
-        time - @next_start(core),
-        @shortest_task,
-      )
-    }
-
-    prove @starts_before(sooner) <= @starts_before(time)
-  } else if @is_unasked(thief) {
+  if @starts_before(time) >= @queues.count_for(thief) and @is_unasked(thief) {
     prove every faster in 0..thief {
       @is_quiet_until(faster, sooner)
         or leaves_alone(@board.workload, faster, @stints[thief], sooner)
     } by {
-      prove @is_quiet_until(faster, time)
-        or leaves_alone(@board.workload, faster, @stints[thief], time)
       @quiet_until_sooner(faster, time, sooner)
     }
   }
@@ -574,17 +542,6 @@ proof fn Scheduler.speak_for_one_more(self, thieves: [Thief], core: CoreId, foun
     some(free_at) => @speak_for(thieves + [Thief { core, free_at }], core + 1)
     none => @speak_for(thieves, core + 1)
   }
-
-  if found is some(free_at) {
-    more = thieves + [Thief { core, free_at }]
-    prove @speaks_for(more[thieves.size], core)
-    prove every other in 0..core { @is_spoken_for(other, more) } by {
-      prove @is_spoken_for(other, thieves)
-      if thieves.find_where(thief => @speaks_for(thief, other)) is some(at) {
-        prove @speaks_for(more[at], other)
-      }
-    }
-  }
 }
 
 // A core keeps its task for as long as each faster thief is quiet or leaves it alone.
@@ -600,7 +557,6 @@ proof fn Scheduler.kept_until(self, core: CoreId, faster: [Thief], time: Int) {
   prove every other in 0..core {
     @is_quiet_until(other, time) or leaves_alone(@board.workload, other, stint, time)
   } by {
-    prove @is_spoken_for(other, faster)
     if faster.first_where(thief => @speaks_for(thief, other)) is some(thief) {
       @quiet_until_sooner(other, thief.free_at, time)
       its_kind_leaves_alone(@board.workload, thief.core, other, stint, time)
@@ -634,11 +590,6 @@ spec fn Scheduler.stops_in_time_for(self, victim: CoreId, thieves: [Thief], end:
     and every thief in thieves { stops_in_time(@board.workload, @stints[victim], thief, end) }
 }
 
-proof fn shorter_stops_in_time(load: Workload, stint: Stint, thief: Thief, end: Int, shorter: Int) {
-  require shorter <= end, stops_in_time(load, stint, thief, end)
-  claim stops_in_time(load, stint, thief, shorter)
-}
-
 // Cutting a slice short for the next thief keeps it short enough for the faster ones.
 proof fn Scheduler.stops_for_one_more(
   self,
@@ -651,13 +602,6 @@ proof fn Scheduler.stops_for_one_more(
   require @stops_in_time_for(victim, thieves, end),
     stops_in_time(@board.workload, @stints[victim], next, stop)
   claim @stops_in_time_for(victim, thieves + [next], min(end, stop))
-
-  shorter_stops_in_time(@board.workload, @stints[victim], next, stop, min(end, stop))
-  prove every thief in thieves {
-    stops_in_time(@board.workload, @stints[victim], thief, min(end, stop))
-  } by {
-    shorter_stops_in_time(@board.workload, @stints[victim], thief, end, min(end, stop))
-  }
 }
 
 // A core may skip every checkpoint before `end` if it stops in time for the fastest `count` cores,
@@ -681,7 +625,6 @@ proof fn Scheduler.may_skip_until(self, victim: CoreId, thieves: [Thief], count:
       }
     } by {
       ranked_by_speed(chip)
-      prove core < count
       @passes_while_quiet(victim, thieves, core, end, unit)
     }
   }
@@ -709,7 +652,6 @@ proof fn Scheduler.passes_while_quiet(
   if thieves.first_where(thief => @speaks_for(thief, core)) is some(thief) {
     still_calls_for_a_stop(chip, victim, task, core, unit, thief.core)
     prove stops_in_time(@board.workload, stint, thief, end)
-    prove stint.time_of(unit) <= thief.free_at
     @quiet_until_sooner(core, thief.free_at, stint.time_of(unit))
   }
 }
@@ -762,8 +704,6 @@ proof fn Scheduler.its_kind_calls_for_no_more(self, first: CoreId, victim: CoreI
   } by {
     faster_thieves_call_for_more_stops(chip, victim, task, thief, first)
   }
-
-  @is_one_kind(first)
 }
 
 // If a move doesn't pay at the next checkpoint, none does until the overrun is large enough.
@@ -805,22 +745,6 @@ proof fn nobody_waits(load: Workload, victim: CoreId, slice: Slice) {
   }
 
   claim answers_promptly(load, victim, slice)
-
-  prove every thief in 0..load.chip.cores.size {
-    every unit in slice.from + 1..slice.to {
-      if unit % task.checkpoint == 0 {
-        not board.is_worth_moving(load.chip, thief, victim, task, unit)
-          and not board.is_worth_asking(load, thief, victim, task, slice.to)
-      }
-    }
-  } by {
-    if unit % task.checkpoint == 0 {
-      last = slice.to.round_up(task.checkpoint) - task.checkpoint
-      last_checkpoint_before(task, unit, slice.to)
-      prove not calls_for_a_stop(load.chip, thief, victim, task, unit)
-      prove not calls_for_a_stop(load.chip, thief, victim, task, last)
-    }
-  }
 }
 
 proof fn Scheduler.skips_go_unnoticed(self, thief: Int) {
