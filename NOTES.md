@@ -42,5 +42,7 @@
 - Asking is free. The thief pays the transfer cost, during which the task makes no progress, and
   the victim is free at once.
 - A task's time on a core is rounded up to a whole tick, once for its whole stay there.
+- Core names still have to differ. So two lines can only share a NAME if one has a `count` above 1
+  and the other doesn't. Their speeds may differ.
 - `--log` lists requests by when they were made, and within a tick by the thief's rank.
 - A workload is refused if it has a cycle, or if at worst it could overflow a 64-bit clock.

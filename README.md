@@ -1,8 +1,9 @@
 # takeover
 
 A work-sharing runtime for a simulated chip with fast and slow cores. An idle worker steals queued
-work. If there's none, it asks a slower worker to hand over its running task at the next checkpoint
-("mugging"). Each core is a real thread, and the command shows whether takeovers shorten the run.
+work. If there's none that it may run, it asks a slower worker to hand over its running task at the
+next checkpoint ("mugging"). Each core is a real thread, and the command shows whether takeovers
+shorten the run.
 
 ## Running it
 
@@ -40,10 +41,10 @@ Build it with `stet build`. FILE may be `-` for standard input.
 
     With takeovers it finishes 12,550 ticks sooner (-64.3%).
 
-The *slow tail* is how long slower cores kept working after the fastest ones had done their last work.
-Part of the gain from takeovers comes from where tasks start: one that becomes ready starts on the
-core that finished its last predecessor, even if that's slow and a fast one is idle. Above, that's
-why stealing alone runs `blend` and `encode` on little1.
+The *slow tail* is how long slower cores kept working after the fastest ones had done their last
+work. Part of the gain from takeovers comes from where tasks start: one that becomes ready starts on
+the core that finished its last predecessor, if it may, even if that's slow and a fast one is idle.
+Above, that's why stealing alone runs `blend` and `encode` on little1.
 
     $ tmp/main sweep examples/frame.txt 0 1000 5000 6000
     transfer cost  finish  change  requests  takeovers
@@ -64,7 +65,7 @@ mixture. Times are in ticks, and all numbers are whole.
 
     core NAME speed=N [count=N]
     cost [steal=N] [transfer=N]
-    task NAME units=N checkpoint=N [estimate=N] [state=N] [after=NAME,NAME]
+    task NAME units=N checkpoint=N [estimate=N] [state=N] [after=NAME,NAME] [on=KIND,KIND] [speeds=KIND:N,KIND:N]
 
 | Field | Meaning |
 |-|-|
@@ -77,12 +78,24 @@ mixture. Times are in ticks, and all numbers are whole.
 | `estimate` | How many units other workers believe it has. The default is the truth. |
 | `state` | Ticks that moving this task adds to `transfer`. The default is 0. |
 | `after` | The tasks that have to finish first. They may be anywhere in the file. |
+| `on` | The kinds of core that may run the task. The default is all. |
+| `speeds` | The task's own units per tick on those kinds, from 1 to 10^9, above or below the core's. On other kinds it has the core's speed. A speed for a kind that `on` leaves out is unused. |
+
+A core's *kind* is the NAME on its `core` line, so `big` covers big0 and big1. Lines with the same
+NAME make one kind, and may be anywhere in the file. An unknown kind, or one that's named twice in a
+field, is a mistake. [examples/camera.txt](examples/camera.txt) uses both fields.
 
 If `left` is the task's estimate less the units done by its next checkpoint, a takeover's estimated
-saving is `left / slow speed - left / fast speed`, rounded down. It's requested only if that's more
-than `transfer + state`. A takeover can still lengthen the whole run, as when the fast core is busy
+saving is `left / slow speed - left / fast speed`, rounded down, with the task's own speeds on the two
+cores. It's requested only by a core that may run the task, and only if the saving is more than
+`transfer + state`. A takeover can still lengthen the whole run, as when the fast core is busy
 with it while a longer task becomes ready. And a thief never withdraws a request, even if work is
 queued meanwhile, so with far-apart checkpoints its wait can lengthen a run too.
+
+Rank, the slow tail and which core is "faster" go by the `core` lines alone. So a slower or equal
+core never asks, even for a task that would run faster on it, and the command won't show what such a
+move could gain. Nor do `speeds` affect where a task is queued, or who steals it. To keep a task on
+the cores that suit it, use `on`.
 
 A task is *late* once the last checkpoint that it has reached lies beyond its estimate. Its
 *overrun* is the units done at that checkpoint, on all cores together, less its estimate. For a late
@@ -105,18 +118,26 @@ worth taking, which on 256 cores costs `compare` a millisecond or more a task. 2
 a `ulimit -n` of about 520. With only one CPU, a `race` of short tasks may make no requests, and then
 it hasn't tried the handshake.
 
+With a few kinds, `sweep` takes up to a second for each cost on 200,000 tasks, even where the queues
+are full of tasks that the idle cores may not run. It's slower if some tasks are tiny while a hundred
+slow cores have huge ones, since those then stop whenever a fast core ends a task: up to 15 seconds
+for each cost. And 2,000 huge late tasks that each name dozens of 256 kinds take 20.
+
 ## What's proved
 
 These hold for every workload that's accepted, in whatever order the workers take their steps, and
-so for `race` too. They're about the scheduler (src/board.stet, src/queues.stet, src/scheduler.stet).
+so for `race` too. They're about the scheduler (src/scheduler.stet, and the board, queues, lanes
+and progress modules under it).
 
 - No unit is given out twice, and a task only counts as finished once all its units were given out.
   A step tells its worker to do exactly the units that it gave out. A task that has started and not
   finished is on exactly one core, and only stops at a checkpoint or its end.
 - No task starts before the tasks that it comes after have finished.
+- A task is only ever queued on, held by or asked for by a core that may run it, so no other core is
+  given a unit of it.
 - Every request, for a late task too, comes from a faster core, with an estimated saving above the
-  transfer cost, and a task only moves to the core that asked for it. Nobody asks while work is
-  queued.
+  transfer cost at the task's own speeds, and a task only moves to the core that asked for it. Every
+  task that's ready is queued, and no core asks while one that it may run is.
 - A task whose estimate isn't below its units is never judged to be late (src/policy.stet).
 - A core only waits for a running core that has its request. When that core stops, the thief gets
   the task, or if it has finished, both become idle.
@@ -130,20 +151,20 @@ so for `race` too. They're about the scheduler (src/board.stet, src/queues.stet,
 
 These hold in simulated order, which `compare` and `sweep` use.
 
-- Each stay of a task on a core takes its units divided by the core's speed, rounded up, and the
+- Each stay of a task on a core takes its units divided by its speed there, rounded up, and the
   finishing time is the latest end of the stays that were recorded. Each stay is recorded as it ends,
   and those of a prediction, which is what `sweep` uses, add up to all of each task's units. That a
   stay begins at the right tick, after the right cost, is only tested.
 - A takeover never makes its task finish later than it would have on the core that it left, unless
   it had fewer than `left` units left. This says nothing of the other tasks.
-- The clock never moves on while an idle core could take queued work or ask for a takeover that pays,
-  even one that has only just begun to pay because a late task's overrun grew.
+- The clock never moves on while an idle core could start a queued task or ask for a takeover that
+  pays, even one that has only just begun to pay because a late task's overrun grew.
 - To save time, a core works through checkpoints at which nobody could be asking. That never hides a
   takeover that pays, and never makes a thief wait past the next checkpoint.
 
-Once a workload has been read, and has cores and all the tasks that it names, it's refused exactly if
-it has a cycle, or if its tasks could fill more than half of a 64-bit clock, counting for each its
-units, the larger of its units and its estimate, a steal and a tick for each core
+Once a workload has been read, and has cores and all the tasks and kinds that it names, it's refused
+exactly if it has a cycle, or if its tasks could fill more than half of a 64-bit clock, counting for
+each its units, the larger of its units and its estimate, a steal and a tick for each core
 (src/workload.stet).
 
 The two runs that `compare` sums up were made by the workers, in simulated order, one with each
@@ -155,21 +176,25 @@ them (src/main.stet).
 - Every run on threads checks that each task ends with the checksum of an uninterrupted run, so that
   the units which were given out were really done, once each and in order. The proofs stop at giving
   them out. A test shows that one wrong checksum stops the run.
-- The proofs rely on the cores being ranked fastest first, the numbers being in range, and `after`
-  naming tasks that exist. The parser sees to that, and it's checked again as the workload is built.
+- The proofs rely on the cores being ranked fastest first, the numbers being in range, `after`
+  naming tasks that exist, and each task having a core that may run it. The parser sees to that, and
+  it's checked again as the workload is built.
 
 ## What's only tested
 
-- When and where each unit is done, the order of the queues, the choice of victim, the figures that
-  `--log` gives for a request, the count of steals and the slow tail are tested against a plain model
-  that goes a unit at a time (src/model.tests), on up to 40 cores and with small numbers.
+- When and where each unit is done, the order of the queues, where a task is dealt, which one is
+  stolen, the choice of victim, the figures that `--log` gives for a request, the count of steals
+  and the slow tail are tested against a plain model that goes a unit at a time (src/model.tests),
+  on up to 40 cores and with small numbers.
 - That skipping checkpoints gives exactly the run that stopping at each one would is tested on up to
   256 cores, with numbers near their limits. So is that enough of them are skipped: on average, a core
   stops at most once for each time that a task starts, moves, ends or is asked for.
 - That the rule for late tasks changes no time where no estimate is too low is tested against times
   that were recorded without the rule. That `race` moves late tasks is tested on real threads.
+- That workloads without `on` and `speeds` run as they did before those existed is tested against
+  recorded runs.
 - That each core has a real thread is tested on the built program, on Linux.
 - That waiting threads are woken is tested in simulated orders and on real threads. So is that
   `compare` always gives the same times, which are those that `sweep` predicts.
-- Reading workloads, which task of a cycle is named, the costs that `sweep` tries and printing reports
-  are only tested.
+- Reading workloads, including which cores a kind covers, which task of a cycle is named, the costs
+  that `sweep` tries and printing reports are only tested.

@@ -7,6 +7,8 @@ part proofs/lanes
 import ./workload { Core, CoreId, Kind, Task, TaskId, Workload, is_allowed }
 
 pub type End = front | back
+
+// A byte holds any core's number, and there's one of these for each task.
 pub type Spot = not_yet | queued(core: u8) | taken
 
 pub type Lanes {

@@ -1,5 +1,5 @@
 // Reads a workload file. README.md describes the format.
-import ./workload { Chip, Core, Fit, Kind, OwnSpeed, Speed, Task, TaskId, Workload }
+import ./workload { Chip, Core, Fit, Kind, OwnSpeed, Task, TaskId, Workload }
 import ./workload { max_amount, max_cores, max_speed }
 
 pub data Invalid { line: Int?, message: Text }

@@ -76,7 +76,8 @@ pub fn Queues.new(load: Workload) -> Queues {
   Queues { lanes, progress }
 }
 
-// Returns the core with the shortest queue, among those that may run a task.
+// Returns the core that a task is dealt to: of those that may run it, the first with the shortest
+// queue.
 fn shortest_for(lanes: Lanes, id: TaskId) -> CoreId {
   proved require id < lanes.spots.size
   claim never panics

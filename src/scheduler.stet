@@ -7,7 +7,7 @@ import ./policy { Offer }
 import ./progress { Stage }
 import ./queues { Queues }
 import ./record { Record, Request, Stint }
-import ./workload { Chip, CoreId, Kind, Task, TaskId, Units, Workload, is_allowed, speed_of }
+import ./workload { Chip, CoreId, Task, TaskId, Units, Workload, is_allowed, speed_of }
 
 pub type Strategy = stealing | takeovers  // With `takeovers`, workers still steal first.
 
