@@ -1,5 +1,10 @@
 # Notes
 
+## Open question
+- The ticket for `--fast-start` doesn't mention `on`, and read to the letter it would start a task on
+  a core that may not run it. Rule 12 outranks that, so such a core is passed over for the next idle
+  one that's faster than the core that finished. Should the task be queued instead?
+
 ## Rules that must always hold
 1. Every unit of a task's work is done exactly once, however often the task moves.
 2. Only a faster core asks for a takeover, and only if the estimated saving exceeds the transfer cost.
@@ -8,7 +13,7 @@
 3. A task that finishes during the handshake never leaves either worker stuck.
 4. No core asks for a takeover while a task that it may run is queued.
 5. No task starts before the tasks that it comes after have finished.
-6. The same workload always gives the same finishing times.
+6. The same workload and options always give the same finishing times, and `sweep` predicts them.
 7. A request is answered at the victim's next checkpoint, or when its task ends if that's sooner.
 8. Every run of an accepted workload ends with all its tasks finished, and its clock never overflows.
 9. In simulated order, the clock never moves on while an idle core could start a queued task, or ask
@@ -17,6 +22,7 @@
 11. The rule for late tasks changes no time in a workload where no estimate is below its task's units.
 12. No unit of a task is ever done on a core that may not run it, in `race` too.
 13. The rules for `on` and `speeds` change no output of a valid workload that uses neither.
+14. All of these hold with `--fast-start` too, and its rules change no output of a run without it.
 
 ## Other rules that a user would notice
 - Except in `race`, threads do their work side by side but take their steps in simulated order, so
@@ -26,6 +32,13 @@
   Tasks that come after nothing are dealt before the run, in the file's order.
 - A task that becomes ready goes to the front of the queue of the core that finished its last
   predecessor. If that core may not run it, it's dealt then, at no cost. Several keep the file's order.
+- With `--fast-start`, that's only for the tasks that found no faster core idle. One that did is
+  never in a queue, so it doesn't affect where the others are dealt.
+- For `--fast-start`, a core is idle if it has no task and isn't waiting for an answer. Within a
+  tick, checkpoints and finishes are handled in rank order. So a faster core counts if it has just
+  finished a task and found its queue empty, or if this very finish answers its request. It also
+  counts if it has just handed over its task, and any tasks in its own queue then go on waiting.
+- A task only gets a fast start at the moment when it becomes ready. Once queued, it's like any other.
 - A core that has just finished a task takes the first of its own queue at once, even if a faster one
   is idle. Other idle cores, including one that has just handed over its task, look for work in rank
   order, own queue first. So a task that's dealt to an idle core may be stolen by a higher-ranked one.
