@@ -208,6 +208,19 @@ pub fn Board.new(take workload: Workload) -> Board {
   }
 }
 
+// Returns the idle cores that are faster than `core`, in rank order.
+pub fn Board.idle_above(self, core: CoreId) -> List<CoreId> {
+  var idle = List<CoreId>()
+  for other in 0..core {
+    if @seats[other] is :idle
+        and @workload.chip.cores[other].speed > @workload.chip.cores[core].speed {
+      idle.push(other)
+    }
+  }
+
+  idle
+}
+
 // Gives an idle core a task that nobody has started.
 pub fn Board.start(edit self, core: CoreId, task: TaskId) {
   require @seats[core] is :idle, @places[task] is :unstarted

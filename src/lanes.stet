@@ -161,6 +161,13 @@ pub fn Lanes.push(edit self, core: CoreId, end: End, id: TaskId) {
   @lengths[core] += 1
 }
 
+// Marks a task as taken, though it was never queued.
+pub fn Lanes.bypass(edit self, id: TaskId) {
+  proved require id < @spots.size and @spots[id] is :not_yet
+
+  @spots[id] = :taken
+}
+
 pub fn Lanes.remove(edit self, id: TaskId) {
   proved require is_queued(@spots, id)
   claim never panics

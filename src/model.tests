@@ -27,19 +27,22 @@ type Worker {
 pub type Model {
   load: Workload,
   takes_over: Bool,
+  starts_fast: Bool,
   workers: List<Worker>,
   done: List<Int>,
   tick: Int = 0,
   pub steps: List<Step> = [],
   pub steals: Int = 0,
+  pub fast_starts: Int = 0,
   pub requests: List<Handshake> = [],
 }
 
-pub fn run(load: Workload, takes_over: Bool) -> Model {
+pub fn run(load: Workload, takes_over: Bool, starts_fast: Bool) -> Model {
   cores = load.chip.cores.size
   var model = Model {
     load,
     takes_over,
+    starts_fast,
     workers: List.filled(cores, Worker {}),
     done: List.filled(load.tasks.size, 0),
   }
@@ -112,12 +115,28 @@ fn Model.finish(edit self, core: Int, id: Int) {
   var released = List<Int>()
   for later, task in copy @load.tasks.value {
     if task.after.has(id) and task.after.all(other => @done[other] == @load.tasks[other].units) {
+      if @starts_fast and @start_fast(later, core) { continue }
       if @may_run(later, core) { released.push(later) } else { @deal(later) }
     }
   }
 
   @workers[core].queue = released + @workers[core].queue
   if @workers[core].queue.size > 0 { @begin(core, @workers[core].queue.remove(0), 0) }
+}
+
+// Returns whether some core that's faster than `finisher` was idle, and has started the task.
+fn Model.start_fast(edit self, id: Int, finisher: Int) -> Bool {
+  for core in 0..@workers.size {
+    is_idle = @workers[core].task is none and @workers[core].waits_for is none
+    if is_idle and @speed(core) > @speed(finisher) and @may_run(id, core) {
+      @begin(core, id, @load.chip.steal_cost)
+      @steals += 1
+      @fast_starts += 1
+      return true
+    }
+  }
+
+  false
 }
 
 fn Model.look(edit self, core: Int) {

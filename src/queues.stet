@@ -12,6 +12,9 @@ pub type Queues { pub readonly lanes: Lanes, pub readonly progress: Progress }
       and (spot is :not_yet) == (@progress.blockers[id] != 0)
   }
 
+// A task that goes straight to an idle core, without being queued.
+pub data Start { core: CoreId, task: TaskId }
+
 // Whether some task that `core` may run is ready to start.
 pub spec fn Queues.has_task_for(self, core: Int) -> Bool {
   opaque
@@ -103,9 +106,10 @@ fn shortest_for(lanes: Lanes, id: TaskId) -> CoreId {
   chosen else panic("some core may run each task")
 }
 
-// Queues the tasks that were only waiting for `finished`. They go to the front of `core`'s queue,
-// or are dealt to other cores if it may not run them.
-pub fn Queues.release(edit self, core: CoreId, finished: TaskId) {
+// Releases the tasks that were only waiting for `finished`, and returns those that start on one of
+// the `idle` cores. The rest go to the front of `core`'s queue, or are dealt to other cores if it
+// may not run them.
+pub fn Queues.release(edit self, core: CoreId, finished: TaskId, idle: [CoreId]) -> List<Start> {
   proved require core < @lanes.lengths.size and @progress.stages.get(finished) == some(:started)
   claim @progress.stages == (old @progress.stages).with_item_at(finished, :finished)
   claim never panics
@@ -113,9 +117,29 @@ pub fn Queues.release(edit self, core: CoreId, finished: TaskId) {
   claim @lanes.workload == old @lanes.workload
   claim every other in 0..@lanes.lengths.size { @count_for(other) >= (old self).count_for(other) }
 
-  queue_all(edit @lanes, core, @progress.finish(finished))
+  ready = @progress.finish(finished)
+  starts = pair_up(@lanes.workload, ready, idle)
+  for start in starts {
+    @lanes.bypass(start.task)
+    @progress.start(start.task)
+  }
+
+  queue_all(edit @lanes, core, ready)
+  starts
 }
 
+// Gives each task in turn to the first of the `idle` cores that may run it and has none yet.
+fn pair_up(load: Workload, ready: [TaskId], idle: [CoreId]) -> List<Start> {
+  var starts = List<Start>(), free = copy idle
+  for task in ready {
+    at = free.find_where(core => load.may_run(task, core)) else continue
+    starts.push(Start { core: free.remove(at), task })
+  }
+
+  starts
+}
+
+// Queues those of the `ready` tasks that haven't been taken.
 fn queue_all(edit lanes: Lanes, core: CoreId, ready: [TaskId]) {
   proved require core < lanes.lengths.size
   proved require every id in ready {
@@ -138,7 +162,9 @@ fn queue_all(edit lanes: Lanes, core: CoreId, ready: [TaskId]) {
       spot == (old lanes.spots)[other] or (spot is :queued(_) and ready[at..].has(other))
     }
 
-    if lanes.workload.may_run(id, core) { lanes.push(core, :front, id) }
+    if lanes.spots[id] is :not_yet and lanes.workload.may_run(id, core) {
+      lanes.push(core, :front, id)
+    }
   }
 
   for at, id in ready {

@@ -160,6 +160,18 @@ pub fn choosy(load: Workload, seed: Int) -> Workload {
   runnable(Chip { ..load.chip, cores }, tasks)
 }
 
+// Returns the same tasks in a graph with many forks and few roots, so that cores are often idle
+// when a task becomes ready.
+pub fn forking(load: Workload, seed: Int) -> Workload {
+  var rng = random.new(seed), tasks = copy load.tasks.value
+  for id in 0..tasks.size {
+    links = if id == 0 or rng.below(8) == 0 { 0 } else { 1 + rng.below(2) }
+    tasks[id].after = List<TaskId>.filled_by(links, _ => rng.below(id))
+  }
+
+  shuffled(runnable(load.chip, tasks), seed)
+}
+
 // Returns the same workload, with each estimate that was too low raised to the truth.
 pub fn never_late(load: Workload) -> Workload {
   runnable(load.chip, load.tasks.map(task => Task {

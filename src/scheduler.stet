@@ -5,7 +5,7 @@ part proofs/scheduler, proofs/skipping
 import ./board { Board, Place, Slice, task_of }
 import ./policy { Offer }
 import ./progress { Stage }
-import ./queues { Queues }
+import ./queues { Queues, Start }
 import ./record { Record, Request, Stint }
 import ./workload { Chip, CoreId, Task, TaskId, Units, Workload, is_allowed, speed_of }
 
@@ -14,6 +14,10 @@ pub type Strategy = stealing | takeovers  // With `takeovers`, workers still ste
 // Whether workers take their steps in simulated order, or each as soon as it can. A racing run
 // keeps every rule of the handshake, but its times mean nothing.
 pub type Pace = in_order | racing
+
+// Where a task goes when it becomes ready. With `fast_start`, it's only queued if no idle core that
+// may run it is faster than the one that finished its last predecessor.
+pub type Placement = queue | fast_start
 
 // What an idle core can do.
 type Move = take_queued | ask(victim: CoreId)
@@ -26,6 +30,7 @@ pub type Scheduler {
   pub readonly record: Record = Record {},
   strategy: Strategy,
   pace: Pace,
+  placement: Placement,
   queues: Queues,
   stints: List<Stint>,      // for each core that has a task, its stint up to the end of its slice
   asked: List<Int>,         // for each core that's waiting for an answer, when it asked
@@ -96,7 +101,12 @@ spec fn stage_of(place: Place) -> Stage {
   }
 }
 
-pub fn Scheduler.new(load: Workload, strategy: Strategy, pace: Pace = :in_order) -> Scheduler {
+pub fn Scheduler.new(
+  load: Workload,
+  strategy: Strategy,
+  pace: Pace = :in_order,
+  placement: Placement = :queue,
+) -> Scheduler {
   claim result.skips_safely()
 
   core_count = load.chip.cores.size
@@ -105,6 +115,7 @@ pub fn Scheduler.new(load: Workload, strategy: Strategy, pace: Pace = :in_order)
     board: Board.new(load),
     strategy,
     pace,
+    placement,
     queues: Queues.new(load),
     stints: List.filled(core_count, unused),
     asked: List.filled(core_count, 0),
@@ -127,7 +138,7 @@ fn fewest_ticks(load: Workload) -> Int {
 }
 
 // Runs a workload on this thread, keeping the clock but skipping the work itself.
-pub fn predict(load: Workload, strategy: Strategy) -> Record {
+pub fn predict(load: Workload, strategy: Strategy, placement: Placement = :queue) -> Record {
   claim terminates
   claim never panics
 
@@ -135,7 +146,7 @@ pub fn predict(load: Workload, strategy: Strategy) -> Record {
   claim every id, task in load.tasks { record.units_in(result.stints, id) == task.units }
   claim every stint in result.stints { stint.is_timed_right(load) }
 
-  var scheduler = Scheduler.new(load, strategy)
+  var scheduler = Scheduler.new(load, strategy, :in_order, placement)
   while scheduler.next_core() is some(core) {
     invariant scheduler.board.workload == load
     decreases scheduler.board.moves_left()
@@ -423,8 +434,10 @@ fn Scheduler.end_slice(edit self, core: CoreId, task: TaskId) {
     :finished(_) => {
       if request is some(too_late) { @record.requests.push(too_late) }
       @record.stints.push(@stints[core])
-      @queues.release(core, task)
-      prove @board.places == (old @board.places).with_item_at(task, :finished)
+      idle = if @placement is :fast_start { @board.idle_above(core) } else { List<CoreId>() }
+      starts = @queues.release(core, task, idle)
+      start_as_steals(edit @board, edit @stints, starts, @now)
+      @record.steals += starts.size
       prove every id, place in @board.places {
         id < @queues.progress.stages.size and @queues.progress.stages[id] == stage_of(place)
       }
@@ -432,6 +445,15 @@ fn Scheduler.end_slice(edit self, core: CoreId, task: TaskId) {
       proof @queues.may_run_its_own(core)
       if @queues.lanes.lengths[core] > 0 { @start_queued(core) }
     }
+  }
+}
+
+// Gives idle cores the tasks that have just become ready, each at the cost of a steal.
+fn start_as_steals(edit board: Board, edit stints: List<Stint>, starts: [Start], now: Int) {
+  for start in starts {
+    board.start(start.core, start.task)
+    stints[start.core] =
+      Stint.new(board.workload, start.core, start.task, 0, now, board.workload.chip.steal_cost)
   }
 }
 

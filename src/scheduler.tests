@@ -8,9 +8,9 @@ fn parsed(text: Str) -> Workload {
 }
 
 // Describes each stint, in the order in which they ended.
-fn history(text: Str) -> List<Text> {
+fn history(text: Str, placement: Placement = :queue) -> List<Text> {
   load = parsed(text)
-  predict(load, :takeovers).stints.map(stint => {
+  predict(load, :takeovers, placement).stints.map(stint => {
     names = "{load.chip.cores[stint.core].name} {load.tasks[stint.task].name}"
     "{names} {stint.from}..{stint.to} at {stint.began}..{stint.ended}"
   })
@@ -108,6 +108,75 @@ test "moving a late task only makes it finish later if it has less left than its
   expect predict(parsed(pair("units=411 estimate=1", 298)), :takeovers).finish() == 709
 }
 
+test "a fast start passes over a core that may not run the task, which can take a later one" {
+  expect history(
+    """
+      core big speed=4
+      core middle speed=2
+      core little speed=1
+      cost steal=3
+      task fork units=10 checkpoint=100 on=little
+      task x units=20 checkpoint=100 after=fork on=middle,little
+      task y units=20 checkpoint=100 after=fork on=middle,little
+      task z units=20 checkpoint=100 after=fork
+      """,
+    :fast_start,
+  )
+    == [
+      "little fork 0..10 at 0..10",
+      "big z 0..20 at 13..18",
+      "middle x 0..20 at 13..23",
+      "little y 0..20 at 10..30",
+    ]
+}
+
+test "an idle core that's only as fast gets no fast start" {
+  expect history(
+    """
+      core first speed=2
+      core second speed=2
+      task a units=10 checkpoint=100 on=second
+      task b units=10 checkpoint=100 after=a
+      """,
+    :fast_start,
+  ) == ["second a 0..10 at 0..5", "second b 0..10 at 5..10"]
+}
+
+test "a core that has just handed over its task gets a fast start, ahead of its own queue" {
+  expect history(
+    """
+      core big speed=4
+      core middle speed=2
+      core little speed=1
+      cost steal=3
+      task a units=4 checkpoint=100
+      task long units=420 checkpoint=20
+      task b units=10 checkpoint=100
+      task waiting units=2 checkpoint=100 on=middle
+      task c units=20 checkpoint=100 after=b
+      """,
+    :fast_start,
+  ).filter(line => line.starts_with("middle"))
+    == ["middle long 0..20 at 0..10", "middle c 0..20 at 13..23", "middle waiting 0..2 at 23..24"]
+}
+
+// Had x been counted in big0's queue, y would have been dealt to big1, and cost big0 a steal.
+test "a task that gets a fast start doesn't affect where the others are dealt" {
+  expect history(
+    """
+      core big speed=4 count=2
+      core little speed=1
+      cost steal=3
+      task a units=4 checkpoint=1000
+      task b units=400 checkpoint=1000
+      task fork units=10 checkpoint=1000
+      task x units=40 checkpoint=1000 after=fork on=big
+      task y units=40 checkpoint=1000 after=fork on=big
+      """,
+    :fast_start,
+  )[2..4] == ["big0 x 0..40 at 13..23", "big0 y 0..40 at 23..33"]
+}
+
 // How many of a run's requests were for a late task.
 fn late_requests(load: Workload, outcome: Record) -> Int {
   outcome.requests.count(request => {
@@ -116,9 +185,9 @@ fn late_requests(load: Workload, outcome: Record) -> Int {
   })
 }
 
-fn expect_same_as_model(load: Workload, strategy: Strategy) {
-  actual = predict(load, strategy)
-  expected = model.run(load, strategy is :takeovers)
+fn expect_same_as_model(load: Workload, strategy: Strategy, placement: Placement = :queue) {
+  actual = predict(load, strategy, placement)
+  expected = model.run(load, strategy is :takeovers, placement is :fast_start)
   var steps = List<Step>()
   for stint in actual.stints {
     for unit in stint.from..stint.to {
@@ -142,7 +211,7 @@ fn expect_same_as_model(load: Workload, strategy: Strategy) {
 }
 
 test "each unit is done when and where the model does it" (sample: Sample, strategy: Strategy) {
-  expect_same_as_model(sample.workload(), strategy)
+  for placement in Placement.all { expect_same_as_model(sample.workload(), strategy, placement) }
 }
 
 test "busy workloads agree with the model too, and have both ends of a handshake" {
@@ -201,6 +270,22 @@ test "so do chips with dozens of cores" {
   expect moved > 100
 }
 
+test "so do runs with fast starts" {
+  (seeds, max_tasks, most_cores) = each((300, 40, 4), (200, 40, 12), (30, 200, 40))
+  is_choosy = each(false, true)
+  var fast_starts = 0, moved = 0
+  for seed in 0..seeds {
+    plain = samples.forking(samples.busy(seed, max_tasks, most_cores), seed)
+    load = if is_choosy { samples.choosy(samples.underestimated(plain, seed), seed) } else { plain }
+    expect_same_as_model(load, :stealing, :fast_start)
+    expect_same_as_model(load, :takeovers, :fast_start)
+    fast_starts += model.run(load, takes_over: true, starts_fast: true).fast_starts
+    moved += predict(load, :takeovers, :fast_start).takeovers()
+  }
+
+  expect fast_starts > 100 and moved > 100
+}
+
 // The checksum was taken from the scheduler as it was before it had a rule for late tasks.
 test "where no estimate is too low, the rule for late tasks changes no time" {
   var checksum: u64 = 0
@@ -237,8 +322,8 @@ test "where every task suits every core, the rules for those that don't change n
 }
 
 // Runs a workload as `predict` does, except that every core stops at every checkpoint.
-fn without_skipping(load: Workload) -> Record {
-  var scheduler = Scheduler.new(load, :takeovers)
+fn without_skipping(load: Workload, placement: Placement = :queue) -> Record {
+  var scheduler = Scheduler.new(load, :takeovers, :in_order, placement)
   while scheduler.next_core() is some(core) {
     if scheduler.board.seats[core] is :running(id) {
       scheduler.end_slice(core, id)
@@ -297,6 +382,20 @@ test "nor does skipping those of tasks that don't suit every core" {
   expect moved > 300
 }
 
+test "nor does skipping them in runs with fast starts" {
+  is_choosy = each(false, true)
+  var changed = 0
+  for seed in 0..120 {
+    plain = samples.forking(samples.underestimated(samples.huge(seed), seed), seed)
+    load = if is_choosy { samples.choosy(plain, seed) } else { plain }
+    outcome = predict(load, :takeovers, :fast_start)
+    expect outcome == without_skipping(load, :fast_start)
+    if outcome != predict(load, :takeovers) { changed += 1 }
+  }
+
+  expect changed > 20
+}
+
 test "a slow core doesn't stop at checkpoints while plenty of work is queued" {
   fit = each("", "on=big,little")
   var text = "core big speed=10\ncore little speed=1\n"
@@ -310,8 +409,9 @@ test "a slow core doesn't stop at checkpoints while plenty of work is queued" {
 // Nothing else calls for a stop, so a run's length doesn't depend on how many checkpoints it has.
 test "cores only stop for nothing as often as something happens" (seed: Int) {
   plain = each(samples.uneven(seed), samples.underestimated(samples.uneven(seed), seed))
-  load = each(plain, samples.choosy(plain, seed))
-  var scheduler = Scheduler.new(load, :takeovers), events = 0, needless_stops = 0
+  load = each(plain, samples.choosy(plain, seed), samples.forking(plain, seed))
+  var scheduler = Scheduler.new(load, :takeovers, :in_order, each(Placement.all))
+  var events = 0, needless_stops = 0
   while scheduler.next_core() is some(core) {
     before = scheduler.board.seats[core]
     _ = scheduler.step(core)
@@ -354,9 +454,10 @@ test "in a race, a late task first stops where its overrun begins to pay, and th
 test "a racing run ends, whichever core goes next" {
   var moved = 0, too_late = 0
   is_choosy = each(false, true)
+  placement = each(Placement.all)
   for seed in 0..600 {
     load = if is_choosy { samples.choosy(samples.busy(seed), seed) } else { samples.busy(seed) }
-    var scheduler = Scheduler.new(load, :takeovers, :racing), rng = random.new(seed)
+    var scheduler = Scheduler.new(load, :takeovers, :racing, placement), rng = random.new(seed)
     while scheduler.next_core() is some(named) {
       expect scheduler.may_jump_the_line(named)
       core = rng.below(load.chip.cores.size)
