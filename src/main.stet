@@ -4,7 +4,7 @@ import io
 import system
 import ./parse
 import ./report
-import ./scheduler
+import ./scheduler { Placement }
 import ./sweep
 import ./threads
 import ./work
@@ -14,23 +14,31 @@ import ./workload { Cost, Workload }
 type Command =
   // run a workload on threads, without takeovers and with them
   | compare(file: cli.FileOrDash, Details)
-  | sweep(file: cli.FileOrDash, costs: List<Cost>)  // tabulate finishing times by transfer cost
+  // tabulate finishing times by transfer cost
+  | sweep(file: cli.FileOrDash, costs: List<Cost>, Sweep)
   | race(file: cli.FileOrDash, Race)  // let the threads race, to try the handshake in many orders
-  | check(file: cli.FileOrDash)  // check a workload without running it
+  | check(file: cli.FileOrDash)       // check a workload without running it
 
 data Details {
-  timeline: Bool,  // draw what each core did
-  log: Bool,       // list each takeover request and its answer
+  timeline: Bool,    // draw what each core did
+  log: Bool,         // list each takeover request and its answer
+  fast_start: Bool,  // start a task that becomes ready on the fastest idle core, if that's faster
+}
+
+data Sweep {
+  fast_start: Bool,  // start a task that becomes ready on the fastest idle core, if that's faster
 }
 
 data Race {
   rounds: Rounds = 100,  // how many times to run the workload
+  fast_start: Bool,  // start a task that becomes ready on the fastest idle core, if that's faster
 }
 
 type Rounds = Int where it >= 1
 
 Command is cli.Cli
 Details is cli.Cli
+Sweep is cli.Cli
 Race is cli.Cli
 
 fn read_workload(file: cli.FileOrDash) -> Workload {
@@ -42,25 +50,35 @@ fn read_workload(file: cli.FileOrDash) -> Workload {
 fn run(command: Command) -> Text {
   match command {
     :compare(file, details) => compare(read_workload(file), details)
-    :sweep(file, costs) => sweep_costs(read_workload(file), costs)
-    :race(file, options) => race(read_workload(file), options.rounds)
+    :sweep(file, costs, options) => sweep_costs(read_workload(file), costs, options)
+    :race(file, options) => race(read_workload(file), options)
     :check(file) => report.size_line(read_workload(file))
   }
 }
 
+fn placement_for(fast_start: Bool) -> Placement {
+  claim (result is :fast_start) == fast_start
+
+  if fast_start { :fast_start } else { :queue }
+}
+
 fn compare(load: Workload, details: Details) -> Text {
   // Times are only reported for runs in simulated order.
-  claim before threads.run(_, _, pace, _) { pace is :in_order }
+  claim before threads.run(_, _, pace, _, _) { pace is :in_order }
+
+  // `--fast-start` applies to both runs, or to neither.
+  claim before threads.run(_, _, _, used, _) { (used is :fast_start) == details.fast_start }
 
   // The two runs that are compared were made on threads, and aren't just predictions.
   claim before report.comparison(_, before, after) {
-    threads.run(load, :stealing, :in_order, _) returned before
-      and threads.run(load, :takeovers, :in_order, _) returned after
+    threads.run(load, :stealing, :in_order, _, _) returned before
+      and threads.run(load, :takeovers, :in_order, _, _) returned after
   }
 
   expected = work.final_states(load.tasks)
-  stealing = threads.run(load, :stealing, :in_order, expected)
-  takeovers = threads.run(load, :takeovers, :in_order, expected)
+  placement = placement_for(details.fast_start)
+  stealing = threads.run(load, :stealing, :in_order, placement, expected)
+  takeovers = threads.run(load, :takeovers, :in_order, placement, expected)
   var sections = List<Text>()
   if details.timeline { sections.push(report.timelines(load, stealing, takeovers)) }
   if details.log { sections.push(report.handshakes(load, takeovers)) }
@@ -68,20 +86,24 @@ fn compare(load: Workload, details: Details) -> Text {
   sections.join("\n")
 }
 
-fn sweep_costs(load: Workload, costs: [Cost]) -> Text {
+fn sweep_costs(load: Workload, costs: [Cost], options: Sweep) -> Text {
+  placement = placement_for(options.fast_start)
   points = if costs.is_empty() {
-    sweep.until_nobody_asks(load)
+    sweep.until_nobody_asks(load, placement)
   } else {
-    sweep.at_costs(load, costs)
+    sweep.at_costs(load, placement, costs)
   }
 
-  report.sweep_table(scheduler.predict(load, :stealing).finish(), points)
+  report.sweep_table(scheduler.predict(load, :stealing, placement).finish(), points)
 }
 
-fn race(load: Workload, rounds: Rounds) -> Text {
+fn race(load: Workload, options: Race) -> Text {
   // Every round that's reported was run, and its threads really raced.
-  claim before threads.run(_, strategy, pace, _) { strategy is :takeovers and pace is :racing }
-  claim if succeeds { threads.run.calls.size == rounds }
+  claim before threads.run(_, strategy, pace, _, _) { strategy is :takeovers and pace is :racing }
+  claim if succeeds { threads.run.calls.size == options.rounds }
+
+  // `--fast-start` applies to every round, or to none.
+  claim before threads.run(_, _, _, used, _) { (used is :fast_start) == options.fast_start }
 
   // The totals are those of all the rounds.
   claim before report.race_totals(_, all_requests, all_takeovers) {
@@ -93,13 +115,13 @@ fn race(load: Workload, rounds: Rounds) -> Text {
 
   expected = work.final_states(load.tasks)
   var requests = 0, takeovers = 0
-  for _ in 0..rounds {
-    round = threads.run(load, :takeovers, :racing, expected)
+  for _ in 0..options.rounds {
+    round = threads.run(load, :takeovers, :racing, placement_for(options.fast_start), expected)
     requests += round.requests.size
     takeovers += round.takeovers()
   }
 
-  report.race_totals(rounds, requests, takeovers)
+  report.race_totals(options.rounds, requests, takeovers)
 }
 
 fn report_error(exit_code: u8, message: Str) -> u8 {

@@ -581,3 +581,231 @@ test "race lets the little core outrun its simulated speed" with scenarios {
     expect requests.to_int() is some(count) and count < 20
   })
 }
+
+test "with --fast-start, stealing alone no longer leaves the last tasks on a slow core"
+    with scenarios {
+  with_tool(() => {
+    scenarios.write_file("frame", frame)
+    expect run_command("compare frame --fast-start --log") == CommandResult {
+      stdout: """
+        asked  thief  victim   task   saving  cost  answered  answer
+        2,000  big0   little0  audio   7,500   200     2,320  already finished
+        2,320  big0   little1  crowd   5,250   200     2,520  moved after 2,000 units
+
+                        finish  slow tail  steals  requests  takeovers
+        stealing only   12,040          0       4         0          0
+        with takeovers   6,970          0       3         2          1
+
+        With takeovers it finishes 5,070 ticks sooner (-42.1%).
+
+        """,
+    }
+  })
+}
+
+test "ready tasks go to the idle cores in rank order, and the rest are queued" with scenarios {
+  with_tool(() => {
+    workload = """
+      core big speed=4
+      core mid speed=2
+      core little speed=1 count=2
+      cost steal=10 transfer=100000
+      task a units=40 checkpoint=100
+      task b units=40 checkpoint=100
+      task fork units=100 checkpoint=100
+      task w units=8000 checkpoint=100 after=fork
+      task x units=3000 checkpoint=100 after=fork
+      task y units=2100 checkpoint=100 after=fork
+      task z units=500 checkpoint=100 after=fork
+      """
+    expect run_command("compare - --fast-start --log", input: workload) == CommandResult {
+      stdout: """
+        No takeover was requested.
+
+                        finish  slow tail  steals  requests  takeovers
+        stealing only    2,200         90       3         0          0
+        with takeovers   2,200         90       3         0          0
+
+        Takeovers don't change the finishing time.
+
+        """,
+    }
+  })
+}
+
+test "a core that has just finished gets a fast start only if its queue was empty" with scenarios {
+  with_tool(() => {
+    workload = """
+      core big speed=4 count=2
+      core little speed=1
+      cost steal=10 transfer=50
+      task a units=400 checkpoint=100
+      task b units=400 checkpoint=100
+      task c units=100 checkpoint=100
+      task d units=800 checkpoint=100
+      task e units=4000 checkpoint=100 after=c
+      task f units=50 checkpoint=100 after=c
+      """
+    expect run_command("compare - --fast-start --log", input: workload) == CommandResult {
+      stdout: """
+        No takeover was requested.
+
+                        finish  slow tail  steals  requests  takeovers
+        stealing only    1,110          0       1         0          0
+        with takeovers   1,110          0       1         0          0
+
+        Takeovers don't change the finishing time.
+
+        """,
+    }
+  })
+}
+
+test "a thief whose request this very finish answers gets a fast start" with scenarios {
+  with_tool(() => {
+    workload = """
+      core big speed=4
+      core little speed=1
+      cost steal=10 transfer=50
+      task a units=400 checkpoint=100
+      task b units=900 checkpoint=1000 estimate=9000
+      task c units=4000 checkpoint=500 after=b
+      """
+    expect run_command("compare - --fast-start --log", input: workload) == CommandResult {
+      stdout: """
+        asked  thief  victim  task  saving  cost  answered  answer
+          100  big    little  b      6,000    50       900  already finished
+
+                        finish  slow tail  steals  requests  takeovers
+        stealing only    1,910          0       1         0          0
+        with takeovers   1,910          0       1         1          0
+
+        Takeovers don't change the finishing time.
+
+        """,
+    }
+  })
+}
+
+test "a thief that's still waiting for its answer gets no fast start" with scenarios {
+  with_tool(() => {
+    workload = """
+      core big speed=4
+      core little speed=1 count=2
+      cost steal=10 transfer=50
+      task a units=400 checkpoint=100
+      task long units=5000 checkpoint=1000
+      task b units=500 checkpoint=500
+      task c units=2000 checkpoint=2000 after=b
+      """
+    expect run_command("compare - --fast-start --log", input: workload) == CommandResult {
+      stdout: """
+        asked  thief  victim   task  saving  cost  answered  answer
+          100  big    little0  long   3,000    50     1,000  moved after 1,000 units
+
+                        finish  slow tail  steals  requests  takeovers
+        stealing only    5,000      3,990       1         0          0
+        with takeovers   2,500        450       0         1          1
+
+        With takeovers it finishes 2,500 ticks sooner (-50.0%).
+
+        """,
+    }
+  })
+}
+
+test "a fast start is made even if it doesn't pay" with scenarios {
+  with_tool(() => {
+    workload = """
+      core big speed=4
+      core little speed=1
+      cost steal=300 transfer=50
+      task a units=4 checkpoint=100
+      task b units=100 checkpoint=100
+      task copy units=1000 checkpoint=100 after=b speeds=big:1
+      """
+    expect run_command("compare - --fast-start --log", input: workload) == CommandResult {
+      stdout: """
+        No takeover was requested.
+
+                        finish  slow tail  steals  requests  takeovers
+        stealing only    1,400          0       1         0          0
+        with takeovers   1,400          0       1         0          0
+
+        Takeovers don't change the finishing time.
+
+        """,
+    }
+  })
+}
+
+test "sweep makes fast starts at every cost, and when it only steals" with scenarios {
+  with_tool(() => {
+    scenarios.write_file("frame", frame)
+    expect run_command("sweep frame 0 1000 6000 --fast-start") == CommandResult {
+      stdout: """
+        transfer cost  finish  change  requests  takeovers
+                    0   6,770  -43.8%         2          1
+                1,000   7,770  -35.5%         2          1
+                6,000  12,040      0%         1          0
+
+        Stealing alone takes 12,040 ticks.
+
+        """,
+    }
+  })
+}
+
+test "race takes --fast-start too" with scenarios {
+  with_tool(() => {
+    workload = """
+      core big speed=4 count=2
+      core little speed=1 count=2
+      task a units=100 checkpoint=100
+      task b units=100 checkpoint=100
+      task c units=2000000 checkpoint=2000000
+      task d units=2000000 checkpoint=2000000 after=c
+      task e units=2000000 checkpoint=2000000 after=c
+      task f units=100 checkpoint=100 after=d,e
+      """
+    expect run_command("race - --rounds 20 --fast-start", input: workload) == CommandResult {
+      stdout: """
+        0 requests in 20 rounds: 0 moved a task, and 0 found it already finished.
+        Every unit was done exactly once, and no worker got stuck.
+
+        """,
+    }
+  })
+}
+
+// The run takes 72 ticks, so there's a column for each.
+test "a fast start is drawn as a steal" with scenarios {
+  with_tool(() => {
+    output = run_command("compare - --timeline --fast-start", input: """
+      core big speed=2
+      core little speed=1
+      cost steal=5
+      task a units=8 checkpoint=200
+      task b units=10 checkpoint=200
+      task c units=114 checkpoint=200 after=b
+      """).stdout
+    bar = "big     |a==      >>>>>|c" + "=".repeat(55)
+    expect output.lines().count(line => line == bar) == 2
+  })
+}
+
+test "sweep makes fast starts at its own costs too" with scenarios {
+  with_tool(() => {
+    scenarios.write_file("frame", frame)
+    expect run_command("sweep --fast-start frame")
+      == run_command("sweep frame --fast-start 0 1 2 5 10 20 50 100 200 500 1000 2000 5000 10000")
+  })
+}
+
+test "the help describes --fast-start for the commands that take it" with scenarios {
+  with_tool(() => {
+    help = run_command("{each("compare", "sweep", "race")} --help").stdout
+    expect help.contains("--fast-start") and help.contains("on the fastest idle core")
+    expect run_command("check pair --fast-start").exit_code == 2
+  })
+}

@@ -451,6 +451,7 @@ fn Scheduler.end_slice(edit self, core: CoreId, task: TaskId) {
 // Gives idle cores the tasks that have just become ready, each at the cost of a steal.
 fn start_as_steals(edit board: Board, edit stints: List<Stint>, starts: [Start], now: Int) {
   for start in starts {
+    // allow(slow-guard): it looks at each link of the graph once in a run.
     board.start(start.core, start.task)
     stints[start.core] =
       Stint.new(board.workload, start.core, start.task, 0, now, board.workload.chip.steal_cost)

@@ -4,16 +4,22 @@ import cores
 import tasks { Notify }
 import ./board { Slice }
 import ./record { Record }
-import ./scheduler { Pace, Scheduler, Strategy }
+import ./scheduler { Pace, Placement, Scheduler, Strategy }
 import ./work { State }
 import ./workload { CoreId, Workload }
 
 pub data Interrupted {}
 
 // Panics unless every task ends with its state in `expected`.
-pub fn run(load: Workload, strategy: Strategy, pace: Pace, expected: [State]) -> Record {
+pub fn run(
+  load: Workload,
+  strategy: Strategy,
+  pace: Pace,
+  placement: Placement,
+  expected: [State],
+) -> Record {
   bells = load.chip.cores.map(_ => Notify.new())
-  with Runtime = Shared.new(Scheduler.new(load, strategy, pace), bells) {
+  with Runtime = Shared.new(Scheduler.new(load, strategy, pace, placement), bells) {
     cores.each(bells.size, core => run_worker(core, bells[core]))
     if Runtime.saved_states() != expected { panic("some unit wasn't done exactly once") }
     Runtime.record()

@@ -3,10 +3,10 @@ import tasks
 import ./parse
 import ./samples { Sample }
 
-fn expect_as_predicted(load: Workload, strategy: Strategy) {
+fn expect_as_predicted(load: Workload, strategy: Strategy, placement: Placement = :queue) {
   expected = work.final_states(load.tasks)
-  outcome = simulate(only: [], () => run(load, strategy, :in_order, expected))
-  expect outcome == scheduler.predict(load, strategy)
+  outcome = simulate(only: [], () => run(load, strategy, :in_order, placement, expected))
+  expect outcome == scheduler.predict(load, strategy, placement)
 }
 
 test "the order in which threads run doesn't change the result" (
@@ -28,10 +28,17 @@ test "nor when they don't suit every core" {
   expect_as_predicted(samples.choosy(samples.busy(seed), seed), :takeovers)
 }
 
+test "nor with fast starts" {
+  seed = each(0..12)
+  plain = samples.forking(samples.busy(seed), seed)
+  load = each(plain, samples.choosy(plain, seed))
+  expect_as_predicted(load, each(Strategy.all), :fast_start)
+}
+
 // A stuck worker would show as a deadlock, and a lost or repeated unit as a panic in `run`.
-fn expect_a_sound_race(load: Workload) {
+fn expect_a_sound_race(load: Workload, placement: Placement = :queue) {
   expected = work.final_states(load.tasks)
-  outcome = simulate(only: [], () => run(load, :takeovers, :racing, expected))
+  outcome = simulate(only: [], () => run(load, :takeovers, :racing, placement, expected))
   var done = List.filled(load.tasks.size, 0)
   for stint in outcome.stints {
     expect stint.from == done[stint.task]
@@ -64,9 +71,17 @@ test "so they do when tasks don't suit every core, and each keeps to the cores t
   expect_a_sound_race(samples.choosy(samples.busy(seed, 10), seed))
 }
 
+test "so they do with fast starts, which can wake several threads at once" {
+  seed = each(0..12)
+  plain = samples.forking(samples.busy(seed, 20), seed)
+  expect_a_sound_race(each(plain, samples.choosy(plain, seed)), :fast_start)
+}
+
 // Returns whether `run` panics when it's told to expect these final states.
 fn rejects(load: Workload, pace: Pace, expected: [State]) -> Bool {
-  _ = tasks.isolated(() => run(load, :takeovers, pace, expected)) catch tasks.StopReport(_) {
+  _ = tasks.isolated(
+    () => run(load, :takeovers, pace, :queue, expected)
+  ) catch tasks.StopReport(_) {
     return true
   }
 
@@ -107,5 +122,8 @@ test "a thread may only work out of turn in a race" {
 test "a canceled run fails, and reports no times" {
   load = samples.busy(1)
   expected = work.final_states(load.tasks)
-  expect tasks.within(0s, () => run(load, :takeovers, :in_order, expected)) fails Interrupted {}
+  expect tasks.within(
+    0s,
+    () => run(load, :takeovers, :in_order, :queue, expected),
+  ) fails Interrupted {}
 }
