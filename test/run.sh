@@ -21,10 +21,11 @@ workload() {
   }'
 }
 
-# The threads have to arrive at the finishing time that sweep predicts without them.
+# The threads have to arrive at the finishing time that sweep predicts without them. Any options
+# come after the file.
 expect_as_predicted() {
-  "$PROGRAM" compare "$1" > compared
-  "$PROGRAM" sweep "$1" 20 > swept
+  "$PROGRAM" compare "$@" > compared
+  "$PROGRAM" sweep "$@" 20 > swept
   ran=$(awk '/^with takeovers/ { print $3 }' compared)
   predicted=$(awk '$1 == 20 { print $2 }' swept)
   [ -n "$ran" ] && [ "$ran" = "$predicted" ] || fail "$1 took $ran ticks, and not $predicted"
@@ -134,6 +135,44 @@ workload 2 4 60 40000 | awk '
 expect_as_predicted mixed
 "$PROGRAM" race mixed --rounds 200 > raced
 grep -q 'exactly once' raced
+
+# Makes every task come after one that only the little cores may run, or be such a task, so that the
+# big cores are often idle when a task becomes ready. There are $1 tasks to each fork.
+forks() {
+  awk -v width="$1" '
+    /^task/ {
+      sub(/ after=.*/, "")
+      if (fork) $0 = $0 " after=" fork
+      if (count++ % width == 0) { $0 = $0 " on=little"; fork = $2 }
+    }
+    { print }'
+}
+
+workload 2 4 60 40000 | forks 4 > forked
+expect_as_predicted forked --fast-start
+"$PROGRAM" compare forked --log --timeline --fast-start > first
+"$PROGRAM" compare forked --log --timeline | cmp -s first - && fail "no task got a fast start"
+for _ in 1 2 3 4 5 6 7 8 9 10; do
+  "$PROGRAM" compare forked --log --timeline --fast-start | diff first -
+done
+
+"$PROGRAM" race forked --rounds 200 --fast-start > raced
+grep -q 'exactly once' raced
+
+# One finish can wake every fast core of the widest chip.
+workload 128 128 2000 1000 | forks 150 > widely_forked
+expect_as_predicted widely_forked --fast-start
+"$PROGRAM" race widely_forked --rounds 3 --fast-start > raced
+grep -q 'exactly once' raced
+
+forks 5 < many > many_forks
+"$PROGRAM" sweep many_forks 20 --fast-start > swept
+grep -q 'Stealing alone takes' swept
+
+# Near the limit on the clock, with a huge steal for every other task.
+forks 2 < fullest > fullest_forks
+"$PROGRAM" sweep fullest_forks --fast-start > swept
+grep -q 'Stealing alone takes' swept
 
 if [ -w /dev/full ]; then
   code=0
