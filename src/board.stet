@@ -208,10 +208,28 @@ pub fn Board.new(take workload: Workload) -> Board {
   }
 }
 
+pub spec fn Board.is_idle_above(self, other: Int, core: Int) -> Bool {
+  0 <= other < @seats.size
+    and 0 <= core < @seats.size
+    and @seats[other] is :idle
+    and @workload.chip.cores[other].speed > @workload.chip.cores[core].speed
+}
+
 // Returns the idle cores that are faster than `core`, in rank order.
 pub fn Board.idle_above(self, core: CoreId) -> List<CoreId> {
+  proved require core < @seats.size
+  claim never panics
+  claim every other: CoreId { result.has(other) == @is_idle_above(other, core) }
+  claim workload.is_in_rank_order(result)
+
   var idle = List<CoreId>()
   for other in 0..core {
+    invariant every kept: CoreId {
+      idle.has(kept) == (kept < other and @is_idle_above(kept, core))
+    }
+
+    invariant workload.is_in_rank_order(idle) and idle.size <= other
+
     if @seats[other] is :idle
         and @workload.chip.cores[other].speed > @workload.chip.cores[core].speed {
       idle.push(other)

@@ -35,7 +35,7 @@ pub type Lanes {
   }
   claim every core, length in @lengths { length == @spots.count(spot => is_on(spot, core)) }
   claim every lane, count in @counts { count == queued_in(@workload, @spots, lane) }
-  claim @pushes == @spots.count(spot => spot is not :not_yet)
+  claim 0 <= @pushes <= @spots.count(spot => spot is not :not_yet)
 
 pub spec fn is_on(spot: Spot, core: Int) -> Bool { spot is :queued(owner) and owner == core }
 
@@ -164,7 +164,13 @@ pub fn Lanes.push(edit self, core: CoreId, end: End, id: TaskId) {
 // Marks a task as taken, though it was never queued.
 pub fn Lanes.bypass(edit self, id: TaskId) {
   proved require id < @spots.size and @spots[id] is :not_yet
+  claim never panics
+  claim @workload == old @workload and @spots == (old @spots).with_item_at(id, :taken)
+  claim every core in 0..@lengths.size {
+    queued_for(@workload, @spots, core) == queued_for(@workload, old @spots, core)
+  }
 
+  proof counts_follow(@workload, @spots, id, :taken)
   @spots[id] = :taken
 }
 

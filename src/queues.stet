@@ -15,6 +15,26 @@ pub type Queues { pub readonly lanes: Lanes, pub readonly progress: Progress }
 // A task that goes straight to an idle core, without being queued.
 pub data Start { core: CoreId, task: TaskId }
 
+// Whether no core and no task is in two starts.
+pub spec fn are_apart(starts: [Start]) -> Bool {
+  every at, start in starts {
+    every earlier in 0..at {
+      starts[earlier].core != start.core and starts[earlier].task != start.task
+    }
+  }
+}
+
+pub spec fn starts_task(starts: [Start], task: Int) -> Bool {
+  any start in starts { start.task == task }
+}
+
+// Whether `core` was only passed over for `task` because it or the task was better employed.
+pub spec fn is_settled(starts: [Start], core: Int, task: Int) -> Bool {
+  any start in starts {
+    start.core == core or (start.task == task and start.core < core)
+  }
+}
+
 // Whether some task that `core` may run is ready to start.
 pub spec fn Queues.has_task_for(self, core: Int) -> Bool {
   opaque
@@ -111,27 +131,100 @@ fn shortest_for(lanes: Lanes, id: TaskId) -> CoreId {
 // may not run them.
 pub fn Queues.release(edit self, core: CoreId, finished: TaskId, idle: [CoreId]) -> List<Start> {
   proved require core < @lanes.lengths.size and @progress.stages.get(finished) == some(:started)
-  claim @progress.stages == (old @progress.stages).with_item_at(finished, :finished)
+  proved require workload.is_in_rank_order(idle)
+    and every other in idle { other < @lanes.lengths.size }
+  claim @progress.stages.size == (old @progress.stages).size
+  claim every id, stage in @progress.stages {
+    stage
+      == if id == finished {
+        :finished
+      } else if starts_task(result, id) {
+        :started
+      } else {
+        (old @progress.stages)[id]
+      }
+  }
+
+  claim are_apart(result) and every start in result {
+    idle.has(start.core)
+      and start.task < @progress.stages.size
+      and (old @progress.stages)[start.task] is :unstarted
+      and is_allowed(@lanes.workload.tasks[start.task], @lanes.workload.chip.cores[start.core])
+      and @lanes.workload.tasks[start.task].after.has(finished)
+      and every earlier in @lanes.workload.tasks[start.task].after {
+        earlier == finished or (old @progress.stages)[earlier] is :finished
+      }
+  }
+
+  claim every id, task in @lanes.workload.tasks {
+    if task.after.has(finished)
+        and every earlier in task.after { @progress.stages[earlier] is :finished } {
+      every other in idle {
+        if is_allowed(task, @lanes.workload.chip.cores[other]) { is_settled(result, other, id) }
+      }
+    }
+  }
+
   claim never panics
   claim terminates
   claim @lanes.workload == old @lanes.workload
   claim every other in 0..@lanes.lengths.size { @count_for(other) >= (old self).count_for(other) }
 
   ready = @progress.finish(finished)
-  starts = pair_up(@lanes.workload, ready, idle)
-  for start in starts {
-    @lanes.bypass(start.task)
-    @progress.start(start.task)
+  prove every id, task in @lanes.workload.tasks {
+    if task.after.has(finished) {
+      (old @progress.blockers)[id] > 0
+        and (ready.has(id)
+          == every earlier in task.after { @progress.stages[earlier] is :finished })
+    }
   }
 
+  starts = pair_up(@lanes.workload, ready, idle)
+  take_out(edit @lanes, edit @progress, starts)
   queue_all(edit @lanes, core, ready)
   starts
 }
 
 // Gives each task in turn to the first of the `idle` cores that may run it and has none yet.
 fn pair_up(load: Workload, ready: [TaskId], idle: [CoreId]) -> List<Start> {
+  proved require every task in ready { task < load.tasks.size and ready.count_of(task) == 1 }
+  proved require workload.is_in_rank_order(idle)
+    and every core in idle { core < load.chip.cores.size }
+  claim never panics
+  claim are_apart(result) and every start in result {
+    idle.has(start.core)
+      and ready.has(start.task)
+      and is_allowed(load.tasks[start.task], load.chip.cores[start.core])
+  }
+
+  claim every task in ready {
+    every core in idle {
+      if is_allowed(load.tasks[task], load.chip.cores[core]) { is_settled(result, core, task) }
+    }
+  }
+
   var starts = List<Start>(), free = copy idle
-  for task in ready {
+  for done, task in ready {
+    invariant workload.is_in_rank_order(free) and every core in free { idle.has(core) }
+    invariant every core in idle {
+      free.has(core) or any start in starts { start.core == core }
+    }
+
+    invariant starts.size <= done and are_apart(starts) and every start in starts {
+      idle.has(start.core)
+        and not free.has(start.core)
+        and ready[..done].has(start.task)
+        and is_allowed(load.tasks[start.task], load.chip.cores[start.core])
+    }
+
+    invariant every earlier in ready[..done] {
+      every core in idle {
+        if is_allowed(load.tasks[earlier], load.chip.cores[core]) {
+          is_settled(starts, core, earlier)
+        }
+      }
+    }
+
     at = free.find_where(core => load.may_run(task, core)) else continue
     starts.push(Start { core: free.remove(at), task })
   }
@@ -139,17 +232,57 @@ fn pair_up(load: Workload, ready: [TaskId], idle: [CoreId]) -> List<Start> {
   starts
 }
 
-// Queues those of the `ready` tasks that haven't been taken.
-fn queue_all(edit lanes: Lanes, core: CoreId, ready: [TaskId]) {
-  proved require core < lanes.lengths.size
-  proved require every id in ready {
-    id < lanes.spots.size and lanes.spots[id] is :not_yet and ready.count_of(id) == 1
+// Marks the tasks of `starts` as started, so that they're never queued.
+fn take_out(edit lanes: Lanes, edit progress: Progress, starts: [Start]) {
+  proved require are_apart(starts) and lanes.spots.size == progress.stages.size
+  proved require every start in starts {
+    progress.is_ready(start.task) and lanes.spots[start.task] is :not_yet
   }
 
   claim never panics
   claim lanes.workload == old lanes.workload
+  claim progress.tasks == old progress.tasks and progress.blockers == old progress.blockers
+  claim every id in 0..lanes.spots.size {
+    if starts_task(starts, id) {
+      lanes.spots[id] is :taken and progress.stages[id] is :started
+    } else {
+      lanes.spots[id] == (old lanes.spots)[id] and progress.stages[id] == (old progress.stages)[id]
+    }
+  }
+
+  claim every core in 0..lanes.lengths.size {
+    queued_for(lanes.workload, lanes.spots, core)
+      == queued_for(lanes.workload, old lanes.spots, core)
+  }
+
+  for at, start in starts {
+    invariant every id in 0..lanes.spots.size {
+      if starts_task(starts[..at], id) {
+        lanes.spots[id] is :taken and progress.stages[id] is :started
+      } else {
+        lanes.spots[id] == (old lanes.spots)[id]
+          and progress.stages[id] == (old progress.stages)[id]
+      }
+    }
+
+    lanes.bypass(start.task)
+    progress.start(start.task)
+  }
+}
+
+// Queues those of the `ready` tasks that haven't been taken.
+fn queue_all(edit lanes: Lanes, core: CoreId, ready: [TaskId]) {
+  proved require core < lanes.lengths.size
+  proved require every id in ready { id < lanes.spots.size }
+
+  claim never panics
+  claim lanes.workload == old lanes.workload
   claim every id, spot in lanes.spots {
-    if ready.has(id) { spot is :queued(_) } else { spot == (old lanes.spots)[id] }
+    if ready.has(id) and (old lanes.spots)[id] is :not_yet {
+      spot is :queued(_)
+    } else {
+      spot == (old lanes.spots)[id]
+    }
   }
 
   claim every other in 0..lanes.lengths.size {
@@ -159,7 +292,8 @@ fn queue_all(edit lanes: Lanes, core: CoreId, ready: [TaskId]) {
 
   for at, id in reverse ready {
     invariant every other, spot in lanes.spots {
-      spot == (old lanes.spots)[other] or (spot is :queued(_) and ready[at..].has(other))
+      spot == (old lanes.spots)[other]
+        or (spot is :queued(_) and ready.has(other) and (old lanes.spots)[other] is :not_yet)
     }
 
     if lanes.spots[id] is :not_yet and lanes.workload.may_run(id, core) {
@@ -169,10 +303,11 @@ fn queue_all(edit lanes: Lanes, core: CoreId, ready: [TaskId]) {
 
   for at, id in ready {
     invariant every other, spot in lanes.spots {
-      spot == (old lanes.spots)[other] or (spot is :queued(_) and ready.has(other))
+      spot == (old lanes.spots)[other]
+        or (spot is :queued(_) and ready.has(other) and (old lanes.spots)[other] is :not_yet)
     }
 
-    invariant every other in ready[..at] { lanes.spots[other] is :queued(_) }
+    invariant every other in ready[..at] { lanes.spots[other] is not :not_yet }
 
     if lanes.spots[id] is :not_yet { lanes.push(shortest_for(lanes, id), :back, id) }
   }

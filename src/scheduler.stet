@@ -399,8 +399,42 @@ fn Scheduler.grant_slice(edit self, core: CoreId, task: TaskId, to: Int) -> Slic
   slice
 }
 
+// Whether each other task that has gone to another core is one that came after `core`'s task, and
+// went to a faster core that had none, as a steal in this tick and in a run with fast starts.
+spec fn only_starts_fast(before: Scheduler, after: Scheduler, core: CoreId, task: TaskId) -> Bool {
+  load = after.board.workload
+  core < after.board.seats.size and every other, seat in after.board.seats {
+    if task_of(seat) is some(id)
+        and id != task
+        and other != core
+        and before.board.seats.get(other) != some(seat) {
+      after.placement is :fast_start
+        and load.tasks[id].after.has(task)
+        and load.chip.cores[other].speed > load.chip.cores[core].speed
+        and before.board.seats.get(other) is some(:idle | :asking(_))
+        and is_stolen_at(load, after.stints[other], other, id, after.now)
+    }
+  }
+}
+
+// Whether, for each task that was only waiting for `finished`, an idle core that may run it and is
+// faster than `core` was only passed over for a higher-ranked one.
+spec fn leaves_no_faster_core_idle(board: Board, core: CoreId, finished: TaskId) -> Bool {
+  every id, task in board.workload.tasks {
+    if task.after.has(finished)
+        and every earlier in task.after { board.places[earlier] is :finished } {
+      every other in 0..board.seats.size {
+        if board.is_idle_above(other, core) and is_allowed(task, board.workload.chip.cores[other]) {
+          board.places[id] is :on(chosen) and chosen < other
+        }
+      }
+    }
+  }
+}
+
 fn Scheduler.end_slice(edit self, core: CoreId, task: TaskId) {
   proved require @is_due(core) and @board.seats[core] == :running(task)
+  claim never panics
   claim if @pace is :in_order {
     hastens_nothing(old self, self, core) and grants_nothing(old self, self)
   }
@@ -417,6 +451,10 @@ fn Scheduler.end_slice(edit self, core: CoreId, task: TaskId) {
     @board.seats[thief] == :holding(task)
       and @stints[thief].time_of(moving.units) <= (old @stints[core]).time_of(moving.units)
   }
+
+  // A fast start is made whenever the rule calls for one, and at no other time.
+  claim only_starts_fast(old self, self, core, task)
+  claim if @placement is :fast_start { leaves_no_faster_core_idle(@board, core, task) }
 
   proof @takeover_delays_nothing(core, task)
   proof @ends_no_sooner(core, task)
@@ -442,6 +480,8 @@ fn Scheduler.end_slice(edit self, core: CoreId, task: TaskId) {
         id < @queues.progress.stages.size and @queues.progress.stages[id] == stage_of(place)
       }
 
+      prove only_starts_fast(old self, self, core, task)
+      prove if @placement is :fast_start { leaves_no_faster_core_idle(@board, core, task) }
       proof @queues.may_run_its_own(core)
       if @queues.lanes.lengths[core] > 0 { @start_queued(core) }
     }
@@ -450,7 +490,26 @@ fn Scheduler.end_slice(edit self, core: CoreId, task: TaskId) {
 
 // Gives idle cores the tasks that have just become ready, each at the cost of a steal.
 fn start_as_steals(edit board: Board, edit stints: List<Stint>, starts: [Start], now: Int) {
-  for start in starts {
+  proved require stints.size == board.seats.size and 0 <= now <= board.serial_ticks()
+  proved require queues.are_apart(starts) and every start in starts {
+    start.core < board.seats.size
+      and start.task < board.places.size
+      and board.seats[start.core] is :idle
+      and board.places[start.task] is :unstarted
+      and is_allowed(board.workload.tasks[start.task], board.workload.chip.cores[start.core])
+      and every earlier in board.workload.tasks[start.task].after {
+        board.places[earlier] is :finished
+      }
+  }
+
+  claim never panics
+  claim adds_starts(old board, board, starts)
+    and times_starts(old stints, stints, board.workload, starts, now)
+
+  for at, start in starts {
+    invariant adds_starts(old board, board, starts[..at])
+    invariant times_starts(old stints, stints, board.workload, starts[..at], now)
+
     // allow(slow-guard): it looks at each link of the graph once in a run.
     board.start(start.core, start.task)
     stints[start.core] =
@@ -540,6 +599,11 @@ fn Scheduler.start_queued(edit self, core: CoreId) {
     hastens_nothing(old self, self, core) and grants_nothing(old self, self)
   }
 
+  claim @board.seats[core] is :holding(task)
+    and @board.seats == (old @board.seats).with_item_at(core, :holding(task))
+    and (old @board.places)[task] is :unstarted
+    and @board.places == (old @board.places).with_item_at(task, :on(core))
+    and @stints == (old @stints).with_item_at(core, @stints[core])
   claim @now == old @now and @next_start(core) >= @now + @shortest_task
   claim every other in 0..@board.seats.size {
     @queues.count_for(other) >= (old @queues).count_for(other) - 1

@@ -27,6 +27,12 @@ pub data Chip {
   where 1 <= cores.size <= max_cores,
     every core in 1..cores.size { cores[core - 1].speed >= cores[core].speed }
 
+pub spec fn is_in_rank_order(cores: [CoreId]) -> Bool {
+  every at, core in cores {
+    every earlier in 0..at { cores[earlier] < core }
+  }
+}
+
 // Returns, for each core, the next one that's of another kind, or else the number of cores.
 pub fn Chip.kind_ends(self) -> List<CoreId> {
   claim are_kind_ends(result, self)

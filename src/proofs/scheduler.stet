@@ -75,3 +75,52 @@ proof fn Scheduler.has_no_more_work(self, first: CoreId, thief: Int) {
     }
   }
 }
+
+// Whether `after` is `before` with these tasks started, and nothing else changed.
+spec fn adds_starts(before: Board, after: Board, starts: [Start]) -> Bool {
+  after.workload == before.workload
+    and after.askers == before.askers
+    and after.granted == before.granted
+    and after.moves_left() <= before.moves_left()
+    and after.serial_ticks()
+      >= before.serial_ticks() + if starts.size > 0 { before.workload.chip.steal_cost } else { 0 }
+    and after.places.count(place => place is not :unstarted)
+      == before.places.count(place => place is not :unstarted) + starts.size
+    and (every start in starts {
+      after.seats.get(start.core) == some(:holding(start.task))
+        and after.places.get(start.task) == some(:on(start.core))
+    })
+    and (every core, seat in after.seats {
+      seat == before.seats[core] or any start in starts { start.core == core }
+    })
+    and every id, place in after.places {
+      place == before.places[id] or queues.starts_task(starts, id)
+    }
+}
+
+// Whether `after` is `before` with a stint for each of these starts, as a steal at `now`.
+spec fn times_starts(
+  before: [Stint],
+  after: [Stint],
+  load: Workload,
+  starts: [Start],
+  now: Int,
+) -> Bool {
+  after.size == before.size
+    and (every start in starts {
+      start.core < after.size and is_stolen_at(load, after[start.core], start.core, start.task, now)
+    })
+    and every core, stint in after {
+      stint == before[core] or any start in starts { start.core == core }
+    }
+}
+
+// Whether a stint is that of a task which a core began to steal at `now`, and has yet to work on.
+spec fn is_stolen_at(load: Workload, stint: Stint, core: Int, task: Int, now: Int) -> Bool {
+  stint.core == core
+    and stint.task == task
+    and stint.is_timed_right(load)
+    and stint.to == 0
+    and stint.claimed == now
+    and stint.began == now + load.chip.steal_cost
+}
