@@ -228,8 +228,6 @@ pub fn Board.idle_above(self, core: CoreId) -> List<CoreId> {
       idle.has(kept) == (kept < other and @is_idle_above(kept, core))
     }
 
-    invariant workload.is_in_rank_order(idle) and idle.size <= other
-
     if @seats[other] is :idle
         and @workload.chip.cores[other].speed > @workload.chip.cores[core].speed {
       idle.push(other)

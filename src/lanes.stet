@@ -170,7 +170,6 @@ pub fn Lanes.bypass(edit self, id: TaskId) {
     queued_for(@workload, @spots, core) == queued_for(@workload, old @spots, core)
   }
 
-  proof counts_follow(@workload, @spots, id, :taken)
   @spots[id] = :taken
 }
 

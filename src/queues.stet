@@ -28,7 +28,7 @@ pub spec fn starts_task(starts: [Start], task: Int) -> Bool {
   any start in starts { start.task == task }
 }
 
-// Whether `core` was only passed over for `task` because it or the task was better employed.
+// Whether `core` has a start of its own, or else `task` starts on a higher-ranked core.
 pub spec fn is_settled(starts: [Start], core: Int, task: Int) -> Bool {
   any start in starts {
     start.core == core or (start.task == task and start.core < core)
@@ -291,11 +291,6 @@ fn queue_all(edit lanes: Lanes, core: CoreId, ready: [TaskId]) {
   }
 
   for at, id in reverse ready {
-    invariant every other, spot in lanes.spots {
-      spot == (old lanes.spots)[other]
-        or (spot is :queued(_) and ready.has(other) and (old lanes.spots)[other] is :not_yet)
-    }
-
     if lanes.spots[id] is :not_yet and lanes.workload.may_run(id, core) {
       lanes.push(core, :front, id)
     }

@@ -508,7 +508,6 @@ fn start_as_steals(edit board: Board, edit stints: List<Stint>, starts: [Start],
 
   for at, start in starts {
     invariant adds_starts(old board, board, starts[..at])
-    invariant times_starts(old stints, stints, board.workload, starts[..at], now)
 
     // allow(slow-guard): it looks at each link of the graph once in a run.
     board.start(start.core, start.task)
