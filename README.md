@@ -11,9 +11,9 @@ Build it with `stet build`. FILE may be `-` for standard input.
 
 | Command | What it does |
 |-|-|
-| `compare FILE [--timeline] [--log]` | Runs the workload on threads, without takeovers and with them. The times are the same on every run. |
-| `sweep FILE [COST...]` | Tabulates finishing times by the chip's transfer cost. With no costs, it goes up until nobody asks. It skips the threads and the work, so it suits huge tasks. |
-| `race FILE [--rounds N]` | Lets the threads ignore simulated time, to try the handshake in whatever order they arrive. It reports counts, which vary, and no times. |
+| `compare FILE [--timeline] [--log] [--fast-start]` | Runs the workload on threads, without takeovers and with them. The times are the same on every run. |
+| `sweep FILE [COST...] [--fast-start]` | Tabulates finishing times by the chip's transfer cost. With no costs, it goes up until nobody asks. It skips the threads and the work, so it suits huge tasks. |
+| `race FILE [--rounds N] [--fast-start]` | Lets the threads ignore simulated time, to try the handshake in whatever order they arrive. It reports counts, which vary, and no times. |
 | `check FILE` | Checks a workload without running it. |
 
     $ tmp/main compare examples/frame.txt --timeline --log
@@ -46,6 +46,25 @@ work. Part of the gain from takeovers comes from where tasks start: one that bec
 the core that finished its last predecessor, if it may, even if that's slow and a fast one is idle.
 Above, that's why stealing alone runs `blend` and `encode` on little1.
 
+Many runtimes would wake the fast core. To compare with one of those, add `--fast-start`, which
+applies to all of a command's runs, with takeovers or without:
+
+    $ tmp/main compare examples/frame.txt --fast-start
+                    finish  slow tail  steals  requests  takeovers
+    stealing only   12,040          0       4         0          0
+    with takeovers   6,970          0       3         2          1
+
+    With takeovers it finishes 5,070 ticks sooner (-42.1%).
+
+When a task ends, those that it makes ready are then taken in the file's order. Each starts at once
+on the highest-ranked idle core that may run it and is faster than the one that finished, or else is
+queued as usual. A core that's waiting for an answer isn't idle, and tasks that come after nothing
+are dealt as usual. Such a *fast start* costs `steal` ticks, and is counted and drawn as a steal, so
+`--log` doesn't list it. "Faster" goes by the `core` lines, and nothing tests whether the start
+pays. So with a high `steal`, or a task that's no quicker on the fast core, it can lengthen a run.
+
+`sweep` shows how the gain depends on the transfer cost:
+
     $ tmp/main sweep examples/frame.txt 0 1000 5000 6000
     transfer cost  finish  change  requests  takeovers
                 0   6,770  -65.3%         2          1
@@ -71,7 +90,7 @@ mixture. Times are in ticks, and all numbers are whole.
 |-|-|
 | `speed` | Units of work per tick, up to 10^9. For a ratio of 2.5, use 5 and 2. |
 | `count` | Makes several cores, named NAME0, NAME1 and so on. A chip has at most 256. |
-| `steal` | Ticks to take a queued task from another core. The default is 0. |
+| `steal` | Ticks to take a queued task from another core, or for a fast start. The default is 0. |
 | `transfer` | Ticks to move a running task. The default is 0. |
 | `units` | The task's work. This and the other amounts go up to 10^15. |
 | `checkpoint` | The task can be handed over after each multiple of this many units. |
@@ -94,8 +113,8 @@ queued meanwhile, so with far-apart checkpoints its wait can lengthen a run too.
 
 Rank, the slow tail and which core is "faster" go by the `core` lines alone. So a slower or equal
 core never asks, even for a task that would run faster on it, and the command won't show what such a
-move could gain. Nor do `speeds` affect where a task is queued, or who steals it. To keep a task on
-the cores that suit it, use `on`.
+move could gain. Nor do `speeds` affect where a task is queued, who steals it or where it gets a fast
+start. To keep a task on the cores that suit it, use `on`.
 
 A task is *late* once the last checkpoint that it has reached lies beyond its estimate. Its
 *overrun* is the units done at that checkpoint, on all cores together, less its estimate. For a late
@@ -126,8 +145,8 @@ for each cost. And 2,000 huge late tasks that each name dozens of 256 kinds take
 ## What's proved
 
 These hold for every workload that's accepted, in whatever order the workers take their steps, and
-so for `race` too. They're about the scheduler (src/scheduler.stet, and the board, queues, lanes
-and progress modules under it).
+so for `race` too, with `--fast-start` or without. They're about the scheduler (src/scheduler.stet,
+and the board, queues, lanes and progress modules under it).
 
 - No unit is given out twice, and a task only counts as finished once all its units were given out.
   A step tells its worker to do exactly the units that it gave out. A task that has started and not
@@ -138,6 +157,10 @@ and progress modules under it).
 - Every request, for a late task too, comes from a faster core, with an estimated saving above the
   transfer cost at the task's own speeds, and a task only moves to the core that asked for it. Every
   task that's ready is queued, and no core asks while one that it may run is.
+- A finish only starts a task on another core in a run with fast starts. That task came after the
+  one that finished, and the core is faster, had no task and pays for a steal. In such a run, a
+  faster core that may run a newly ready task is only left idle if that task has started on a
+  higher-ranked one. Which of several tasks gets which core is only tested.
 - A task whose estimate isn't below its units is never judged to be late (src/policy.stet).
 - A core only waits for a running core that has its request. When that core stops, the thief gets
   the task, or if it has finished, both become idle.
@@ -169,7 +192,9 @@ each its units, the larger of its units and its estimate, a steal and a tick for
 
 The two runs that `compare` sums up were made by the workers, in simulated order, one with each
 strategy. `race` only makes racing runs, as many as were asked for, and its totals are the sums over
-them (src/main.stet).
+them. Both commands ask for fast starts in every run if `--fast-start` is given, and otherwise in
+none (src/main.stet). That the scheduler then gets that setting, and that `sweep` passes it on, is
+only tested.
 
 ## What's checked at run time
 
@@ -192,9 +217,10 @@ them (src/main.stet).
 - That the rule for late tasks changes no time where no estimate is too low is tested against times
   that were recorded without the rule. That `race` moves late tasks is tested on real threads.
 - That workloads without `on` and `speeds` run as they did before those existed is tested against
-  recorded runs.
+  recorded runs. So is that `--fast-start` changes nothing unless it's given.
 - That each core has a real thread is tested on the built program, on Linux.
 - That waiting threads are woken is tested in simulated orders and on real threads. So is that
-  `compare` always gives the same times, which are those that `sweep` predicts.
+  `compare` always gives the same times, which are those that `sweep` predicts, with `--fast-start`
+  too.
 - Reading workloads, including which cores a kind covers, which task of a cycle is named, the costs
   that `sweep` tries and printing reports are only tested.
