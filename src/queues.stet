@@ -179,7 +179,7 @@ pub fn Queues.release(edit self, core: CoreId, finished: TaskId, idle: [CoreId])
     }
   }
 
-  starts = pair_up(@lanes.workload, ready, idle)
+  starts = if idle.is_empty() { List<Start>() } else { pair_up(@lanes.workload, ready, idle) }
   take_out(edit @lanes, edit @progress, starts)
   queue_all(edit @lanes, core, ready)
   starts
