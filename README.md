@@ -113,8 +113,8 @@ queued meanwhile, so with far-apart checkpoints its wait can lengthen a run too.
 
 Rank, the slow tail and which core is "faster" go by the `core` lines alone. So a slower or equal
 core never asks, even for a task that would run faster on it, and the command won't show what such a
-move could gain. Nor do `speeds` affect where a task is queued, who steals it or where it gets a fast
-start. To keep a task on the cores that suit it, use `on`.
+move could gain. Nor do `speeds` affect where a task is queued, who steals it or where it gets a
+fast start. To keep a task on the cores that suit it, use `on`.
 
 A task is *late* once the last checkpoint that it has reached lies beyond its estimate. Its
 *overrun* is the units done at that checkpoint, on all cores together, less its estimate. For a late
