@@ -144,57 +144,59 @@ for each cost. And 2,000 huge late tasks that each name dozens of 256 kinds take
 
 ## What's proved
 
-These hold for every workload that's accepted, in whatever order the workers take their steps, and
-so for `race` too, with `--fast-start` or without. They're about the scheduler (src/scheduler.stet,
-and the board, queues, lanes and progress modules under it).
+The proofs are about the scheduler (src/scheduler.stet and the modules that it uses), which tells
+each core what to do next. A *step* is one such turn for one core. They cover every workload that's
+accepted, with `--fast-start` or without. The finishing times that are printed are only partly
+proved: how long a task's work takes is, but the tick at which it begins is only tested.
+
+These hold in whatever order the cores take their steps, and so for `race` too.
 
 - No unit is given out twice, and a task only counts as finished once all its units were given out.
-  A step tells its worker to do exactly the units that it gave out. A task that has started and not
-  finished is on exactly one core, and only stops at a checkpoint or its end.
+  A step tells its core to do exactly the units that it gave out.
+- A task that has started and not finished is on exactly one core, and only stops at a checkpoint or
+  its end.
 - No task starts before the tasks that it comes after have finished.
-- A task is only ever queued on, held by or asked for by a core that may run it, so no other core is
-  given a unit of it.
+- A task is only ever queued on, held by or asked for by a core that may run it.
 - Every request, for a late task too, comes from a faster core, with an estimated saving above the
-  transfer cost at the task's own speeds, and a task only moves to the core that asked for it. Every
-  task that's ready is queued, and no core asks while one that it may run is.
-- A finish only starts a task on another core in a run with fast starts. That task came after the
-  one that finished, and the core is faster, had no task and pays for a steal. In such a run, a
-  faster core that may run a newly ready task is only left idle if that task has started on a
-  higher-ranked one. Which of several tasks gets which core is only tested.
-- A task whose estimate isn't below its units is never judged to be late (src/policy.stet).
-- A core only waits for a running core that has its request. When that core stops, the thief gets
-  the task, or if it has finished, both become idle.
-- Until every task has finished, the scheduler names a core that can take a step, and each step
-  brings the end closer. So a run ends with every task finished, provided that each thread takes its
-  step when it's named. That the threads are woken to do so is only tested. `sweep` has no threads,
-  so each of its runs is proved to end.
+  transfer cost at the task's own speeds. A task only moves to the core that asked for it.
+- Every task that's ready and hasn't started is queued, and no core asks while one that it may run
+  is queued.
+- A fast start is only made in a run that allows them, for a task that came after the one that has
+  just finished. It goes to a faster core that had no task, and costs `steal` ticks.
+- In such a run, a faster core that may run a newly ready task is only left idle if that task has
+  started on a higher-ranked core. Which of several tasks gets which core is only tested.
+- A task whose estimate is at least its units is never judged to be late.
+- A thief only waits for a running core that has its request. When that core stops, the thief gets
+  the task, or if the task has finished, both are free for other work.
+- Until every task has finished, some core can take a step, and each step brings the end closer. So
+  every run of `sweep` ends with all its tasks finished. So does a run on threads, provided that each
+  thread is woken for its steps, which is only tested.
 - No step panics or overflows the clock.
 - In a race, a task stops to look for a request at each checkpoint where a takeover would pay, and a
   thief waits no longer than the next checkpoint.
 
 These hold in simulated order, which `compare` and `sweep` use.
 
-- Each stay of a task on a core takes its units divided by its speed there, rounded up, and the
-  finishing time is the latest end of the stays that were recorded. Each stay is recorded as it ends,
-  and those of a prediction, which is what `sweep` uses, add up to all of each task's units. That a
-  stay begins at the right tick, after the right cost, is only tested.
+- Each stay of a task on a core takes the units done there divided by its speed there, rounded up.
+  Every stay is recorded as it ends, and the finishing time is the latest of those ends. In a run of
+  `sweep`, a task's stays add up to all of its units.
 - A takeover never makes its task finish later than it would have on the core that it left, unless
-  it had fewer than `left` units left. This says nothing of the other tasks.
+  the task had fewer units left than the thief presumed. Other tasks may still finish later.
 - The clock never moves on while an idle core could start a queued task or ask for a takeover that
   pays, even one that has only just begun to pay because a late task's overrun grew.
-- To save time, a core works through checkpoints at which nobody could be asking. That never hides a
-  takeover that pays, and never makes a thief wait past the next checkpoint.
+- To save time, a core doesn't stop at checkpoints at which nobody could be asking. That never hides
+  a takeover that pays, and never makes a thief wait past the next checkpoint.
 
-Once a workload has been read, and has cores and all the tasks and kinds that it names, it's refused
-exactly if it has a cycle, or if its tasks could fill more than half of a 64-bit clock, counting for
-each its units, the larger of its units and its estimate, a steal and a tick for each core
-(src/workload.stet).
+Two things are proved outside the scheduler.
 
-The two runs that `compare` sums up were made by the workers, in simulated order, one with each
-strategy. `race` only makes racing runs, as many as were asked for, and its totals are the sums over
-them. Both commands ask for fast starts in every run if `--fast-start` is given, and otherwise in
-none (src/main.stet). That the scheduler then gets that setting, and that `sweep` passes it on, is
-only tested.
+- A workload with no other mistake is refused if, and only if, it has a cycle or could fill more than
+  half of a 64-bit clock. Each task counts for its units, plus the larger of its units and its
+  estimate, plus one steal, plus a tick for each core (src/workload.stet).
+- `compare` asks for two runs on threads in simulated order, one without takeovers and one with them,
+  and reports on those. `race` asks for one racing run with takeovers for each round, and its totals
+  are the sums over them. Both ask for fast starts in every run if `--fast-start` is given, and
+  otherwise in none (src/main.stet). That each run is then made as it was asked for is only tested.
+  So is that `sweep` uses the costs and the option that it's given.
 
 ## What's checked at run time
 
