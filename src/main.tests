@@ -809,3 +809,18 @@ test "the help describes --fast-start for the commands that take it" with scenar
     expect run_command("check pair --fast-start").exit_code == 2
   })
 }
+
+test "on a long run that repeats, the timeline shows which core is the busy one" with scenarios {
+  with_tool(() => {
+    var workload = "core big speed=4\ncore little speed=1\n"
+    for id in 0..each(144, 720) {
+      after = if id > 0 { "after=show{id - 1}" } else { "" }
+      workload.add("task read{id} units=900 checkpoint=100 on=little {after}\n")
+      workload.add("task show{id} units=400 checkpoint=100 on=big after=read{id}\n")
+    }
+
+    picture = "big     {".".repeat(72)}\nlittle  {"=".repeat(72)}\n"
+    expect run_command("compare - --timeline", input: workload).stdout
+      .starts_with("Stealing only\n{picture}\nWith takeovers\n{picture}\n")
+  })
+}
