@@ -31,3 +31,93 @@ test "any run has a line for each core" (sample: Sample) {
   run = scheduler.predict(load, :takeovers)
   expect draw(load, run, run.finish()).lines().size == load.chip.cores.size
 }
+
+// What a core is doing during a tick. A stay is given by its place in the record.
+type Doing = nothing | waiting | fetching | working(stay: Int)
+
+fn ticks_of(run: Record, core: Int, span: Int) -> List<Doing> {
+  var ticks = List.filled(span, Doing.nothing)
+  for request in run.requests {
+    if request.thief == core { ticks[request.asked..request.answered].fill(:waiting) }
+  }
+
+  for stay, stint in run.stints {
+    if stint.core != core { continue }
+    ticks[stint.claimed..stint.began].fill(:fetching)
+    ticks[stint.began..stint.ended].fill(:working(stay))
+  }
+
+  ticks
+}
+
+// Cuts each tick into 72 equal moments, so that each column is a whole number of them.
+fn moments_in(ticks: [Doing], column: Int) -> List<Doing> {
+  List.filled_by(ticks.size, moment => ticks[(column * ticks.size + moment) / 72])
+}
+
+// Returns what a column shows if the core was busy for at least half of it.
+fn main_activity(moments: [Doing]) -> Doing? {
+  stays = moments.filter(doing => doing is :working(_))
+  waiting = moments.count(doing => doing is :waiting)
+  fetching = moments.count(doing => doing is :fetching)
+  if 2 * (stays.size + waiting + fetching) < moments.size { return none }
+  if stays.size >= waiting and stays.size >= fetching {
+    var in_order = copy stays
+    in_order.dedup()
+    return in_order.sorted_by(stay => -stays.count(other => other == stay))[0]
+  }
+
+  if waiting >= fetching { :waiting } else { :fetching }
+}
+
+// Draws a core's 72 columns by README.md's rule.
+fn model_lane(load: Workload, run: Record, ticks: [Doing]) -> Text {
+  columns = List.filled_by(72, column => moments_in(ticks, column))
+  shown = columns.map(moments => main_activity(moments))
+  var lane = ""
+  for column, activity in shown {
+    if activity is some(:working(stay)) {
+      if shown.find(activity) != column { continue }
+      size = shown.count(other => other == activity)
+      name = load.tasks[run.stints[stay].task].name
+      head = if size > name.size + 1 { "|{name}" } else if size > 1 { "|" } else { "" }
+      lane.add(head.pad_end(size, if run.stints[stay].from > 0 { '#' } else { '=' }))
+    } else if activity is some(other) {
+      lane.add(if other is :waiting { "?" } else { ">" })
+    } else {
+      lane.add(if columns[column].all(doing => doing is :nothing) { " " } else { "." })
+    }
+  }
+
+  lane
+}
+
+// The picture may be wider than its run, since it shares its scale with another.
+fn expect_a_true_picture(load: Workload, run: Record, span: Int) {
+  for core, line in draw(load, run, span).lines() {
+    lane = line.trim_prefix("core").trim_prefix("  ").pad_end(72)
+    ticks = ticks_of(run, core, span)
+
+    // Whatever the rule is, the picture mustn't hide work or make it up.
+    for column, mark in lane.bytes {
+      busy = moments_in(ticks, column).count(doing => doing is not :nothing)
+      if mark == ' ' { expect busy == 0 } else if mark != '.' { expect 2 * busy >= span }
+    }
+
+    expect lane == model_lane(load, run, ticks)
+  }
+}
+
+test "each column shows what its core mostly did, in runs of any length" {
+  (seeds, max_tasks) = each((100, 4), (40, 40), (6, 400))
+  for seed in 0..seeds {
+    plain = samples.busy(seed, max_tasks)
+    for load in [plain, samples.forking(plain, seed)] {
+      run = scheduler.predict(load, :takeovers)
+      expect_a_true_picture(load, run, run.finish())
+
+      // With a whole and even number of ticks to a column, ties are common.
+      expect_a_true_picture(load, run, run.finish().round_up(2 * 72))
+    }
+  }
+}
