@@ -23,6 +23,8 @@
 12. No unit of a task is ever done on a core that may not run it, in `race` too.
 13. The rules for `on` and `speeds` change no output of a valid workload that uses neither.
 14. All of these hold with `--fast-start` too, and its rules change no output of a run without it.
+15. A timeline's column is blank only if the core was idle throughout it, and shows work, waiting or
+    fetching only if the core was busy for at least half of it.
 
 ## Other rules that a user would notice
 - Except in `race`, threads do their work side by side but take their steps in simulated order, so

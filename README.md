@@ -18,18 +18,18 @@ Build it with `stet build`. FILE may be `-` for standard input.
 
     $ tmp/main compare examples/frame.txt --timeline --log
     Stealing only
-    big0     |=|sky=
-    big1       |water=====
-    little0    |audio=
-    little1    |crowd===========================|blend=========|encode===============
+    big0     |=|sky=.
+    big1      .|water=====
+    little0   .|audio=
+    little1   .|crowd===========================|blend=========|encode===============
 
     With takeovers
     big0     |=|sky=??>|#####|===|=====
-    big1       |water=====
-    little0    |audio=
-    little1    |crowd=
+    big1      .|water=====
+    little0   .|audio=
+    little1   .|crowd=.
 
-    |name== working   ? waiting for an answer   > fetching a task   ## taken over
+    |name== working   ? waiting for an answer   > fetching a task   ## taken over   . mostly idle
 
     asked  thief  victim   task   saving  cost  answered  answer
     2,000  big0   little0  audio   7,500   200     2,320  already finished
@@ -40,6 +40,13 @@ Build it with `stet build`. FILE may be `-` for standard input.
     with takeovers   6,970          0       3         2          1
 
     With takeovers it finishes 12,550 ticks sooner (-64.3%).
+
+In a timeline, each of the 72 columns stands for exactly 1/72 of the longer run. A core is *busy*
+while it works, waits for an answer or fetches a task. Its column is blank if it was never busy in
+that time, and `.` if it was busy for less than half. Otherwise it shows whichever of the three took
+longest in total, with ties going to working, then waiting. So a solid column may be half idle. A
+working column belongs to the task's stay that worked longest in it, the earliest on a tie. A stay's
+columns begin with `|` and the task's name, as far as there's room.
 
 The *slow tail* is how long slower cores kept working after the fastest ones had done their last
 work. Part of the gain from takeovers comes from where tasks start: one that becomes ready starts on
@@ -224,5 +231,6 @@ Two things are proved outside the scheduler.
 - That waiting threads are woken is tested in simulated orders and on real threads. So is that
   `compare` always gives the same times, which are those that `sweep` predicts, with `--fast-start`
   too.
+- Each column of a timeline is tested against a count of what its core did in it, moment by moment.
 - Reading workloads, including which cores a kind covers, which task of a cycle is named, the costs
   that `sweep` tries and printing reports are only tested.

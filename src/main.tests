@@ -89,18 +89,18 @@ test "the README's example is what it prints" with scenarios {
     scenarios.write_file("frame", frame)
     expect run_command("compare frame --timeline").stdout == """
       Stealing only
-      big0     |=|sky=
-      big1       |water=====
-      little0    |audio=
-      little1    |crowd===========================|blend=========|encode===============
+      big0     |=|sky=.
+      big1      .|water=====
+      little0   .|audio=
+      little1   .|crowd===========================|blend=========|encode===============
 
       With takeovers
       big0     |=|sky=??>|#####|===|=====
-      big1       |water=====
-      little0    |audio=
-      little1    |crowd=
+      big1      .|water=====
+      little0   .|audio=
+      little1   .|crowd=.
 
-      |name== working   ? waiting for an answer   > fetching a task   ## taken over
+      |name== working   ? waiting for an answer   > fetching a task   ## taken over   . mostly idle
 
                       finish  slow tail  steals  requests  takeovers
       stealing only   19,520     16,000       3         0          0
@@ -822,5 +822,47 @@ test "on a long run that repeats, the timeline shows which core is the busy one"
     picture = "big     {".".repeat(72)}\nlittle  {"=".repeat(72)}\n"
     expect run_command("compare - --timeline", input: workload).stdout
       .starts_with("Stealing only\n{picture}\nWith takeovers\n{picture}\n")
+  })
+}
+
+// In these runs a column is 10 ticks, and the big core waits for 5 and then fetches for 5.
+test "a tie in a column goes to working, then to waiting" with scenarios {
+  with_tool(() => {
+    shared_column = run_command("compare - --timeline", input: """
+      core big speed=2
+      core little speed=1
+      cost transfer=5
+      task a units=30 checkpoint=30
+      task long units=720 checkpoint=20
+      """).stdout
+    expect shared_column.lines()[..7] == [
+      "Stealing only",
+      "big     |=",
+      "little  |long{"=".repeat(67)}",
+      "",
+      "With takeovers",
+      "big     |=|long{"#".repeat(31)}",
+      "little  |=",
+    ]
+
+    own_column = run_command("compare - --timeline", input: """
+      core big speed=2
+      core little speed=1 count=2
+      cost transfer=5
+      task a units=40 checkpoint=40
+      task long units=720 checkpoint=25
+      task blip units=1 checkpoint=1
+      """).stdout
+    expect own_column.lines()[..9] == [
+      "Stealing only",
+      "big      |=",
+      "little0  |long{"=".repeat(67)}",
+      "little1  .",
+      "",
+      "With takeovers",
+      "big      |=?|long{"#".repeat(30)}",
+      "little0  |==",
+      "little1  .",
+    ]
   })
 }

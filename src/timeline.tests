@@ -121,3 +121,11 @@ test "each column shows what its core mostly did, in runs of any length" {
     }
   }
 }
+
+test "the longest run that there can be is drawn exactly" {
+  load = parse.parse("core c speed=1\ntask t units=1 checkpoint=1")
+  column = workload.max_ticks / width / 2 * 2
+  (ended, picture) = each((column + column / 2, "c  |=\n"), (column + column / 2 - 1, "c  =.\n"))
+  stint = Stint { core: 0, task: 0, speed: 1, from: 0, to: 1, claimed: 0, began: 0, ended }
+  expect draw(load, Record { stints: [stint] }, column * width) == picture
+}
