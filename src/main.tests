@@ -866,3 +866,47 @@ test "a tie in a column goes to working, then to waiting" with scenarios {
     ]
   })
 }
+
+test "a core that may run none of the tasks doesn't count for the slow tail" with scenarios {
+  with_tool(() => {
+    workload = """
+      core npu speed=16
+      core big speed=4
+      core little speed=1
+      task a units=4000 checkpoint=100 on=big,little
+      task b units=4000 checkpoint=100 on=big,little
+      """
+    expect run_command("compare -", input: workload) == CommandResult {
+      stdout: """
+                        finish  slow tail  steals  requests  takeovers
+        stealing only    4,000      3,000       0         0          0
+        with takeovers   1,825          0       0         1          1
+
+        With takeovers it finishes 2,175 ticks sooner (-54.4%).
+
+        """,
+    }
+  })
+}
+
+test "a core that may run one task counts for the slow tail, though it gets no work"
+    with scenarios {
+  with_tool(() => {
+    workload = """
+      core big speed=4
+      core little speed=1
+      task a units=100 checkpoint=100 on=little
+      task b units=4000 checkpoint=100 after=a
+      """
+    expect run_command("compare -", input: workload) == CommandResult {
+      stdout: """
+                        finish  slow tail  steals  requests  takeovers
+        stealing only    4,100      4,100       0         0          0
+        with takeovers   1,175          0       0         1          1
+
+        With takeovers it finishes 2,925 ticks sooner (-71.3%).
+
+        """,
+    }
+  })
+}
