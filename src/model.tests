@@ -60,6 +60,15 @@ pub fn run(load: Workload, takes_over: Bool, starts_fast: Bool) -> Model {
   model
 }
 
+// Cores that may run none of the tasks are left out.
+pub fn Model.slow_tail(self) -> Int {
+  ids = List.filled_by(@done.size, id => id)
+  useful =
+    List.filled_by(@workers.size, core => core).filter(core => ids.any(id => @may_run(id, core)))
+  fastest = useful.map(core => @speed(core)).max() else return 0
+  @tick - (@steps.last_where(step => @speed(step.core) == fastest)?.tick else 0)
+}
+
 fn Model.speed(self, core: Int) -> Int { @load.chip.cores[core].speed }
 
 fn Model.task_speed(self, id: Int, core: Int) -> Int {

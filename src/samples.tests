@@ -191,3 +191,19 @@ pub fn shuffled(load: Workload, seed: Int) -> Workload {
 
   runnable(load.chip, tasks)
 }
+
+// Returns the same workload with one more core, which may run none of the tasks. It has the rank
+// `at`, and is as fast as a neighbor or else the fastest of all.
+pub fn with_useless_core(load: Workload, at: Int) -> Workload {
+  var cores = copy load.chip.cores, tasks = copy load.tasks.value
+  kinds = Set.of(cores.map(core => core.kind)).keys()
+  for edit task in tasks {
+    if task.on().is_empty() {
+      task.fit = Box.of(Fit { on: kinds, speeds: copy task.speeds() })
+    }
+  }
+
+  speed = if at == 0 { cores[0].speed + 1 } else { cores[at - 1].speed }
+  cores.insert(at, Core { name: "useless", speed, kind: max_cores })
+  runnable(Chip { ..load.chip, cores }, tasks)
+}

@@ -198,9 +198,7 @@ fn expect_same_as_model(load: Workload, strategy: Strategy, placement: Placement
 
   expect steps.sorted_by(step => (step.tick, step.core, step.unit)) == expected.steps
   expect actual.finish() == (expected.steps.last()?.tick else 0)
-  on_fastest =
-    expected.steps.last_where(step => load.chip.cores[step.core].speed == load.chip.cores[0].speed)
-  expect actual.slow_tail(load.chip) == actual.finish() - (on_fastest?.tick else 0)
+  expect actual.slow_tail(load.chip) == expected.slow_tail()
   expect actual.steals == expected.steals
   requests = actual.requests.map(request => {
     Request { thief, victim, task, saving, cost, asked, answered, moved_at } = request

@@ -1,0 +1,22 @@
+import ./samples
+import ./scheduler { Placement }
+
+// Returns compare's table and log.
+fn figures(load: Workload, placement: Placement) -> Text {
+  stealing = scheduler.predict(load, :stealing, placement)
+  takeovers = scheduler.predict(load, :takeovers, placement)
+  comparison(load.chip, stealing, takeovers) + handshakes(load, takeovers)
+}
+
+test "adding a core that may run none of the tasks changes no figure, whatever its rank" {
+  placement = each(Placement.all)
+  for seed in 0..60 {
+    plain = samples.underestimated(samples.busy(seed), seed)
+    for load in [plain, samples.choosy(plain, seed), samples.forking(plain, seed)] {
+      expected = figures(load, placement)
+      for rank in 0..=load.chip.cores.size {
+        expect figures(samples.with_useless_core(load, rank), placement) == expected
+      }
+    }
+  }
+}
