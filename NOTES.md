@@ -25,6 +25,7 @@
 14. All of these hold with `--fast-start` too, and its rules change no output of a run without it.
 15. A timeline's column is blank only if the core was idle throughout it, and shows work, waiting or
     fetching only if the core was busy for at least half of it.
+16. Adding a core that may run none of the tasks changes no figure in `compare`.
 
 ## Other rules that a user would notice
 - Except in `race`, threads do their work side by side but take their steps in simulated order, so

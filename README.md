@@ -49,8 +49,12 @@ working column belongs to the task's stay that worked longest in it, the earlies
 columns begin with `|` and the task's name, as far as there's room.
 
 The *slow tail* is how long slower cores kept working after the fastest ones had done their last
-work. Part of the gain from takeovers comes from where tasks start: one that becomes ready starts on
-the core that finished its last predecessor, if it may, even if that's slow and a fast one is idle.
+work. It leaves out every core that may run none of the workload's tasks, and goes by the fastest of
+the rest. A core that may run even one task counts, whether or not it gets any work. With no tasks,
+the tail is 0.
+
+Part of the gain from takeovers comes from where tasks start: one that becomes ready starts on the
+core that finished its last predecessor, if it may, even if that's slow and a fast one is idle.
 Above, that's why stealing alone runs `blend` and `encode` on little1.
 
 Many runtimes would wake the fast core. To compare with one of those, add `--fast-start`, which
@@ -231,6 +235,8 @@ Two things are proved outside the scheduler.
 - That waiting threads are woken is tested in simulated orders and on real threads. So is that
   `compare` always gives the same times, which are those that `sweep` predicts, with `--fast-start`
   too.
+- That adding a core which may run none of the tasks changes no figure is tested at every rank of
+  generated chips.
 - Each column of a timeline is tested against a count of what its core did in it, moment by moment.
 - Reading workloads, including which cores a kind covers, which task of a cycle is named, the costs
   that `sweep` tries and printing reports are only tested.

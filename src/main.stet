@@ -82,7 +82,7 @@ fn compare(load: Workload, details: Details) -> Text {
   var sections = List<Text>()
   if details.timeline { sections.push(report.timelines(load, stealing, takeovers)) }
   if details.log { sections.push(report.handshakes(load, takeovers)) }
-  sections.push(report.comparison(load.chip, stealing, takeovers))
+  sections.push(report.comparison(load, stealing, takeovers))
   sections.join("\n")
 }
 

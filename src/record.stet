@@ -78,13 +78,14 @@ pub fn Record.finish(self) -> Int {
   @stints.map(stint => stint.ended).max() else 0
 }
 
-// Returns how long slower cores kept working after the fastest had run out of work for good.
-pub fn Record.slow_tail(self, chip: Chip) -> Int {
+// Returns how long slower cores kept working after the fastest had run out of work for good. Cores
+// that may run none of the tasks are left out.
+pub fn Record.slow_tail(self, load: Workload) -> Int {
+  cores = load.chip.cores
+  fastest = cores.first_where(core => load.tasks.any(task => task.may_run_on(core))) else return 0
   var fast_finish = 0
   for stint in @stints {
-    if chip.cores[stint.core].speed == chip.cores[0].speed {
-      fast_finish = max(fast_finish, stint.ended)
-    }
+    if cores[stint.core].speed == fastest.speed { fast_finish = max(fast_finish, stint.ended) }
   }
 
   @finish() - fast_finish

@@ -3,17 +3,17 @@ import unicode
 import ./record { Record }
 import ./sweep { Point }
 import ./timeline
-import ./workload { Chip, Workload }
+import ./workload { Workload }
 
 pub fn size_line(load: Workload) -> Text {
   "{counted(load.chip.cores.size, "core")}, {counted(load.tasks.size, "task")}\n"
 }
 
-pub fn comparison(chip: Chip, stealing: Record, takeovers: Record) -> Text {
+pub fn comparison(load: Workload, stealing: Record, takeovers: Record) -> Text {
   rows: List<List<Text>> = [
     ["", "finish", "slow tail", "steals", "requests", "takeovers"],
-    summary_row("stealing only", chip, stealing),
-    summary_row("with takeovers", chip, takeovers),
+    summary_row("stealing only", load, stealing),
+    summary_row("with takeovers", load, takeovers),
   ]
   table = unicode.format_table(rows, [:left, :right, :right, :right, :right, :right])
   "{table}\n{verdict(stealing.finish(), takeovers.finish())}\n"
@@ -82,8 +82,8 @@ fn counted(count: Int, noun: Str) -> Text {
   "{count.with_commas()} {noun}{if count == 1 { "" } else { "s" }}"
 }
 
-fn summary_row(title: Str, chip: Chip, run: Record) -> List<Text> {
-  numbers = [run.finish(), run.slow_tail(chip), run.steals, run.requests.size, run.takeovers()]
+fn summary_row(title: Str, load: Workload, run: Record) -> List<Text> {
+  numbers = [run.finish(), run.slow_tail(load), run.steals, run.requests.size, run.takeovers()]
   var row: List<Text> = [title]
   for number in numbers { row.push(number.with_commas()) }
   row

@@ -5,7 +5,7 @@ import ./scheduler { Placement }
 fn figures(load: Workload, placement: Placement) -> Text {
   stealing = scheduler.predict(load, :stealing, placement)
   takeovers = scheduler.predict(load, :takeovers, placement)
-  comparison(load.chip, stealing, takeovers) + handshakes(load, takeovers)
+  comparison(load, stealing, takeovers) + handshakes(load, takeovers)
 }
 
 test "adding a core that may run none of the tasks changes no figure, whatever its rank" {

@@ -198,7 +198,7 @@ fn expect_same_as_model(load: Workload, strategy: Strategy, placement: Placement
 
   expect steps.sorted_by(step => (step.tick, step.core, step.unit)) == expected.steps
   expect actual.finish() == (expected.steps.last()?.tick else 0)
-  expect actual.slow_tail(load.chip) == expected.slow_tail()
+  expect actual.slow_tail(load) == expected.slow_tail()
   expect actual.steals == expected.steals
   requests = actual.requests.map(request => {
     Request { thief, victim, task, saving, cost, asked, answered, moved_at } = request
