@@ -910,3 +910,21 @@ test "a core that may run one task counts for the slow tail, though it gets no w
     }
   })
 }
+
+test "a race in which nobody asked says that it hasn't tried the handshake" with scenarios {
+  with_tool(() => {
+    workload = """
+      core c speed=2 count=2
+      task a units=1000 checkpoint=10
+      task b units=9000 checkpoint=10
+      """
+    expect run_command("race - --rounds 5", input: workload) == CommandResult {
+      stdout: """
+        0 requests in 5 rounds: 0 moved a task, and 0 found it already finished.
+        Every unit was done exactly once, and no worker got stuck.
+        No takeover was requested, so the handshake wasn't tried.
+
+        """,
+    }
+  })
+}
