@@ -20,3 +20,14 @@ test "adding a core that may run none of the tasks changes no figure, whatever i
     }
   }
 }
+
+test "a race's report ends with a warning if, and only if, no round made a request" {
+  (moved, too_late) = (each(0, 1, 1000), each(0, 1, 1000))
+  lines = race_totals(each(1, 100), moved + too_late, moved).lines().map(line => "{line}")
+  expect lines[1] == "Every unit was done exactly once, and no worker got stuck."
+  if moved + too_late == 0 {
+    expect lines[2..] == ["No takeover was requested, so the handshake wasn't tried."]
+  } else {
+    expect lines.size == 2
+  }
+}
