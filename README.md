@@ -145,8 +145,8 @@ microseconds in each run for waking its thread. So on four CPUs, `compare` takes
 100,000 short tasks and about a minute for a million. `sweep` takes 2 seconds for that million.
 While little work is queued, each task that ends can also wake every slower core that has a task
 worth taking, which on 256 cores costs `compare` a millisecond or more a task. 256 threads also need
-a `ulimit -n` of about 520. With only one CPU, a `race` of short tasks may make no requests, and then
-it hasn't tried the handshake.
+a `ulimit -n` of about 520. With only one CPU, a `race` of short tasks may make no requests. Whenever
+no round makes one, the report says that the handshake wasn't tried, and the exit code is still 0.
 
 With a few kinds, `sweep` takes up to a second for each cost on 200,000 tasks, even where the queues
 are full of tasks that the idle cores may not run. It's slower if some tasks are tiny while a hundred

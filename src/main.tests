@@ -524,6 +524,7 @@ test "nobody in a race asks for a task that it may not run" with scenarios {
       stdout: """
         0 requests in 20 rounds: 0 moved a task, and 0 found it already finished.
         Every unit was done exactly once, and no worker got stuck.
+        No takeover was requested, so the handshake wasn't tried.
 
         """,
     }
@@ -772,6 +773,7 @@ test "race takes --fast-start too" with scenarios {
       stdout: """
         0 requests in 20 rounds: 0 moved a task, and 0 found it already finished.
         Every unit was done exactly once, and no worker got stuck.
+        No takeover was requested, so the handshake wasn't tried.
 
         """,
     }

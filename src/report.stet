@@ -73,6 +73,11 @@ pub fn race_totals(rounds: Int, requests: Int, takeovers: Int) -> Text {
   too_late = "{(requests - takeovers).with_commas()} found it already finished"
   "{counted(requests, "request")} in {counted(rounds, "round")}: {moved}, and {too_late}.\n"
     + "Every unit was done exactly once, and no worker got stuck.\n"
+    + if requests == 0 {
+      "No takeover was requested, so the handshake wasn't tried.\n"
+    } else {
+      ""
+    }
 }
 
 expect race_totals(2, 5, 1)
