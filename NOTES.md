@@ -1,10 +1,5 @@
 # Notes
 
-## Open question
-- The ticket for `--fast-start` doesn't mention `on`, and read to the letter it would start a task on
-  a core that may not run it. Rule 12 outranks that, so such a core is passed over for the next idle
-  one that's faster than the core that finished. Should the task be queued instead?
-
 ## Rules that must always hold
 1. Every unit of a task's work is done exactly once, however often the task moves.
 2. Only a faster core asks for a takeover, and only if the estimated saving exceeds the transfer cost.
@@ -41,6 +36,8 @@
   tick, checkpoints and finishes are handled in rank order. So a faster core counts if it has just
   finished a task and found its queue empty, or if this very finish answers its request. It also
   counts if it has just handed over its task, and any tasks in its own queue then go on waiting.
+- A fast start passes over a core that may not run the task, for the next idle one that's faster
+  than the core that finished.
 - A task only gets a fast start at the moment when it becomes ready. Once queued, it's like any other.
 - A core that has just finished a task takes the first of its own queue at once, even if a faster one
   is idle. Other idle cores, including one that has just handed over its task, look for work in rank
