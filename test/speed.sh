@@ -60,3 +60,47 @@ mv swept with_pins
 sed 's/ on=.*//' pinned > unpinned
 sweep_within 3 unpinned
 diff swept with_pins
+
+# Prints $1 tasks in rounds of $2. The first of each round joins the last round, and forks the rest.
+forks() {
+  chains "$1" "$1" | awk -v width="$2" '{
+    i = NR - 1
+    if (i % width > 0) $0 = $0 " after=t" i - i % width
+    else for (back = 1; i > 0 && back < width; back++) $0 = $0 (back > 1 ? ",t" : " after=t") i - back
+    print
+  }'
+}
+
+# Prints $1 tasks in a grid that's $2 wide. Each comes after those above it and to its left.
+wavefront() {
+  chains "$1" "$2" | awk -v width="$2" '{
+    i = NR - 1
+    if (i % width > 0) $0 = $0 (i < width ? " after=t" : ",t") i - 1
+    print
+  }'
+}
+
+# Each of these changes the tasks of a graph for the chip in `chip`.
+as_it_is() { cat; }
+with_pins() { pins chip; cat; }
+with_tiny_tasks() { awk 'NR % 100 == 0 { $3 = "units=1" } { print }'; }
+with_huge_tasks() { awk 'NR % 2 == 0 && NR <= 256 { $3 = "units=100000000000000" } { print }'; }
+with_late_tasks() { awk 'NR % 2 == 0 { $0 = $0 " estimate=500000" } { print }'; }
+
+# The time goes by how many tasks and requests there are, whatever the graph, the chip and the mix of
+# tasks. Late tasks that fork on many speeds make over a million requests, and so get longer.
+slow=
+for cores in four_kinds many_speeds; do
+  $cores > chip
+  for graph in "chains 50000 50000" "chains 50000 512" "chains 50000 200" "forks 50000 300" \
+    "wavefront 50000 250"; do
+    $graph > tasks
+    for change in as_it_is with_pins with_tiny_tasks with_huge_tasks with_late_tasks; do
+      { cat chip; $change < tasks; } > mixed
+      case "$cores $graph $change" in many_speeds*forks*late*) limit=30 ;; *) limit=3 ;; esac
+      (sweep_within "$limit" mixed 0) || slow="$slow$cores, $graph, $change; "
+    done
+  done
+done
+
+[ -z "$slow" ] || fail "too slow: $slow"
