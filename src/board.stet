@@ -3,6 +3,7 @@
 //
 //     start   idle -> holding
 //     grant   holding -> running
+//     regrant running -> running, with another end to its slice
 //     ask     idle -> asking
 //     stop    running -> holding, if there's work left and nobody asked
 //             running -> idle, and the thief asking -> holding, if there's work left
@@ -30,6 +31,8 @@ pub type Board {
   pub readonly askers: List<CoreId?>,  // for each core, who is waiting for its task
   pub readonly places: List<Place>,    // for each task
   pub readonly granted: List<Int>,     // for each task, how many units have been given out
+  // for each task, how many units had been done when it last stopped
+  pub readonly done: ProofOnly<List<Int>>,
   slices: ProofOnly<List<Slice>> = proof_only([]),
   fetching: ProofOnly<List<Int>>,  // for each task, the most that cores have paid to fetch it
 }
@@ -65,6 +68,13 @@ pub type Board {
   claim every seat in @seats {
     if seat is :holding(task) {
       task < @granted.size and @granted[task] < @workload.tasks[task].units
+    }
+  }
+  // Only a running task has units that were given out and aren't done.
+  claim @done.size == @places.size and every task, count in @done { 0 <= count <= @granted[task] }
+  claim every seat in @seats {
+    if task_of(seat) is some(task) {
+      task < @places.size and (@done[task] < @granted[task]) == (seat is :running(_))
     }
   }
   // No task starts before the tasks that it comes after have finished.
@@ -113,15 +123,15 @@ pub spec fn Board.serial_ticks(self) -> Int {
 
   prove every task, paid in @fetching {
     0
-      <= @granted[task] + paid
+      <= @done[task] + paid
       <= @workload.tasks[task].units
         + @workload.tasks[task].most_presumed()
         + @workload.chip.steal_cost
   }
 
-  proof within_the_worst_case(@workload.chip, @workload.tasks.value, @granted, @fetching)
+  proof within_the_worst_case(@workload.chip, @workload.tasks.value, @done, @fetching)
 
-  @granted.sum() + @fetching.sum()
+  @done.sum() + @fetching.sum()
 }
 
 pub spec fn task_of(seat: Seat) -> TaskId? {
@@ -179,19 +189,18 @@ pub spec fn Board.is_open_to(self, thief: Int, victim: Int) -> Bool {
 }
 
 // A limit on how many more moves can be made. Every move lowers it, so no run goes on forever.
-// A grant is the only move that raises a seat's weight, and it gives out at least one unit.
+// A stop is the only move that raises a seat's weight, and it follows at least one unit of work.
 pub spec fn Board.moves_left(self) -> Int {
   claim result >= 0
 
-  5 * (@workload.tasks.sum(task => task.units) - @granted.sum()) + @seats.sum(seat => weight(seat))
+  5 * (@workload.tasks.sum(task => task.units) - @done.sum()) + @seats.sum(seat => weight(seat))
 }
 
 spec fn weight(seat: Seat) -> Int {
   match seat {
-    :running(_) => 5
     :idle => 2
     :holding(_) => 1
-    :asking(_) => 0
+    :running(_) | :asking(_) => 0
   }
 }
 
@@ -204,6 +213,7 @@ pub fn Board.new(take workload: Workload) -> Board {
     askers: List<CoreId?>.filled(core_count, none),
     places: List.filled(task_count, Place.unstarted),
     granted: List.filled(task_count, 0),
+    done: proof_only(List.filled(task_count, 0)),
     fetching: proof_only(List.filled(task_count, 0)),
   }
 }
@@ -258,7 +268,7 @@ pub fn Board.start(edit self, core: CoreId, task: TaskId) {
 pub fn Board.grant(edit self, core: CoreId, to: Int) -> Slice {
   claim @slices == old @slices + [result]
   claim @moves_left() < (old self).moves_left()
-  claim @serial_ticks() == (old self).serial_ticks() + result.to - result.from
+  claim @serial_ticks() == (old self).serial_ticks()
 
   :holding(task) = @seats[core] else panic("only a core that holds a task can work")
   slice = Slice { task, from: @granted[task], to }
@@ -267,6 +277,24 @@ pub fn Board.grant(edit self, core: CoreId, to: Int) -> Slice {
   @granted[task] = to
   @slices = proof_only(@slices + [slice])
   slice
+}
+
+// Moves the end of a slice that nobody has asked for, to a later or an earlier stop. That's only
+// for a prediction, since a real worker may have done the units that this takes back.
+pub fn Board.regrant(edit self, core: CoreId, task: TaskId, to: Int) {
+  proved require core < @seats.size and @seats[core] == :running(task) and @askers[core] is none
+  proved require is_valid_end(@workload.tasks[task], @done[task], to)
+  claim @moves_left() == (old self).moves_left()
+  claim @serial_ticks() == (old self).serial_ticks()
+
+  @slices = proof_only(
+    @slices.map(slice => cut_off(slice, task, to)) + [Slice { task, from: @granted[task], to }]
+  )
+  @granted[task] = to
+}
+
+spec fn cut_off(slice: Slice, task: Int, to: Int) -> Slice {
+  if slice.task == task and slice.to > to { Slice { ..slice, to } } else { slice }
 }
 
 pub spec fn is_valid_end(task: Task, from: Int, to: Int) -> Bool {
@@ -335,16 +363,17 @@ pub fn Board.stop(edit self, core: CoreId) -> Stop {
   // A task moves only on request.
   claim if result is :handed_over(thief) { old @askers[core] == thief }
   claim @moves_left() < (old self).moves_left()
-  claim @serial_ticks()
-    == (old self).serial_ticks()
-      + if result is :handed_over(_) and old @seats[core] is :running(task) {
-        move_cost(@workload, task)
-      } else {
-        0
-      }
+  claim old @seats[core] is :running(task)
+    and @done == (old @done).with_item_at(task, @granted[task])
+    and @serial_ticks()
+      == (old self).serial_ticks()
+        + @granted[task]
+        - (old @done)[task]
+        + if result is :handed_over(_) { move_cost(@workload, task) } else { 0 }
 
   :running(task) = @seats[core] else panic("only a running core has a slice to end")
   asker = @askers[core].take()
+  @done = proof_only(@done.with_item_at(task, @granted[task]))
   if @granted[task] == @workload.tasks[task].units {
     @seats[core] = :idle
     @places[task] = :finished

@@ -44,6 +44,15 @@ test "a core that nobody asked carries on" {
   expect board.grant(slow, 30) == Slice { task: 0, from: 20, to: 30 }
 }
 
+test "a slice that nobody has asked for can be cut short, or made longer" {
+  (was, to) = each((100, 20), (20, 50))
+  var board = busy_board(was)
+  board.regrant(slow, 0, to)
+  board.ask(fast, slow)
+  expect board.stop(slow) == :handed_over(fast)
+  expect board.grant(fast, 100) == Slice { task: 0, from: to, to: 100 }
+}
+
 test "a core is asked by one thief at a time, and only if it pays" {
   expect not busy_board(90).may_ask(fast, slow)
   var board = busy_board(20)

@@ -1,6 +1,6 @@
 // Decides what each worker does next, and keeps the simulated clock. A worker calls `step`, does
 // the slice that it's given, if any, and calls `step` again when `next_core` names it.
-part proofs/scheduler, proofs/skipping
+part forecast, proofs/forecast, proofs/scheduler, proofs/skipping
 
 import ./board { Board, Place, Slice, task_of }
 import ./policy { Offer }
@@ -36,8 +36,10 @@ pub type Scheduler {
   asked: List<Int>,         // for each core that's waiting for an answer, when it asked
   shortest_task: Int,       // the fewest ticks that any task takes on any core
   kind_ends: List<CoreId>,  // for each core, the next one of another kind
+  top_cores: List<CoreId>,  // for each task, the first core that may run it
   now: Int = 0,
 }
+  claim workload.are_top_cores(@top_cores, @board.workload)
   claim workload.are_kind_ends(@kind_ends, @board.workload.chip)
   // The queues and the board agree about every task.
   claim @queues.lanes.workload == @board.workload
@@ -79,16 +81,21 @@ pub type Scheduler {
   // A run never takes longer than if all its moves were made one after another, which is what keeps
   // the clock from overflowing.
   claim @now <= @board.serial_ticks() and every core, seat in @board.seats {
-    task_of(seat) is none or @stints[core].ended <= @board.serial_ticks()
+    if task_of(seat) is some(task) {
+      @stints[core].time_of(@board.done[task]) <= @board.serial_ticks()
+    }
   }
-  // Skipping checkpoints relies on these two.
+  // The units that are done were done in the past.
+  claim every core, seat in @board.seats {
+    if task_of(seat) is some(task) {
+      done = @board.done[task]
+      done == @stints[core].from
+        or (done > @stints[core].from and @stints[core].time_of(done) <= @now)
+    }
+  }
+  // Skipping checkpoints relies on this.
   claim @shortest_task >= 0 and every task in @board.workload.tasks {
     1 <= @shortest_task <= policy.ticks_for(task.units, task.top_speed(@board.workload.chip))
-  }
-  claim every core, seat in @board.seats {
-    if seat is :holding(_) {
-      @stints[core].to == @stints[core].from or @stints[core].ended <= @now
-    }
   }
   // There are no more steals than tasks, so their count can't overflow.
   claim 0 <= @record.steals <= @board.places.count(place => place is not :unstarted)
@@ -121,6 +128,7 @@ pub fn Scheduler.new(
     asked: List.filled(core_count, 0),
     shortest_task: fewest_ticks(load),
     kind_ends: load.chip.kind_ends(),
+    top_cores: load.top_cores(),
   }
 }
 
@@ -135,26 +143,6 @@ fn fewest_ticks(load: Workload) -> Int {
   }
 
   fewest
-}
-
-// Runs a workload on this thread, keeping the clock but skipping the work itself.
-pub fn predict(load: Workload, strategy: Strategy, placement: Placement = :queue) -> Record {
-  claim terminates
-  claim never panics
-
-  // The record is of the whole run, and of this workload.
-  claim every id, task in load.tasks { record.units_in(result.stints, id) == task.units }
-  claim every stint in result.stints { stint.is_timed_right(load) }
-
-  var scheduler = Scheduler.new(load, strategy, :in_order, placement)
-  while scheduler.next_core() is some(core) {
-    invariant scheduler.board.workload == load
-    decreases scheduler.board.moves_left()
-
-    _ = scheduler.step(core)
-  }
-
-  scheduler.record
 }
 
 // Whether a step would change anything for this core.
@@ -256,23 +244,50 @@ fn Scheduler.first_idle_with_work(self) -> CoreId? {
     none => every core, seat in @board.seats { seat is not :idle or not @has_work_for(core) }
   }
 
-  var from = 0
+  fastest = try @board.seats.find(:idle)
+  if @choose_move(fastest) is not none { return fastest }
+
+  // If an idle core has nothing to do, then no slower one of its kind has. One of another kind may
+  // have queued work, but can only have a takeover of a task that tells kinds apart.
+  proof @fastest_of_its_kind_decides(fastest)
+  var from = @kind_ends[fastest]
+  if from == @board.seats.size { return none }
+  victims = @choosy_victims()
   while @board.seats[from..].find(:idle) is some(offset) {
-    invariant every other in 0..from {
-      @board.seats[other] is not :idle or not @has_work_for(other)
-    }
+    invariant fastest < from <= @board.seats.size
+      and every other in 0..from { @board.seats[other] is not :idle or not @has_work_for(other) }
 
     decreases @board.seats.size - from
 
     core = from + offset
-    if @choose_move(core) is not none { return core }
-
-    // If an idle core has nothing to do, then no slower one of its kind has.
+    if @queues.lanes.count_for(core) > 0 { return core }
+    if victims.any(victim => victim > core and @board.may_ask(core, victim)) { return core }
+    proof @only_choosy_victims_are_left(fastest, core, victims)
     proof @fastest_of_its_kind_decides(core)
     from = @kind_ends[core]
   }
 
   none
+}
+
+// Returns the cores that are running a task which has `on` or `speeds`, and which could be taken
+// over.
+fn Scheduler.choosy_victims(self) -> List<CoreId> {
+  claim never panics
+  claim every core: CoreId { result.has(core) == @is_choosy_victim(core) }
+
+  var victims = List<CoreId>()
+  if @strategy is :stealing { return victims }
+  for core, seat in @board.seats {
+    invariant every kept: CoreId {
+      victims.has(kept) == (kept < core and @is_choosy_victim(kept))
+    }
+
+    :running(id) = seat else continue
+    if @top_cores[id] < core and @board.workload.tasks[id].fit is not none { victims.push(core) }
+  }
+
+  victims
 }
 
 // Returns whether a core may take a step although `next_core` names another.
@@ -360,12 +375,7 @@ pub fn Scheduler.step(edit self, core: CoreId) -> Slice? {
     old @strategy is :takeovers and not (old @queues).has_task_for(thief)
   }
 
-  match @board.seats[core] {
-    :running(task) => @end_slice(core, task)
-    :idle => @look_for_work(core)
-    :holding(_) | :asking(_) => {}
-  }
-
+  @make_move(core)
   proof if old @board.seats[core] is not :holding(_) {
     a_move_keeps_skips_safe(old self, self, core)
   }
@@ -374,15 +384,37 @@ pub fn Scheduler.step(edit self, core: CoreId) -> Slice? {
   @grant_slice(core, task, @slice_end(core, task))
 }
 
+// Does all of a step except for giving the core its next slice.
+fn Scheduler.make_move(edit self, core: CoreId) {
+  proved require @is_due(core)
+  claim never panics
+  claim if old @board.seats[core] is :holding(_) {
+    identical(self, old self)
+  } else {
+    @board.moves_left() < (old @board).moves_left()
+      and (@pace is :racing
+        or (hastens_nothing(old self, self, core) and grants_nothing(old self, self)))
+  }
+
+  claim starts_no_slice(old self, self)
+
+  match @board.seats[core] {
+    :running(task) => @end_slice(core, task)
+    :idle => @look_for_work(core)
+    :holding(_) | :asking(_) => {}
+  }
+}
+
 // Lets a core work on its task up to unit `to`.
 fn Scheduler.grant_slice(edit self, core: CoreId, task: TaskId, to: Int) -> Slice {
   proved require core < @board.seats.size and @board.seats[core] == :holding(task)
   proved require board.is_valid_end(@board.workload.tasks[task], @board.granted[task], to)
-  proved require @skips_safely()
-    and (not @can_miss_requests()
-      or every unit in @stints[core].to + 1..to { @may_skip(core, unit) })
   claim result == Slice { task, from: old @stints[core].to, to }
-  claim @skips_safely()
+
+  spec is_safe = (old self).skips_safely()
+    and (not (old self).can_miss_requests()
+      or every unit in (old @stints)[core].to + 1..to { (old self).may_skip(core, unit) })
+  claim if is_safe { @skips_safely() }
   claim @board.moves_left() < (old @board).moves_left()
 
   ended = @time_at(core, to)
@@ -395,7 +427,7 @@ fn Scheduler.grant_slice(edit self, core: CoreId, task: TaskId, to: Int) -> Slic
   @stints[core].ended = ended
   slice = @board.grant(core, to)
   prove if @can_miss_requests() { hastens_nothing(old self, self, core) }
-  proof a_grant_keeps_skips_safe(old self, self, core)
+  proof if is_safe { a_grant_keeps_skips_safe(old self, self, core) }
   slice
 }
 
@@ -458,8 +490,14 @@ fn Scheduler.end_slice(edit self, core: CoreId, task: TaskId) {
 
   proof @takeover_delays_nothing(core, task)
   proof @ends_no_sooner(core, task)
-  @now = max(@now, @stints[core].ended)  // A racing core may report late.
-  request = @open_request(core)
+  proof policy.more_units_take_longer(
+    @board.done[task] - @stints[core].from,
+    @stints[core].to - @stints[core].from,
+    @stints[core].speed,
+  )
+  now = max(@now, @stints[core].ended)  // A racing core may report late.
+  request = @open_request(core, now)
+  @now = now
   match @board.stop(core) {
     :carried_on => {}
     :handed_over(thief) => {
@@ -517,7 +555,7 @@ fn start_as_steals(edit board: Board, edit stints: List<Stint>, starts: [Start],
 }
 
 // Describes the request that `victim` is about to answer, if there is one.
-fn Scheduler.open_request(self, victim: CoreId) -> Request? {
+fn Scheduler.open_request(self, victim: CoreId, answered: Int) -> Request? {
   proved require victim < @board.seats.size and @board.seats[victim] is :running(_)
   claim never panics
   claim (result is none) == (@board.askers[victim] is none)
@@ -535,7 +573,7 @@ fn Scheduler.open_request(self, victim: CoreId) -> Request? {
     saving: offer.saving(),
     cost: offer.cost,
     asked: @asked[thief],
-    answered: @now,
+    answered,
     moved_at: none,
   }
 }

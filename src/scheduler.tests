@@ -185,8 +185,16 @@ fn late_requests(load: Workload, outcome: Record) -> Int {
   })
 }
 
+// Takes the steps that the threads of `compare` do, which stop at more checkpoints than `predict`.
+fn as_on_threads(load: Workload, strategy: Strategy, placement: Placement = :queue) -> Record {
+  var scheduler = Scheduler.new(load, strategy, :in_order, placement)
+  while scheduler.next_core() is some(core) { _ = scheduler.step(core) }
+  scheduler.record
+}
+
 fn expect_same_as_model(load: Workload, strategy: Strategy, placement: Placement = :queue) {
   actual = predict(load, strategy, placement)
+  expect actual == as_on_threads(load, strategy, placement)
   expected = model.run(load, strategy is :takeovers, placement is :fast_start)
   var steps = List<Step>()
   for stint in actual.stints {
@@ -323,12 +331,7 @@ test "where every task suits every core, the rules for those that don't change n
 fn without_skipping(load: Workload, placement: Placement = :queue) -> Record {
   var scheduler = Scheduler.new(load, :takeovers, :in_order, placement)
   while scheduler.next_core() is some(core) {
-    if scheduler.board.seats[core] is :running(id) {
-      scheduler.end_slice(core, id)
-    } else if scheduler.board.seats[core] is :idle {
-      scheduler.look_for_work(core)
-    }
-
+    scheduler.make_move(core)
     :holding(id) = scheduler.board.seats[core] else continue
     task = load.tasks[id]
     _ = scheduler.grant_slice(
@@ -346,7 +349,7 @@ test "skipping checkpoints changes nothing, on the widest chips and with the lar
   for seed in 0..60 {
     load = samples.huge(seed)
     outcome = predict(load, :takeovers)
-    expect outcome == without_skipping(load)
+    expect outcome == without_skipping(load) and outcome == as_on_threads(load, :takeovers)
     moved += outcome.takeovers()
     too_late += outcome.requests.size - outcome.takeovers()
     widest = max(widest, load.chip.cores.size)
@@ -361,7 +364,7 @@ test "nor does skipping those of late tasks" {
   for seed in 0..60 {
     load = samples.underestimated(samples.huge(seed), seed)
     outcome = predict(load, :takeovers)
-    expect outcome == without_skipping(load)
+    expect outcome == without_skipping(load) and outcome == as_on_threads(load, :takeovers)
     late += late_requests(load, outcome)
   }
 
@@ -373,7 +376,7 @@ test "nor does skipping those of tasks that don't suit every core" {
   for seed in 0..60 {
     load = samples.choosy(samples.underestimated(samples.huge(seed), seed), seed)
     outcome = predict(load, :takeovers)
-    expect outcome == without_skipping(load)
+    expect outcome == without_skipping(load) and outcome == as_on_threads(load, :takeovers)
     moved += outcome.takeovers()
   }
 
@@ -388,6 +391,7 @@ test "nor does skipping them in runs with fast starts" {
     load = if is_choosy { samples.choosy(plain, seed) } else { plain }
     outcome = predict(load, :takeovers, :fast_start)
     expect outcome == without_skipping(load, :fast_start)
+    expect outcome == as_on_threads(load, :takeovers, :fast_start)
     if outcome != predict(load, :takeovers) { changed += 1 }
   }
 
@@ -415,6 +419,25 @@ test "cores only stop for nothing as often as something happens" (seed: Int) {
     _ = scheduler.step(core)
     if scheduler.board.seats[core] == before { needless_stops += 1 } else { events += 1 }
     expect needless_stops <= events * load.chip.cores.size
+  }
+}
+
+// A task takes a step to start and one to end. A move takes two more, besides the request and a
+// late task's stop for it. None of that depends on how many other cores there are.
+test "a prediction takes a few steps for each task and request, and is the run that threads make" {
+  placement = each(Placement.all)
+  seed = each(0..12)
+  plain = each(samples.uneven(seed), samples.underestimated(samples.uneven(seed), seed))
+  for load in [plain, samples.choosy(plain, seed), samples.forking(plain, seed)] {
+    var forecast = Forecast.new(load, :takeovers, placement), steps = 0
+    while forecast.scheduler.next_core() is some(core) {
+      forecast.step(core)
+      steps += 1
+    }
+
+    outcome = forecast.scheduler.record
+    expect steps <= 2 * load.tasks.size + 4 * outcome.requests.size
+    expect outcome == as_on_threads(load, :takeovers, placement)
   }
 }
 

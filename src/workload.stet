@@ -192,6 +192,23 @@ pub fn Workload.may_run(self, task: TaskId, core: CoreId) -> Bool {
   @tasks[task].may_run_on(@chip.cores[core])
 }
 
+// Returns, for each task, the highest-ranked core that may run it.
+pub fn Workload.top_cores(self) -> List<CoreId> {
+  claim are_top_cores(result, self)
+
+  @tasks.map(task => {
+    @chip.cores.find_where(core => task.may_run_on(core)) else panic("some core may run each task")
+  })
+}
+
+pub spec fn are_top_cores(tops: [CoreId], load: Workload) -> Bool {
+  opaque
+
+  tops.size == load.tasks.size and every id, top in tops {
+    every core, other in load.chip.cores { core >= top or not is_allowed(load.tasks[id], other) }
+  }
+}
+
 fn fits_the_clock(chip: Chip, tasks: [Task]) -> Bool {
   claim result == (worst_case_ticks(chip, tasks) <= max_ticks)
 

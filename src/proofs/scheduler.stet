@@ -81,6 +81,7 @@ spec fn adds_starts(before: Board, after: Board, starts: [Start]) -> Bool {
   after.workload == before.workload
     and after.askers == before.askers
     and after.granted == before.granted
+    and after.done == before.done
     and after.moves_left() <= before.moves_left()
     and after.serial_ticks()
       >= before.serial_ticks() + if starts.size > 0 { before.workload.chip.steal_cost } else { 0 }
@@ -123,4 +124,53 @@ spec fn is_stolen_at(load: Workload, stint: Stint, core: Int, task: Int, now: In
     and stint.to == 0
     and stint.claimed == now
     and stint.began == now + load.chip.steal_cost
+}
+
+spec fn Scheduler.is_choosy_victim(self, core: Int) -> Bool {
+  @strategy is :takeovers
+    and @board.seats.get(core) is some(:running(id))
+    and id < @top_cores.size
+    and @top_cores[id] < core
+    and @board.workload.tasks[id].fit is not none
+}
+
+// For a task that suits every core, a faster thief of any kind never turns a yes into a no.
+proof fn worth_it_for_the_faster(
+  chip: Chip,
+  victim: Int,
+  task: Task,
+  thief: Int,
+  unit: Int,
+  faster: Int,
+) {
+  require 0 <= victim < chip.cores.size, 0 <= faster <= thief < chip.cores.size, task.fit is none
+  claim if board.is_worth_moving(chip, thief, victim, task, unit) {
+    board.is_worth_moving(chip, faster, victim, task, unit)
+  }
+
+  ranked_by_speed(chip)
+}
+
+proof fn Scheduler.only_choosy_victims_are_left(
+  self,
+  fastest: CoreId,
+  thief: CoreId,
+  victims: [CoreId],
+) {
+  require fastest < thief < @board.seats.size,
+    @board.seats[fastest] is :idle,
+    not @has_work_for(fastest)
+  require every core: CoreId { victims.has(core) == @is_choosy_victim(core) }
+  claim every victim in 0..@board.seats.size {
+    if @strategy is :takeovers and @board.is_open_to(thief, victim) {
+      victim > thief and victims.has(victim)
+    }
+  } by {
+    ranked_by_speed(@board.workload.chip)
+    if @board.seats[victim] is :running(id) and @board.workload.tasks[id].fit is none {
+      task = @board.workload.tasks[id]
+      unit = @board.granted[id].round_up(task.checkpoint)
+      worth_it_for_the_faster(@board.workload.chip, victim, task, thief, unit, fastest)
+    }
+  }
 }
