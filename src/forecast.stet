@@ -61,12 +61,16 @@ fn Forecast.step(edit self, core: CoreId) {
 
   @scheduler.make_move(core)
   proof a_move_keeps_slices_fitted(old @scheduler, @scheduler, @idlers)
+  spec moved = @scheduler
   idlers = @scheduler.idlers()
   if idlers != @idlers { @scheduler.refit_slices(@idlers, idlers) }
   @idlers = idlers
   if @scheduler.board.seats[core] is :holding(task) {
     _ = @scheduler.grant_slice(core, task, @scheduler.stop_for(@idlers, core))
   }
+
+  proof the_idlers_stay(moved, @scheduler, @idlers)
+  prove every other in 0..@scheduler.board.seats.size { @scheduler.is_fitted(other, @idlers) }
 }
 
 // Returns the cores that would ask for a takeover if one paid, in rank order. It leaves out those

@@ -415,6 +415,7 @@ fn Scheduler.grant_slice(edit self, core: CoreId, task: TaskId, to: Int) -> Slic
     and (not (old self).can_miss_requests()
       or every unit in (old @stints)[core].to + 1..to { (old self).may_skip(core, unit) })
   claim if is_safe { @skips_safely() }
+  claim only_grants(old self, self, core, task, to)
   claim @board.moves_left() < (old @board).moves_left()
 
   ended = @time_at(core, to)
@@ -471,6 +472,7 @@ fn Scheduler.end_slice(edit self, core: CoreId, task: TaskId) {
     hastens_nothing(old self, self, core) and grants_nothing(old self, self)
   }
 
+  claim starts_no_slice(old self, self)
   claim @board.moves_left() < (old @board).moves_left()
 
   // A takeover never makes a task finish later, unless it has fewer units left than was presumed.
@@ -520,8 +522,19 @@ fn Scheduler.end_slice(edit self, core: CoreId, task: TaskId) {
 
       prove only_starts_fast(old self, self, core, task)
       prove if @placement is :fast_start { leaves_no_faster_core_idle(@board, core, task) }
+      prove starts_no_slice(old self, self)
+      prove if @pace is :in_order {
+        hastens_nothing(old self, self, core)
+          and takes_nothing(old self, self)
+          and grants_nothing(old self, self)
+      }
+
       proof @queues.may_run_its_own(core)
-      if @queues.lanes.lengths[core] > 0 { @start_queued(core) }
+      if @queues.lanes.lengths[core] > 0 {
+        spec released = self
+        @start_queued(core)
+        proof if @pace is :in_order { a_start_hastens_nothing(old self, released, self, core) }
+      }
     }
   }
 }
@@ -584,6 +597,7 @@ fn Scheduler.look_for_work(edit self, core: CoreId) {
     hastens_nothing(old self, self, core) and grants_nothing(old self, self)
   }
 
+  claim starts_no_slice(old self, self)
   claim @board.moves_left() < (old @board).moves_left()
 
   match @choose_move(core) else return {
@@ -641,6 +655,7 @@ fn Scheduler.start_queued(edit self, core: CoreId) {
     and (old @board.places)[task] is :unstarted
     and @board.places == (old @board.places).with_item_at(task, :on(core))
     and @stints == (old @stints).with_item_at(core, @stints[core])
+  claim starts_no_slice(old self, self)
   claim @now == old @now and @next_start(core) >= @now + @shortest_task
   claim every other in 0..@board.seats.size {
     @queues.count_for(other) >= (old @queues).count_for(other) - 1
