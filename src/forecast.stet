@@ -61,7 +61,6 @@ fn Forecast.step(edit self, core: CoreId) {
 
   @scheduler.make_move(core)
   proof a_move_keeps_slices_fitted(old @scheduler, @scheduler, @idlers)
-  spec moved = @scheduler
   idlers = @scheduler.idlers()
   if idlers != @idlers { @scheduler.refit_slices(@idlers, idlers) }
   @idlers = idlers
@@ -69,7 +68,6 @@ fn Forecast.step(edit self, core: CoreId) {
     _ = @scheduler.grant_slice(core, task, @scheduler.stop_for(@idlers, core))
   }
 
-  proof the_idlers_stay(moved, @scheduler, @idlers)
   prove every other in 0..@scheduler.board.seats.size { @scheduler.is_fitted(other, @idlers) }
 }
 
@@ -109,7 +107,6 @@ fn Scheduler.refit_slices(edit self, were: [CoreId], idlers: [CoreId]) {
   claim only_moves_stops(old self, self)
 
   for core in 0..@board.seats.size {
-    invariant only_moves_stops(old self, self)
     invariant every other in 0..core { @is_fitted(other, idlers) }
     invariant every other in core..@board.seats.size { @is_fitted(other, were) }
 

@@ -279,10 +279,6 @@ fn Scheduler.choosy_victims(self) -> List<CoreId> {
   var victims = List<CoreId>()
   if @strategy is :stealing { return victims }
   for core, seat in @board.seats {
-    invariant every kept: CoreId {
-      victims.has(kept) == (kept < core and @is_choosy_victim(kept))
-    }
-
     :running(id) = seat else continue
     if @top_cores[id] < core and @board.workload.tasks[id].fit is not none { victims.push(core) }
   }

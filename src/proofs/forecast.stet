@@ -118,16 +118,6 @@ spec fn only_grants(before: Scheduler, after: Scheduler, core: Int, task: TaskId
     and after.now == before.now
 }
 
-proof fn the_idlers_stay(before: Scheduler, after: Scheduler, idlers: [CoreId]) {
-  require before.are_idlers(idlers), after.board.workload == before.board.workload
-  require identical(after.queues, before.queues), after.strategy == before.strategy
-  require every core, seat in after.board.seats {
-    seat is not :idle or before.board.seats[core] is :idle
-  }
-
-  claim after.are_idlers(idlers)
-}
-
 proof fn Scheduler.its_kind_has_the_same_queues(self, first: CoreId) {
   require first < @board.seats.size
   claim @kind_ends.size == @board.seats.size and first < @kind_ends[first] <= @board.seats.size
@@ -204,7 +194,6 @@ proof fn Scheduler.fitted_slices_hide_nothing(self, idlers: [CoreId], thief: Int
     policy.more_units_take_longer(unit - stint.from, last - stint.from, stint.speed)
     prove @is_fitted(victim, idlers)
     prove @board.askers[victim] is none
-    prove not calls_for_a_stop(chip, idler, victim, task, unit)
     prove not calls_for_a_stop(chip, idler, victim, task, last)
     still_calls_for_a_stop(chip, victim, task, thief, unit, idler)
     still_calls_for_a_stop(chip, victim, task, thief, last, idler)
@@ -216,10 +205,8 @@ proof fn a_move_keeps_slices_fitted(before: Scheduler, after: Scheduler, idlers:
   require every core in 0..before.board.seats.size { before.is_fitted(core, idlers) }
   claim every core in 0..after.board.seats.size { after.is_fitted(core, idlers) } by {
     if after.board.seats[core] is :running(_) {
-      prove before.is_fitted(core, idlers)
       if after.board.askers[core] is some(thief) and before.board.askers[core] is none {
         before.fitted_slices_hide_nothing(idlers, thief)
-        prove passes_no_checkpoint(before.board.workload, before.stints[core], before.now)
       }
     }
   }
