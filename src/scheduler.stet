@@ -252,7 +252,7 @@ fn Scheduler.first_idle_with_work(self) -> CoreId? {
   proof @fastest_of_its_kind_decides(fastest)
   var from = @kind_ends[fastest]
   if from == @board.seats.size { return none }
-  victims = @choosy_victims()
+  victims = @choosy_victims(fastest)
   while @board.seats[from..].find(:idle) is some(offset) {
     invariant fastest < from <= @board.seats.size
       and every other in 0..from { @board.seats[other] is not :idle or not @has_work_for(other) }
@@ -270,16 +270,18 @@ fn Scheduler.first_idle_with_work(self) -> CoreId? {
   none
 }
 
-// Returns the cores that are running a task which has `on` or `speeds`, and which could be taken
-// over.
-fn Scheduler.choosy_victims(self) -> List<CoreId> {
+// Returns the cores below `thief` whose task has `on` or `speeds`, and has a higher core to go to.
+fn Scheduler.choosy_victims(self, thief: CoreId) -> List<CoreId> {
+  proved require thief < @board.seats.size
   claim never panics
-  claim every core: CoreId { result.has(core) == @is_choosy_victim(core) }
+  claim every core: CoreId {
+    result.has(core) == (core > thief and @is_choosy_victim(core))
+  }
 
   var victims = List<CoreId>()
   if @strategy is :stealing { return victims }
-  for core, seat in @board.seats {
-    :running(id) = seat else continue
+  for core in thief + 1..@board.seats.size {
+    :running(id) = @board.seats[core] else continue
     if @top_cores[id] < core and @board.workload.tasks[id].fit is not none { victims.push(core) }
   }
 

@@ -160,7 +160,10 @@ proof fn Scheduler.only_choosy_victims_are_left(
   require fastest < thief < @board.seats.size,
     @board.seats[fastest] is :idle,
     not @has_work_for(fastest)
-  require every core: CoreId { victims.has(core) == @is_choosy_victim(core) }
+  require every core: CoreId {
+    victims.has(core) == (core > fastest and @is_choosy_victim(core))
+  }
+
   claim every victim in 0..@board.seats.size {
     if @strategy is :takeovers and @board.is_open_to(thief, victim) {
       victim > thief and victims.has(victim)
