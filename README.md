@@ -142,16 +142,31 @@ left.
 
 On threads, a unit takes about a nanosecond of real work, and a task takes some 10 to 40
 microseconds in each run for waking its thread. So on four CPUs, `compare` takes a few seconds for
-100,000 short tasks and about a minute for a million. `sweep` takes 2 seconds for that million.
-While little work is queued, each task that ends can also wake every slower core that has a task
-worth taking, which on 256 cores costs `compare` a millisecond or more a task. 256 threads also need
-a `ulimit -n` of about 520. With only one CPU, a `race` of short tasks may make no requests. Whenever
-no round makes one, the report says that the handshake wasn't tried, and the exit code is still 0.
+100,000 short tasks and up to a minute for a million. While little work is queued, each task that
+ends can also wake every slower core that has a task worth taking, which on 256 cores costs
+`compare` a millisecond or more a task. 256 threads also need a `ulimit -n` of about 520. With only
+one CPU, a `race` of short tasks may make no requests. Whenever no round makes one, the report says
+that the handshake wasn't tried, and the exit code is still 0.
 
-With a few kinds, `sweep` takes up to a second for each cost on 200,000 tasks, even where the queues
-are full of tasks that the idle cores may not run. It's slower if some tasks are tiny while a hundred
-slow cores have huge ones, since those then stop whenever a fast core ends a task: up to 15 seconds
-for each cost. And 2,000 huge late tasks that each name dozens of 256 kinds take 20.
+The time that `sweep` takes goes by the number of tasks and requests, and not by the tasks' sizes.
+These times were measured. One cost includes reading the file and the run that only steals.
+
+| Workload | One cost | The whole table |
+|-|-|-|
+| A million short tasks on 8 cores | 1 s | 5 s |
+| 200,000 tasks on four kinds of 64 cores, in 512 chains, or unlinked with a tiny one among them | 0.4 s | 5 s |
+| The same tasks in rounds of 300 that fork and join, with 109,000 requests at cost 0 | 1 s | 16 s |
+| 2,000 tasks on 256 speeds, and a small one for each core, pinned or not | 0.02 s | 0.1 s |
+| 2,000 huge late tasks that each name dozens of 256 kinds | 0.1 s | 2 s |
+
+Two sorts of workload are still slow.
+
+- Those with very many requests, since on 256 cores each takes about 4 microseconds. Tasks that fork
+  and join on 256 speeds move many times if half of them are late, so that 50,000 make 1.25 million
+  requests and take 5 seconds at cost 0.
+- Those in which most tasks have `on`, on a chip with hundreds of kinds of which many are idle. With
+  256 kinds and 200,000 tasks in 128 chains, one cost takes 2 seconds if each task names one kind, 8
+  if it names two, and 11 if it names twenty.
 
 ## What's proved
 
@@ -163,7 +178,8 @@ proved: how long a task's work takes is, but the tick at which it begins is only
 These hold in whatever order the cores take their steps, and so for `race` too.
 
 - No unit is given out twice, and a task only counts as finished once all its units were given out.
-  A step tells its core to do exactly the units that it gave out.
+  A step tells its thread to do exactly the units that it gave out. `sweep` does no work, so it may
+  take back units that a core hasn't done yet, and those no longer count as given out.
 - A task that has started and not finished is on exactly one core, and only stops at a checkpoint or
   its end.
 - No task starts before the tasks that it comes after have finished.
@@ -196,7 +212,8 @@ These hold in simulated order, which `compare` and `sweep` use.
 - The clock never moves on while an idle core could start a queued task or ask for a takeover that
   pays, even one that has only just begun to pay because a late task's overrun grew.
 - To save time, a core doesn't stop at checkpoints at which nobody could be asking. That never hides
-  a takeover that pays, and never makes a thief wait past the next checkpoint.
+  a takeover that pays, and never makes a thief wait past the next checkpoint. `sweep` skips more of
+  them than threads can (src/forecast.stet), and this is proved for both.
 
 Two things are proved outside the scheduler.
 
@@ -225,8 +242,11 @@ Two things are proved outside the scheduler.
   and the slow tail are tested against a plain model that goes a unit at a time (src/model.tests),
   on up to 40 cores and with small numbers.
 - That skipping checkpoints gives exactly the run that stopping at each one would is tested on up to
-  256 cores, with numbers near their limits. So is that enough of them are skipped: on average, a core
-  stops at most once for each time that a task starts, moves, ends or is asked for.
+  256 cores, with numbers near their limits, for threads and for `sweep`. So is that enough of them
+  are skipped. On average, a thread stops at most once for each time that a task starts, moves, ends
+  or is asked for, and `sweep` takes at most two steps for each task and four for each request.
+- That `sweep` is quick is tested on the built program, with chains, forks and wavefronts of tiny,
+  huge, late and pinned tasks (test/speed.sh).
 - That the rule for late tasks changes no time where no estimate is too low is tested against times
   that were recorded without the rule. That `race` moves late tasks is tested on real threads.
 - That workloads without `on` and `speeds` run as they did before those existed is tested against
