@@ -1,12 +1,12 @@
 // Predicts a run without doing its work. A thread can't take back work that it has done, so it has
 // to stop at every checkpoint where somebody might be asking (`slice_end`), and on a wide chip that
-// can be hundreds of stops for each task. A prediction can. Here a core only plans to stop for the
-// cores that are idle now, and the end of its slice is moved whenever those change.
+// can be hundreds of stops for each task. Here there's no work to take back. So a core only plans
+// to stop for the cores that are idle now, and the end of its slice is moved whenever those change.
 part of scheduler
 
 type Forecast {
   scheduler: Scheduler,
-  idlers: List<CoreId> = [],  // the cores that the slices are fitted to
+  idlers: List<CoreId>,  // the cores that the slices are fitted to
 }
   claim @scheduler.pace is :in_order and @scheduler.are_idlers(@idlers)
   claim every core in 0..@scheduler.board.seats.size { @scheduler.is_fitted(core, @idlers) }
@@ -112,8 +112,9 @@ fn Scheduler.refit_slices(edit self, were: [CoreId], idlers: [CoreId]) {
 
     proof @needs_no_refit(core, were, idlers)
     :running(id) = @board.seats[core] else continue
-    is_stopping = @board.askers[core] is not none or @stints[core].ended <= @now
-    if is_stopping or @top_cores[id] >= core { continue }
+    has_to_stop = @board.askers[core] is not none or @stints[core].ended <= @now
+    can_move_up = @top_cores[id] < core
+    if has_to_stop or not can_move_up { continue }
     task = @board.workload.tasks[id]
     if bidders_for(task, were) != bidders_for(task, idlers) {
       @move_stop(core, id, @stop_for(idlers, core))
@@ -121,6 +122,7 @@ fn Scheduler.refit_slices(edit self, were: [CoreId], idlers: [CoreId]) {
   }
 }
 
+// Makes a running core's slice end at unit `to`, which may be sooner or later than it would have.
 fn Scheduler.move_stop(edit self, core: CoreId, task: TaskId, to: Int) {
   proved require core < @board.seats.size and @board.seats[core] == :running(task)
   proved require @board.askers[core] is none and @may_stop_at(core, to)
