@@ -13,6 +13,19 @@ fn with_tool(scene: fn()) {
   scenarios.run(main, autostart: false, files: [("pair", pair)], scene)
 }
 
+fn run_tool(arguments: Str, input: [u8] = []) -> CommandResult {
+  var result = CommandResult {}
+  with_tool(() => { result = run_command(arguments, input) })
+  result
+}
+
+// Returns what a command prints. It has to succeed, with nothing on standard error.
+fn output_of(arguments: Str, input: [u8] = []) -> Text {
+  result = run_tool(arguments, input)
+  expect (result.exit_code, result.stderr) == (0, "")
+  result.stdout
+}
+
 test "check reads a file or standard input" with scenarios {
   with_tool(() => {
     expect run_command("check pair") == CommandResult { stdout: "2 cores, 2 tasks\n" }
@@ -929,4 +942,172 @@ test "a race in which nobody asked says that it hasn't tried the handshake" with
         """,
     }
   })
+}
+
+test "sweep's own costs go on past those at which a move lengthens the run" with scenarios {
+  workload = """
+    core big speed=4
+    core little speed=1
+    cost steal=5 transfer=999
+    task a units=400 checkpoint=100
+    task b units=1000 checkpoint=100 estimate=1
+    task c units=300 checkpoint=100 after=b on=little
+    """
+  expect output_of("sweep -", workload) == """
+    transfer cost  finish  change  requests  takeovers
+                0     700  -46.2%         1          1
+                1     701  -46.1%         1          1
+                2     702  -46.0%         1          1
+                5     705  -45.8%         1          1
+               10     710  -45.4%         1          1
+               20     720  -44.6%         1          1
+               50     750  -42.3%         1          1
+              100     875  -32.7%         1          1
+              200   1,050  -19.2%         1          1
+              500   1,650  +26.9%         1          1
+            1,000   1,300      0%         0          0
+
+    Stealing alone takes 1,300 ticks.
+
+    """
+}
+
+test "fast starts that pass over a core are drawn as steals" with scenarios {
+  workload = """
+    core big speed=4
+    core mid speed=2
+    core little speed=1
+    cost steal=4 transfer=1000
+    task fork units=12 checkpoint=100 on=little
+    task x units=40 checkpoint=100 after=fork on=mid,little
+    task y units=60 checkpoint=100 after=fork on=mid,little
+    task z units=48 checkpoint=100 after=fork
+    """
+  expect output_of("compare - --fast-start --timeline", workload) == """
+    Stealing only
+    big                 >>>>|z==========
+    mid                 >>>>|x==================
+    little  |fork=======|y==========================================================
+
+    With takeovers
+    big                 >>>>|z==========
+    mid                 >>>>|x==================
+    little  |fork=======|y==========================================================
+
+    |name== working   ? waiting for an answer   > fetching a task   ## taken over   . mostly idle
+
+                    finish  slow tail  steals  requests  takeovers
+    stealing only       72         44       2         0          0
+    with takeovers      72         44       2         0          0
+
+    Takeovers don't change the finishing time.
+
+    """
+}
+
+test "a tiny change in the finishing time isn't rounded to nothing" with scenarios {
+  workload = """
+    core big speed=4 count=2
+    core little speed=1 count=2
+    cost transfer=60
+    task a units=8 checkpoint=10
+    task b units=8 checkpoint=10
+    task near units=18 checkpoint=10 estimate=400
+    task far units=900 checkpoint=100
+    task rest units=1000000 checkpoint=1000000 after=near on=little
+    """
+  expect output_of("compare - --log", workload) == """
+    asked  thief  victim   task  saving  cost  answered  answer
+        2  big0   little1  far      600    60       100  moved after 100 units
+        2  big1   little0  near     292    60        10  moved after 10 units
+
+                       finish  slow tail  steals  requests  takeovers
+    stealing only   1,000,018  1,000,016       0         0          0
+    with takeovers  1,000,072    999,712       0         2          2
+
+    With takeovers it finishes 54 ticks later (+0.005%).
+
+    """
+}
+
+test "with no tasks, every figure is 0" with scenarios {
+  expect output_of("compare - --timeline --log", "core big speed=4\ncore little speed=1\n") == """
+    Stealing only
+    big
+    little
+
+    With takeovers
+    big
+    little
+
+    |name== working   ? waiting for an answer   > fetching a task   ## taken over   . mostly idle
+
+    No takeover was requested.
+
+                    finish  slow tail  steals  requests  takeovers
+    stealing only        0          0       0         0          0
+    with takeovers       0          0       0         0          0
+
+    Takeovers don't change the finishing time.
+
+    """
+}
+
+test "check accepts the widest chip and the largest task, in either order" with scenarios {
+  workload = """
+    task only.one units=1000000000000000 checkpoint=1 on=big speeds=little:9  # before its cores
+    core big speed=4 count=2
+    core little speed=1 count=253
+    core big speed=2
+    """
+  expect output_of("check -", workload) == "256 cores, 1 task\n"
+}
+
+test "a cycle is reported with a task that's on it, and not one that only comes after it"
+    with scenarios {
+  workload = """
+    core big speed=4
+    task a units=5 checkpoint=1 after=b
+    task b units=5 checkpoint=1 after=c,b
+    task c units=5 checkpoint=1
+    """
+  expect run_tool("sweep -", workload)
+    == CommandResult { exit_code: 1, stderr: "takeover: line 3: b would have to wait for itself\n" }
+}
+
+test "compare names a file that's missing" with scenarios {
+  expect run_tool("compare missing.txt")
+    == CommandResult { exit_code: 2, stderr: "takeover: \"missing.txt\": no such file or folder\n" }
+}
+
+test "a race needs at least one round" with scenarios {
+  result = run_tool("race - --rounds 0", "core a speed=1\n")
+  expect result.exit_code == 2 and result.stdout == "" and result.stderr.contains("rounds")
+}
+
+test "each command's help lists its options" with scenarios {
+  expect output_of("compare --help") == """
+    usage: takeover compare [options] FILE
+    run a workload on threads, without takeovers and with them
+      --timeline    draw what each core did
+      --log         list each takeover request and its answer
+      --fast-start  start a task that becomes ready on the fastest idle core, if that's faster
+      -h, --help
+
+    """
+  expect output_of("sweep --help") == """
+    usage: takeover sweep [options] FILE [COSTS...]
+    tabulate finishing times by transfer cost
+      --fast-start  start a task that becomes ready on the fastest idle core, if that's faster
+      -h, --help
+
+    """
+  expect output_of("race --help") == """
+    usage: takeover race [options] FILE
+    let the threads race, to try the handshake in many orders
+      --rounds N    how many times to run the workload (at least 1) (100 by default)
+      --fast-start  start a task that becomes ready on the fastest idle core, if that's faster
+      -h, --help
+
+    """
 }
