@@ -1,7 +1,7 @@
 // Predicts a run without doing its work. A thread can't take back work that it has done, so it has
-// to stop at every checkpoint where somebody might be asking (`slice_end`), and on a wide chip that
-// can be hundreds of stops for each task. Here there's no work to take back. So a core only plans
-// to stop for the cores that are idle now, and the end of its slice is moved whenever those change.
+// to stop at every checkpoint where somebody might be asking (lookahead.stet), and on a wide chip
+// that can be hundreds of stops for each task. Here there's no work to take back. So a core only
+// plans to stop for the cores that are idle now, and its slice's end is moved when those change.
 part of scheduler
 
 type Forecast {

@@ -1,4 +1,4 @@
-// Why `slice_end` may skip checkpoints. A thief can't ask while work that it may run is queued, or
+// Why `safe_stop` may skip checkpoints. A thief can't ask while work that it may run is queued, or
 // while it's busy with a task that no faster core takes from it. A checkpoint that matters to a
 // thief is only skipped if one of those is sure to last until it has been passed, and no later step
 // can make either of them end sooner.
@@ -86,14 +86,6 @@ spec fn Scheduler.is_quiet_until(self, thief: Int, time: Int) -> Bool {
       }))
 }
 
-// Whether `unit` is a checkpoint that an idle `thief` mustn't miss, because a move would pay there,
-// or because from there on it could ask for a move at the next one.
-spec fn calls_for_a_stop(chip: Chip, thief: Int, victim: Int, task: Task, unit: Int) -> Bool {
-  unit % task.checkpoint == 0
-    and (board.is_worth_moving(chip, thief, victim, task, unit)
-      or board.is_worth_moving(chip, thief, victim, task, unit + task.checkpoint))
-}
-
 // Whether each thief for which `unit` calls for a stop is sure not to ask until it has been passed.
 spec fn Scheduler.may_skip(self, victim: Int, unit: Int) -> Bool {
   opaque
@@ -107,9 +99,6 @@ spec fn Scheduler.may_skip(self, victim: Int, unit: Int) -> Bool {
     }
   }
 }
-
-// Only such a run has requests that are due at a particular time.
-spec fn Scheduler.can_miss_requests(self) -> Bool { @pace is :in_order and @strategy is :takeovers }
 
 // Whether every checkpoint inside a slice was safe to skip.
 pub spec fn Scheduler.skips_safely(self) -> Bool {
@@ -656,40 +645,6 @@ proof fn Scheduler.passes_while_quiet(
   }
 }
 
-proof fn still_calls_for_a_stop(
-  chip: Chip,
-  victim: Int,
-  task: Task,
-  thief: Int,
-  unit: Int,
-  faster: Int,
-) {
-  require 0 <= victim < chip.cores.size, outranks_in_kind(chip, faster, thief)
-  claim if calls_for_a_stop(chip, thief, victim, task, unit) {
-    calls_for_a_stop(chip, faster, victim, task, unit)
-  }
-
-  still_worth_moving(chip, victim, task, thief, unit, faster)
-  still_worth_moving(chip, victim, task, thief, unit + task.checkpoint, faster)
-}
-
-proof fn faster_thieves_call_for_more_stops(
-  chip: Chip,
-  victim: Int,
-  task: Task,
-  thief: Int,
-  faster: Int,
-) {
-  require 0 <= victim < chip.cores.size, outranks_in_kind(chip, faster, thief)
-  claim every unit in 0..task.units {
-    if calls_for_a_stop(chip, thief, victim, task, unit) {
-      calls_for_a_stop(chip, faster, victim, task, unit)
-    }
-  } by {
-    still_calls_for_a_stop(chip, victim, task, thief, unit, faster)
-  }
-}
-
 proof fn Scheduler.its_kind_calls_for_no_more(self, first: CoreId, victim: CoreId, task: Task) {
   require first < @board.seats.size, victim < @board.seats.size
 
@@ -704,31 +659,6 @@ proof fn Scheduler.its_kind_calls_for_no_more(self, first: CoreId, victim: CoreI
   } by {
     faster_thieves_call_for_more_stops(chip, victim, task, thief, first)
   }
-}
-
-// If a move doesn't pay at the next checkpoint, none does until the overrun is large enough.
-proof fn no_stop_until(chip: Chip, thief: CoreId, victim: CoreId, task: Task, done: Int, end: Int) {
-  require thief < chip.cores.size, victim < chip.cores.size, 0 <= done
-
-  spec fast = speed_of(task, chip.cores[thief])
-  spec slow = speed_of(task, chip.cores[victim])
-  spec needed = (chip.transfer_cost + task.state_cost + 1) * fast * slow
-  spec next = (done + 1).round_up(task.checkpoint)
-
-  require fast <= slow or board.left_at(task, next) * (fast - slow) < needed
-  require fast <= slow or (end - 1 - task.estimate) * (fast - slow) < needed
-
-  claim every unit in done + 1..end { not calls_for_a_stop(chip, thief, victim, task, unit) } by {
-    if unit % task.checkpoint == 0 and fast > slow { prove next <= unit }
-  }
-}
-
-// If a slice has a checkpoint inside it, then the last such one decides whether a thief may ask.
-proof fn last_checkpoint_before(task: Task, unit: Int, end: Int) {
-  require 0 <= unit < end <= task.units, unit % task.checkpoint == 0
-
-  spec last = end.round_up(task.checkpoint) - task.checkpoint
-  claim unit <= last < end and last % task.checkpoint == 0
 }
 
 // In a race, a slice that stops for every thief keeps none of them waiting.
