@@ -1,7 +1,7 @@
 // Decides what each worker does next, and keeps the simulated clock. A worker calls `step`, does
 // the slice that it's given, if any, and calls `step` again when `next_core` names it.
-part forecast, lookahead, stops
-part proofs/forecast, proofs/lookahead, proofs/scheduler, proofs/stops
+part endings, forecast, lookahead, stops
+part proofs/endings, proofs/forecast, proofs/lookahead, proofs/scheduler, proofs/stops
 
 import ./board { Board, Place, Slice, task_of }
 import ./policy { Offer }
@@ -341,12 +341,8 @@ fn Scheduler.make_move(edit self, core: CoreId) {
   claim if old @board.seats[core] is :holding(_) {
     identical(self, old self)
   } else {
-    @board.moves_left() < (old @board).moves_left()
-      and (@pace is :racing
-        or (hastens_nothing(old self, self, core) and grants_nothing(old self, self)))
+    @board.moves_left() < (old @board).moves_left() and suits_skipping(old self, self, core)
   }
-
-  claim starts_no_slice(old self, self)
 
   match @board.seats[core] {
     :running(task) => @end_slice(core, task)
@@ -382,172 +378,9 @@ fn Scheduler.grant_slice(edit self, core: CoreId, task: TaskId, to: Int) -> Slic
   slice
 }
 
-// Whether each other task that has gone to another core is one that came after `core`'s task, and
-// went to a faster core that had none, as a steal in this tick and in a run with fast starts.
-spec fn only_starts_fast(before: Scheduler, after: Scheduler, core: CoreId, task: TaskId) -> Bool {
-  load = after.board.workload
-  core < after.board.seats.size and every other, seat in after.board.seats {
-    if task_of(seat) is some(id)
-        and id != task
-        and other != core
-        and before.board.seats.get(other) != some(seat) {
-      after.placement is :fast_start
-        and load.tasks[id].after.has(task)
-        and load.chip.cores[other].speed > load.chip.cores[core].speed
-        and before.board.seats.get(other) is some(:idle | :asking(_))
-        and is_stolen_at(load, after.stints[other], other, id, after.now)
-    }
-  }
-}
-
-// Whether, for each task that was only waiting for `finished`, an idle core that may run it and is
-// faster than `core` was only passed over for a higher-ranked one.
-spec fn leaves_no_faster_core_idle(board: Board, core: CoreId, finished: TaskId) -> Bool {
-  every id, task in board.workload.tasks {
-    if task.after.has(finished)
-        and every earlier in task.after { board.places[earlier] is :finished } {
-      every other in 0..board.seats.size {
-        if board.is_idle_above(other, core) and is_allowed(task, board.workload.chip.cores[other]) {
-          board.places[id] is :on(chosen) and chosen < other
-        }
-      }
-    }
-  }
-}
-
-fn Scheduler.end_slice(edit self, core: CoreId, task: TaskId) {
-  proved require @is_due(core) and @board.seats[core] == :running(task)
-  claim never panics
-  claim if @pace is :in_order {
-    hastens_nothing(old self, self, core) and grants_nothing(old self, self)
-  }
-
-  claim starts_no_slice(old self, self)
-  claim @board.moves_left() < (old @board).moves_left()
-
-  // A takeover never makes a task finish later, unless it has fewer units left than was presumed.
-  spec moving = (old @board).workload.tasks[task]
-  spec done = old @board.granted[task]
-  claim if @pace is :in_order
-      and done < moving.units
-      and board.left_at(moving, done.round_up(moving.checkpoint)) <= moving.units - done
-      and old @board.askers[core] is some(thief) {
-    @board.seats[thief] == :holding(task)
-      and @stints[thief].time_of(moving.units) <= (old @stints[core]).time_of(moving.units)
-  }
-
-  // A fast start is made whenever the rule calls for one, and at no other time.
-  claim only_starts_fast(old self, self, core, task)
-  claim if @placement is :fast_start { leaves_no_faster_core_idle(@board, core, task) }
-
-  proof @takeover_delays_nothing(core, task)
-  proof @ends_no_sooner(core, task)
-  proof policy.more_units_take_longer(
-    @board.done[task] - @stints[core].from,
-    @stints[core].to - @stints[core].from,
-    @stints[core].speed,
-  )
-  now = max(@now, @stints[core].ended)  // A racing core may report late.
-  request = @open_request(core, now)
-  @now = now
-  match @board.stop(core) {
-    :carried_on => {}
-    :handed_over(thief) => {
-      accepted = request else panic("a task is only handed over on request")
-      @record.requests.push(Request { ..accepted, moved_at: @stints[core].to })
-      @record.stints.push(@stints[core])
-      @stints[thief] =
-        Stint.new(@board.workload, thief, task, @board.granted[task], @now, accepted.cost)
-    }
-    :finished(_) => {
-      if request is some(too_late) { @record.requests.push(too_late) }
-      @record.stints.push(@stints[core])
-      idle = if @placement is :fast_start { @board.idle_above(core) } else { List<CoreId>() }
-      starts = @queues.release(core, task, idle)
-      start_as_steals(edit @board, edit @stints, starts, @now)
-      @record.steals += starts.size
-      prove every id, place in @board.places {
-        id < @queues.progress.stages.size and @queues.progress.stages[id] == stage_of(place)
-      }
-
-      prove only_starts_fast(old self, self, core, task)
-      prove if @placement is :fast_start { leaves_no_faster_core_idle(@board, core, task) }
-      prove starts_no_slice(old self, self)
-      prove if @pace is :in_order {
-        hastens_nothing(old self, self, core)
-          and takes_nothing(old self, self)
-          and grants_nothing(old self, self)
-      }
-
-      proof @queues.may_run_its_own(core)
-      if @queues.lanes.lengths[core] > 0 {
-        spec released = self
-        @start_queued(core)
-        proof if @pace is :in_order { a_start_hastens_nothing(old self, released, self, core) }
-      }
-    }
-  }
-}
-
-// Gives idle cores the tasks that have just become ready, each at the cost of a steal.
-fn start_as_steals(edit board: Board, edit stints: List<Stint>, starts: [Start], now: Int) {
-  proved require stints.size == board.seats.size and 0 <= now <= board.serial_ticks()
-  proved require queues.are_apart(starts) and every start in starts {
-    start.core < board.seats.size
-      and start.task < board.places.size
-      and board.seats[start.core] is :idle
-      and board.places[start.task] is :unstarted
-      and is_allowed(board.workload.tasks[start.task], board.workload.chip.cores[start.core])
-      and every earlier in board.workload.tasks[start.task].after {
-        board.places[earlier] is :finished
-      }
-  }
-
-  claim never panics
-  claim adds_starts(old board, board, starts)
-    and times_starts(old stints, stints, board.workload, starts, now)
-
-  for at, start in starts {
-    invariant adds_starts(old board, board, starts[..at])
-
-    // allow(slow-guard): it looks at each link of the graph once in a run.
-    board.start(start.core, start.task)
-    stints[start.core] =
-      Stint.new(board.workload, start.core, start.task, 0, now, board.workload.chip.steal_cost)
-  }
-}
-
-// Describes the request that `victim` is about to answer, if there is one.
-fn Scheduler.open_request(self, victim: CoreId, answered: Int) -> Request? {
-  proved require victim < @board.seats.size and @board.seats[victim] is :running(_)
-  claim never panics
-  claim (result is none) == (@board.askers[victim] is none)
-  claim if result is some(request) {
-    request.was_justified(@board.workload.chip)
-      and request.cost == board.move_cost(@board.workload, @stints[victim].task)
-  }
-
-  thief = try @board.askers[victim]
-  offer = @board.offer(thief, victim) else panic("only a running core is asked")
-  Request {
-    thief,
-    victim,
-    task: @stints[victim].task,
-    saving: offer.saving(),
-    cost: offer.cost,
-    asked: @asked[thief],
-    answered,
-    moved_at: none,
-  }
-}
-
 fn Scheduler.look_for_work(edit self, core: CoreId) {
   proved require @is_due(core) and @board.seats[core] is :idle
-  claim if @pace is :in_order {
-    hastens_nothing(old self, self, core) and grants_nothing(old self, self)
-  }
-
-  claim starts_no_slice(old self, self)
+  claim suits_skipping(old self, self, core)
   claim @board.moves_left() < (old @board).moves_left()
 
   match @choose_move(core) else return {
@@ -596,16 +429,12 @@ fn Scheduler.start_queued(edit self, core: CoreId) {
   proved require core < @board.seats.size
     and @board.seats[core] is :idle
     and @queues.has_task_for(core)
-  claim if @pace is :in_order {
-    hastens_nothing(old self, self, core) and grants_nothing(old self, self)
-  }
-
+  claim suits_skipping(old self, self, core)
   claim @board.seats[core] is :holding(task)
     and @board.seats == (old @board.seats).with_item_at(core, :holding(task))
     and (old @board.places)[task] is :unstarted
     and @board.places == (old @board.places).with_item_at(task, :on(core))
     and @stints == (old @stints).with_item_at(core, @stints[core])
-  claim starts_no_slice(old self, self)
   claim @now == old @now and @next_start(core) >= @now + @shortest_task
   claim every other in 0..@board.seats.size {
     @queues.count_for(other) >= (old @queues).count_for(other) - 1

@@ -23,6 +23,14 @@ spec fn Scheduler.misses_no_checkpoint(self, thief: Int) -> Bool {
 // Only such a run has requests that are due at a particular time.
 spec fn Scheduler.can_miss_requests(self) -> Bool { @pace is :in_order and @strategy is :takeovers }
 
+// Whether a move by `mover` keeps to what the two ways of skipping rely on. The first condition is
+// for predictions, and the others are for threads.
+spec fn suits_skipping(before: Scheduler, after: Scheduler, mover: Int) -> Bool {
+  starts_no_slice(before, after)
+    and (after.pace is :racing
+      or (hastens_nothing(before, after, mover) and grants_nothing(before, after)))
+}
+
 // Whether `unit` is a checkpoint that an idle `thief` mustn't miss, because a move would pay there,
 // or because from there on it could ask for a move at the next one.
 spec fn calls_for_a_stop(chip: Chip, thief: Int, victim: Int, task: Task, unit: Int) -> Bool {
