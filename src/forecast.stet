@@ -128,11 +128,7 @@ fn Scheduler.move_stop(edit self, core: CoreId, task: TaskId, to: Int) {
   proved require @board.askers[core] is none and @may_stop_at(core, to)
   claim never panics
   claim only_moves_stops(old self, self)
-  claim @stints == (old @stints).with_item_at(core, Stint {
-    ..old @stints[core],
-    to,
-    ended: @stints[core].ended,
-  })
+  claim record.moves_one_end(old @stints, @stints, core, to)
 
   ended = @time_at(core, to)
   @stints[core].to = to

@@ -39,6 +39,20 @@ pub spec fn Stint.is_timed_right(self, load: Workload) -> Bool {
     and @ended == @time_of(@to)
 }
 
+// Whether this is the stint `was`, apart from where and when it ends.
+pub spec fn Stint.is_same_but_for_end(self, was: Stint) -> Bool {
+  self == Stint { ..was, to: @to, ended: @ended }
+}
+
+// Whether `after` is `before`, except that the stint at `core` now ends at unit `to`.
+pub spec fn moves_one_end(before: [Stint], after: [Stint], core: Int, to: Int) -> Bool {
+  0 <= core < before.size
+    and after.size == before.size
+    and after == before.with_item_at(core, after[core])
+    and after[core].is_same_but_for_end(before[core])
+    and after[core].to == to
+}
+
 // A handshake, from the request to its answer.
 pub data Request {
   thief: CoreId,

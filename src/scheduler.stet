@@ -331,7 +331,10 @@ pub fn Scheduler.step(edit self, core: CoreId) -> Slice? {
   }
 
   :holding(task) = @board.seats[core] else return none
-  @grant_slice(core, task, @safe_stop(core, task))
+  spec holding = self
+  slice = @grant_slice(core, task, @safe_stop(core, task))
+  proof a_grant_keeps_skips_safe(holding, self, core, slice)
+  slice
 }
 
 // Does all of a step except for giving the core its next slice.
@@ -351,16 +354,12 @@ fn Scheduler.make_move(edit self, core: CoreId) {
   }
 }
 
-// Lets a core work on its task up to unit `to`.
+// Lets a core work on its task up to unit `to`. It's for the caller to show that no request is
+// missed on the way, since threads and predictions have different reasons for that.
 fn Scheduler.grant_slice(edit self, core: CoreId, task: TaskId, to: Int) -> Slice {
   proved require core < @board.seats.size and @board.seats[core] == :holding(task)
   proved require board.is_valid_end(@board.workload.tasks[task], @board.granted[task], to)
   claim result == Slice { task, from: old @stints[core].to, to }
-
-  spec is_safe = (old self).skips_safely()
-    and (not (old self).can_miss_requests()
-      or every unit in (old @stints)[core].to + 1..to { (old self).may_skip(core, unit) })
-  claim if is_safe { @skips_safely() }
   claim only_grants(old self, self, core, task, to)
   claim @board.moves_left() < (old @board).moves_left()
 
@@ -372,10 +371,21 @@ fn Scheduler.grant_slice(edit self, core: CoreId, task: TaskId, to: Int) -> Slic
   )
   @stints[core].to = to
   @stints[core].ended = ended
-  slice = @board.grant(core, to)
-  prove if @can_miss_requests() { hastens_nothing(old self, self, core) }
-  proof if is_safe { a_grant_keeps_skips_safe(old self, self, core) }
-  slice
+  @board.grant(core, to)
+}
+
+// Whether `after` is `before` with `core` running its task up to unit `to`.
+spec fn only_grants(before: Scheduler, after: Scheduler, core: Int, task: TaskId, to: Int) -> Bool {
+  0 <= core < before.board.seats.size
+    and after.board.workload == before.board.workload
+    and after.board.seats == before.board.seats.with_item_at(core, :running(task))
+    and after.board.askers == before.board.askers
+    and record.moves_one_end(before.stints, after.stints, core, to)
+    and identical(after.queues, before.queues)
+    and after.shortest_task == before.shortest_task
+    and after.strategy == before.strategy
+    and after.pace == before.pace
+    and after.now == before.now
 }
 
 fn Scheduler.look_for_work(edit self, core: CoreId) {

@@ -102,22 +102,6 @@ spec fn only_moves_stops(before: Scheduler, after: Scheduler) -> Bool {
     and after.now == before.now
 }
 
-spec fn only_grants(before: Scheduler, after: Scheduler, core: Int, task: TaskId, to: Int) -> Bool {
-  0 <= core < before.board.seats.size
-    and after.board.workload == before.board.workload
-    and after.board.seats == before.board.seats.with_item_at(core, :running(task))
-    and after.board.askers == before.board.askers
-    and after.stints == before.stints.with_item_at(core, Stint {
-      ..before.stints[core],
-      to,
-      ended: after.stints[core].ended,
-    })
-    and identical(after.queues, before.queues)
-    and after.strategy == before.strategy
-    and after.pace == before.pace
-    and after.now == before.now
-}
-
 proof fn Scheduler.its_kind_has_the_same_queues(self, first: CoreId) {
   require first < @board.seats.size
   claim @kind_ends.size == @board.seats.size and first < @kind_ends[first] <= @board.seats.size

@@ -138,7 +138,7 @@ spec fn carries_on(before: Scheduler, after: Scheduler, core: Int) -> Bool {
 }
 
 spec fn goes_on(was: Stint, stint: Stint) -> Bool {
-  stint == Stint { ..was, to: stint.to, ended: stint.ended } and was.to <= stint.to
+  stint.is_same_but_for_end(was) and was.to <= stint.to
 }
 
 // A request does free its victim sooner, but only comes from a core that wasn't quiet.
@@ -327,15 +327,10 @@ proof fn Scheduler.is_answered_no_sooner(self, thief: Int, victim: Int, time: In
 
 proof fn may_still_skip(before: Scheduler, after: Scheduler, mover: Int, victim: Int, unit: Int) {
   require hastens_nothing(before, after, mover), 0 <= victim < before.board.seats.size
-
-  spec was = before.stints[victim]
-
-  require after.stints[victim]
-    == Stint { ..was, to: after.stints[victim].to, ended: after.stints[victim].ended }
-
+  require after.stints[victim].is_same_but_for_end(before.stints[victim])
   claim if before.may_skip(victim, unit) { after.may_skip(victim, unit) }
 
-  time = was.time_of(unit)
+  time = before.stints[victim].time_of(unit)
   prove every thief in 0..before.board.seats.size {
     if before.is_quiet_until(thief, time) { after.is_quiet_until(thief, time) }
   } by {
@@ -343,15 +338,18 @@ proof fn may_still_skip(before: Scheduler, after: Scheduler, mover: Int, victim:
   }
 }
 
-proof fn a_move_keeps_skips_safe(before: Scheduler, after: Scheduler, mover: Int) {
-  require before.skips_safely(), after.pace == before.pace, after.strategy == before.strategy
-  require if before.can_miss_requests() {
-    hastens_nothing(before, after, mover) and grants_nothing(before, after)
+// The slices of `after` are safe if they only pass checkpoints that could be skipped in `before`.
+proof fn skips_stay_safe(before: Scheduler, after: Scheduler, mover: Int) {
+  require hastens_nothing(before, after, mover)
+  require every victim, seat in after.board.seats {
+    stint = after.stints[victim]
+    task_of(seat) is none or every unit in stint.from + 1..stint.to {
+      stint.is_same_but_for_end(before.stints[victim]) and before.may_skip(victim, unit)
+    }
   }
 
   claim after.skips_safely()
 
-  if not before.can_miss_requests() { return }
   prove every victim, seat in after.board.seats {
     if task_of(seat) is not none {
       every unit in after.stints[victim].from + 1..after.stints[victim].to {
@@ -367,42 +365,26 @@ proof fn a_move_keeps_skips_safe(before: Scheduler, after: Scheduler, mover: Int
   }
 }
 
-proof fn a_grant_keeps_skips_safe(before: Scheduler, after: Scheduler, mover: Int) {
-  require before.skips_safely(), after.pace == before.pace, after.strategy == before.strategy
-  require 0 <= mover < before.board.seats.size, before.board.seats[mover] is :holding(_)
-  require after.board.seats.size == before.board.seats.size
+proof fn a_move_keeps_skips_safe(before: Scheduler, after: Scheduler, mover: Int) {
+  require before.skips_safely(), suits_skipping(before, after, mover)
+  claim after.skips_safely()
 
-  spec was = before.stints[mover]
-  spec stint = after.stints[mover]
+  if before.can_miss_requests() { skips_stay_safe(before, after, mover) }
+}
 
-  require after.stints
-    == before.stints.with_item_at(mover, Stint { ..was, to: stint.to, ended: stint.ended })
-  require every core, seat in after.board.seats {
-    task_of(seat) == task_of(before.board.seats[core])
-  }
-
+proof fn a_grant_keeps_skips_safe(before: Scheduler, after: Scheduler, core: Int, slice: Slice) {
+  require before.skips_safely(), only_grants(before, after, core, slice.task, slice.to)
+  require before.board.seats[core] == :holding(slice.task), before.stints[core].to < slice.to
   require if before.can_miss_requests() {
-    hastens_nothing(before, after, mover)
-      and every unit in was.to + 1..stint.to { before.may_skip(mover, unit) }
+    every unit in before.stints[core].to + 1..slice.to { before.may_skip(core, unit) }
   }
 
   claim after.skips_safely()
 
   if not before.can_miss_requests() { return }
-
-  prove every victim, seat in after.board.seats {
-    if task_of(seat) is not none {
-      every unit in after.stints[victim].from + 1..after.stints[victim].to {
-        after.may_skip(victim, unit)
-      }
-    }
-  } by {
-    prove every unit in after.stints[victim].from + 1..after.stints[victim].to {
-      after.may_skip(victim, unit)
-    } by {
-      may_still_skip(before, after, mover, victim, unit)
-    }
-  }
+  stint = before.stints[core]
+  policy.more_units_take_longer(stint.to - stint.from, slice.to - stint.from, stint.speed)
+  skips_stay_safe(before, after, core)
 }
 
 // No core does a task's units faster than its top speed.
