@@ -92,10 +92,9 @@ fn Scheduler.idlers(self) -> List<CoreId> {
   idlers
 }
 
-// Returns the idlers that a task's stops depend on. Unless it tells kinds apart, the fastest
-// decides.
+// Returns the idlers that a task's stops depend on. Unless it's choosy, the fastest decides.
 fn bidders_for(task: Task, idlers: [CoreId]) -> [CoreId] {
-  if task.fit is none { idlers.first_items(1) } else { idlers }
+  if task.is_choosy() { idlers } else { idlers.first_items(1) }
 }
 
 // Moves the ends of the slices that were fitted to `were`, so that they suit `idlers`.
@@ -113,8 +112,7 @@ fn Scheduler.refit_slices(edit self, were: [CoreId], idlers: [CoreId]) {
     proof @needs_no_refit(core, were, idlers)
     :running(id) = @board.seats[core] else continue
     has_to_stop = @board.askers[core] is not none or @stints[core].ended <= @now
-    can_move_up = @top_cores[id] < core
-    if has_to_stop or not can_move_up { continue }
+    if has_to_stop or not @can_move_up(id, core) { continue }
     task = @board.workload.tasks[id]
     if bidders_for(task, were) != bidders_for(task, idlers) {
       @move_stop(core, id, @stop_for(idlers, core))
@@ -148,7 +146,7 @@ fn Scheduler.stop_for(self, idlers: [CoreId], core: CoreId) -> Int {
 
   stint = @stints[core]
   task = @board.workload.tasks[stint.task]
-  passed = stint.from + max(@now - stint.began, 0) * stint.speed
+  passed = stint.units_done_at(@now)
   var end: Int = task.units
   if passed >= end { return end }
   bidders = bidders_for(task, idlers)

@@ -135,9 +135,7 @@ fn Scheduler.first_stop_after(self, core: CoreId, id: TaskId, time: Int) -> Int 
   task = @board.workload.tasks[id]
   stint = @stints[core]
   if time >= @time_at(core, task.units) { return task.units }
-
-  passed = stint.from + max(time - stint.began, 0) * stint.speed
-  next_stop(task, max(passed, stint.to))
+  next_stop(task, max(stint.units_done_at(time), stint.to))
 }
 
 // Returns a time before which a core can't look for work. It may lose its task before the end, but

@@ -30,6 +30,9 @@ pub fn Stint.new(
 // When the stint reaches a unit of its task, or would if it went on that far.
 pub spec fn Stint.time_of(self, unit: Int) -> Int { @began + ticks_for(unit - @from, @speed) }
 
+// Returns how many of the task's units are done at `time`, if the stint goes on that long.
+pub fn Stint.units_done_at(self, time: Int) -> Int { @from + max(time - @began, 0) * @speed }
+
 pub spec fn Stint.is_timed_right(self, load: Workload) -> Bool {
   @core < load.chip.cores.size
     and @task < load.tasks.size

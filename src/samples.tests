@@ -128,8 +128,8 @@ pub fn underestimated(load: Workload, seed: Int) -> Workload {
   runnable(load.chip, tasks)
 }
 
-// Returns the same workload on a few kinds of core, with tasks that don't suit them all. A kind's
-// cores may differ in speed, and needn't be next to each other.
+// Returns the same workload on a few kinds of core, with most of its tasks choosy. A kind's cores
+// may differ in speed, and needn't be next to each other.
 pub fn choosy(load: Workload, seed: Int) -> Workload {
   var rng = random.new(seed), cores = copy load.chip.cores, tasks = copy load.tasks.value
   kinds = List<Kind>.filled_by(2 + rng.below(4), kind => kind)

@@ -200,7 +200,7 @@ fn Scheduler.first_idle_with_work(self) -> CoreId? {
   if @choose_move(fastest) is not none { return fastest }
 
   // If an idle core has nothing to do, then no slower one of its kind has. One of another kind may
-  // have queued work, but can only have a takeover of a task that tells kinds apart.
+  // have queued work, but can only have a takeover of a choosy task.
   proof @fastest_of_its_kind_decides(fastest)
   var from = @kind_ends[fastest]
   if from == @board.seats.size { return none }
@@ -222,7 +222,7 @@ fn Scheduler.first_idle_with_work(self) -> CoreId? {
   none
 }
 
-// Returns the cores below `thief` whose task has `on` or `speeds`, and has a higher core to go to.
+// Returns the cores below `thief` whose task is choosy, and can move up.
 fn Scheduler.choosy_victims(self, thief: CoreId) -> List<CoreId> {
   proved require thief < @board.seats.size
   claim never panics
@@ -234,11 +234,14 @@ fn Scheduler.choosy_victims(self, thief: CoreId) -> List<CoreId> {
   if @strategy is :stealing { return victims }
   for core in thief + 1..@board.seats.size {
     :running(id) = @board.seats[core] else continue
-    if @top_cores[id] < core and @board.workload.tasks[id].fit is not none { victims.push(core) }
+    if @can_move_up(id, core) and @board.workload.tasks[id].is_choosy() { victims.push(core) }
   }
 
   victims
 }
+
+// Whether a core that outranks `core` may run the task. If none may, nobody will ask for it there.
+fn Scheduler.can_move_up(self, task: TaskId, core: CoreId) -> Bool { @top_cores[task] < core }
 
 // Returns whether a core may take a step although `next_core` names another.
 pub fn Scheduler.may_jump_the_line(self, core: CoreId) -> Bool {

@@ -72,6 +72,10 @@ pub data Fit {
 
 pub data OwnSpeed { kind: Kind, speed: Speed }
 
+// A task is *choosy* if it has `on` or `speeds`, and so tells kinds of core apart. For any other,
+// all that matters about a core is its speed.
+pub fn Task.is_choosy(self) -> Bool { @fit is not none }
+
 pub fn Task.on(self) -> [Kind] {
   if @fit is some(fit) { fit.on } else { [] }
 }

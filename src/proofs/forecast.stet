@@ -129,8 +129,7 @@ proof fn the_bidders_decide(load: Workload, stint: Stint, end: Int, now: Int, id
       }
     }
   } by {
-    worth_it_for_the_faster(load.chip, stint.core, task, thief, unit, idlers[0])
-    worth_it_for_the_faster(load.chip, stint.core, task, thief, unit + task.checkpoint, idlers[0])
+    still_calls_for_a_stop(load.chip, stint.core, task, thief, unit, idlers[0])
   }
 }
 

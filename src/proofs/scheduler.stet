@@ -11,7 +11,13 @@ spec fn outranks_in_kind(chip: Chip, faster: Int, thief: Int) -> Bool {
   0 <= faster <= thief < chip.cores.size and chip.cores[faster].kind == chip.cores[thief].kind
 }
 
-// A faster thief of the same kind never turns a yes into a no.
+// Whether `faster` ranks no lower than `thief`, and the task can't tell their kinds apart.
+spec fn outranks_for(chip: Chip, task: Task, faster: Int, thief: Int) -> Bool {
+  outranks_in_kind(chip, faster, thief)
+    or (0 <= faster <= thief < chip.cores.size and task.fit is none)
+}
+
+// Such a faster thief never turns a yes into a no.
 proof fn still_worth_moving(
   chip: Chip,
   victim: Int,
@@ -20,7 +26,7 @@ proof fn still_worth_moving(
   unit: Int,
   faster: Int,
 ) {
-  require 0 <= victim < chip.cores.size, outranks_in_kind(chip, faster, thief)
+  require 0 <= victim < chip.cores.size, outranks_for(chip, task, faster, thief)
   claim if board.is_worth_moving(chip, thief, victim, task, unit) {
     board.is_worth_moving(chip, faster, victim, task, unit)
   }
@@ -59,23 +65,6 @@ spec fn Scheduler.is_choosy_victim(self, core: Int) -> Bool {
     and @board.workload.tasks[id].fit is not none
 }
 
-// For a task that suits every core, a faster thief of any kind never turns a yes into a no.
-proof fn worth_it_for_the_faster(
-  chip: Chip,
-  victim: Int,
-  task: Task,
-  thief: Int,
-  unit: Int,
-  faster: Int,
-) {
-  require 0 <= victim < chip.cores.size, 0 <= faster <= thief < chip.cores.size, task.fit is none
-  claim if board.is_worth_moving(chip, thief, victim, task, unit) {
-    board.is_worth_moving(chip, faster, victim, task, unit)
-  }
-
-  ranked_by_speed(chip)
-}
-
 proof fn Scheduler.only_choosy_victims_are_left(
   self,
   fastest: CoreId,
@@ -98,7 +87,7 @@ proof fn Scheduler.only_choosy_victims_are_left(
     if @board.seats[victim] is :running(id) and @board.workload.tasks[id].fit is none {
       task = @board.workload.tasks[id]
       unit = @board.granted[id].round_up(task.checkpoint)
-      worth_it_for_the_faster(@board.workload.chip, victim, task, thief, unit, fastest)
+      still_worth_moving(@board.workload.chip, victim, task, thief, unit, fastest)
     }
   }
 }

@@ -34,7 +34,7 @@ proof fn still_calls_for_a_stop(
   unit: Int,
   faster: Int,
 ) {
-  require 0 <= victim < chip.cores.size, outranks_in_kind(chip, faster, thief)
+  require 0 <= victim < chip.cores.size, outranks_for(chip, task, faster, thief)
   claim if calls_for_a_stop(chip, thief, victim, task, unit) {
     calls_for_a_stop(chip, faster, victim, task, unit)
   }
