@@ -45,7 +45,8 @@ In a timeline, each of the 72 columns stands for exactly 1/72 of the longer run.
 while it works, waits for an answer or fetches a task. Its column is blank if it was never busy in
 that time, and `.` if it was busy for less than half. Otherwise it shows whichever of the three took
 longest in total, with ties going to working, then waiting. So a solid column may be half idle. A
-working column belongs to the task's stay that worked longest in it, the earliest on a tie. A stay's
+working column belongs to the *stint* (a task's time on one core) that worked longest in it, the
+earliest on a tie. A stint's
 columns begin with `|` and the task's name, as far as there's room.
 
 The *slow tail* is how long slower cores kept working after the fastest ones had done their last
@@ -204,9 +205,9 @@ These hold in whatever order the cores take their steps, and so for `race` too.
 
 These hold in simulated order, which `compare` and `sweep` use.
 
-- Each stay of a task on a core takes the units done there divided by its speed there, rounded up.
-  Every stay is recorded as it ends, and the finishing time is the latest of those ends. In a run of
-  `sweep`, a task's stays add up to all of its units.
+- Each stint of a task on a core takes the units done there divided by its speed there, rounded up.
+  Every stint is recorded as it ends, and the finishing time is the latest of those ends. In a run of
+  `sweep`, a task's stints add up to all of its units.
 - A takeover never makes its task finish later than it would have on the core that it left, unless
   the task had fewer units left than the thief presumed. Other tasks may still finish later.
 - The clock never moves on while an idle core could start a queued task or ask for a takeover that

@@ -249,8 +249,13 @@ pub fn Board.idle_above(self, core: CoreId) -> List<CoreId> {
 
 // Gives an idle core a task that nobody has started.
 pub fn Board.start(edit self, core: CoreId, task: TaskId) {
+  // These are checked as the program runs, so that a task that isn't ready stops it, even in a test
+  // or a build whose claims haven't been proved.
   require @seats[core] is :idle, @places[task] is :unstarted
   require @workload.tasks[task].after.all(earlier => @places[earlier] is :finished)
+
+  // The claims say nothing of a call that panics. So callers also have to prove that the task is
+  // ready, or "no task starts early" could hold just because the check above stopped the run.
   proved require task < @places.size
     and @places[task] is :unstarted
     and every earlier in @workload.tasks[task].after { @places[earlier] is :finished }

@@ -99,7 +99,7 @@ fn bidders_for(task: Task, idlers: [CoreId]) -> [CoreId] {
 
 // Moves the ends of the slices that were fitted to `were`, so that they suit `idlers`.
 fn Scheduler.refit_slices(edit self, were: [CoreId], idlers: [CoreId]) {
-  proved require @pace is :in_order and @are_ranked(were) and @are_ranked(idlers)
+  proved require @pace is :in_order and @are_cores_by_rank(were) and @are_cores_by_rank(idlers)
   proved require every core in 0..@board.seats.size { @is_fitted(core, were) }
   claim never panics
   claim every core in 0..@board.seats.size { @is_fitted(core, idlers) }
@@ -137,7 +137,7 @@ fn Scheduler.move_stop(edit self, core: CoreId, task: TaskId, to: Int) {
 // Returns the first checkpoint from now on at which a core has to stop for one of the `idlers`, or
 // its task's end.
 fn Scheduler.stop_for(self, idlers: [CoreId], core: CoreId) -> Int {
-  proved require @pace is :in_order and @are_ranked(idlers)
+  proved require @pace is :in_order and @are_cores_by_rank(idlers)
   proved require core < @board.seats.size and task_of(@board.seats[core]) is not none
   proved require @board.seats[core] is :holding(_) or @now < @stints[core].ended
   claim never panics

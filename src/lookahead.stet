@@ -3,8 +3,9 @@
 // checkpoints that come before that. proofs/lookahead.stet says why that misses no request.
 part of scheduler
 
-// A core that could look for a task to take over, though not before `free_at`.
-data Thief { core: CoreId, free_at: Int }
+// A core that could ask for a task, though not before `quiet_until`. That may be long after it's
+// free of its present task, if there's queued work for it.
+data Thief { core: CoreId, quiet_until: Int }
 
 // Whether a slice only passes checkpoints at which no move would pay, and only passes any if no
 // thief could ask during it.
@@ -46,7 +47,7 @@ fn Scheduler.safe_stop(self, core: CoreId, id: TaskId) -> Int {
     return earliest
   }
 
-  // A thief only calls for a stop once it could be free, and a move to it could pay.
+  // A thief only calls for a stop once it could ask, and a move to it could pay.
   var end: Int = task.units, thieves = List<Thief>()
   for thief in 0..core {
     invariant board.is_valid_end(task, done, end)
@@ -61,11 +62,11 @@ fn Scheduler.safe_stop(self, core: CoreId, id: TaskId) -> Int {
 
     found = @first_of_its_kind_at(thief, thieves)
     proof @speak_for_one_more(thieves, thief, found)
-    free_at = found else continue
+    quiet_until = found else continue
     first = first_stop_for(chip, thief, core, task, done)
-    stop = max(first, @first_stop_after(core, id, free_at))
-    proof @stops_for_one_more(core, thieves, end, Thief { core: thief, free_at }, stop)
-    thieves.push(Thief { core: thief, free_at })
+    stop = max(first, @first_stop_after(core, id, quiet_until))
+    proof @stops_for_one_more(core, thieves, end, Thief { core: thief, quiet_until }, stop)
+    thieves.push(Thief { core: thief, quiet_until })
     end = min(end, stop)
   }
 
@@ -74,7 +75,7 @@ fn Scheduler.safe_stop(self, core: CoreId, id: TaskId) -> Int {
 }
 
 // Returns a time before which a core can't ask for anything. Returns none if the last of the
-// `faster` thieves is of its kind and could be free as soon, since whatever would pay for this core
+// `faster` thieves is of its kind and could ask as soon, since whatever would pay for this core
 // would pay for that one.
 fn Scheduler.first_of_its_kind_at(self, core: CoreId, faster: [Thief]) -> Int? {
   proved require core < @board.seats.size and @speak_for(faster, core)
@@ -83,15 +84,15 @@ fn Scheduler.first_of_its_kind_at(self, core: CoreId, faster: [Thief]) -> Int? {
 
   proof @quiet_until_its_step(core)
   proof @queues_last(core)
-  proof if faster.last() is some(rival) { @quiet_until_then(core, rival.free_at) }
+  proof if faster.last() is some(rival) { @quiet_until_then(core, rival.quiet_until) }
   if faster.last() is some(rival) and core < @kind_ends[rival.core] {
-    if rival.free_at <= @next_step_at(core) or rival.free_at <= @queues_last_until(core) {
+    if rival.quiet_until <= @next_step_at(core) or rival.quiet_until <= @queues_last_until(core) {
       return none
     }
 
-    free_at = @busy_until(core, faster, rival.free_at)
-    if rival.free_at <= free_at { return none }
-    return max(free_at, @queues_last_until(core))
+    quiet_until = @busy_until(core, faster, rival.quiet_until)
+    if rival.quiet_until <= quiet_until { return none }
+    return max(quiet_until, @queues_last_until(core))
   }
 
   max(@busy_until(core, faster, Int.max_value()), @queues_last_until(core))
@@ -139,7 +140,7 @@ fn Scheduler.first_stop_after(self, core: CoreId, id: TaskId, time: Int) -> Int 
 }
 
 // Returns a time before which a core can't look for work. It may lose its task before the end, but
-// only to one of the `faster` thieves, once that one is free and the move pays. It needn't look
+// only to one of the `faster` thieves, once that one could ask and the move pays. It needn't look
 // beyond `limit`.
 fn Scheduler.busy_until(self, core: CoreId, faster: [Thief], limit: Int) -> Int {
   proved require core < @board.seats.size and @speak_for(faster, core) and limit >= 0
@@ -155,15 +156,15 @@ fn Scheduler.busy_until(self, core: CoreId, faster: [Thief], limit: Int) -> Int 
   var until = min(@time_at(core, task.units), limit)
   for at, thief in faster {
     invariant every other in faster[..at] {
-      until <= other.free_at or leaves_alone(@board.workload, other.core, stint, until)
+      until <= other.quiet_until or leaves_alone(@board.workload, other.core, stint, until)
     }
 
-    if thief.free_at >= until { continue }
+    if thief.quiet_until >= until { continue }
     lost_at =
       first_stop_for(@board.workload.chip, thief.core, core, task, max(stint.to - 1, stint.from))
     proof leaves_alone_until(@board.workload, thief.core, stint, lost_at)
     proof sooner_is_safer(@board.workload, stint)
-    until = min(until, max(thief.free_at, @time_at(core, lost_at)))
+    until = min(until, max(thief.quiet_until, @time_at(core, lost_at)))
   }
 
   proof @kept_until(core, faster, until)

@@ -1,7 +1,7 @@
 // How far a run has got through the graph of tasks, and so which of them are ready to start.
 part proofs/progress
 
-import ./workload { Ranks, Task, TaskId }
+import ./workload { Levels, Task, TaskId }
 
 pub type Stage = unstarted | started | finished
 
@@ -144,13 +144,13 @@ pub proof fn nothing_is_left_behind(progress: Progress) {
     every stage in progress.stages { stage is :finished }
   }
 
-  prove every ranks: Ranks {
-    if workload.is_ranked(progress.tasks, ranks) {
+  prove every levels: Levels {
+    if workload.is_layered(progress.tasks, levels) {
       every id in 0..progress.stages.size { progress.stages[id] is :finished }
     }
   } by {
     prove every id in 0..progress.stages.size { progress.stages[id] is :finished } by {
-      finishes(progress, ranks, id)
+      finishes(progress, levels, id)
     }
   }
 }

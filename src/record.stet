@@ -2,7 +2,8 @@
 import ./policy { ticks_for }
 import ./workload { Chip, CoreId, Speed, TaskId, Workload, speed_of }
 
-// A task's stay on one core, which did its units from `from` up to but not including `to`.
+// A task's time on one core, from when it's fetched until it ends or moves on. The core did its
+// units from `from` up to but not including `to`.
 pub data Stint {
   core: CoreId,
   task: TaskId,

@@ -26,9 +26,9 @@ spec fn Scheduler.can_miss_requests(self) -> Bool { @pace is :in_order and @stra
 // Whether a move by `mover` keeps to what the two ways of skipping rely on. The first condition is
 // for predictions, and the others are for threads.
 spec fn suits_skipping(before: Scheduler, after: Scheduler, mover: Int) -> Bool {
-  starts_no_slice(before, after)
+  only_asks_runners(before, after)
     and (after.pace is :racing
-      or (hastens_nothing(before, after, mover) and grants_nothing(before, after)))
+      or (hastens_nothing(before, after, mover) and lengthens_no_stint(before, after)))
 }
 
 // Whether `unit` is a checkpoint that an idle `thief` mustn't miss, because a move would pay there,

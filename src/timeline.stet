@@ -1,4 +1,5 @@
-// Draws a run as a bar for each core. README.md gives the rule for what a column shows.
+// Draws a run as a row for each core, with a bar for each stint. README.md gives the rule for what
+// a column shows.
 import unicode
 import ./record { Record, Request, Stint }
 import ./workload { Workload }
@@ -11,8 +12,8 @@ pub const legend = "|name== working   ? waiting for an answer   > fetching a tas
 // A stretch of time, in 72nds of a tick so that a column is a whole number of them.
 data Period { from: i128, to: i128 }
 
-// What a column shows. A stay is given by its place among its core's.
-type Mark = idle | mostly_idle | waiting | fetching | working(stay: Size)
+// What a column shows. A stint is given by its place among its core's.
+type Mark = idle | mostly_idle | waiting | fetching | working(stint: Size)
 
 // The picture is `span` ticks wide, so that two runs can share a scale.
 pub fn draw(load: Workload, run: Record, span: Int) -> Text {
@@ -24,7 +25,7 @@ pub fn draw(load: Workload, run: Record, span: Int) -> Text {
       mark_for(Period { from: i128(span) * at, to: i128(span) * (at + 1) }, stints, requests)
     })
 
-    rows.push([core.name, draw_lane(load, stints, marks).trim_end()])
+    rows.push([core.name, draw_row(load, stints, marks).trim_end()])
   }
 
   unicode.format_table(rows, [])
@@ -47,23 +48,23 @@ fn mark_for(column: Period, stints: [Stint], requests: [Request]) -> Mark {
     return if waiting >= fetching { :waiting } else { :fetching }
   }
 
-  stay = stints.find_max_by(stint => column.overlap(stint.began, stint.ended))
-  :working(stay else panic("a core that worked has a stint"))
+  longest = stints.find_max_by(stint => column.overlap(stint.began, stint.ended))
+  :working(longest else panic("a core that worked has a stint"))
 }
 
-fn draw_lane(load: Workload, stints: [Stint], marks: [Mark]) -> Text {
-  var lane = ""
+fn draw_row(load: Workload, stints: [Stint], marks: [Mark]) -> Text {
+  var row = ""
   for alike in marks.chunks_by(mark => mark) {
-    lane.add(match alike[0] {
+    row.add(match alike[0] {
       :idle => " ".repeat(alike.size)
       :mostly_idle => ".".repeat(alike.size)
       :waiting => "?".repeat(alike.size)
       :fetching => ">".repeat(alike.size)
-      :working(stay) => draw_bar(load, stints[stay], alike.size)
+      :working(at) => draw_bar(load, stints[at], alike.size)
     })
   }
 
-  lane
+  row
 }
 
 // A bar's start and name are only marked if some of its fill would still show.

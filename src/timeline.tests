@@ -32,8 +32,8 @@ test "any run has a line for each core" (sample: Sample) {
   expect draw(load, run, run.finish()).lines().size == load.chip.cores.size
 }
 
-// What a core is doing during a tick. A stay is given by its place in the record.
-type Doing = nothing | waiting | fetching | working(stay: Int)
+// What a core is doing during a tick. A stint is given by its place in the record.
+type Doing = nothing | waiting | fetching | working(stint: Int)
 
 fn ticks_of(run: Record, core: Int, span: Int) -> List<Doing> {
   var ticks = List.filled(span, Doing.nothing)
@@ -41,10 +41,10 @@ fn ticks_of(run: Record, core: Int, span: Int) -> List<Doing> {
     if request.thief == core { ticks[request.asked..request.answered].fill(:waiting) }
   }
 
-  for stay, stint in run.stints {
+  for at, stint in run.stints {
     if stint.core != core { continue }
     ticks[stint.claimed..stint.began].fill(:fetching)
-    ticks[stint.began..stint.ended].fill(:working(stay))
+    ticks[stint.began..stint.ended].fill(:working(at))
   }
 
   ticks
@@ -57,54 +57,54 @@ fn moments_in(ticks: [Doing], column: Int) -> List<Doing> {
 
 // Returns what a column shows if the core was busy for at least half of it.
 fn main_activity(moments: [Doing]) -> Doing? {
-  stays = moments.filter(doing => doing is :working(_))
+  working = moments.filter(doing => doing is :working(_))
   waiting = moments.count(doing => doing is :waiting)
   fetching = moments.count(doing => doing is :fetching)
-  if 2 * (stays.size + waiting + fetching) < moments.size { return none }
-  if stays.size >= waiting and stays.size >= fetching {
-    var in_order = copy stays
+  if 2 * (working.size + waiting + fetching) < moments.size { return none }
+  if working.size >= waiting and working.size >= fetching {
+    var in_order = copy working
     in_order.dedup()
-    return in_order.sorted_by(stay => -stays.count(other => other == stay))[0]
+    return in_order.sorted_by(doing => -working.count(other => other == doing))[0]
   }
 
   if waiting >= fetching { :waiting } else { :fetching }
 }
 
 // Draws a core's 72 columns by README.md's rule.
-fn model_lane(load: Workload, run: Record, ticks: [Doing]) -> Text {
+fn model_row(load: Workload, run: Record, ticks: [Doing]) -> Text {
   columns = List.filled_by(72, column => moments_in(ticks, column))
   shown = columns.map(moments => main_activity(moments))
-  var lane = ""
+  var row = ""
   for column, activity in shown {
-    if activity is some(:working(stay)) {
+    if activity is some(:working(at)) {
       if shown.find(activity) != column { continue }
       size = shown.count(other => other == activity)
-      name = load.tasks[run.stints[stay].task].name
+      name = load.tasks[run.stints[at].task].name
       head = if size > name.size + 1 { "|{name}" } else if size > 1 { "|" } else { "" }
-      lane.add(head.pad_end(size, if run.stints[stay].from > 0 { '#' } else { '=' }))
+      row.add(head.pad_end(size, if run.stints[at].from > 0 { '#' } else { '=' }))
     } else if activity is some(other) {
-      lane.add(if other is :waiting { "?" } else { ">" })
+      row.add(if other is :waiting { "?" } else { ">" })
     } else {
-      lane.add(if columns[column].all(doing => doing is :nothing) { " " } else { "." })
+      row.add(if columns[column].all(doing => doing is :nothing) { " " } else { "." })
     }
   }
 
-  lane
+  row
 }
 
 // The picture may be wider than its run, since it shares its scale with another.
 fn expect_a_true_picture(load: Workload, run: Record, span: Int) {
   for core, line in draw(load, run, span).lines() {
-    lane = line.trim_prefix("core").trim_prefix("  ").pad_end(72)
+    row = line.trim_prefix("core").trim_prefix("  ").pad_end(72)
     ticks = ticks_of(run, core, span)
 
     // Whatever the rule is, the picture mustn't hide work or make it up.
-    for column, mark in lane.bytes {
+    for column, mark in row.bytes {
       busy = moments_in(ticks, column).count(doing => doing is not :nothing)
       if mark == ' ' { expect busy == 0 } else if mark != '.' { expect 2 * busy >= span }
     }
 
-    expect lane == model_lane(load, run, ticks)
+    expect row == model_row(load, run, ticks)
   }
 }
 

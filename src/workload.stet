@@ -27,6 +27,7 @@ pub data Chip {
   where 1 <= cores.size <= max_cores,
     every core in 1..cores.size { cores[core - 1].speed >= cores[core].speed }
 
+// A core's *rank* is its place on the chip, and so its id. The fastest ranks highest.
 pub spec fn is_in_rank_order(cores: [CoreId]) -> Bool {
   every at, core in cores {
     every earlier in 0..at { cores[earlier] < core }
@@ -147,17 +148,17 @@ pub spec fn links_exist(tasks: [Task]) -> Bool {
   }
 }
 
-// The tasks can be ranked so that each only comes after lower ones.
+// The tasks can be given levels so that each only comes after lower ones.
 pub spec fn is_acyclic(tasks: [Task]) -> Bool {
-  any ranks: Ranks { is_ranked(tasks, ranks) }
+  any levels: Levels { is_layered(tasks, levels) }
 }
 
-pub spec data Ranks { by_task: List<Int> }
+pub spec data Levels { by_task: List<Int> }
 
-pub spec fn is_ranked(tasks: [Task], ranks: Ranks) -> Bool {
-  ranks.by_task.size == tasks.size and every id, task in tasks {
+pub spec fn is_layered(tasks: [Task], levels: Levels) -> Bool {
+  levels.by_task.size == tasks.size and every id, task in tasks {
     every earlier in task.after {
-      earlier < tasks.size and 0 <= ranks.by_task[earlier] < ranks.by_task[id]
+      earlier < tasks.size and 0 <= levels.by_task[earlier] < levels.by_task[id]
     }
   }
 }
@@ -229,25 +230,25 @@ fn find_cycle(tasks: [Task]) -> TaskId? {
   proved require links_exist(tasks)
   claim (result is none) == is_acyclic(tasks)
 
-  // Finish every task that can be, as one core would, and rank them in that order.
+  // Finish every task that can be, as one core would, and take that order for their levels.
   var dry_run = Progress.new(tasks), ready = dry_run.ready_tasks()
-  spec var ranks = Ranks { by_task: tasks.map(_ => 0) }
-  spec var next_rank = 0
+  spec var levels = Levels { by_task: tasks.map(_ => 0) }
+  spec var next_level = 0
   while ready.pop() is some(id) {
     invariant every other: TaskId { ready.count_of(other) == Int(dry_run.is_ready(other)) }
-    invariant ranks.by_task.size == tasks.size and next_rank >= 0
+    invariant levels.by_task.size == tasks.size and next_level >= 0
     invariant every other, task in tasks {
       if dry_run.stages[other] is :finished {
-        0 <= ranks.by_task[other] < next_rank and every earlier in task.after {
-          dry_run.stages[earlier] is :finished and ranks.by_task[earlier] < ranks.by_task[other]
+        0 <= levels.by_task[other] < next_level and every earlier in task.after {
+          dry_run.stages[earlier] is :finished and levels.by_task[earlier] < levels.by_task[other]
         }
       }
     }
 
     dry_run.start(id)
     ready.append(dry_run.finish(id))
-    spec ranks = Ranks { by_task: ranks.by_task.with_item_at(id, next_rank) }
-    spec next_rank += 1
+    spec levels = Levels { by_task: levels.by_task.with_item_at(id, next_level) }
+    spec next_level += 1
   }
 
   proof progress.nothing_is_left_behind(dry_run)

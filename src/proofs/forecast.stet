@@ -2,7 +2,7 @@
 // still to come and that calls for a stop for an idle core.
 part of scheduler
 
-spec fn Scheduler.are_ranked(self, cores: [CoreId]) -> Bool {
+spec fn Scheduler.are_cores_by_rank(self, cores: [CoreId]) -> Bool {
   workload.is_in_rank_order(cores) and every core in cores { core < @board.seats.size }
 }
 
@@ -71,9 +71,9 @@ spec fn Scheduler.may_stop_at(self, core: Int, unit: Int) -> Bool {
     and @now <= @stints[core].time_of(unit)
 }
 
-// Whether each core that's running in `after` is still on its slice, and any new request for its
-// task is from a core that had nothing queued.
-spec fn starts_no_slice(before: Scheduler, after: Scheduler) -> Bool {
+// Whether each core that's running in `after` is on the same slice as before. It may have been
+// asked for its task, though only by a core that had nothing queued.
+spec fn only_asks_runners(before: Scheduler, after: Scheduler) -> Bool {
   after.board.workload == before.board.workload
     and after.strategy == before.strategy
     and after.pace == before.pace
@@ -135,7 +135,10 @@ proof fn the_bidders_decide(load: Workload, stint: Stint, end: Int, now: Int, id
 
 // The slices that `refit_slices` leaves alone are fitted already.
 proof fn Scheduler.needs_no_refit(self, core: CoreId, were: [CoreId], idlers: [CoreId]) {
-  require core < @board.seats.size, @are_ranked(were), @are_ranked(idlers), @is_fitted(core, were)
+  require core < @board.seats.size,
+    @are_cores_by_rank(were),
+    @are_cores_by_rank(idlers),
+    @is_fitted(core, were)
   claim @is_fitted(core, idlers)
     or (@board.seats[core] is :running(id)
       and @board.askers[core] is none
@@ -184,7 +187,7 @@ proof fn Scheduler.fitted_slices_hide_nothing(self, idlers: [CoreId], thief: Int
 }
 
 proof fn a_move_keeps_slices_fitted(before: Scheduler, after: Scheduler, idlers: [CoreId]) {
-  require before.pace is :in_order, before.are_idlers(idlers), starts_no_slice(before, after)
+  require before.pace is :in_order, before.are_idlers(idlers), only_asks_runners(before, after)
   require every core in 0..before.board.seats.size { before.is_fitted(core, idlers) }
   claim every core in 0..after.board.seats.size { after.is_fitted(core, idlers) } by {
     if after.board.seats[core] is :running(_) {

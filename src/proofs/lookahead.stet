@@ -168,8 +168,8 @@ spec fn starts_one(before: Scheduler, after: Scheduler, mover: Int) -> Bool {
     }
 }
 
-// Whether no core's slice is new in `after`.
-spec fn grants_nothing(before: Scheduler, after: Scheduler) -> Bool {
+// Whether each stint in `after` is as it was, or else is new and has no units yet.
+spec fn lengthens_no_stint(before: Scheduler, after: Scheduler) -> Bool {
   after.board.seats.size == before.board.seats.size and every core, seat in after.board.seats {
     task_of(seat) is none
       or after.stints[core].to == after.stints[core].from
@@ -484,7 +484,8 @@ proof fn Scheduler.quiet_until_sooner(self, thief: Int, time: Int, sooner: Int) 
 
 // Whether a core is no keener than `thief` on any task, and can't ask any sooner.
 spec fn Scheduler.speaks_for(self, thief: Thief, core: Int) -> Bool {
-  outranks_in_kind(@board.workload.chip, thief.core, core) and @is_quiet_until(core, thief.free_at)
+  outranks_in_kind(@board.workload.chip, thief.core, core)
+    and @is_quiet_until(core, thief.quiet_until)
 }
 
 spec fn Scheduler.is_spoken_for(self, core: Int, thieves: [Thief]) -> Bool {
@@ -495,13 +496,13 @@ spec fn Scheduler.is_spoken_for(self, core: Int, thieves: [Thief]) -> Bool {
 
 // Whether `thieves` are among the fastest `count` cores, and speak for them all.
 spec fn Scheduler.speak_for(self, thieves: [Thief], count: Int) -> Bool {
-  (every thief in thieves { thief.core < count and thief.free_at >= 0 })
+  (every thief in thieves { thief.core < count and thief.quiet_until >= 0 })
     and every core in 0..count { @is_spoken_for(core, thieves) }
 }
 
-// Whether the last of `faster` speaks for a core, or else it does for itself with `free_at`.
-spec fn Scheduler.is_heard(self, core: Int, faster: [Thief], free_at: Int?) -> Bool {
-  match free_at {
+// Whether the last of `faster` speaks for a core, or else it does for itself with `quiet_until`.
+spec fn Scheduler.is_heard(self, core: Int, faster: [Thief], quiet_until: Int?) -> Bool {
+  match quiet_until {
     some(time) => time >= 0 and @is_quiet_until(core, time)
     none => faster.size > 0 and @speaks_for(faster[faster.size - 1], core)
   }
@@ -510,7 +511,7 @@ spec fn Scheduler.is_heard(self, core: Int, faster: [Thief], free_at: Int?) -> B
 proof fn Scheduler.speak_for_one_more(self, thieves: [Thief], core: CoreId, found: Int?) {
   require core < @board.seats.size, @speak_for(thieves, core), @is_heard(core, thieves, found)
   claim match found {
-    some(free_at) => @speak_for(thieves + [Thief { core, free_at }], core + 1)
+    some(quiet_until) => @speak_for(thieves + [Thief { core, quiet_until }], core + 1)
     none => @speak_for(thieves, core + 1)
   }
 }
@@ -519,7 +520,7 @@ proof fn Scheduler.speak_for_one_more(self, thieves: [Thief], core: CoreId, foun
 proof fn Scheduler.kept_until(self, core: CoreId, faster: [Thief], time: Int) {
   require @is_unasked(core), @speak_for(faster, core), time <= @free_at(core)
   require every thief in faster {
-    time <= thief.free_at or leaves_alone(@board.workload, thief.core, @stints[core], time)
+    time <= thief.quiet_until or leaves_alone(@board.workload, thief.core, @stints[core], time)
   }
 
   claim @is_quiet_until(core, time)
@@ -529,7 +530,7 @@ proof fn Scheduler.kept_until(self, core: CoreId, faster: [Thief], time: Int) {
     @is_quiet_until(other, time) or leaves_alone(@board.workload, other, stint, time)
   } by {
     if faster.first_where(thief => @speaks_for(thief, other)) is some(thief) {
-      @quiet_until_sooner(other, thief.free_at, time)
+      @quiet_until_sooner(other, thief.quiet_until, time)
       its_kind_leaves_alone(@board.workload, thief.core, other, stint, time)
     }
   }
@@ -542,7 +543,7 @@ proof fn its_kind_leaves_alone(load: Workload, faster: Int, thief: Int, stint: S
   faster_thieves_call_for_more_stops(load.chip, stint.core, load.tasks[stint.task], thief, faster)
 }
 
-// Whether a slice that ends at `end` has passed, by the time that `thief` could be free, each
+// Whether a slice that ends at `end` has passed, by the time that `thief` could ask, each
 // checkpoint inside it that calls for a stop for that thief.
 spec fn stops_in_time(load: Workload, stint: Stint, thief: Thief, end: Int) -> Bool {
   opaque
@@ -551,7 +552,7 @@ spec fn stops_in_time(load: Workload, stint: Stint, thief: Thief, end: Int) -> B
   if not (thief.core < load.chip.cores.size and stint.core < load.chip.cores.size) { return true }
   every unit in stint.to + 1..end {
     if calls_for_a_stop(load.chip, thief.core, stint.core, task, unit) {
-      stint.time_of(unit) <= thief.free_at
+      stint.time_of(unit) <= thief.quiet_until
     }
   }
 }
@@ -623,7 +624,7 @@ proof fn Scheduler.passes_while_quiet(
   if thieves.first_where(thief => @speaks_for(thief, core)) is some(thief) {
     still_calls_for_a_stop(chip, victim, task, core, unit, thief.core)
     prove stops_in_time(@board.workload, stint, thief, end)
-    @quiet_until_sooner(core, thief.free_at, stint.time_of(unit))
+    @quiet_until_sooner(core, thief.quiet_until, stint.time_of(unit))
   }
 }
 
