@@ -192,6 +192,37 @@ pub fn shuffled(load: Workload, seed: Int) -> Workload {
   runnable(load.chip, tasks)
 }
 
+// One of the ways above to change a workload.
+pub type Twist = shuffled | forking | underestimated | choosy
+
+// Returns the same workload, with each of the twists made in turn.
+pub fn twisted(load: Workload, twists: [Twist], seed: Int) -> Workload {
+  var changed = load
+  for twist in twists {
+    changed = match twist {
+      :shuffled => shuffled(changed, seed)
+      :forking => forking(changed, seed)
+      :underestimated => underestimated(changed, seed)
+      :choosy => choosy(changed, seed)
+    }
+  }
+
+  changed
+}
+
+pub fn many_busy(
+  count: Size,
+  twists: [Twist],
+  max_tasks: Int = 40,
+  most_cores: Int = 6,
+) -> List<Workload> {
+  List.filled_by(count, seed => twisted(busy(seed, max_tasks, most_cores), twists, seed))
+}
+
+pub fn many_huge(count: Size, twists: [Twist]) -> List<Workload> {
+  List.filled_by(count, seed => twisted(huge(seed), twists, seed))
+}
+
 // Returns the same workload with one more core, which may run none of the tasks. It has the rank
 // `at`, and is as fast as a neighbor or else the fastest of all.
 pub fn with_useless_core(load: Workload, at: Int) -> Workload {

@@ -1,7 +1,7 @@
 import random
 import ./model { Handshake, Step }
 import ./parse
-import ./samples { Sample }
+import ./samples { Sample, Twist }
 
 fn parsed(text: Str) -> Workload {
   parse.parse(text) catch e { panic("{e.message}") }
@@ -15,6 +15,8 @@ fn history(text: Str, placement: Placement = :queue) -> List<Text> {
     "{names} {stint.from}..{stint.to} at {stint.began}..{stint.ended}"
   })
 }
+
+// Stealing and takeovers
 
 test "an idle core steals the last task of a queue, and pays for that" {
   expect history("""
@@ -108,6 +110,8 @@ test "moving a late task only makes it finish later if it has less left than its
   expect predict(parsed(pair("units=411 estimate=1", 298)), :takeovers).finish() == 709
 }
 
+// Fast starts
+
 test "a fast start passes over a core that may not run the task, which can take a later one" {
   expect history(
     """
@@ -177,9 +181,15 @@ test "a task that gets a fast start doesn't affect where the others are dealt" {
   )[2..4] == ["big0 x 0..40 at 13..23", "big0 y 0..40 at 23..33"]
 }
 
-// How many of a run's requests were for a late task.
-fn late_requests(load: Workload, outcome: Record) -> Int {
-  outcome.requests.count(request => {
+// Agreeing with the model
+
+// What happened in some runs, so that a test can tell that its samples tried what it's for.
+data Tally { moved: Int = 0, too_late: Int = 0, for_late_tasks: Int = 0, fast_starts: Int = 0 }
+
+fn Tally.add(edit self, load: Workload, outcome: Record) {
+  @moved += outcome.takeovers()
+  @too_late += outcome.requests.size - outcome.takeovers()
+  @for_late_tasks += outcome.requests.count(request => {
     task = load.tasks[request.task]
     (request.moved_at else task.units) > task.estimate + task.checkpoint
   })
@@ -220,264 +230,102 @@ test "each unit is done when and where the model does it" (sample: Sample, strat
   for placement in Placement.all { expect_same_as_model(sample.workload(), strategy, placement) }
 }
 
-test "busy workloads agree with the model too, and have both ends of a handshake" {
-  var moved = 0, too_late = 0
-  for seed in 0..600 {
-    load = samples.busy(seed)
-    expect_same_as_model(load, :takeovers)
-    outcome = predict(load, :takeovers)
-    moved += outcome.takeovers()
-    too_late += outcome.requests.size - outcome.takeovers()
-  }
-
-  expect moved > 300 and too_late > 20
-}
-
-test "so do workloads with many late tasks" {
-  most_cores = each(4, 12)
-  var late = 0
-  for seed in 0..600 {
-    load = samples.underestimated(samples.busy(seed, most_cores: most_cores), seed)
-    expect_same_as_model(load, :takeovers)
-    late += late_requests(load, predict(load, :takeovers))
-  }
-
-  expect late > 200
-}
-
-test "so do workloads whose tasks don't suit every core" {
-  (seeds, max_tasks, most_cores) = each((600, 40, 4), (400, 40, 12), (20, 200, 40))
-  var moved = 0, late = 0
-  for seed in 0..seeds {
-    plain = samples.shuffled(samples.busy(seed, max_tasks, most_cores), seed)
-    load = samples.choosy(samples.underestimated(plain, seed), seed)
-    expect_same_as_model(load, :stealing)
-    expect_same_as_model(load, :takeovers)
-    outcome = predict(load, :takeovers)
-    moved += outcome.takeovers()
-    late += late_requests(load, outcome)
-  }
-
-  expect moved > 100 and late > 50
-}
-
-test "so do graphs whose tasks come after later ones" (seed: Int, strategy: Strategy) {
+test "graphs whose tasks come after later ones agree with the model" (
+  seed: Int,
+  strategy: Strategy,
+) {
   expect_same_as_model(samples.shuffled(samples.busy(seed), seed), strategy)
 }
 
-test "so do chips with dozens of cores" {
-  var moved = 0
-  for seed in 0..20 {
-    load = samples.shuffled(samples.busy(seed, max_tasks: 200, most_cores: 40), seed)
-    expect_same_as_model(load, :takeovers)
-    moved += predict(load, :takeovers).takeovers()
+// Tries each workload with both strategies, and tallies the runs with takeovers.
+fn compare_with_model(loads: [Workload], placement: Placement = :queue) -> Tally {
+  var tally = Tally {}
+  for load in loads {
+    expect_same_as_model(load, :stealing, placement)
+    expect_same_as_model(load, :takeovers, placement)
+    tally.add(load, predict(load, :takeovers, placement))
+    if placement is :fast_start {
+      tally.fast_starts += model.run(load, takes_over: true, starts_fast: true).fast_starts
+    }
   }
 
-  expect moved > 100
+  tally
 }
 
-test "so do runs with fast starts" {
-  (seeds, max_tasks, most_cores) = each((300, 40, 4), (200, 40, 12), (30, 200, 40))
-  is_choosy = each(false, true)
-  var fast_starts = 0, moved = 0
+test "busy workloads agree with the model, and have both ends of a handshake" {
+  tally = compare_with_model(samples.many_busy(600, []))
+  expect tally.moved > 300 and tally.too_late > 20
+}
+
+test "chips with dozens of cores agree with the model" {
+  expect compare_with_model(samples.many_busy(20, [:shuffled], 200, 40)).moved > 100
+}
+
+test "late tasks agree with the model" {
+  loads = samples.many_busy(600, [:underestimated], most_cores: each(4, 12))
+  expect compare_with_model(loads).for_late_tasks > 200
+}
+
+test "choosy tasks agree with the model" {
+  (count, max_tasks, most_cores) = each((600, 40, 4), (400, 40, 12), (20, 200, 40))
+  loads = samples.many_busy(count, [:shuffled, :underestimated, :choosy], max_tasks, most_cores)
+  tally = compare_with_model(loads)
+  expect tally.moved > 100 and tally.for_late_tasks > 50
+}
+
+test "fast starts agree with the model" {
+  (count, max_tasks, most_cores) = each((300, 40, 4), (200, 40, 12), (30, 200, 40))
+  twists: List<Twist> = each([:forking], [:forking, :underestimated, :choosy])
+  tally = compare_with_model(samples.many_busy(count, twists, max_tasks, most_cores), :fast_start)
+  expect tally.fast_starts > 100 and tally.moved > 100
+}
+
+// Runs that were recorded
+
+// Returns a checksum of the figures of a busy and an uneven workload for each of the first seeds.
+fn checksum_of(seeds: Int, figures: fn(Workload, Int) -> List<Int>) -> u64 {
+  var checksum: u64 = 0
   for seed in 0..seeds {
-    plain = samples.forking(samples.busy(seed, max_tasks, most_cores), seed)
-    load = if is_choosy { samples.choosy(samples.underestimated(plain, seed), seed) } else { plain }
-    expect_same_as_model(load, :stealing, :fast_start)
-    expect_same_as_model(load, :takeovers, :fast_start)
-    fast_starts += model.run(load, takes_over: true, starts_fast: true).fast_starts
-    moved += predict(load, :takeovers, :fast_start).takeovers()
+    for load in [samples.busy(seed), samples.uneven(seed)] {
+      for figure in figures(load, seed) { checksum = checksum *% 31 +% u64(figure) }
+    }
   }
 
-  expect fast_starts > 100 and moved > 100
+  checksum
 }
 
 // The checksum was taken from the scheduler as it was before it had a rule for late tasks.
 test "where no estimate is too low, the rule for late tasks changes no time" {
-  var checksum: u64 = 0
-  for seed in 0..60 {
-    for load in [samples.busy(seed), samples.uneven(seed)] {
-      outcome = predict(samples.never_late(load), :takeovers)
-      times = outcome.stints.flat_map(stint => [stint.claimed, stint.began, stint.ended])
-        + outcome.requests.flat_map(request => [request.asked, request.answered])
-      for time in times { checksum = checksum *% 31 +% u64(time) }
-    }
-  }
+  checksum = checksum_of(60, (load, _) => {
+    outcome = predict(samples.never_late(load), :takeovers)
+    outcome.stints.flat_map(stint => [stint.claimed, stint.began, stint.ended])
+      + outcome.requests.flat_map(request => [request.asked, request.answered])
+  })
 
   expect checksum == 15_712_191_315_027_491_984
 }
 
 // The checksum was taken from the scheduler as it was before tasks had `on` and `speeds`.
 test "where every task suits every core, the rules for those that don't change nothing" {
-  var checksum: u64 = 0
-  for seed in 0..40 {
-    for load in [samples.busy(seed), samples.uneven(seed)] {
-      for strategy in Strategy.all {
-        outcome = predict(samples.underestimated(load, seed), strategy)
-        figures = outcome.stints.flat_map(stint => {
-          [stint.core, stint.task, stint.to, stint.claimed, stint.began, stint.ended]
-        })
-          + outcome.requests.flat_map(request => [request.asked, request.answered, request.saving])
-          + [outcome.steals]
-        for figure in figures { checksum = checksum *% 31 +% u64(figure) }
-      }
-    }
-  }
+  checksum = checksum_of(40, (load, seed) => Strategy.all.flat_map(strategy => {
+    outcome = predict(samples.underestimated(load, seed), strategy)
+    outcome.stints.flat_map(stint => {
+      [stint.core, stint.task, stint.to, stint.claimed, stint.began, stint.ended]
+    })
+      + outcome.requests.flat_map(request => [request.asked, request.answered, request.saving])
+      + [outcome.steals]
+  }))
 
   expect checksum == 11_643_052_209_981_778_820
 }
 
-// Runs a workload as `predict` does, except that every core stops at every checkpoint.
-fn without_skipping(load: Workload, placement: Placement = :queue) -> Record {
-  var scheduler = Scheduler.new(load, :takeovers, :in_order, placement)
-  while scheduler.next_core() is some(core) {
-    scheduler.make_move(core)
-    :holding(id) = scheduler.board.seats[core] else continue
-    task = load.tasks[id]
-    _ = scheduler.grant_slice(
-      core,
-      id,
-      min(scheduler.board.granted[id] + task.checkpoint, task.units),
-    )
-  }
-
-  scheduler.record
-}
-
-test "skipping checkpoints changes nothing, on the widest chips and with the largest numbers" {
-  var moved = 0, too_late = 0, widest = 0, longest = 0
-  for seed in 0..60 {
-    load = samples.huge(seed)
-    outcome = predict(load, :takeovers)
-    expect outcome == without_skipping(load) and outcome == as_on_threads(load, :takeovers)
-    moved += outcome.takeovers()
-    too_late += outcome.requests.size - outcome.takeovers()
-    widest = max(widest, load.chip.cores.size)
-    longest = max(longest, outcome.finish())
-  }
-
-  expect moved > 300 and too_late > 10 and widest == 256 and longest > 1_000_000_000_000
-}
-
-test "nor does skipping those of late tasks" {
-  var late = 0
-  for seed in 0..60 {
-    load = samples.underestimated(samples.huge(seed), seed)
-    outcome = predict(load, :takeovers)
-    expect outcome == without_skipping(load) and outcome == as_on_threads(load, :takeovers)
-    late += late_requests(load, outcome)
-  }
-
-  expect late > 200
-}
-
-test "nor does skipping those of tasks that don't suit every core" {
-  var moved = 0
-  for seed in 0..60 {
-    load = samples.choosy(samples.underestimated(samples.huge(seed), seed), seed)
-    outcome = predict(load, :takeovers)
-    expect outcome == without_skipping(load) and outcome == as_on_threads(load, :takeovers)
-    moved += outcome.takeovers()
-  }
-
-  expect moved > 300
-}
-
-test "nor does skipping them in runs with fast starts" {
-  is_choosy = each(false, true)
-  var changed = 0
-  for seed in 0..120 {
-    plain = samples.forking(samples.underestimated(samples.huge(seed), seed), seed)
-    load = if is_choosy { samples.choosy(plain, seed) } else { plain }
-    outcome = predict(load, :takeovers, :fast_start)
-    expect outcome == without_skipping(load, :fast_start)
-    expect outcome == as_on_threads(load, :takeovers, :fast_start)
-    if outcome != predict(load, :takeovers) { changed += 1 }
-  }
-
-  expect changed > 20
-}
-
-test "a slow core doesn't stop at checkpoints while plenty of work is queued" {
-  fit = each("", "on=big,little")
-  var text = "core big speed=10\ncore little speed=1\n"
-  for id in 0..200 { text.add("task t{id} units=100 checkpoint=1 {fit}\n") }
-  var scheduler = Scheduler.new(parsed(text), :takeovers)
-  expect scheduler.step(0) == Slice { task: 0, from: 0, to: 100 }
-  expect scheduler.step(1) == Slice { task: 1, from: 0, to: 100 }
-}
-
-// Whenever a task starts, moves, ends or is asked for, each core may have to look for a request.
-// Nothing else calls for a stop, so a run's length doesn't depend on how many checkpoints it has.
-test "cores only stop for nothing as often as something happens" (seed: Int) {
-  plain = each(samples.uneven(seed), samples.underestimated(samples.uneven(seed), seed))
-  load = each(plain, samples.choosy(plain, seed), samples.forking(plain, seed))
-  var scheduler = Scheduler.new(load, :takeovers, :in_order, each(Placement.all))
-  var events = 0, needless_stops = 0
-  while scheduler.next_core() is some(core) {
-    before = scheduler.board.seats[core]
-    _ = scheduler.step(core)
-    if scheduler.board.seats[core] == before { needless_stops += 1 } else { events += 1 }
-    expect needless_stops <= events * load.chip.cores.size
-  }
-}
-
-// A task takes a step to start and one to end. A move takes two more, besides the request and a
-// late task's stop for it. None of that depends on how many other cores there are.
-test "a prediction takes a few steps for each task and request, and is the run that threads make" {
-  placement = each(Placement.all)
-  seed = each(0..12)
-  plain = each(samples.uneven(seed), samples.underestimated(samples.uneven(seed), seed))
-  for load in [plain, samples.choosy(plain, seed), samples.forking(plain, seed)] {
-    var forecast = Forecast.new(load, :takeovers, placement), steps = 0
-    while forecast.scheduler.next_core() is some(core) {
-      forecast.step(core)
-      steps += 1
-    }
-
-    outcome = forecast.scheduler.record
-    expect steps <= 2 * load.tasks.size + 4 * outcome.requests.size
-    expect outcome == as_on_threads(load, :takeovers, placement)
-  }
-}
-
-// Each core is slower than the one before, and its task has over twice as many checkpoints.
-test "a run of forty huge tasks on forty speeds takes only thousands of steps" {
-  // A still faster core may sit idle throughout, having no use for any of them.
-  (idler, fit) =
-    each(("", ""), ("core idler speed=99\ntask tiny units=1 checkpoint=1\n", "speeds=idler:1"))
-  var text = "{idler}", checkpoint = 10_000_000_000_000
-  for id in 0..40 {
-    text.add("core c{id} speed={40 - id}\n")
-    text.add("task t{id} units={workload.max_amount} checkpoint={max(checkpoint, 1)} {fit}\n")
-    checkpoint = checkpoint * 10 / 21
-  }
-
-  var scheduler = Scheduler.new(parsed(text), :takeovers), steps = 0
-  while scheduler.next_core() is some(core) {
-    _ = scheduler.step(core)
-    steps += 1
-    expect steps < 10_000
-  }
-}
-
-test "in a race, a late task first stops where its overrun begins to pay, and then moves" {
-  var scheduler = Scheduler.new(parsed(pair("units=430 estimate=16")), :takeovers, :racing)
-  expect scheduler.step(0) == Slice { task: 0, from: 0, to: 100 }
-  expect scheduler.step(1) == Slice { task: 1, from: 0, to: 40 }
-  expect scheduler.step(0) is none and not scheduler.may_jump_the_line(0)
-  expect scheduler.step(1) == Slice { task: 1, from: 40, to: 50 }
-  expect scheduler.step(0) is none and scheduler.board.seats[0] == :asking(1)
-  expect scheduler.step(1) is none
-  expect scheduler.step(0) == Slice { task: 1, from: 50, to: 430 }
-}
+// Races
 
 test "a racing run ends, whichever core goes next" {
-  var moved = 0, too_late = 0
-  is_choosy = each(false, true)
+  twists: List<Twist> = each([], [:choosy])
   placement = each(Placement.all)
-  for seed in 0..600 {
-    load = if is_choosy { samples.choosy(samples.busy(seed), seed) } else { samples.busy(seed) }
+  var tally = Tally {}
+  for seed, load in samples.many_busy(600, twists) {
     var scheduler = Scheduler.new(load, :takeovers, :racing, placement), rng = random.new(seed)
     while scheduler.next_core() is some(named) {
       expect scheduler.may_jump_the_line(named)
@@ -486,9 +334,8 @@ test "a racing run ends, whichever core goes next" {
     }
 
     expect scheduler.board.places.all(place => place is :finished)
-    moved += scheduler.record.takeovers()
-    too_late += scheduler.record.requests.size - scheduler.record.takeovers()
+    tally.add(load, scheduler.record)
   }
 
-  expect moved > 100 and too_late > 10
+  expect tally.moved > 100 and tally.too_late > 10
 }

@@ -1,7 +1,17 @@
 import sim
 import tasks
 import ./parse
-import ./samples { Sample }
+import ./samples { Sample, Twist }
+
+// The sorts of busy workload that threads are tried on. A fast start can wake several threads at
+// once. `racing_tasks` is the most tasks that a workload has in a race.
+table Mix            | twists: List<Twist> | placement: Placement | racing_tasks: Int {
+  plain              | []                  | :queue               | 10
+  late               | [:underestimated]   | :queue               | 10
+  choosy             | [:choosy]           | :queue               | 10
+  fast_starts        | [:forking]          | :fast_start          | 20
+  choosy_fast_starts | [:forking, :choosy] | :fast_start          | 20
+}
 
 fn expect_as_predicted(load: Workload, strategy: Strategy, placement: Placement = :queue) {
   expected = work.final_states(load.tasks)
@@ -16,23 +26,10 @@ test "the order in which threads run doesn't change the result" (
   expect_as_predicted(sample.workload(), strategy)
 }
 
-test "nor does it on busy workloads" { expect_as_predicted(samples.busy(each(0..12)), :takeovers) }
-
-test "nor when tasks are late" {
-  seed = each(0..12)
-  expect_as_predicted(samples.underestimated(samples.busy(seed), seed), :takeovers)
-}
-
-test "nor when they don't suit every core" {
-  seed = each(0..12)
-  expect_as_predicted(samples.choosy(samples.busy(seed), seed), :takeovers)
-}
-
-test "nor with fast starts" {
-  seed = each(0..12)
-  plain = samples.forking(samples.busy(seed), seed)
-  load = each(plain, samples.choosy(plain, seed))
-  expect_as_predicted(load, each(Strategy.all), :fast_start)
+test "the order in which threads run doesn't change the result of a busy workload" {
+  (mix, seed) = (each(Mix.all), each(0..12))
+  load = samples.twisted(samples.busy(seed), mix.twists, seed)
+  expect_as_predicted(load, each(Strategy.all), mix.placement)
 }
 
 // A stuck worker would show as a deadlock, and a lost or repeated unit as a panic in `run`.
@@ -59,22 +56,10 @@ test "racing threads do each unit once, and all get to the end" (sample: Sample)
   expect_a_sound_race(sample.workload())
 }
 
-test "so they do on busy workloads" { expect_a_sound_race(samples.busy(each(0..12), 10)) }
-
-test "so they do when tasks are late" {
-  seed = each(0..12)
-  expect_a_sound_race(samples.underestimated(samples.busy(seed, 10), seed))
-}
-
-test "so they do when tasks don't suit every core, and each keeps to the cores that it names" {
-  seed = each(0..12)
-  expect_a_sound_race(samples.choosy(samples.busy(seed, 10), seed))
-}
-
-test "so they do with fast starts, which can wake several threads at once" {
-  seed = each(0..12)
-  plain = samples.forking(samples.busy(seed, 20), seed)
-  expect_a_sound_race(each(plain, samples.choosy(plain, seed)), :fast_start)
+test "racing threads do each unit of a busy workload once, on a core that may run it" {
+  (mix, seed) = (each(Mix.all), each(0..12))
+  load = samples.twisted(samples.busy(seed, mix.racing_tasks), mix.twists, seed)
+  expect_a_sound_race(load, mix.placement)
 }
 
 // Returns whether `run` panics when it's told to expect these final states.
