@@ -1,9 +1,8 @@
 #!/bin/sh
-# Checks that `sweep` stays quick in the built program, $PROGRAM. The limits are in seconds of CPU
-# time, so that a busy machine doesn't matter, and leave room for one that's several times slower.
+# Checks that `sweep` stays quick. The limits are in seconds of CPU time, so that a busy machine
+# doesn't matter, and leave room for one that's several times slower.
 set -eu
-
-fail() { echo "$*"; exit 1; }
+. "$(dirname "$0")/helpers.sh"
 
 # Sweeps the file $2 within $1 seconds, and leaves the table in `swept`. Any costs come after those.
 sweep_within() {
@@ -34,8 +33,34 @@ chains() {
   }'
 }
 
+# Prints $1 tasks in rounds of $2. The first of each round joins the last round, and forks the rest.
+fork_and_join() {
+  chains "$1" "$1" | awk -v width="$2" '{
+    i = NR - 1
+    if (i % width > 0) $0 = $0 " after=t" i - i % width
+    else for (back = 1; i > 0 && back < width; back++) $0 = $0 (back > 1 ? ",t" : " after=t") i - back
+    print
+  }'
+}
+
+# Prints $1 tasks in a grid that's $2 wide. Each comes after those above it and to its left.
+wavefront() {
+  chains "$1" "$2" | awk -v width="$2" '{
+    i = NR - 1
+    if (i % width > 0) $0 = $0 (i < width ? " after=t" : ",t") i - 1
+    print
+  }'
+}
+
 # Prints a small task for each `core` line of the file $1, which is pinned to that kind.
 pins() { awk '/^core/ { print "task boot_" $2 " units=100 checkpoint=100 on=" $2 }' "$1"; }
+
+# Each of these changes the tasks of a graph for the chip in `chip`.
+as_it_is() { cat; }
+with_pins() { pins chip; cat; }
+with_tiny_tasks() { awk 'NR % 100 == 0 { $3 = "units=1" } { print }'; }
+with_huge_tasks() { awk 'NR % 2 == 0 && NR <= 256 { $3 = "units=100000000000000" } { print }'; }
+with_late_tasks() { awk 'NR % 2 == 0 { $0 = $0 " estimate=500000" } { print }'; }
 
 { four_kinds; chains 200000 512; } > chained
 sweep_within 4 chained 0
@@ -61,43 +86,17 @@ sed 's/ on=.*//' pinned > unpinned
 sweep_within 3 unpinned
 diff swept with_pins
 
-# Prints $1 tasks in rounds of $2. The first of each round joins the last round, and forks the rest.
-forks() {
-  chains "$1" "$1" | awk -v width="$2" '{
-    i = NR - 1
-    if (i % width > 0) $0 = $0 " after=t" i - i % width
-    else for (back = 1; i > 0 && back < width; back++) $0 = $0 (back > 1 ? ",t" : " after=t") i - back
-    print
-  }'
-}
-
-# Prints $1 tasks in a grid that's $2 wide. Each comes after those above it and to its left.
-wavefront() {
-  chains "$1" "$2" | awk -v width="$2" '{
-    i = NR - 1
-    if (i % width > 0) $0 = $0 (i < width ? " after=t" : ",t") i - 1
-    print
-  }'
-}
-
-# Each of these changes the tasks of a graph for the chip in `chip`.
-as_it_is() { cat; }
-with_pins() { pins chip; cat; }
-with_tiny_tasks() { awk 'NR % 100 == 0 { $3 = "units=1" } { print }'; }
-with_huge_tasks() { awk 'NR % 2 == 0 && NR <= 256 { $3 = "units=100000000000000" } { print }'; }
-with_late_tasks() { awk 'NR % 2 == 0 { $0 = $0 " estimate=500000" } { print }'; }
-
 # The time goes by how many tasks and requests there are, whatever the graph, the chip and the mix of
 # tasks. Late tasks that fork on many speeds make over a million requests, and so get longer.
 slow=
 for cores in four_kinds many_speeds; do
   $cores > chip
-  for graph in "chains 50000 50000" "chains 50000 512" "chains 50000 200" "forks 50000 300" \
-    "wavefront 50000 250"; do
+  for graph in "chains 50000 50000" "chains 50000 512" "chains 50000 200" \
+    "fork_and_join 50000 300" "wavefront 50000 250"; do
     $graph > tasks
     for change in as_it_is with_pins with_tiny_tasks with_huge_tasks with_late_tasks; do
       { cat chip; $change < tasks; } > mixed
-      case "$cores $graph $change" in many_speeds*forks*late*) limit=30 ;; *) limit=3 ;; esac
+      case "$cores $graph $change" in many_speeds*fork*late*) limit=30 ;; *) limit=3 ;; esac
       (sweep_within "$limit" mixed 0) || slow="$slow$cores, $graph, $change; "
     done
   done
