@@ -13,33 +13,34 @@ import ./workload { Cost, Workload }
 // Shows when it pays for a fast core to take over a slow core's running task.
 type Command =
   // run a workload on threads, without takeovers and with them
-  | compare(file: cli.FileOrDash, Details)
+  | compare(file: cli.FileOrDash, CompareOptions, RunOptions)
   // tabulate finishing times by transfer cost
-  | sweep(file: cli.FileOrDash, costs: List<Cost>, Sweep)
-  | race(file: cli.FileOrDash, Race)  // let the threads race, to try the handshake in many orders
-  | check(file: cli.FileOrDash)       // check a workload without running it
+  | sweep(file: cli.FileOrDash, costs: List<Cost>, RunOptions)
+  // let the threads race, to try the handshake in many orders
+  | race(file: cli.FileOrDash, RaceOptions, RunOptions)
+  // check a workload without running it
+  | check(file: cli.FileOrDash)
 
-data Details {
-  timeline: Bool,    // draw what each core did
-  log: Bool,         // list each takeover request and its answer
-  fast_start: Bool,  // start a task that becomes ready on the fastest idle core, if that's faster
+data CompareOptions {
+  timeline: Bool,  // draw what each core did
+  log: Bool,       // list each takeover request and its answer
 }
 
-data Sweep {
-  fast_start: Bool,  // start a task that becomes ready on the fastest idle core, if that's faster
-}
-
-data Race {
+data RaceOptions {
   rounds: Rounds = 100,  // how many times to run the workload
+}
+
+// Every command that runs a workload takes these, and applies them to all of its runs.
+data RunOptions {
   fast_start: Bool,  // start a task that becomes ready on the fastest idle core, if that's faster
 }
 
 type Rounds = Int where it >= 1
 
 Command is cli.Cli
-Details is cli.Cli
-Sweep is cli.Cli
-Race is cli.Cli
+CompareOptions is cli.Cli
+RaceOptions is cli.Cli
+RunOptions is cli.Cli
 
 fn read_workload(file: cli.FileOrDash) -> Workload {
   bytes = io.reader_or_stdin(file.path()).read_all()
@@ -49,25 +50,25 @@ fn read_workload(file: cli.FileOrDash) -> Workload {
 
 fn run(command: Command) -> Text {
   match command {
-    :compare(file, details) => compare(read_workload(file), details)
-    :sweep(file, costs, options) => sweep_costs(read_workload(file), costs, options)
-    :race(file, options) => race(read_workload(file), options)
+    :compare(file, options, runs) => compare(read_workload(file), options, runs)
+    :sweep(file, costs, runs) => sweep_costs(read_workload(file), costs, runs)
+    :race(file, options, runs) => race(read_workload(file), options, runs)
     :check(file) => report.size_line(read_workload(file))
   }
 }
 
-fn placement_for(fast_start: Bool) -> Placement {
-  claim (result is :fast_start) == fast_start
+fn RunOptions.placement(self) -> Placement {
+  claim (result is :fast_start) == @fast_start
 
-  if fast_start { :fast_start } else { :queue }
+  if @fast_start { :fast_start } else { :queue }
 }
 
-fn compare(load: Workload, details: Details) -> Text {
+fn compare(load: Workload, options: CompareOptions, runs: RunOptions) -> Text {
   // Times are only reported for runs in simulated order.
   claim before threads.run(_, _, pace, _, _) { pace is :in_order }
 
   // `--fast-start` applies to both runs, or to neither.
-  claim before threads.run(_, _, _, used, _) { (used is :fast_start) == details.fast_start }
+  claim before threads.run(_, _, _, used, _) { (used is :fast_start) == runs.fast_start }
 
   // The two runs that are compared were made on threads, and aren't just predictions.
   claim before report.comparison(_, before, after) {
@@ -76,18 +77,18 @@ fn compare(load: Workload, details: Details) -> Text {
   }
 
   expected = work.final_states(load.tasks)
-  placement = placement_for(details.fast_start)
+  placement = runs.placement()
   stealing = threads.run(load, :stealing, :in_order, placement, expected)
   takeovers = threads.run(load, :takeovers, :in_order, placement, expected)
   var sections = List<Text>()
-  if details.timeline { sections.push(report.timelines(load, stealing, takeovers)) }
-  if details.log { sections.push(report.handshakes(load, takeovers)) }
+  if options.timeline { sections.push(report.timelines(load, stealing, takeovers)) }
+  if options.log { sections.push(report.handshakes(load, takeovers)) }
   sections.push(report.comparison(load, stealing, takeovers))
   sections.join("\n")
 }
 
-fn sweep_costs(load: Workload, costs: [Cost], options: Sweep) -> Text {
-  placement = placement_for(options.fast_start)
+fn sweep_costs(load: Workload, costs: [Cost], runs: RunOptions) -> Text {
+  placement = runs.placement()
   points = if costs.is_empty() {
     sweep.until_nobody_asks(load, placement)
   } else {
@@ -97,13 +98,13 @@ fn sweep_costs(load: Workload, costs: [Cost], options: Sweep) -> Text {
   report.sweep_table(scheduler.predict(load, :stealing, placement).finish(), points)
 }
 
-fn race(load: Workload, options: Race) -> Text {
+fn race(load: Workload, options: RaceOptions, runs: RunOptions) -> Text {
   // Every round that's reported was run, and its threads really raced.
   claim before threads.run(_, strategy, pace, _, _) { strategy is :takeovers and pace is :racing }
   claim if succeeds { threads.run.calls.size == options.rounds }
 
   // `--fast-start` applies to every round, or to none.
-  claim before threads.run(_, _, _, used, _) { (used is :fast_start) == options.fast_start }
+  claim before threads.run(_, _, _, used, _) { (used is :fast_start) == runs.fast_start }
 
   // The totals are those of all the rounds.
   claim before report.race_totals(_, all_requests, all_takeovers) {
@@ -116,7 +117,7 @@ fn race(load: Workload, options: Race) -> Text {
   expected = work.final_states(load.tasks)
   var requests = 0, takeovers = 0
   for _ in 0..options.rounds {
-    round = threads.run(load, :takeovers, :racing, placement_for(options.fast_start), expected)
+    round = threads.run(load, :takeovers, :racing, runs.placement(), expected)
     requests += round.requests.size
     takeovers += round.takeovers()
   }
