@@ -29,23 +29,22 @@ fn split_lines(text: Str) -> List<Str> {
   lines
 }
 
-// A task may name later ones, so its `after` is kept as text until the whole file has been read.
-data Links { line: Int, after: Text? }
-
-// So may it name the cores of later lines. Only a task that names any has one of these.
-data FitText { task: TaskId, on: Text?, speeds: Text? }
+// What a task's line says of other tasks and of kinds of core. Those may come later in the file, so
+// it's kept as text until the end. Only a task that names any has one, as there may be millions.
+data References { task: TaskId, name: Str, line: Int, after: Str?, on: Str?, speeds: Str? }
 
 type Draft {
   cores: List<Core> = [],
   kinds: Kinds = Kinds {},
   costs: (Int, Int)? = none,
   tasks: List<Task> = [],
-  links: List<Links> = [],
-  fits: List<FitText> = [],
-  task_ids: Map<Text, TaskId> = Map(),
+  references: List<References> = [],
+  task_ids: Map<Str, TaskId> = Map(),
 }
 
 fn Draft.add_line(edit self, line: Int, words: [Str]) {
+  from words
+
   match words {
     [] => {}
     ["core", name, ..] => @add_cores(checked_name(name), words[2..])
@@ -83,6 +82,8 @@ fn Draft.set_costs(edit self, fields: [Str]) {
 }
 
 fn Draft.add_task(edit self, line: Int, name: Str, fields: [Str]) {
+  from name, fields
+
   if @task_ids.has(name) {
     fail Mistake { message: "there's already a task named {name}" }
   }
@@ -92,28 +93,31 @@ fn Draft.add_task(edit self, line: Int, name: Str, fields: [Str]) {
   checkpoint = required_number(fields, "checkpoint", max_amount)
   estimate = number(fields, "estimate", 1, max_amount) else units
   state_cost = number(fields, "state", 0, max_amount) else 0
-  fit = FitText { task: @tasks.size, on: value(fields, "on"), speeds: value(fields, "speeds") }
-  if fit.on is not none or fit.speeds is not none { @fits.push(fit) }
+  (after, on, speeds) = (value(fields, "after"), value(fields, "on"), value(fields, "speeds"))
+  if after is not none or on is not none or speeds is not none {
+    @references.push(References { task: @tasks.size, name, line, after, on, speeds })
+  }
+
   @task_ids[name] = @tasks.size
   @tasks.push(Task { name, units, estimate, checkpoint, state_cost })
-  @links.push(Links { line, after: value(fields, "after") })
 }
 
 fn Draft.finish(take self) -> Workload {
   if @cores.is_empty() { fail Invalid { line: none, message: "there are no cores" } }
   var tasks = take @tasks
-  for id, links in @links {
-    names = links.after else continue
+  for text in @references {
+    names = text.after else continue
     for name in names.split(',') {
       earlier = @task_ids.get(name)
-        else fail Invalid { line: links.line, message: "there's no task named `{name}`" }
-      tasks[id].after.push(earlier)
+        else fail Invalid { line: text.line, message: "there's no task named `{name}`" }
+      tasks[text.task].after.push(earlier)
     }
   }
 
-  for fit in @fits {
-    tasks[fit.task].fit = Box.of(@kinds.read_fit(fit)) catch mistake {
-      fail Invalid { line: @links[fit.task].line, message: mistake.message }
+  for text in @references {
+    if text.on is none and text.speeds is none { continue }
+    tasks[text.task].fit = Box.of(@kinds.read_fit(text)) catch mistake {
+      fail Invalid { line: text.line, message: mistake.message }
     }
   }
 
@@ -122,9 +126,10 @@ fn Draft.finish(take self) -> Workload {
   chip = Chip { cores: @cores.sorted_by(core => -core.speed), steal_cost, transfer_cost }
   Workload.new(chip, tasks) catch problem {
     fail match problem {
-      :waits_for_itself(id) => Invalid {
-        line: @links[id].line,
-        message: "{@task_ids.keys()[id]} would have to wait for itself",
+      :waits_for_itself(id) => {
+        text = @references.first_where(text => text.task == id)
+          else panic("a task on a cycle comes after another")
+        Invalid { line: text.line, message: "{text.name} would have to wait for itself" }
       }
       :too_much_work => Invalid {
         line: none,
@@ -139,7 +144,7 @@ type Kinds {
   numbers: Map<Text, Kind> = Map(),  // for those that tasks have named so far
 }
 
-fn Kinds.read_fit(edit self, text: FitText) -> Fit {
+fn Kinds.read_fit(edit self, text: References) -> Fit {
   var fit = Fit {}
   if text.on is some(list) { fit.on = @read_on(list) }
   if text.speeds is some(list) { fit.speeds = @read_speeds(list) }
