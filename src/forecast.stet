@@ -111,8 +111,9 @@ fn Scheduler.refit_slices(edit self, were: [CoreId], idlers: [CoreId]) {
 
     proof @needs_no_refit(core, were, idlers)
     :running(id) = @board.seats[core] else continue
+    if not @can_move_up(id, core) { continue }
     has_to_stop = @board.askers[core] is not none or @stints[core].ended <= @now
-    if has_to_stop or not @can_move_up(id, core) { continue }
+    if has_to_stop { continue }
     task = @board.workload.tasks[id]
     if bidders_for(task, were) != bidders_for(task, idlers) {
       @move_stop(core, id, @stop_for(idlers, core))
