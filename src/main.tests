@@ -160,37 +160,24 @@ test "the help describes --fast-start for the commands that take it" {
   expect run_tool("check pair --fast-start").exit_code == 2
 }
 
-test "the README's example is what it prints" {
-  expect output_of("compare examples/frame.txt --timeline") == """
-    Stealing only
-    big0     |=|sky=.
-    big1      .|water=====
-    little0   .|audio=
-    little1   .|crowd===========================|blend=========|encode===============
+const readme: Str = embed "../README.md"
 
-    With takeovers
-    big0     |=|sky=??>|#####|===|=====
-    big1      .|water=====
-    little0   .|audio=
-    little1   .|crowd=.
+// Returns the output that follows a command in the README, which is the rest of its indented block.
+fn shown_output(example: Str) -> Text {
+  lines = example.lines()[1..]
+  end = lines.find_where(line => not line.is_empty() and not line.starts_with("    "))
+    else lines.size
+  "{lines[..end].map(line => line.trim_prefix("    ")).join("\n").trim_end()}\n"
+}
 
-    |name== working   ? waiting for an answer   > fetching a task   ## taken over   . mostly idle
+test "the README's examples run as shown" {
+  [_, listing, ..] =
+    readme.split_text("    $ cat examples/frame.txt").list() else panic("no workload")
+  expect shown_output(listing).bytes == frame
 
-                    finish  slow tail  steals  requests  takeovers
-    stealing only   19,520     16,000       3         0          0
-    with takeovers   6,970          0       3         2          1
-
-    With takeovers it finishes 12,550 ticks sooner (-64.3%).
-
-    """
-  expect output_of("sweep examples/frame.txt 0 1000 5000 6000") == """
-    transfer cost  finish  change  requests  takeovers
-                0   6,770  -65.3%         2          1
-            1,000   7,770  -60.2%         2          1
-            5,000  11,770  -39.7%         2          1
-            6,000  19,520      0%         1          0
-
-    Stealing alone takes 19,520 ticks.
-
-    """
+  examples = readme.split_text("    $ tmp/main ").list()[1..]
+  expect examples.size == 4
+  for example in examples {
+    expect output_of(example.lines()[0]) == shown_output(example)
+  }
 }
