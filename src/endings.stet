@@ -20,11 +20,7 @@ fn Scheduler.end_slice(edit self, core: CoreId, task: TaskId) {
   proof @ends_no_sooner(core, task)
   @finish_task(core, task)
   proof @queues.may_run_its_own(core)
-  if @queues.lanes.lengths[core] > 0 {
-    spec released = self
-    @start_queued(core)
-    proof if @pace is :in_order { a_start_hastens_nothing(old self, released, self, core) }
-  }
+  if @queues.lanes.lengths[core] > 0 { @start_queued(core) }
 }
 
 // Hands the task over if a thief has asked for it, and otherwise leaves it with its core.

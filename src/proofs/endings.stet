@@ -30,9 +30,6 @@ proof fn Scheduler.takeover_delays_nothing(self, victim: CoreId, id: TaskId) {
 proof fn Scheduler.stops_within_the_limit(self, core: CoreId, id: TaskId) {
   require core < @board.seats.size, @board.seats[core] == :running(id)
   claim @stints[core].ended <= @board.serial_ticks() + @board.granted[id] - @board.done[id]
-
-  stint = @stints[core]
-  policy.more_units_take_longer(@board.done[id] - stint.from, stint.to - stint.from, stint.speed)
 }
 
 // Whether `after` is `before` with these tasks started, and nothing else changed.

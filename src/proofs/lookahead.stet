@@ -696,26 +696,3 @@ proof fn Scheduler.skips_go_unnoticed(self, thief: Int) {
     prove not calls_for_a_stop(chip, thief, victim, task, last)
   }
 }
-
-// A core may start a task in the same move as it finishes one.
-proof fn a_start_hastens_nothing(
-  before: Scheduler,
-  released: Scheduler,
-  after: Scheduler,
-  mover: Int,
-) {
-  require hastens_nothing(before, released, mover), takes_nothing(before, released)
-  require hastens_nothing(released, after, mover), after.now == released.now
-  require released.board.seats[mover] is :idle, before.board.seats[mover] is :running(_)
-  require before.next_start(mover) <= after.now,
-    after.next_start(mover) >= after.now + after.shortest_task
-  require after.board.askers == released.board.askers
-  require every core in 0..before.board.seats.size {
-    after.queues.count_for(core) >= released.queues.count_for(core) - 1
-  }
-
-  require after.board.seats[mover] is :holding(task)
-    and after.board.seats == released.board.seats.with_item_at(mover, :holding(task))
-  require after.stints == released.stints.with_item_at(mover, after.stints[mover])
-  claim hastens_nothing(before, after, mover)
-}
